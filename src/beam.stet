@@ -1,0 +1,124 @@
+// A beam with its supports and loads, and the changes that can be made to it.
+
+// Every number that describes a beam is exact to three places, and at most this large.
+pub const largest = 1_000_000_000
+
+pub type Amount = Decimal(3)
+pub type Position = Amount where 0 <= it <= largest  // m from the left end
+pub type Length = Amount where 0 < it <= largest     // m
+pub type Stiffness = Amount where 0 < it <= largest  // EI in kN·m²
+
+// kN, or kN/m if it's spread. Down is positive.
+pub type Weight = Amount where -largest <= it <= largest
+
+// A pin stops the beam from rising or sinking. A fixed support stops it from turning too.
+pub type Hold = pinned | fixed
+
+pub data Support { at: Position, hold: Hold }
+pub data PointLoad { at: Position, force: Weight }
+pub data SpreadLoad { from: Position, to: Position, intensity: Weight } where from < to
+pub type Part = support(Support) | point(PointLoad) | spread(SpreadLoad)
+
+pub fn Part.start(self) -> Position {
+  match self {
+    :support(support) => support.at
+    :point(load) => load.at
+    :spread(load) => load.from
+  }
+}
+
+pub fn Part.end(self) -> Position {
+  match self {
+    :support(support) => support.at
+    :point(load) => load.at
+    :spread(load) => load.to
+  }
+}
+
+fn Part.clashes_with(self, other: Part) -> Bool {
+  self is :support(first) and other is :support(second) and first.at == second.at
+}
+
+pub type Refusal = off_the_beam | support_in_the_way
+
+pub type Beam {
+  pub readonly length: Length,
+  pub readonly stiffness: Stiffness,
+  pub readonly parts: List<Part> = [],
+}
+  // Everything is on the beam.
+  claim every part in @parts { part.start() <= part.end() <= @length }
+  // No two supports stand in one place.
+  claim every i in 0..@parts.size {
+    every j in 0..i { not @parts[i].clashes_with(@parts[j]) }
+  }
+
+pub fn Beam.new(length: Length, stiffness: Stiffness) -> Beam { Beam { length, stiffness } }
+
+pub fn Beam.add(edit self, part: Part) {
+  claim succeeds
+    == (part.end() <= @length and not (old @parts).any(other => part.clashes_with(other)))
+  claim @parts == if succeeds { old @parts + [part] } else { old @parts }
+  claim @length == old @length and @stiffness == old @stiffness
+
+  if part.end() > @length { fail Refusal.off_the_beam }
+  if @parts.any(other => part.clashes_with(other)) { fail Refusal.support_in_the_way }
+  @parts.push(part)
+}
+
+pub fn Beam.replace(edit self, index: Size, part: Part) {
+  require index < @parts.size
+  claim succeeds
+    == (part.end() <= @length
+      and every i in 0..@parts.size { i == index or not part.clashes_with((old @parts)[i]) })
+  claim @parts.size == old @parts.size and every i in 0..@parts.size {
+    @parts[i] == if succeeds and i == index { part } else { (old @parts)[i] }
+  }
+
+  claim @length == old @length and @stiffness == old @stiffness
+
+  if part.end() > @length { fail Refusal.off_the_beam }
+  for i, other in @parts {
+    if i != index and part.clashes_with(other) { fail Refusal.support_in_the_way }
+  }
+
+  @parts[index] = part
+}
+
+pub fn Beam.remove(edit self, index: Size) {
+  require index < @parts.size
+  claim @parts == (old @parts)[..index] + (old @parts)[index + 1..]
+
+  _ = @parts.remove(index)
+}
+
+// The supports from left to right.
+pub fn Beam.supports(self) -> List<Support> {
+  @parts
+    .filter_map(part => if part is :support(support) { support } else { none })
+    .sorted_by(support => support.at)
+}
+
+// Short ways to write parts and beams, for the examples and the tests.
+
+pub fn pin(at: Position) -> Part { :support(Support { at, hold: :pinned }) }
+
+pub fn fixed(at: Position) -> Part { :support(Support { at, hold: :fixed }) }
+
+pub fn point(at: Position, force: Weight) -> Part { :point(PointLoad { at, force }) }
+
+pub fn spread(from: Position, to: Position, intensity: Weight) -> Part {
+  require from < to
+
+  :spread(SpreadLoad { from, to, intensity })
+}
+
+// The parts have to fit.
+pub fn Beam.of(length: Length, stiffness: Stiffness, parts: [Part]) -> Beam {
+  var beam = Beam(length, stiffness)
+  for part in parts {
+    beam.add(part) catch refusal { panic("a part doesn't fit: {refusal}") }
+  }
+
+  beam
+}
