@@ -1,0 +1,42 @@
+// Whether the supports can hold a beam. That doesn't depend on the loads.
+import ./beam { Position, Support }
+
+pub type Mechanism = no_supports | lone_pin(Position)
+
+// Moving as a rigid bar, the beam rises by `lift + tilt * x` at x mm. This says whether every
+// support would let it.
+spec fn allows(supports: [Support], lift: Int, tilt: Int) -> Bool {
+  every support in supports {
+    lift + tilt * support.at.units == 0 and (support.hold is :pinned or tilt == 0)
+  }
+}
+
+// Says how the beam could move without bending, or returns none if it's held.
+pub fn mechanism(supports: [Support]) -> Mechanism? {
+  // A beam that's called held can't drop or tip, as long as its supports stand apart.
+  claim if result is none and (supports.size < 2 or supports[0].at != supports[1].at) {
+    every lift: Int {
+      every tilt: Int {
+        if allows(supports, lift, tilt) { lift == 0 and tilt == 0 }
+      }
+    }
+  }
+
+  // Any other beam really can move in the way that's named.
+  claim if result is some(:no_supports) { allows(supports, -1, 0) }
+  claim if result is some(:lone_pin(at)) { allows(supports, -at.units, 1) }
+
+  match supports {
+    [] => :no_supports
+    [only] if only.hold is :pinned => :lone_pin(only.at)
+    else => none
+  }
+}
+
+test "it takes two pins or one fixed support to hold a beam" {
+  pin = Support { at: 3, hold: :pinned }
+  expect mechanism([]) == :no_supports
+  expect mechanism([pin]) == :lone_pin(3)
+  expect mechanism([Support { at: 3, hold: :fixed }]) is none
+  expect mechanism([pin, Support { at: 3.001, hold: :pinned }]) is none
+}
