@@ -1,0 +1,29 @@
+type Denominator = i16 where it != 0
+
+test "equal numbers are equal however they're written" {
+  expect Fraction(2, -4) == Fraction(-1, 2) and Fraction(0, -7) == zero
+  expect exact(0.1).plus(exact(0.2)) == Fraction(3, 10)
+  expect Fraction(1, 8).shifted(3) == Fraction.whole(125)
+  expect Fraction.whole(125).shifted(-3) == Fraction(1, 8)
+}
+
+test "arithmetic follows the school rules" (
+  top: i16,
+  bottom: Denominator,
+  other_top: i16,
+  other_bottom: Denominator,
+) {
+  (a, b, c, d) = (Int(top), Int(bottom), Int(other_top), Int(other_bottom))
+  (left, right) = (Fraction(a, b), Fraction(c, d))
+  expect left.plus(right) == Fraction(a * d + c * b, b * d)
+  expect left.minus(right) == Fraction(a * d - c * b, b * d)
+  expect left.times(right) == Fraction(a * c, b * d) and left.scaled(c, d) == left.times(right)
+  expect c == 0 or left.over(right) == Fraction(a * d, b * c)
+  expect left.is_below(right) == (F64(a) / F64(b) < F64(c) / F64(d))
+  expect left.to_float() == F64(a) / F64(b)
+}
+
+test "a half rounds away from zero" {
+  expect Fraction(5, 2).rounded().to_int() == 3 and Fraction(-5, 2).rounded().to_int() == -3
+  expect Fraction(7, 3).rounded().to_int() == 2
+}
