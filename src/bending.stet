@@ -1,0 +1,80 @@
+// How a beam responds along its length, given its state at one place and the loads after that.
+//
+// Everything is in kN and m. Shear is positive when the forces on the left add up to an upward one,
+// moment is positive when the beam sags, and deflection is positive upward.
+import ./beam { Beam, Position }
+import ./fraction { Fraction, exact, zero }
+
+// The state at one cut. Slope and deflection are multiplied by EI.
+pub data Section {
+  shear: Fraction = zero,
+  moment: Fraction = zero,
+  slope: Fraction = zero,
+  deflection: Fraction = zero,
+}
+
+// A piece of beam that has no support or change of load inside it. It has a point load of `force`
+// at its start, and a spread load of `intensity` all along.
+pub data Piece { from: Position, length: Fraction, force: Fraction, intensity: Fraction }
+
+// Cuts the beam wherever a part starts or ends. The last piece is at the right end and has no
+// length, so that a load or a support there has a piece to stand on.
+pub fn pieces(beam: Beam) -> List<Piece> {
+  var cuts: List<Position> = [0, beam.length]
+  for part in beam.parts { cuts.extend([part.start(), part.end()]) }
+  cuts.sort()
+  cuts.dedup()
+
+  var all = List<Piece>()
+  for index, from in cuts {
+    to = cuts.get(index + 1) else from
+    var force = zero, intensity = zero
+    for part in beam.parts {
+      match part {
+        :point(load) => if load.at == from { force = force.plus(exact(load.force)) }
+        :spread(load) => if load.from <= from < load.to {
+          intensity = intensity.plus(exact(load.intensity))
+        }
+        :support(_) => {}
+      }
+    }
+
+    all.push(Piece { from, length: exact(to - from), force, intensity })
+  }
+
+  all
+}
+
+// The section just past a downward point load.
+pub fn Section.past_load(take self, force: Fraction) -> Section {
+  Section { ..self, shear: @shear.minus(force) }
+}
+
+// The section at the end of a piece. Each quantity is the integral of the one before it.
+pub fn Section.past(self, piece: Piece) -> Section {
+  start = @past_load(piece.force)
+  rates = [piece.intensity.negated(), start.shear, start.moment, start.slope, start.deflection]
+  Section {
+    shear: integrated(rates[..2], piece.length),
+    moment: integrated(rates[..3], piece.length),
+    slope: integrated(rates[..4], piece.length),
+    deflection: integrated(rates[..5], piece.length),
+  }
+}
+
+pub fn Section.past_all(self, run: [Piece]) -> Section {
+  var section = self
+  for piece in run { section = section.past(piece) }
+  section
+}
+
+// A polynomial's value at `distance`, from its derivatives at 0. The highest comes first, and the
+// value itself comes last.
+pub fn integrated(rates: [Fraction], distance: Fraction) -> Fraction {
+  var value = zero
+  for index, rate in rates {
+    value = value.times(distance.scaled(1, rates.size - index)).plus(rate)
+  }
+
+  value
+}
