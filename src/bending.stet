@@ -51,7 +51,7 @@ pub fn Section.past_load(take self, force: Fraction) -> Section {
 }
 
 // The section at the end of a piece. Each quantity is the integral of the one before it.
-pub fn Section.past(self, piece: Piece) -> Section {
+pub fn Section.past(take self, piece: Piece) -> Section {
   start = @past_load(piece.force)
   rates = [piece.intensity.negated(), start.shear, start.moment, start.slope, start.deflection]
   Section {

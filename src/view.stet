@@ -2,13 +2,13 @@
 import extra/term_ui as ui
 import ./app { App }
 import ./figures
-import ./solver
+import ./study { Study }
 
 // This runs again after every key, so change the state only inside a handler.
 pub fn show(edit app: App) {
   ui.label("Beam of {figures.given(app.beam.length)} m on {app.beam.supports().size} supports")
   if ui.is_pressed(:char('q')) { ui.quit() }
 
-  solution = solver.solve(app.beam) catch _ { return ui.label("It would fall.") }
-  for reaction in solution.reactions { ui.label("{figures.signed(reaction.force)} kN") }
+  :held(results) = Study(app.beam).outcome else return ui.label("It would fall.")
+  for reaction in results.reactions { ui.label("{figures.signed(reaction.force)} kN") }
 }

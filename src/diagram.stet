@@ -1,0 +1,116 @@
+// Shear, moment and deflection as functions of position, with their peaks. Nothing here knows the
+// size of the screen.
+import ./beam { Stiffness }
+import ./bending { integrated }
+import ./fraction { Fraction, exact, zero }
+import ./solver { BentPiece }
+
+pub table Quantity | title: Str   | symbol: Str | unit: Str | convention: Str {
+  shear            | "Shear"      | "V"         | "kN"      | "left side up +"
+  moment           | "Moment"     | "M"         | "kN·m"    | "sagging +"
+  deflection       | "Deflection" | "δ"         | "mm"      | "up +"
+}
+
+pub data Point { at: Fraction, value: Fraction }
+
+// One polynomial, given by its derivatives at `from`. `knots` has its two ends, and enough points
+// between them that it only rises or only falls from each to the next.
+type Arc { from: Fraction, to: Fraction, rates: List<Fraction>, knots: List<Point> }
+
+// If a peak is reached in several places, it's the leftmost.
+pub type Diagram { arcs: List<Arc>, pub readonly highest: Point, pub readonly lowest: Point }
+
+// A diagram's value at one place, or its values on the left and the right if it jumps there.
+pub type Reading = smooth(Fraction) | jump(Fraction, Fraction)
+
+pub fn Diagram.new(quantity: Quantity, pieces: [BentPiece], stiffness: Stiffness) -> Diagram {
+  arcs = pieces.map(bent => Arc.new(bent, rates_of(quantity, bent, stiffness)))
+  var highest = arcs[0].knots[0], lowest = arcs[0].knots[0]
+  for arc in arcs {
+    for knot in arc.knots {
+      if highest.value.is_below(knot.value) { highest = knot }
+      if knot.value.is_below(lowest.value) { lowest = knot }
+    }
+  }
+
+  Diagram { arcs, highest, lowest }
+}
+
+fn rates_of(quantity: Quantity, bent: BentPiece, stiffness: Stiffness) -> List<Fraction> {
+  (load, start) = (bent.piece.intensity.negated(), bent.start)
+  match quantity {
+    :shear => [load, start.shear]
+    :moment => [load, start.shear, start.moment]
+    :deflection => {
+      to_mm = Fraction.whole(1000).over(exact(stiffness))
+      [load, start.shear, start.moment, start.slope, start.deflection].map(
+        rate => rate.times(to_mm)
+      )
+    }
+  }
+}
+
+fn Arc.new(bent: BentPiece, take rates: List<Fraction>) -> Arc {
+  from = exact(bent.piece.from)
+  knots = monotone_cuts(rates, bent.piece.length)
+    .map(distance => Point { at: from.plus(distance), value: integrated(rates, distance) })
+  Arc { from, to: from.plus(bent.piece.length), rates, knots }
+}
+
+// Cuts 0 to `length` into stretches on which the polynomial only rises or only falls. On each such
+// stretch of its derivative, the derivative crosses zero at most once, so no turn can be missed.
+fn monotone_cuts(rates: [Fraction], length: Fraction) -> List<Fraction> {
+  if rates.size <= 2 { return [zero, copy length] }
+
+  derivative = rates[..rates.size - 1]
+  outer = monotone_cuts(derivative, length)
+  signs = outer.map(distance => integrated(derivative, distance).sign())
+  var cuts: List<Fraction> = [zero]
+  for index in 1..outer.size {
+    (low, high) = (outer[index - 1], outer[index])
+    if signs[index - 1] * signs[index] < 0 {
+      root = root_between(derivative, low, high, is_rising: signs[index] > 0)
+      if low.is_below(root) and root.is_below(high) { cuts.push(root) }
+    }
+
+    cuts.push(high)
+  }
+
+  cuts
+}
+
+const nanometers_per_meter = 1_000_000_000
+
+// A line's root is exact, and so every peak of the moment is. A curve's root is usually irrational,
+// so it's rounded to a nanometer, which also makes it exact when it's a round number.
+fn root_between(rates: [Fraction], start: Fraction, end: Fraction, is_rising: Bool) -> Fraction {
+  if rates is [slope, value] { return value.over(slope).negated() }
+
+  rough = rates.map(rate => rate.to_float())
+  var low = start.to_float(), high = end.to_float()
+  for _ in 0..64 {
+    middle = (low + high) / 2
+    if (roughly_integrated(rough, middle) < 0) == is_rising { low = middle } else { high = middle }
+  }
+
+  nanometers = (low * F64(nanometers_per_meter)).round().to_int() else panic("it's on the beam")
+  Fraction(nanometers, nanometers_per_meter)
+}
+
+fn roughly_integrated(rates: [F64], distance: F64) -> F64 {
+  var value = 0.0
+  for index, rate in rates { value = value * distance / F64(rates.size - index) + rate }
+  value
+}
+
+fn Arc.value(self, at: Fraction) -> Fraction { integrated(@rates, at.minus(@from)) }
+
+// Returns none off the beam. At an end, it gives the value just inside.
+pub fn Diagram.read(self, at: Fraction) -> Reading? {
+  if at.sign() < 0 { return none }
+  index = @arcs.partition_point(arc => arc.to.is_below(at))
+  arc = try @arcs.get(index)
+  left = arc.value(at)
+  right = if @arcs.get(index + 1) is some(next) and next.from == at { next.value(at) } else { left }
+  if left == right { :smooth(left) } else { :jump(left, right) }
+}
