@@ -1,5 +1,6 @@
 // Whether the supports can hold a beam. That doesn't depend on the loads.
-import ./beam { Position, Support }
+import ./beam { Beam, Position, Support }
+import ./fraction { Fraction, exact }
 
 pub type Mechanism = no_supports | lone_pin(Position)
 
@@ -31,6 +32,23 @@ pub fn mechanism(supports: [Support]) -> Mechanism? {
     [only] if only.hold is :pinned => :lone_pin(only.at)
     else => none
   }
+}
+
+// The loads' moment about a point, in kN·m.
+pub fn clockwise_moment(beam: Beam, pivot: Position) -> Fraction {
+  var total = fraction.zero
+  for part in beam.parts {
+    force = match part {
+      :point(load) => exact(load.force)
+      :spread(load) => exact(load.intensity).times(exact(load.to - load.from))
+      :support(_) => continue
+    }
+
+    center = exact(part.start() + part.end()).scaled(1, 2)
+    total = total.plus(force.times(center.minus(exact(pivot))))
+  }
+
+  total
 }
 
 test "it takes two pins or one fixed support to hold a beam" {

@@ -1,14 +1,12 @@
 // What the screen shows, and what each key does.
 import extra/term_ui as ui
 import ./app { App }
-import ./figures
-import ./study { Study }
+import ./screen
 
 // This runs again after every key, so change the state only inside a handler.
 pub fn show(edit app: App) {
-  ui.label("Beam of {figures.given(app.beam.length)} m on {app.beam.supports().size} supports")
+  ui.canvas((edit frame) => screen.draw(edit frame, app))
+  ui.label(" {app.notice}")
+  if ui.is_pressed(:char('e')) { app.next_example() }
   if ui.is_pressed(:char('q')) { ui.quit() }
-
-  :held(results) = Study(app.beam).outcome else return ui.label("It would fall.")
-  for reaction in results.reactions { ui.label("{figures.signed(reaction.force)} kN") }
 }

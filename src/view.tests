@@ -1,11 +1,56 @@
 // A Session runs the view with no terminal.
+import ./beam { Beam, fixed, pin, point, spread }
 
-// Returns the text on the screen after these keys are typed.
-fn screen_after(keys: Str) -> Text {
-  var app = App.new(), session = ui.Session.new((40, 10))
-  session.send_keys(keys)
-  frame = session.render((edit provider) => with ui.View = edit provider { show(edit app) })
-  frame.text()
+type Explorer { app: App, session: ui.Session }
+
+fn Explorer.new(size: (Int, Int) = (80, 24)) -> Explorer {
+  Explorer { app: App.with_first_example(), session: ui.Session.new(size) }
 }
 
-test "the screen describes the beam" { expect screen_after("").contains("on 3 supports") }
+fn Explorer.of(length: beam.Length, parts: [beam.Part]) -> Explorer {
+  Explorer { ..Explorer(), app: App(Beam.of(length, 1000, parts)) }
+}
+
+// Types the keys, and returns the text that's then on the screen.
+fn Explorer.press(edit self, keys: Str) -> Text {
+  @session.send_keys(keys, uses_alt: false)
+  edit app = @app
+  @session.render((edit provider) => with ui.View = edit provider { show(edit app) }).text()
+}
+
+fn screen_after(keys: Str) -> Text {
+  var explorer = Explorer()
+  explorer.press(keys)
+}
+
+fn screen_of(length: beam.Length, parts: [beam.Part]) -> Text {
+  var explorer = Explorer.of(length, parts)
+  explorer.press("")
+}
+
+// Whether the screen has these words, however they're spaced or wrapped.
+fn says(shown: Str, words: Str) -> Bool { shown.words().list().join(" ").contains(words) }
+
+test "the first screen has two spans, with 3wL/8 and 5wL/4 under them" {
+  shown = screen_after("")
+  expect says(shown, "Beam 10 m EI 20000 kN·m² indeterminate, 1 redundant")
+  expect says(shown, "10 kN/m") and says(shown, "▲ ▲ ▲ ↑18.75 kN ↑62.5 kN ↑18.75 kN")
+}
+
+test "arrows give each reaction's direction" {
+  expect says(screen_of(4, [fixed(0), point(4, 10)]), "↑10 kN ↺ 40 kN·m")
+  expect says(screen_of(4, [fixed(4), point(0, 10)]), "↑10 kN ↻ 40 kN·m")
+  expect says(screen_of(6, [pin(0), pin(4), point(6, 10)]), "↓5 kN ↑15 kN")
+}
+
+test "a beam that isn't held is explained" {
+  expect says(screen_of(6, [point(1, 5)]), "can't hold this beam. It has no supports")
+  expect says(screen_of(6, [pin(3), point(1, 5)]), "tip it counterclockwise with 10 kN·m")
+  expect says(screen_of(6, [pin(1), spread(0, 6, 2)]), "tip it clockwise with 24 kN·m")
+  expect says(screen_of(6, [pin(3), spread(0, 6, 2)]), "the slightest nudge would tip it")
+}
+
+test "e goes through the examples and back to the first" {
+  expect says(screen_after("ee"), "Example: a cantilever")
+  expect says(screen_after("eeeeeeee"), "↑62.5 kN")
+}

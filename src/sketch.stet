@@ -1,0 +1,145 @@
+// The picture of the beam, with its loads above it and its supports and reactions below.
+import extra/tui { Frame, Style }
+import ./app { App }
+import ./beam { Amount, Part, Position }
+import ./drawing { Scale, faint, plain, selection, strong }
+import ./figures { given }
+import ./fraction { Fraction, exact }
+import ./solver { Reaction }
+
+const load_style = Style { color: :red }
+
+// `lanes` is the number of rows for labels on each side of the beam.
+pub fn height(lanes: Size) -> Int { 2 * lanes + 3 }
+
+// Returns false if there was no room for some of the labels.
+pub fn draw(edit frame: Frame, app: App, scale: Scale, top: Int, lanes: Size) -> Bool {
+  beam = app.current.beam
+  beam_row = top + lanes + 1
+  fill(edit frame, scale, 0, beam.length, beam_row, "━", strong)
+
+  // Point loads go over spread loads, and a selected load goes over others of its kind.
+  for index in (List.filled_by(beam.parts.size, i => i)).sorted_by(
+    i => (beam.parts[i] is not :spread(_), i == app.selected)
+  ) {
+    part = beam.parts[index]
+    style = if index == app.selected { highlighted(part) } else { style_of(part) }
+    fill(edit frame, scale, part.start(), part.end(), row_of(part, beam_row), glyph(part), style)
+  }
+
+  var above = List<Label>(), below = List<Label>()
+  for index, part in beam.parts {
+    is_selected = index == app.selected
+    label = Label {
+      text: caption(app, part),
+      column: (column_of(scale, part.start()) + column_of(scale, part.end())) / 2,
+      style: if is_selected { selection } else { style_of(part) },
+      is_selected,
+    }
+
+    if part is :support(_) { below.push(label) } else { above.push(label) }
+  }
+
+  loads_fit = put_labels(edit frame, above, List.filled_by(lanes, lane => beam_row - 2 - lane))
+  reactions_fit = put_labels(edit frame, below, List.filled_by(lanes, lane => beam_row + 2 + lane))
+  loads_fit and reactions_fit
+}
+
+fn column_of(scale: Scale, at: Position) -> Int { scale.column(exact(at).to_float()) }
+
+fn fill(
+  edit frame: Frame,
+  scale: Scale,
+  from: Position,
+  to: Position,
+  row: Int,
+  mark: Str,
+  style: Style,
+) {
+  for column in column_of(scale, from)..=column_of(scale, to) {
+    frame.put(column, row, mark, style)
+  }
+}
+
+fn row_of(part: Part, beam_row: Int) -> Int {
+  if part is :support(_) { beam_row + 1 } else { beam_row - 1 }
+}
+
+fn style_of(part: Part) -> Style {
+  if part is :support(_) { plain } else { load_style }
+}
+
+// In reverse video, a fixed support's block would vanish and a spread load would be a slab.
+fn highlighted(part: Part) -> Style { Style { ..selection, reverse: part is :point(_) } }
+
+fn glyph(part: Part) -> Str {
+  match part {
+    :support(support) => match support.hold {
+      :pinned => "▲"
+      :fixed => "█"
+    }
+    :point(load) => if load.force < 0 { "▲" } else { "▼" }
+    :spread(load) => if load.intensity < 0 { "↑" } else { "↓" }
+  }
+}
+
+fn caption(app: App, part: Part) -> Text {
+  match part {
+    :point(load) => "{given(Amount(load.force).abs())} kN"
+    :spread(load) => "{given(Amount(load.intensity).abs())} kN/m"
+    :support(support) => {
+      :held(results) = app.current.outcome else return "{support.hold}"
+      reaction = results.reactions.first_where(each => each.support == support)
+      reaction_text(reaction else panic("every support has a reaction"))
+    }
+  }
+}
+
+// Arrows give the directions, so these numbers have no signs.
+pub fn reaction_text(reaction: Reaction) -> Text {
+  force = "{directed(reaction.force, "↑", "↓")} kN"
+  match reaction.support.hold {
+    :pinned => force
+    :fixed => "{force} {directed(reaction.moment, "↺ ", "↻ ")} kN·m"
+  }
+}
+
+fn directed(value: Fraction, positive: Str, negative: Str) -> Text {
+  if value.sign() == 0 { return "0" }
+  "{if value.sign() > 0 { positive } else { negative }}{figures.rounded(value.abs())}"
+}
+
+data Label { text: Text, column: Int, style: Style, is_selected: Bool }
+
+// Puts each label on one of the rows, as nearly centered as it can be while it still covers its own
+// column and touches no other label. The selected one goes first. Returns whether they all fit.
+fn put_labels(edit frame: Frame, labels: [Label], rows: [Int]) -> Bool {
+  var taken = List<Spot>()
+  for label in labels.sorted_by(each => (not each.is_selected, each.column)) {
+    spot = free_spot(label, taken, rows, frame.columns) else continue
+    frame.put(spot.start, spot.row, label.text, label.style)
+    taken.push(spot)
+  }
+
+  taken.size == labels.size
+}
+
+data Spot { row: Int, start: Int, end: Int }
+
+fn free_spot(label: Label, taken: [Spot], rows: [Int], columns: Size) -> Spot? {
+  width = tui.display_width(label.text)
+  starts = List
+    .filled_by(width, offset => label.column - offset)
+    .filter(start => 0 <= start <= columns - width)
+    .sorted_by(start => (start + width / 2 - label.column).abs())
+  for row in rows {
+    for start in starts {
+      end = start + width
+      if taken.all(spot => spot.row != row or end < spot.start or spot.end < start) {
+        return Spot { row, start, end }
+      }
+    }
+  }
+
+  none
+}

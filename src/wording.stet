@@ -1,0 +1,39 @@
+// Sentences about a beam.
+import ./beam { Beam }
+import ./figures { given }
+import ./stability { Mechanism }
+
+// Statics has two equations for a beam's vertical forces and moments.
+pub fn determinacy(beam: Beam) -> Text {
+  unknowns = beam.supports().sum(support => match support.hold {
+    :pinned => 1
+    :fixed => 2
+  })
+
+  if unknowns < 2 { return "unstable" }
+  if unknowns == 2 { "determinate" } else { "indeterminate, {unknowns - 2} redundant" }
+}
+
+// Why the beam isn't held, and what would hold it, as paragraphs.
+pub fn explanation(beam: Beam, mechanism: Mechanism) -> List<Text> {
+  match mechanism {
+    :no_supports => [
+      "It has no supports, so nothing stops it from dropping or turning.",
+      "It needs two pinned supports or one fixed one. Press s to add a support at the cursor.",
+    ]
+    :lone_pin(at) => [
+      "Its only support is the pin at {given(at)} m, and a pin can't stop it from turning. {tipping(beam, at)}",
+      "Press s to add a second support at the cursor, or select the pin and press f to fix it.",
+    ]
+  }
+}
+
+fn tipping(beam: Beam, pivot: beam.Position) -> Text {
+  moment = stability.clockwise_moment(beam, pivot)
+  if moment.sign() == 0 {
+    return "It's balanced there for now, but the slightest nudge would tip it."
+  }
+
+  direction = if moment.sign() > 0 { "clockwise" } else { "counterclockwise" }
+  "The loads tip it {direction} with {figures.rounded(moment.abs())} kN·m."
+}
