@@ -114,3 +114,32 @@ pub fn Diagram.read(self, at: Fraction) -> Reading? {
   right = if @arcs.get(index + 1) is some(next) and next.from == at { next.value(at) } else { left }
   if left == right { :smooth(left) } else { :jump(left, right) }
 }
+
+// A copy of a diagram in floats, which is quick enough to sample for every dot on the screen.
+pub type Outline { arcs: List<RoughArc> }
+type RoughArc { from: F64, to: F64, rates: List<F64>, knots: List<F64> }
+
+pub fn Diagram.outline(self) -> Outline {
+  Outline {
+    arcs: @arcs.map(arc => RoughArc {
+      from: arc.from.to_float(),
+      to: arc.to.to_float(),
+      rates: arc.rates.map(rate => rate.to_float()),
+      knots: arc.knots.map(knot => knot.at.to_float()),
+    }),
+  }
+}
+
+// The lowest and highest values between two places, however narrow the spike that has them. Returns
+// none if that's all off the beam.
+pub fn Outline.extent(self, from: F64, to: F64) -> (F64, F64)? {
+  var values = List<F64>()
+  for arc in @arcs[@arcs.partition_point(each => each.to < from)..] {
+    if arc.from > to { break }
+    for knot in arc.knots {
+      values.push(roughly_integrated(arc.rates, knot.clamp(from, to) - arc.from))
+    }
+  }
+
+  (try values.min_by(value => value), try values.max_by(value => value))
+}

@@ -1,14 +1,17 @@
 // Lays out the main screen: a heading, the beam, and its results.
 import extra/tui { Frame, Run }
 import ./app { App }
+import ./diagram { Quantity }
 import ./drawing { Line, Scale, alarm, faint, flow, put_lines, strong }
 import ./figures { given }
 import ./fraction { exact }
+import ./plot
 import ./sketch
 import ./stability { Mechanism }
 import ./wording
 
 const min_columns = 50
+const min_plot_rows = 2
 
 pub fn draw(edit frame: Frame, app: App) {
   if frame.columns >= min_columns and try_draw(edit frame, app) { return }
@@ -30,7 +33,7 @@ fn try_draw(edit frame: Frame, app: App) -> Bool {
   _ = sketch.draw(edit frame, app, scale, sketch_top, lanes)
   top = sketch_top + sketch.height(lanes)
   match app.current.outcome {
-    :held(_) => top <= frame.rows
+    :held(_) => draw_diagrams(edit frame, app, scale, top)
     :falls(mechanism) => explain(edit frame, app, mechanism, top)
   }
 }
@@ -42,6 +45,47 @@ fn heading(app: App, columns: Size) -> List<Line> {
       Run { text: "Beam {given(beam.length)} m", style: strong },
       Run { text: "EI {given(beam.stiffness)} kN·m²" },
       Run { text: wording.determinacy(beam), style: faint },
+    ],
+    columns,
+  )
+}
+
+// Returns false if there's no room for them.
+fn draw_diagrams(edit frame: Frame, app: App, scale: Scale, top: Int) -> Bool {
+  titles = Quantity.all.map(quantity => title(app, quantity, frame.columns))
+  room = frame.rows - top - titles.sum(lines => lines.size)
+  if room < min_plot_rows * titles.size { return false }
+
+  var row = top
+  for quantity in Quantity.all {
+    rows = plot_rows(quantity, room)
+    row = put_lines(edit frame, row, titles[Int(quantity)])
+    plot.draw(edit frame, app, quantity, scale, row, rows)
+    row += rows
+  }
+
+  true
+}
+
+// Shear tends to go as far below its axis as above, which suits an odd number of rows.
+fn plot_rows(quantity: Quantity, room: Int) -> Int {
+  third = room / 3
+  shear = if third % 2 == 0 and third > min_plot_rows { third - 1 } else { third }
+  match quantity {
+    :shear => shear
+    :moment => (room - shear).ceil_div(2)
+    :deflection => (room - shear) / 2
+  }
+}
+
+fn title(app: App, quantity: Quantity, columns: Size) -> List<Line> {
+  diagram = app.current.diagram(quantity) else panic("only a held beam has titles")
+  name = "{quantity.title} {quantity.symbol} {quantity.unit}, {quantity.convention}"
+  flow(
+    [
+      Run { text: name.pad_end(26), style: tui.Style { ..plot.style_of(quantity), bold: true } },
+      Run { text: "max {wording.peak(diagram.highest)}" },
+      Run { text: "min {wording.peak(diagram.lowest)}" },
     ],
     columns,
   )

@@ -54,3 +54,25 @@ test "e goes through the examples and back to the first" {
   expect says(screen_after("ee"), "Example: a cantilever")
   expect says(screen_after("eeeeeeee"), "↑62.5 kN")
 }
+
+test "the peaks, units and signs are the same at every size" {
+  var explorer = Explorer()
+  for size in [(80, 24), (50, 30), (81, 25), (133, 47), (400, 120)] {
+    explorer.session.resize(size)
+    shown = explorer.press("")
+    expect says(shown, "Shear V kN, left side up + max +31.25 at 5 m min -31.25 at 5 m")
+    expect says(shown, "Moment M kN·m, sagging + max +17.578 at 1.875 m min -31.25 at 5 m")
+    expect says(shown, "Deflection δ mm, up + max 0 at 0 m min -1.693 at 2.108 m")
+  }
+}
+
+test "a terminal that's too small shows no numbers" {
+  var explorer = Explorer(each((49, 40), (80, 12), (1, 1), (0, 0)))
+  shown = explorer.press("")
+  expect not shown.contains("kN") and (shown.size < 10 or says(shown, "Make the terminal larger"))
+}
+
+test "a beam that isn't held has no diagrams or reactions" {
+  shown = screen_of(6, [pin(3), point(1, 5)])
+  expect not shown.contains("Moment") and not shown.contains("↑")
+}

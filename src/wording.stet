@@ -1,5 +1,6 @@
 // Sentences about a beam.
 import ./beam { Beam }
+import ./diagram { Point }
 import ./figures { given }
 import ./stability { Mechanism }
 
@@ -12,6 +13,10 @@ pub fn determinacy(beam: Beam) -> Text {
 
   if unknowns < 2 { return "unstable" }
   if unknowns == 2 { "determinate" } else { "indeterminate, {unknowns - 2} redundant" }
+}
+
+pub fn peak(point: Point) -> Text {
+  "{figures.signed(point.value)} at {figures.rounded(point.at)} m"
 }
 
 // Why the beam isn't held, and what would hold it, as paragraphs.
