@@ -115,6 +115,11 @@ pub fn Diagram.read(self, at: Fraction) -> Reading? {
   if left == right { :smooth(left) } else { :jump(left, right) }
 }
 
+// The ends of its pieces and the places where it turns, from left to right.
+pub fn Diagram.landmarks(self) -> List<Fraction> {
+  @arcs.flat_map(arc => arc.knots.map(knot => knot.at))
+}
+
 // A copy of a diagram in floats, which is quick enough to sample for every dot on the screen.
 pub type Outline { arcs: List<RoughArc> }
 type RoughArc { from: F64, to: F64, rates: List<F64>, knots: List<F64> }

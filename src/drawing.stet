@@ -4,6 +4,7 @@ import extra/tui { Frame, Run, Style }
 pub const plain = Style {}
 pub const strong = Style { bold: true }
 pub const faint = Style { dim: true }
+pub const cursor = Style { color: :blue, bold: true }
 pub const alarm = Style { color: :red, bold: true }
 pub const selection = Style { color: :yellow, bold: true, reverse: true }
 

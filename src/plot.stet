@@ -75,6 +75,10 @@ pub fn draw(edit frame: Frame, app: App, quantity: Quantity, scale: Scale, top: 
     frame.put(column, top + axis.row, "─", faint)
   }
 
+  for row in top..top + rows {
+    frame.put(scale.column(app.cursor.to_float()), row, "│", drawing.cursor)
+  }
+
   put_dots(edit frame, top, curve_dots(diagram, quantity, scale, axis), style_of(quantity))
 }
 

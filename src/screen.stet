@@ -45,6 +45,7 @@ fn heading(app: App, columns: Size) -> List<Line> {
       Run { text: "Beam {given(beam.length)} m", style: strong },
       Run { text: "EI {given(beam.stiffness)} kN·m²" },
       Run { text: wording.determinacy(beam), style: faint },
+      Run { text: "step {given(app.step.distance)} m", style: faint },
     ],
     columns,
   )
@@ -53,7 +54,8 @@ fn heading(app: App, columns: Size) -> List<Line> {
 // Returns false if there's no room for them.
 fn draw_diagrams(edit frame: Frame, app: App, scale: Scale, top: Int) -> Bool {
   titles = Quantity.all.map(quantity => title(app, quantity, frame.columns))
-  room = frame.rows - top - titles.sum(lines => lines.size)
+  readings = readout(app, frame.columns)
+  room = frame.rows - top - titles.sum(lines => lines.size) - readings.size
   if room < min_plot_rows * titles.size { return false }
 
   var row = top
@@ -64,6 +66,7 @@ fn draw_diagrams(edit frame: Frame, app: App, scale: Scale, top: Int) -> Bool {
     row += rows
   }
 
+  _ = put_lines(edit frame, row, readings)
   true
 }
 
@@ -89,6 +92,22 @@ fn title(app: App, quantity: Quantity, columns: Size) -> List<Line> {
     ],
     columns,
   )
+}
+
+fn readout(app: App, columns: Size) -> List<Line> {
+  var phrases: List<Run> = [
+    Run { text: "Cursor {figures.rounded(app.cursor)} m", style: drawing.cursor },
+  ]
+  for quantity in Quantity.all {
+    reading =
+      app.current.diagram(quantity)?.read(app.cursor) else panic("the cursor is on a held beam")
+    phrases.push(Run {
+      text: "{quantity.symbol} {wording.reading(reading)} {quantity.unit}",
+      style: plot.style_of(quantity),
+    })
+  }
+
+  flow(phrases, columns)
 }
 
 fn explain(edit frame: Frame, app: App, mechanism: Mechanism, top: Int) -> Bool {

@@ -17,6 +17,7 @@ pub fn draw(edit frame: Frame, app: App, scale: Scale, top: Int, lanes: Size) ->
   beam = app.current.beam
   beam_row = top + lanes + 1
   fill(edit frame, scale, 0, beam.length, beam_row, "━", strong)
+  frame.put(scale.column(app.cursor.to_float()), beam_row, "╋", drawing.cursor)
 
   // Point loads go over spread loads, and a selected load goes over others of its kind.
   for index in (List.filled_by(beam.parts.size, i => i)).sorted_by(

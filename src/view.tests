@@ -76,3 +76,22 @@ test "a beam that isn't held has no diagrams or reactions" {
   shown = screen_of(6, [pin(3), point(1, 5)])
   expect not shown.contains("Moment") and not shown.contains("↑")
 }
+
+test "the cursor reads all three diagrams" {
+  expect says(screen_after(""), "Cursor 2.5 m V -6.25 kN M +15.625 kN·m δ -1.628 mm")
+  expect says(screen_after("....."), "Cursor 3 m V -11.25 kN M +11.25 kN·m")
+  expect says(screen_after("g,"), "Cursor 2.49 m") and says(screen_after("gg."), "Cursor 2.501 m")
+}
+
+test "the cursor stops at the ends, and on a shorter beam" {
+  expect says(screen_after("ggg,,,,"), "Cursor 0 m V +18.75 kN M 0 kN·m δ 0 mm")
+  expect says(screen_after("ggg........."), "Cursor 10 m V -18.75 kN")
+  expect says(screen_after("ggg.........ee"), "Cursor 4 m")
+}
+
+test "the cursor jumps to peaks and supports" {
+  expect says(screen_after("<"), "Cursor 2.108 m") and says(screen_after("<"), "δ -1.693 mm")
+  expect says(screen_after("<<"), "Cursor 1.875 m V 0 kN M +17.578 kN·m")
+  expect says(screen_after(">"), "Cursor 5 m V -31.25 → +31.25 kN M -31.25 kN·m δ 0 mm")
+  expect says(screen_after(">>>>>"), "Cursor 10 m")
+}

@@ -1,6 +1,6 @@
 // Sentences about a beam.
 import ./beam { Beam }
-import ./diagram { Point }
+import ./diagram { Point, Reading }
 import ./figures { given }
 import ./stability { Mechanism }
 
@@ -17,6 +17,14 @@ pub fn determinacy(beam: Beam) -> Text {
 
 pub fn peak(point: Point) -> Text {
   "{figures.signed(point.value)} at {figures.rounded(point.at)} m"
+}
+
+// At a jump, the value on the left comes first.
+pub fn reading(found: Reading) -> Text {
+  match found {
+    :smooth(value) => figures.signed(value)
+    :jump(left, right) => "{figures.signed(left)} → {figures.signed(right)}"
+  }
 }
 
 // Why the beam isn't held, and what would hold it, as paragraphs.
