@@ -35,11 +35,27 @@ pub fn Part.end(self) -> Position {
   }
 }
 
+pub fn Part.width(self) -> Amount { @end() - @start() }
+
+pub fn Part.moved_to(self, start: Position) -> Part {
+  require start + @width() <= largest
+  claim result.start() == start and result.width() == @width()
+
+  match self {
+    :support(support) => :support(Support { ..support, at: start })
+    :point(load) => :point(PointLoad { ..load, at: start })
+    :spread(load) => spread(start, start + @width(), load.intensity)
+  }
+}
+
 fn Part.clashes_with(self, other: Part) -> Bool {
   self is :support(first) and other is :support(second) and first.at == second.at
 }
 
-pub type Refusal = off_the_beam | support_in_the_way
+pub table Refusal    | message: Str {
+  off_the_beam       | "That would go past the end of the beam."
+  support_in_the_way | "There's already a support there."
+}
 
 pub type Beam {
   pub readonly length: Length,

@@ -33,7 +33,8 @@ pub fn draw(edit frame: Frame, app: App, scale: Scale, top: Int, lanes: Size) ->
     is_selected = index == app.selected
     label = Label {
       text: caption(app, part),
-      column: (column_of(scale, part.start()) + column_of(scale, part.end())) / 2,
+      first: column_of(scale, part.start()),
+      last: column_of(scale, part.end()),
       style: if is_selected { selection } else { style_of(part) },
       is_selected,
     }
@@ -110,13 +111,17 @@ fn directed(value: Fraction, positive: Str, negative: Str) -> Text {
   "{if value.sign() > 0 { positive } else { negative }}{figures.rounded(value.abs())}"
 }
 
-data Label { text: Text, column: Int, style: Style, is_selected: Bool }
+// `first` and `last` are the columns of the part that it describes.
+data Label { text: Text, first: Int, last: Int, style: Style, is_selected: Bool }
 
-// Puts each label on one of the rows, as nearly centered as it can be while it still covers its own
-// column and touches no other label. The selected one goes first. Returns whether they all fit.
+// Puts each label on one of the rows, as nearly centered as it can be while it still overlaps its
+// part's columns and touches no other label. The selected one goes first, and then those with the
+// least choice. Returns whether they all fit.
 fn put_labels(edit frame: Frame, labels: [Label], rows: [Int]) -> Bool {
   var taken = List<Spot>()
-  for label in labels.sorted_by(each => (not each.is_selected, each.column)) {
+  for label in labels.sorted_by(
+    each => (not each.is_selected, each.last - each.first, each.first)
+  ) {
     spot = free_spot(label, taken, rows, frame.columns) else continue
     frame.put(spot.start, spot.row, label.text, label.style)
     taken.push(spot)
@@ -130,9 +135,9 @@ data Spot { row: Int, start: Int, end: Int }
 fn free_spot(label: Label, taken: [Spot], rows: [Int], columns: Size) -> Spot? {
   width = tui.display_width(label.text)
   starts = List
-    .filled_by(width, offset => label.column - offset)
+    .filled_by(label.last - label.first + width, offset => label.last - offset)
     .filter(start => 0 <= start <= columns - width)
-    .sorted_by(start => (start + width / 2 - label.column).abs())
+    .sorted_by(start => (start + width / 2 - (label.first + label.last) / 2).abs())
   for row in rows {
     for start in starts {
       end = start + width

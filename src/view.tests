@@ -1,6 +1,13 @@
 // A Session runs the view with no terminal.
 import ./beam { Beam, fixed, pin, point, spread }
 
+const left = "\x1b[D"
+const right = "\x1b[C"
+const up = "\x1b[A"
+const down = "\x1b[B"
+const shift_left = "\x1b[1;2D"
+const shift_tab = "\x1b[Z"
+
 type Explorer { app: App, session: ui.Session }
 
 fn Explorer.new(size: (Int, Int) = (80, 24)) -> Explorer {
@@ -94,4 +101,54 @@ test "the cursor jumps to peaks and supports" {
   expect says(screen_after("<<"), "Cursor 1.875 m V 0 kN M +17.578 kN·m")
   expect says(screen_after(">"), "Cursor 5 m V -31.25 → +31.25 kN M -31.25 kN·m δ 0 mm")
   expect says(screen_after(">>>>>"), "Cursor 10 m")
+}
+
+test "a spread load's label moves aside for a point load's" {
+  expect says(screen_of(10, [pin(0), pin(10), spread(0, 10, 15), point(5, 150)]), "15 kN/m 150 kN")
+}
+
+test "an arrow moves the middle support, and the moment follows" {
+  // By the three-moment equation, M = -w (a³ + b³) / 8 (a + b).
+  expect says(screen_after(left), "min -31.288 at 4.9 m")
+  expect says(screen_after(shift_left), "min -35 at 4 m")
+  expect says(screen_after(right), "Selected: pinned support at 5.1 m")
+}
+
+test "a support hops over another, but can't share the end with one" {
+  var explorer = Explorer.of(10, [pin(5), pin(5.1), pin(5.2), pin(10)])
+  expect says(explorer.press(right), "support at 5.3 m")
+  expect says(explorer.press("ggg{right.repeat(5)}"), "There's already a support there.")
+  expect explorer.app.selected_part() == pin(9.3)
+}
+
+test "Tab goes along the beam and round again" {
+  expect says(screen_after("\t"), "Selected: spread load of 10 kN/m down from 0 to 10 m")
+  expect says(screen_after("\t\t\t"), "Selected: pinned support at 0 m")
+  expect says(screen_after(shift_tab), "Selected: pinned support at 0 m")
+}
+
+test "a point load is added at the cursor, and can be resized until it pushes up" {
+  expect says(screen_after("p{up}{up}{right}"), "point load of 12 kN down at 2.6 m")
+  expect says(screen_after("p{down.repeat(13)}"), "point load of 3 kN up at 2.5 m")
+  var explorer = Explorer.of(1, [point(0, beam.largest)])
+  expect says(explorer.press(up), "the largest load")
+}
+
+test "a spread load slides, widens and narrows within the beam" {
+  expect says(screen_after("w{up}]]{left}"), "spread load of 11 kN/m down from 2.4 to 4.6 m")
+  expect says(screen_after("wggg{right.repeat(6)}]"), "from 7 to 10 m")
+  expect says(screen_after("wggg[["), "as narrow as this step allows")
+  expect says(screen_after("\t{right}"), "It's at the end of the beam.")
+}
+
+test "a lone pin is explained until it's fixed or given a partner" {
+  lone_pin = "xx"
+  expect says(screen_after("xxx"), "can't hold this beam")
+  expect says(screen_after(lone_pin), "Its only support is the pin at 10 m")
+  expect says(screen_after("{lone_pin}f"), "↑100 kN ↻ 500 kN·m")
+  expect says(screen_after("{lone_pin}s"), "↑66.667 kN ↑33.333 kN")
+}
+
+test "keys do no harm on a bare beam" {
+  expect says(screen_after("xxxxx\t{left}{up}]f<>g"), "The beam is bare.")
 }

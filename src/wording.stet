@@ -1,5 +1,5 @@
 // Sentences about a beam.
-import ./beam { Beam }
+import ./beam { Beam, Part }
 import ./diagram { Point, Reading }
 import ./figures { given }
 import ./stability { Mechanism }
@@ -13,6 +13,18 @@ pub fn determinacy(beam: Beam) -> Text {
 
   if unknowns < 2 { return "unstable" }
   if unknowns == 2 { "determinate" } else { "indeterminate, {unknowns - 2} redundant" }
+}
+
+pub fn part(described: Part) -> Text {
+  match described {
+    :support(support) => "{support.hold} support at {given(support.at)} m"
+    :point(load) => "point load of {downward(load.force, "kN")} at {given(load.at)} m"
+    :spread(load) => "spread load of {downward(load.intensity, "kN/m")} from {given(load.from)} to {given(load.to)} m"
+  }
+}
+
+fn downward(amount: beam.Amount, unit: Str) -> Text {
+  "{given(amount.abs())} {unit} {if amount < 0 { "up" } else { "down" }}"
 }
 
 pub fn peak(point: Point) -> Text {
