@@ -18,6 +18,8 @@ pub table Direction | sign: Int {
   right             | 1
 }
 
+type Version { beam: Beam, selected: Size }
+
 pub type App {
   pub readonly current: Frozen<Study>,
   // A position in the beam's parts. It's 0 if there are none.
@@ -28,6 +30,9 @@ pub type App {
   // What the last key did, if that needs saying.
   pub notice: Text = "",
   example: Example? = none,
+  // The whole App is copied for each key, so these share their contents.
+  past: List<Frozen<Version>> = [],
+  undone: List<Frozen<Version>> = [],
 }
 
 pub fn App.new(take beam: Beam) -> App {
@@ -40,10 +45,35 @@ pub fn App.with_first_example() -> App {
 
 pub fn App.say(edit self, notice: Str) { @notice = notice }
 
-fn App.change(edit self, take beam: Beam, selected: Size) {
+fn App.set_beam(edit self, take beam: Beam, selected: Size) {
   if exact(beam.length).is_below(@cursor) { @cursor = exact(beam.length) }
   @current = Frozen.of(Study(beam))
   @selected = selected
+}
+
+fn App.version(self) -> Frozen<Version> {
+  Frozen.of(Version { beam: @current.beam, selected: @selected })
+}
+
+fn App.change(edit self, take beam: Beam, selected: Size) {
+  if beam != @current.beam {
+    @past.push(@version())
+    @undone.clear()
+  }
+
+  @set_beam(beam, selected)
+}
+
+pub fn App.undo(edit self) {
+  version = @past.pop() else return @say("There's nothing to undo.")
+  @undone.push(@version())
+  @set_beam(version.beam, version.selected)
+}
+
+pub fn App.redo(edit self) {
+  version = @undone.pop() else return @say("There's nothing to redo.")
+  @past.push(@version())
+  @set_beam(version.beam, version.selected)
 }
 
 // Makes a change to a copy of the beam, and keeps it unless it's refused.

@@ -57,6 +57,8 @@ fn handle_key(edit app: App, event: tui.Event) -> Bool {
     :key(:char('<'), :plain) => app.jump_cursor(:left)
     :key(:char('>'), :plain) => app.jump_cursor(:right)
     :key(:char('g'), :plain) => app.next_step()
+    :key(:char('u'), :plain) => app.undo()
+    :key(:char('r'), :plain) => app.redo()
     :key(:char('e'), :plain) => app.next_example()
     :key(:char('q'), :plain) => ui.quit()
     else => return false

@@ -152,3 +152,13 @@ test "a lone pin is explained until it's fixed or given a partner" {
 test "keys do no harm on a bare beam" {
   expect says(screen_after("xxxxx\t{left}{up}]f<>g"), "The beam is bare.")
 }
+
+test "undo and redo retrace the changes, and a new change ends the redo" {
+  expect screen_after("{left}pxeuuuu") == screen_after("")
+  expect screen_after("{left}puurr") == screen_after("{left}p")
+  expect says(screen_after("pusr"), "nothing to redo")
+}
+
+test "a refused change leaves nothing to undo" {
+  expect says(screen_after(">su"), "nothing to undo")
+}
