@@ -22,6 +22,8 @@ type Version { beam: Beam, selected: Size }
 
 pub type App {
   pub readonly current: Frozen<Study>,
+  // The arrangement that's kept for comparison. Its supports always hold it.
+  pub readonly earlier: Frozen<Study>? = none,
   // A position in the beam's parts. It's 0 if there are none.
   pub readonly selected: Size = 0,
   // It can rest between millimeters, so that it can read a peak exactly.
@@ -88,6 +90,17 @@ pub fn App.next_example(edit self) {
   @change(example.beam(), 0)
   @example = example
   @say("Example: {example.title}")
+}
+
+// Keeps the beam as it is now for comparison, or drops the one that's kept.
+pub fn App.toggle_comparison(edit self) {
+  if @earlier.take() is not none { return @say("The comparison is gone.") }
+  if @current.outcome is :falls(_) {
+    return @say("Only a beam that's held can be kept for comparison.")
+  }
+
+  @earlier = @current
+  @say("Kept. This arrangement stays as a faint line until you press c again.")
 }
 
 pub fn App.next_step(edit self) { @step = Step.all[(Int(@step) + 1) % Step.all.size] }

@@ -65,12 +65,18 @@ fn curve_dots(diagram: Diagram, quantity: Quantity, scale: Scale, axis: Axis) ->
 }
 
 pub fn draw(edit frame: Frame, app: App, quantity: Quantity, scale: Scale, top: Int, rows: Int) {
-  diagram = app.current.diagram(quantity) else panic("only a held beam is plotted")
-  axis = Axis.fitting(
-    min(diagram.lowest.value.to_float(), 0),
-    max(diagram.highest.value.to_float(), 0),
-    rows,
-  )
+  // Both curves share one axis. The current one comes last, to be drawn on top.
+  var curves = List<(read Diagram, Style)>()
+  if app.earlier?.diagram(quantity) is some(diagram) { curves.push((diagram, faint)) }
+  if app.current.diagram(quantity) is some(diagram) { curves.push((diagram, style_of(quantity))) }
+
+  var low = 0.0, high = 0.0
+  for (diagram, _) in curves {
+    low = min(low, diagram.lowest.value.to_float())
+    high = max(high, diagram.highest.value.to_float())
+  }
+
+  axis = Axis.fitting(low, high, rows)
   for column in scale.column(0)..=scale.column(scale.length) {
     frame.put(column, top + axis.row, "─", faint)
   }
@@ -79,7 +85,9 @@ pub fn draw(edit frame: Frame, app: App, quantity: Quantity, scale: Scale, top: 
     frame.put(scale.column(app.cursor.to_float()), row, "│", drawing.cursor)
   }
 
-  put_dots(edit frame, top, curve_dots(diagram, quantity, scale, axis), style_of(quantity))
+  for (diagram, style) in curves {
+    put_dots(edit frame, top, curve_dots(diagram, quantity, scale, axis), style)
+  }
 }
 
 fn put_dots(edit frame: Frame, top: Int, cells: [List<u8>], style: Style) {

@@ -22,3 +22,15 @@ test "a spike that's far narrower than a dot is drawn at full height" {
 test "a beam with no loads is a flat line" {
   expect plotted(each(Quantity.all), [pin(0), pin(10)]).count(line => has_dots(line)) == 1
 }
+
+test "the comparison is faint, and to the same scale" {
+  var app = App(Beam.of(10, 1000, [point(5, 20), pin(0), pin(10)])), frame = Frame.new((22, 8))
+  app.toggle_comparison()
+  app.resize(-10)
+  draw(edit frame, app, :moment, Scale { length: 10, columns: 22 }, 0, 8)
+
+  // Half the load reaches half as far from the axis, which is on the last row.
+  rows = frame.runs()
+  expect rows.find_where(runs => runs.any(run => has_dots(run.text) and run.style == faint)) == 0
+  expect rows.find_where(runs => runs.any(run => has_dots(run.text) and run.style != faint)) == 3
+}

@@ -1,17 +1,20 @@
 // Lays out the main screen: a heading, the beam, and its results.
-import extra/tui { Frame, Run }
+import extra/tui { Frame, Run, Style }
 import ./app { App }
 import ./diagram { Quantity }
-import ./drawing { Line, Scale, alarm, faint, flow, put_lines, strong }
+import ./drawing { Line, Scale, alarm, faint, flow, plain, put_lines, strong }
 import ./figures { given }
-import ./fraction { exact }
+import ./fraction { Fraction, exact }
 import ./plot
 import ./sketch
 import ./stability { Mechanism }
+import ./study { Study }
 import ./wording
 
 const min_columns = 50
 const min_plot_rows = 2
+const ample_plot_rows = 4
+const name_width = 26
 
 pub fn draw(edit frame: Frame, app: App) {
   if frame.columns >= min_columns and try_draw(edit frame, app) { return }
@@ -27,7 +30,8 @@ pub fn draw(edit frame: Frame, app: App) {
 
 // Returns false if the frame is too short.
 fn try_draw(edit frame: Frame, app: App) -> Bool {
-  scale = Scale { length: exact(app.current.beam.length).to_float(), columns: frame.columns }
+  length = max(app.current.beam.length, app.earlier?.beam.length else 0)
+  scale = Scale { length: exact(length).to_float(), columns: frame.columns }
   lanes = if frame.rows < 28 { 1 } else if frame.rows < 44 { 2 } else { 3 }
   sketch_top = put_lines(edit frame, 0, heading(app, frame.columns))
   _ = sketch.draw(edit frame, app, scale, sketch_top, lanes)
@@ -53,9 +57,15 @@ fn heading(app: App, columns: Size) -> List<Line> {
 
 // Returns false if there's no room for them.
 fn draw_diagrams(edit frame: Frame, app: App, scale: Scale, top: Int) -> Bool {
-  titles = Quantity.all.map(quantity => title(app, quantity, frame.columns))
   readings = readout(app, frame.columns)
-  room = frame.rows - top - titles.sum(lines => lines.size) - readings.size
+  space = frame.rows - top - readings.size
+
+  // The earlier peaks are left out if they'd squeeze the plots.
+  full = Quantity.all.map(quantity => title(app, quantity, frame.columns, shows_earlier: true))
+  brief = Quantity.all.map(quantity => title(app, quantity, frame.columns, shows_earlier: false))
+  has_room = height(full) == height(brief) or space - height(full) >= ample_plot_rows * full.size
+  titles = if has_room { full } else { brief }
+  room = space - height(titles)
   if room < min_plot_rows * titles.size { return false }
 
   var row = top
@@ -81,33 +91,57 @@ fn plot_rows(quantity: Quantity, room: Int) -> Int {
   }
 }
 
-fn title(app: App, quantity: Quantity, columns: Size) -> List<Line> {
-  diagram = app.current.diagram(quantity) else panic("only a held beam has titles")
-  name = "{quantity.title} {quantity.symbol} {quantity.unit}, {quantity.convention}"
-  flow(
-    [
-      Run { text: name.pad_end(26), style: tui.Style { ..plot.style_of(quantity), bold: true } },
-      Run { text: "max {wording.peak(diagram.highest)}" },
-      Run { text: "min {wording.peak(diagram.lowest)}" },
-    ],
-    columns,
-  )
+fn height(titles: [List<Line>]) -> Int { titles.sum(lines => lines.size) }
+
+fn title(app: App, quantity: Quantity, columns: Size, shows_earlier: Bool) -> List<Line> {
+  name = Run {
+    text: wording.heading(quantity).pad_end(name_width),
+    style: Style { ..plot.style_of(quantity), bold: true },
+  }
+
+  now = [name] + peaks(app.current, quantity, plain)
+  earlier = app.earlier else return flow(now, columns)
+  if not shows_earlier { return flow(now, columns) }
+
+  before = peaks(earlier, quantity, faint)
+  side_by_side = flow(now + [Run { text: "was", style: faint }] + before, columns)
+  if side_by_side.size == 1 { return side_by_side }
+  flow(now, columns)
+    + flow([Run { text: "was".pad_start(name_width), style: faint }] + before, columns)
 }
 
-fn readout(app: App, columns: Size) -> List<Line> {
-  var phrases: List<Run> = [
-    Run { text: "Cursor {figures.rounded(app.cursor)} m", style: drawing.cursor },
+fn peaks(study: Study, quantity: Quantity, style: Style) -> List<Run> {
+  diagram = study.diagram(quantity) else panic("only a held beam has peaks")
+  [
+    Run { text: "max {wording.peak(diagram.highest)}", style },
+    Run { text: "min {wording.peak(diagram.lowest)}", style },
   ]
+}
+
+// The values at the cursor, and under them the earlier arrangement's.
+fn readout(app: App, columns: Size) -> List<Line> {
+  place = "Cursor {figures.rounded(app.cursor)} m"
+  now = flow(
+    [Run { text: place, style: drawing.cursor }] + values(app.current, app.cursor),
+    columns,
+  )
+  earlier = app.earlier else return now
+
+  was = [Run { text: "was".pad_start(place.size) }] + values(earlier, app.cursor)
+  now + flow(was.map(run => Run { ..run, style: faint }), columns)
+}
+
+fn values(study: Study, at: Fraction) -> List<Run> {
+  var phrases = List<Run>()
   for quantity in Quantity.all {
-    reading =
-      app.current.diagram(quantity)?.read(app.cursor) else panic("the cursor is on a held beam")
+    reading = study.diagram(quantity)?.read(at) else return [Run { text: "past the end" }]
     phrases.push(Run {
       text: "{quantity.symbol} {wording.reading(reading)} {quantity.unit}",
       style: plot.style_of(quantity),
     })
   }
 
-  flow(phrases, columns)
+  phrases
 }
 
 fn explain(edit frame: Frame, app: App, mechanism: Mechanism, top: Int) -> Bool {

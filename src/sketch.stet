@@ -1,7 +1,7 @@
 // The picture of the beam, with its loads above it and its supports and reactions below.
 import extra/tui { Frame, Style }
 import ./app { App }
-import ./beam { Amount, Part, Position }
+import ./beam { Amount, Beam, Part, Position }
 import ./drawing { Scale, faint, plain, selection, strong }
 import ./figures { given }
 import ./fraction { Fraction, exact }
@@ -16,13 +16,13 @@ pub fn height(lanes: Size) -> Int { 2 * lanes + 3 }
 pub fn draw(edit frame: Frame, app: App, scale: Scale, top: Int, lanes: Size) -> Bool {
   beam = app.current.beam
   beam_row = top + lanes + 1
+  if app.earlier is some(earlier) { draw_earlier(edit frame, earlier.beam, scale, beam_row) }
   fill(edit frame, scale, 0, beam.length, beam_row, "━", strong)
   frame.put(scale.column(app.cursor.to_float()), beam_row, "╋", drawing.cursor)
 
   // Point loads go over spread loads, and a selected load goes over others of its kind.
-  for index in (List.filled_by(beam.parts.size, i => i)).sorted_by(
-    i => (beam.parts[i] is not :spread(_), i == app.selected)
-  ) {
+  indexes = List.filled_by(beam.parts.size, index => index)
+  for index in indexes.sorted_by(i => (beam.parts[i] is not :spread(_), i == app.selected)) {
     part = beam.parts[index]
     style = if index == app.selected { highlighted(part) } else { style_of(part) }
     fill(edit frame, scale, part.start(), part.end(), row_of(part, beam_row), glyph(part), style)
@@ -45,6 +45,21 @@ pub fn draw(edit frame: Frame, app: App, scale: Scale, top: Int, lanes: Size) ->
   loads_fit = put_labels(edit frame, above, List.filled_by(lanes, lane => beam_row - 2 - lane))
   reactions_fit = put_labels(edit frame, below, List.filled_by(lanes, lane => beam_row + 2 + lane))
   loads_fit and reactions_fit
+}
+
+fn draw_earlier(edit frame: Frame, beam: Beam, scale: Scale, beam_row: Int) {
+  fill(edit frame, scale, 0, beam.length, beam_row, "┄", faint)
+  for part in beam.parts.sorted_by(each => each is not :spread(_)) {
+    fill(
+      edit frame,
+      scale,
+      part.start(),
+      part.end(),
+      row_of(part, beam_row),
+      hollow_glyph(part),
+      faint,
+    )
+  }
 }
 
 fn column_of(scale: Scale, at: Position) -> Int { scale.column(exact(at).to_float()) }
@@ -82,6 +97,17 @@ fn glyph(part: Part) -> Str {
     }
     :point(load) => if load.force < 0 { "▲" } else { "▼" }
     :spread(load) => if load.intensity < 0 { "↑" } else { "↓" }
+  }
+}
+
+fn hollow_glyph(part: Part) -> Str {
+  match part {
+    :support(support) => match support.hold {
+      :pinned => "△"
+      :fixed => "░"
+    }
+    :point(load) => if load.force < 0 { "△" } else { "▽" }
+    :spread(_) => "·"
   }
 }
 

@@ -28,7 +28,7 @@ fn key_hints(app: App) -> Text {
     none => ""
   }
 
-  "{for_selection},. cursor  p w s add  q quit"
+  "{for_selection},. cursor  p w s add  c compare  q quit"
 }
 
 // Shift makes an arrow go ten times as far.
@@ -57,6 +57,7 @@ fn handle_key(edit app: App, event: tui.Event) -> Bool {
     :key(:char('<'), :plain) => app.jump_cursor(:left)
     :key(:char('>'), :plain) => app.jump_cursor(:right)
     :key(:char('g'), :plain) => app.next_step()
+    :key(:char('c'), :plain) => app.toggle_comparison()
     :key(:char('u'), :plain) => app.undo()
     :key(:char('r'), :plain) => app.redo()
     :key(:char('e'), :plain) => app.next_example()

@@ -162,3 +162,21 @@ test "undo and redo retrace the changes, and a new change ends the redo" {
 test "a refused change leaves nothing to undo" {
   expect says(screen_after(">su"), "nothing to undo")
 }
+
+test "the comparison keeps its supports and its values while the beam changes" {
+  var explorer = Explorer((100, 40))
+  shown = explorer.press("c{shift_left}")
+  expect says(shown, "▲ ▲ △ ▲")
+  expect says(shown, "min -35 at 4 m was max +17.578 at 1.875 m min -31.25 at 5 m")
+  expect says(shown, "was V -6.25 kN M +15.625 kN·m δ -1.628 mm")
+  expect not explorer.press("c").contains("was")
+}
+
+test "the comparison can be longer or shorter than the beam" {
+  expect says(screen_after("ce"), "━┄")
+  expect says(screen_after("eece>>>>>"), "was past the end")
+}
+
+test "a beam that isn't held can't be kept for comparison" {
+  expect says(screen_after("xxc"), "Only a beam that's held")
+}

@@ -1,6 +1,6 @@
 // Sentences about a beam.
 import ./beam { Beam, Part }
-import ./diagram { Point, Reading }
+import ./diagram { Point, Quantity, Reading }
 import ./figures { given }
 import ./stability { Mechanism }
 
@@ -25,6 +25,10 @@ pub fn part(described: Part) -> Text {
 
 fn downward(amount: beam.Amount, unit: Str) -> Text {
   "{given(amount.abs())} {unit} {if amount < 0 { "up" } else { "down" }}"
+}
+
+pub fn heading(quantity: Quantity) -> Text {
+  "{quantity.title} {quantity.symbol} {quantity.unit}, {quantity.convention}"
 }
 
 pub fn peak(point: Point) -> Text {
