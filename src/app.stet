@@ -57,7 +57,7 @@ fn App.version(self) -> Frozen<Version> {
   Frozen.of(Version { beam: @current.beam, selected: @selected })
 }
 
-fn App.change(edit self, take beam: Beam, selected: Size) {
+pub fn App.change(edit self, take beam: Beam, selected: Size) {
   if beam != @current.beam {
     @past.push(@version())
     @undone.clear()
@@ -106,13 +106,19 @@ pub fn App.toggle_comparison(edit self) {
 pub fn App.next_step(edit self) { @step = Step.all[(Int(@step) + 1) % Step.all.size] }
 
 // The cursor's place, to the nearest millimeter.
-fn App.cursor_position(self) -> Position {
+pub fn App.cursor_position(self) -> Position {
   Amount.units(@cursor.shifted(3).rounded().to_int() else panic("the cursor is on the beam"))
+}
+
+pub fn App.put_cursor(edit self, at: Position) {
+  require at <= @current.beam.length
+
+  @cursor = exact(at)
 }
 
 // `steps` is negative to go left. The cursor stops at the ends.
 pub fn App.move_cursor(edit self, steps: Int) {
-  @cursor = exact((@cursor_position() + @step.distance * steps).clamp(0, @current.beam.length))
+  @put_cursor((@cursor_position() + @step.distance * steps).clamp(0, @current.beam.length))
 }
 
 // Goes to the next end, support, edge of a load, turn of the moment or peak of the deflection.

@@ -53,7 +53,7 @@ fn Part.clashes_with(self, other: Part) -> Bool {
 }
 
 pub table Refusal    | message: Str {
-  off_the_beam       | "That would go past the end of the beam."
+  off_the_beam       | "That would leave something past the end of the beam."
   support_in_the_way | "There's already a support there."
 }
 
@@ -106,6 +106,26 @@ pub fn Beam.remove(edit self, index: Size) {
   claim @parts == (old @parts)[..index] + (old @parts)[index + 1..]
 
   _ = @parts.remove(index)
+}
+
+// Whatever reaches the right end stays attached to it, and everything else stays where it is.
+pub fn Beam.resized(self, length: Length, stiffness: Stiffness) -> Beam {
+  claim if succeeds {
+    result.length == length and result.stiffness == stiffness and result.parts.size == @parts.size
+  }
+
+  var resized = Beam(length, stiffness)
+  for part in @parts {
+    resized.add(if part.end() == @length { part.ending_at(length) } else { part })
+  }
+
+  resized
+}
+
+fn Part.ending_at(self, end: Position) -> Part {
+  :spread(load) = self else return @moved_to(end)
+  if load.from >= end { fail Refusal.off_the_beam }
+  spread(load.from, end, load.intensity)
 }
 
 // The supports from left to right.

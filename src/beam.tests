@@ -19,3 +19,11 @@ test "supports are listed from left to right" {
   beam = Beam.of(10, 1000, [pin(7), point(1, 1), fixed(0), pin(3)])
   expect beam.supports().map(support => Part.support(support)) == [fixed(0), pin(3), pin(7)]
 }
+
+test "what's at the right end follows it, and nothing else moves or is dropped" {
+  beam = Beam.of(10, 1000, [pin(4), pin(10), spread(2, 10, 1), point(5, 1)])
+  expect beam.resized(12, 1).parts == [pin(4), pin(12), spread(2, 12, 1), point(5, 1)]
+  expect beam.resized(5, 1).parts == [pin(4), pin(5), spread(2, 5, 1), point(5, 1)]
+  expect beam.resized(each(4.999, 1), 1) fails :off_the_beam
+  expect beam.resized(4, 1) fails :support_in_the_way
+}

@@ -7,7 +7,7 @@ import screen_io { ScreenIo }
 import terminal
 import extra/term_ui as ui
 import ./app { App }
-import ./view
+import ./view { Explorer }
 
 // Explores the reactions, shear, bending moment and deflection of a beam.
 data Options is cli.Cli {}
@@ -16,10 +16,10 @@ data Options is cli.Cli {}
 const time_to_stop = 5s
 
 // Takes over the terminal, runs the view until it ends, and then puts the terminal back.
-fn run_on_screen(edit app: App) -> ui.Ending {
+fn run_on_screen(edit explorer: Explorer) -> ui.Ending {
   (ending, received) = terminal.full_screen(time_to_stop, screen => with ScreenIo = screen.io() {
-    ui.run(edit app, (edit draft, edit provider) => with ui.View = edit provider {
-      view.show(edit draft)
+    ui.run(edit explorer, (edit draft, edit provider) => with ui.View = edit provider {
+      draft.show()
     })
   })
 
@@ -30,8 +30,8 @@ fn run_on_screen(edit app: App) -> ui.Ending {
 
 fn main() -> u8 {
   _ = cli.read<Options>("beam") catch e { return cli.report(e) }
-  var app = App.with_first_example()
-  ending = run_on_screen(edit app) catch e {
+  var explorer = Explorer(App.with_first_example())
+  ending = run_on_screen(edit explorer) catch e {
     return io.report(1, "beam: can't use the terminal: {e}")
   }
 

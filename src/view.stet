@@ -2,16 +2,64 @@
 import extra/term_ui as ui
 import extra/tui
 import ./app { App }
+import ./beam
 import ./drawing
+import ./figures
+import ./form { Form }
 import ./screen
 import ./wording
 
+pub type Explorer { pub app: App, mode: Mode = :exploring }
+
+type Mode = exploring | typing(Form)
+
+pub fn Explorer.new(take app: App) -> Explorer { Explorer { app } }
+
 // This runs again after every key, so change the state only inside a handler.
-pub fn show(edit app: App) {
-  ui.canvas((edit frame) => screen.draw(edit frame, app))
-  status_line(app)
-  ui.label(" {key_hints(app)}", style: drawing.faint)
-  ui.intercept_keys(event => handle_key(edit app, event))
+pub fn Explorer.show(edit self) {
+  ui.canvas((edit frame) => screen.draw(edit frame, @app))
+  match edit @mode {
+    :exploring => {
+      status_line(@app)
+      ui.label(" {key_hints(@app)}", style: drawing.faint)
+      ui.intercept_keys(event => @handle_key(event))
+    }
+    :typing(open) => if show_form(edit open, edit @app) { @mode = :exploring }
+  }
+}
+
+// It takes the last two rows, so the diagrams stay in view. Returns true once it's finished.
+fn show_form(edit open: Form, edit app: App) -> Bool {
+  var is_submitted = false
+  ui.row(gap: 1, padding: (1, 0), () => {
+    for edit field in open.fields {
+      ui.label("{field.label}:", style: drawing.strong)
+      if ui.text_input(field.label, edit field.typed, placeholder: figures.given(field.current)) {
+        is_submitted = true
+      }
+    }
+  })
+
+  if app.notice.is_empty() {
+    ui.label(" Enter apply  Tab next  Esc cancel  A blank keeps its value.", style: drawing.faint)
+  } else {
+    ui.label(" {app.notice}", style: drawing.alarm)
+  }
+
+  is_canceled = ui.is_pressed(:escape)
+  if not is_submitted and not is_canceled { return false }
+  app.notice.clear()
+  if is_canceled { return true }
+  open.apply(edit app) catch e {
+    match e {
+      form.Mistake(mistake) => app.say(mistake.message)
+      beam.Refusal(refusal) => app.say(refusal.message)
+    }
+
+    return false
+  }
+
+  true
 }
 
 fn status_line(app: App) {
@@ -37,7 +85,8 @@ fn steps(mods: tui.Mods) -> Int {
 }
 
 // Returns false if the key means nothing here.
-fn handle_key(edit app: App, event: tui.Event) -> Bool {
+fn Explorer.handle_key(edit self, event: tui.Event) -> Bool {
+  edit app = @app
   app.notice.clear()
   match event {
     :key(:left, mods) => app.slide(-steps(mods))
@@ -60,6 +109,11 @@ fn handle_key(edit app: App, event: tui.Event) -> Bool {
     :key(:char('c'), :plain) => app.toggle_comparison()
     :key(:char('u'), :plain) => app.undo()
     :key(:char('r'), :plain) => app.redo()
+    :key(:enter, :plain) => if app.selected_part() is some(part) {
+      @mode = :typing(Form.for_part(part))
+    }
+    :key(:char('b'), :plain) => @mode = :typing(Form.for_beam(app))
+    :key(:char('@'), :plain) => @mode = :typing(Form.for_cursor(app))
     :key(:char('e'), :plain) => app.next_example()
     :key(:char('q'), :plain) => ui.quit()
     else => return false

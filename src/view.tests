@@ -8,31 +8,31 @@ const down = "\x1b[B"
 const shift_left = "\x1b[1;2D"
 const shift_tab = "\x1b[Z"
 
-type Explorer { app: App, session: ui.Session }
+type User { explorer: Explorer, session: ui.Session }
 
-fn Explorer.new(size: (Int, Int) = (80, 24)) -> Explorer {
-  Explorer { app: App.with_first_example(), session: ui.Session.new(size) }
+fn User.new(size: (Int, Int) = (80, 24)) -> User {
+  User { explorer: Explorer(App.with_first_example()), session: ui.Session.new(size) }
 }
 
-fn Explorer.of(length: beam.Length, parts: [beam.Part]) -> Explorer {
-  Explorer { ..Explorer(), app: App(Beam.of(length, 1000, parts)) }
+fn User.of(length: beam.Length, parts: [beam.Part]) -> User {
+  User { ..User(), explorer: Explorer(App(Beam.of(length, 1000, parts))) }
 }
 
 // Types the keys, and returns the text that's then on the screen.
-fn Explorer.press(edit self, keys: Str) -> Text {
+fn User.press(edit self, keys: Str) -> Text {
   @session.send_keys(keys, uses_alt: false)
-  edit app = @app
-  @session.render((edit provider) => with ui.View = edit provider { show(edit app) }).text()
+  edit explorer = @explorer
+  @session.render((edit provider) => with ui.View = edit provider { explorer.show() }).text()
 }
 
 fn screen_after(keys: Str) -> Text {
-  var explorer = Explorer()
-  explorer.press(keys)
+  var user = User()
+  user.press(keys)
 }
 
 fn screen_of(length: beam.Length, parts: [beam.Part]) -> Text {
-  var explorer = Explorer.of(length, parts)
-  explorer.press("")
+  var user = User.of(length, parts)
+  user.press("")
 }
 
 // Whether the screen has these words, however they're spaced or wrapped.
@@ -63,10 +63,10 @@ test "e goes through the examples and back to the first" {
 }
 
 test "the peaks, units and signs are the same at every size" {
-  var explorer = Explorer()
+  var user = User()
   for size in [(80, 24), (50, 30), (81, 25), (133, 47), (400, 120)] {
-    explorer.session.resize(size)
-    shown = explorer.press("")
+    user.session.resize(size)
+    shown = user.press("")
     expect says(shown, "Shear V kN, left side up + max +31.25 at 5 m min -31.25 at 5 m")
     expect says(shown, "Moment M kN·m, sagging + max +17.578 at 1.875 m min -31.25 at 5 m")
     expect says(shown, "Deflection δ mm, up + max 0 at 0 m min -1.693 at 2.108 m")
@@ -74,8 +74,8 @@ test "the peaks, units and signs are the same at every size" {
 }
 
 test "a terminal that's too small shows no numbers" {
-  var explorer = Explorer(each((49, 40), (80, 12), (1, 1), (0, 0)))
-  shown = explorer.press("")
+  var user = User(each((49, 40), (80, 12), (1, 1), (0, 0)))
+  shown = user.press("")
   expect not shown.contains("kN") and (shown.size < 10 or says(shown, "Make the terminal larger"))
 }
 
@@ -115,10 +115,10 @@ test "an arrow moves the middle support, and the moment follows" {
 }
 
 test "a support hops over another, but can't share the end with one" {
-  var explorer = Explorer.of(10, [pin(5), pin(5.1), pin(5.2), pin(10)])
-  expect says(explorer.press(right), "support at 5.3 m")
-  expect says(explorer.press("ggg{right.repeat(5)}"), "There's already a support there.")
-  expect explorer.app.selected_part() == pin(9.3)
+  var user = User.of(10, [pin(5), pin(5.1), pin(5.2), pin(10)])
+  expect says(user.press(right), "support at 5.3 m")
+  expect says(user.press("ggg{right.repeat(5)}"), "There's already a support there.")
+  expect user.explorer.app.selected_part() == pin(9.3)
 }
 
 test "Tab goes along the beam and round again" {
@@ -130,8 +130,8 @@ test "Tab goes along the beam and round again" {
 test "a point load is added at the cursor, and can be resized until it pushes up" {
   expect says(screen_after("p{up}{up}{right}"), "point load of 12 kN down at 2.6 m")
   expect says(screen_after("p{down.repeat(13)}"), "point load of 3 kN up at 2.5 m")
-  var explorer = Explorer.of(1, [point(0, beam.largest)])
-  expect says(explorer.press(up), "the largest load")
+  var user = User.of(1, [point(0, beam.largest)])
+  expect says(user.press(up), "the largest load")
 }
 
 test "a spread load slides, widens and narrows within the beam" {
@@ -164,12 +164,12 @@ test "a refused change leaves nothing to undo" {
 }
 
 test "the comparison keeps its supports and its values while the beam changes" {
-  var explorer = Explorer((100, 40))
-  shown = explorer.press("c{shift_left}")
+  var user = User((100, 40))
+  shown = user.press("c{shift_left}")
   expect says(shown, "▲ ▲ △ ▲")
   expect says(shown, "min -35 at 4 m was max +17.578 at 1.875 m min -31.25 at 5 m")
   expect says(shown, "was V -6.25 kN M +15.625 kN·m δ -1.628 mm")
-  expect not explorer.press("c").contains("was")
+  expect not user.press("c").contains("was")
 }
 
 test "the comparison can be longer or shorter than the beam" {
@@ -179,4 +179,35 @@ test "the comparison can be longer or shorter than the beam" {
 
 test "a beam that isn't held can't be kept for comparison" {
   expect says(screen_after("xxc"), "Only a beam that's held")
+}
+
+test "Enter takes exact numbers for the selection, and a blank keeps its value" {
+  expect says(screen_after("\r3.125\r"), "Selected: pinned support at 3.125 m")
+  expect says(screen_after("p\r\t-7.5\r"), "point load of 7.5 kN up at 2.5 m")
+  expect says(screen_after("w\r1\t9\t2\r"), "spread load of 2 kN/m down from 1 to 9 m")
+  expect says(screen_after("@7.777\r"), "Cursor 7.777 m")
+}
+
+test "b sets the length and the stiffness" {
+  expect says(screen_after("b\t10000\r"), "min -3.385 at 2.108 m")
+  expect says(screen_after("b12\r\t"), "from 0 to 12 m")
+}
+
+test "a mistake is explained, and changes nothing" {
+  (keys, message) = each(
+    ("\r10.5\r", "At m: give 0 to 10, with up to 3 decimals."),
+    ("\r1.0005\r", "At m: give 0 to 10"),
+    ("\rquit\r", "At m: give 0 to 10"),
+    ("\r10\r", "There's already a support there."),
+    ("\t\r6\t6\r", "has to end to the right of its start"),
+    ("\t\r1\t\t1e30\r", "kN/m down: give -1000000000 to 1000000000"),
+    ("b0\r", "Length m: give 0.001 to"),
+    ("b12\t-5\r", "EI kN·m²: give 0.001 to"),
+    ("b4\r", "something past the end"),
+    ("@-1\r", "Cursor at m: give 0 to 10"),
+  )
+  var user = User()
+  expect says(user.press(keys), message)
+  expect says(user.press("\x1b"), "Selected:")
+  expect user.explorer.app.current.beam == User().explorer.app.current.beam
 }

@@ -1,0 +1,92 @@
+// Typing exact numbers for a part, the beam or the cursor.
+import ./app { App }
+import ./beam { Amount, Length, Part, Position, Stiffness, Weight, largest }
+import ./figures
+
+// A field that's left blank keeps its current value.
+pub data Field { label: Text, current: Amount, typed: Text = "" }
+
+type Subject = part(Part) | whole_beam | cursor
+
+pub type Form { subject: Subject, pub fields: List<Field> }
+
+pub data Mistake { message: Text }
+
+pub fn Form.for_part(part: Part) -> Form {
+  fields: List<Field> = match part {
+    :support(support) => [Field { label: "At m", current: support.at }]
+    :point(load) => [
+      Field { label: "At m", current: load.at },
+      Field { label: "kN down", current: load.force },
+    ]
+    :spread(load) => [
+      Field { label: "From m", current: load.from },
+      Field { label: "To m", current: load.to },
+      Field { label: "kN/m down", current: load.intensity },
+    ]
+  }
+
+  Form { subject: :part(part), fields }
+}
+
+pub fn Form.for_beam(app: App) -> Form {
+  Form {
+    subject: :whole_beam,
+    fields: [
+      Field { label: "Length m", current: app.current.beam.length },
+      Field { label: "EI kN·m²", current: app.current.beam.stiffness },
+    ],
+  }
+}
+
+pub fn Form.for_cursor(app: App) -> Form {
+  Form {
+    subject: :cursor,
+    fields: [Field { label: "Cursor at m", current: app.cursor_position() }],
+  }
+}
+
+// If it fails, with a Mistake or the beam's Refusal, nothing changes.
+pub fn Form.apply(self, edit app: App) {
+  match @subject {
+    :part(part) => {
+      var changed = copy app.current.beam
+      changed.replace(app.selected, @typed_part(part, changed.length))
+      app.change(changed, app.selected)
+    }
+    :whole_beam => {
+      length: Length = @fields[0].between(0.001, largest)
+      stiffness: Stiffness = @fields[1].between(0.001, largest)
+      app.change(app.current.beam.resized(length, stiffness), app.selected)
+    }
+    :cursor => app.put_cursor(@fields[0].position(app.current.beam.length))
+  }
+}
+
+fn Form.typed_part(self, part: Part, length: Length) -> Part {
+  at = @fields[0].position(length)
+  match part {
+    :support(support) => :support(beam.Support { ..support, at })
+    :point(_) => beam.point(at, @fields[1].weight())
+    :spread(_) => {
+      to = @fields[1].position(length)
+      if to <= at {
+        fail Mistake { message: "A spread load has to end to the right of its start." }
+      }
+
+      beam.spread(at, to, @fields[2].weight())
+    }
+  }
+}
+
+fn Field.position(self, length: Length) -> Position { @between(0, length) }
+
+fn Field.weight(self) -> Weight { @between(-largest, largest) }
+
+fn Field.between(self, low: Amount, high: Amount) -> Amount {
+  number = if @typed.is_blank() { @current } else { Amount.read(@typed.trim()) }
+  if number is some(value) and low <= value <= high { return value }
+  fail Mistake {
+    message: "{@label}: give {figures.given(low)} to {figures.given(high)}, with up to 3 decimals.",
+  }
+}
