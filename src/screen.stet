@@ -34,7 +34,7 @@ fn try_draw(edit frame: Frame, app: App) -> Bool {
   scale = Scale { length: exact(length).to_float(), columns: frame.columns }
   lanes = if frame.rows < 28 { 1 } else if frame.rows < 44 { 2 } else { 3 }
   sketch_top = put_lines(edit frame, 0, heading(app, frame.columns))
-  _ = sketch.draw(edit frame, app, scale, sketch_top, lanes)
+  sketch.draw(edit frame, app, scale, sketch_top, lanes)
   top = sketch_top + sketch.height(lanes)
   match app.current.outcome {
     :held(_) => draw_diagrams(edit frame, app, scale, top)

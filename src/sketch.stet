@@ -4,16 +4,15 @@ import ./app { App }
 import ./beam { Amount, Beam, Part, Position }
 import ./drawing { Scale, faint, plain, selection, strong }
 import ./figures { given }
-import ./fraction { Fraction, exact }
-import ./solver { Reaction }
+import ./fraction { exact }
+import ./wording
 
 const load_style = Style { color: :red }
 
 // `lanes` is the number of rows for labels on each side of the beam.
 pub fn height(lanes: Size) -> Int { 2 * lanes + 3 }
 
-// Returns false if there was no room for some of the labels.
-pub fn draw(edit frame: Frame, app: App, scale: Scale, top: Int, lanes: Size) -> Bool {
+pub fn draw(edit frame: Frame, app: App, scale: Scale, top: Int, lanes: Size) {
   beam = app.current.beam
   beam_row = top + lanes + 1
   if app.earlier is some(earlier) { draw_earlier(edit frame, earlier.beam, scale, beam_row) }
@@ -42,9 +41,8 @@ pub fn draw(edit frame: Frame, app: App, scale: Scale, top: Int, lanes: Size) ->
     if part is :support(_) { below.push(label) } else { above.push(label) }
   }
 
-  loads_fit = put_labels(edit frame, above, List.filled_by(lanes, lane => beam_row - 2 - lane))
-  reactions_fit = put_labels(edit frame, below, List.filled_by(lanes, lane => beam_row + 2 + lane))
-  loads_fit and reactions_fit
+  put_labels(edit frame, above, List.filled_by(lanes, lane => beam_row - 2 - lane))
+  put_labels(edit frame, below, List.filled_by(lanes, lane => beam_row + 2 + lane))
 }
 
 fn draw_earlier(edit frame: Frame, beam: Beam, scale: Scale, beam_row: Int) {
@@ -118,23 +116,9 @@ fn caption(app: App, part: Part) -> Text {
     :support(support) => {
       :held(results) = app.current.outcome else return "{support.hold}"
       reaction = results.reactions.first_where(each => each.support == support)
-      reaction_text(reaction else panic("every support has a reaction"))
+      wording.reaction(reaction else panic("every support has a reaction"))
     }
   }
-}
-
-// Arrows give the directions, so these numbers have no signs.
-pub fn reaction_text(reaction: Reaction) -> Text {
-  force = "{directed(reaction.force, "↑", "↓")} kN"
-  match reaction.support.hold {
-    :pinned => force
-    :fixed => "{force} {directed(reaction.moment, "↺ ", "↻ ")} kN·m"
-  }
-}
-
-fn directed(value: Fraction, positive: Str, negative: Str) -> Text {
-  if value.sign() == 0 { return "0" }
-  "{if value.sign() > 0 { positive } else { negative }}{figures.rounded(value.abs())}"
 }
 
 // `first` and `last` are the columns of the part that it describes.
@@ -142,8 +126,8 @@ data Label { text: Text, first: Int, last: Int, style: Style, is_selected: Bool 
 
 // Puts each label on one of the rows, as nearly centered as it can be while it still overlaps its
 // part's columns and touches no other label. The selected one goes first, and then those with the
-// least choice. Returns whether they all fit.
-fn put_labels(edit frame: Frame, labels: [Label], rows: [Int]) -> Bool {
+// least choice. One that has no room is left out, and the results page still lists it.
+fn put_labels(edit frame: Frame, labels: [Label], rows: [Int]) {
   var taken = List<Spot>()
   for label in labels.sorted_by(
     each => (not each.is_selected, each.last - each.first, each.first)
@@ -152,8 +136,6 @@ fn put_labels(edit frame: Frame, labels: [Label], rows: [Int]) -> Bool {
     frame.put(spot.start, spot.row, label.text, label.style)
     taken.push(spot)
   }
-
-  taken.size == labels.size
 }
 
 data Spot { row: Int, start: Int, end: Int }

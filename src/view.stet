@@ -6,26 +6,44 @@ import ./beam
 import ./drawing
 import ./figures
 import ./form { Form }
+import ./pages
 import ./screen
 import ./wording
 
 pub type Explorer { pub app: App, mode: Mode = :exploring }
 
-type Mode = exploring | typing(Form)
+type Mode = exploring | typing(Form) | help | results
 
 pub fn Explorer.new(take app: App) -> Explorer { Explorer { app } }
 
 // This runs again after every key, so change the state only inside a handler.
 pub fn Explorer.show(edit self) {
-  ui.canvas((edit frame) => screen.draw(edit frame, @app))
   match edit @mode {
     :exploring => {
+      main_screen(@app)
       status_line(@app)
-      ui.label(" {key_hints(@app)}", style: drawing.faint)
+      key_hints(@app)
       ui.intercept_keys(event => @handle_key(event))
     }
-    :typing(open) => if show_form(edit open, edit @app) { @mode = :exploring }
+    :typing(open) => {
+      main_screen(@app)
+      if show_form(edit open, edit @app) { @mode = :exploring }
+    }
+    :help => {
+      pages.help()
+      if is_closing_page() { @mode = :exploring }
+    }
+    :results => {
+      pages.results(@app)
+      if is_closing_page() { @mode = :exploring }
+    }
   }
+}
+
+fn main_screen(app: App) { ui.canvas((edit frame) => screen.draw(edit frame, app)) }
+
+fn is_closing_page() -> Bool {
+  ui.is_pressed(:escape) or ['?', 't', 'q'].any(key => ui.is_pressed(:char(key)))
 }
 
 // It takes the last two rows, so the diagrams stay in view. Returns true once it's finished.
@@ -68,15 +86,25 @@ fn status_line(app: App) {
   ui.label(" Selected: {wording.part(part)}", style: tui.Style { color: drawing.selection.color })
 }
 
-fn key_hints(app: App) -> Text {
-  for_selection = match app.selected_part() {
-    some(:support(_)) => "←→ slide  f fix/pin  Tab next  "
-    some(:point(_)) => "←→ slide  ↑↓ size  Tab next  "
-    some(:spread(_)) => "←→↑↓[] adjust  Tab next  "
-    none => ""
+// As many as fit, with the most useful first.
+fn key_hints(app: App) {
+  for_selection: List<Str> = match app.selected_part() {
+    some(:support(_)) => ["←→ slide", "f fix/pin"]
+    some(:point(_)) => ["←→ slide", "↑↓ size"]
+    some(:spread(_)) => ["←→ slide", "↑↓ size", "[] width"]
+    none => []
   }
 
-  "{for_selection},. cursor  p w s add  c compare  q quit"
+  others: List<Str> = [
+    "Tab select", ",. cursor", "p w s add", "c compare", "q quit", "x remove", "t table",
+    "e examples",
+  ]
+  hints =
+    (["? help"] + for_selection + others).map(hint => tui.Run { text: hint, style: drawing.faint })
+  ui.canvas(
+    height: :fixed(1),
+    (edit frame) => frame.put_row(0, 0, drawing.flow(hints, frame.columns)[0]),
+  )
 }
 
 // Shift makes an arrow go ten times as far.
@@ -115,6 +143,8 @@ fn Explorer.handle_key(edit self, event: tui.Event) -> Bool {
     :key(:char('b'), :plain) => @mode = :typing(Form.for_beam(app))
     :key(:char('@'), :plain) => @mode = :typing(Form.for_cursor(app))
     :key(:char('e'), :plain) => app.next_example()
+    :key(:char('t'), :plain) => @mode = :results
+    :key(:char('?'), :plain) => @mode = :help
     :key(:char('q'), :plain) => ui.quit()
     else => return false
   }

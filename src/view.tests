@@ -211,3 +211,21 @@ test "a mistake is explained, and changes nothing" {
   expect says(user.press("\x1b"), "Selected:")
   expect user.explorer.app.current.beam == User().explorer.app.current.beam
 }
+
+test "? explains the keys and the signs, and q only closes it" {
+  var user = User()
+  shown = user.press("?")
+  expect says(shown, "narrow or widen a spread load") and says(shown, "no weight of its own")
+  expect user.press("q") == screen_after("") and not user.session.has_quit()
+}
+
+test "t lists the reactions that are too crowded to label, and the comparison's" {
+  var user = User.of(10, [pin(0), pin(0.001), pin(0.002), point(0.001, 7)])
+  shown = user.press("cxt")
+  expect says(shown, "pinned support at 0.001 m: ↑7 kN")
+    and says(shown, "pinned support at 0 m: 0 kN")
+  expect says(
+    screen_after("t"),
+    "Moment M kN·m, sagging +: max +17.578 at 1.875 m, min -31.25 at 5 m",
+  )
+}

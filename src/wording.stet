@@ -2,6 +2,8 @@
 import ./beam { Beam, Part }
 import ./diagram { Point, Quantity, Reading }
 import ./figures { given }
+import ./fraction { Fraction }
+import ./solver { Reaction }
 import ./stability { Mechanism }
 
 // Statics has two equations for a beam's vertical forces and moments.
@@ -25,6 +27,20 @@ pub fn part(described: Part) -> Text {
 
 fn downward(amount: beam.Amount, unit: Str) -> Text {
   "{given(amount.abs())} {unit} {if amount < 0 { "up" } else { "down" }}"
+}
+
+// Arrows give the directions, so these numbers have no signs.
+pub fn reaction(found: Reaction) -> Text {
+  force = "{directed(found.force, "↑", "↓")} kN"
+  match found.support.hold {
+    :pinned => force
+    :fixed => "{force} {directed(found.moment, "↺ ", "↻ ")} kN·m"
+  }
+}
+
+fn directed(value: Fraction, positive: Str, negative: Str) -> Text {
+  if value.sign() == 0 { return "0" }
+  "{if value.sign() > 0 { positive } else { negative }}{figures.rounded(value.abs())}"
 }
 
 pub fn heading(quantity: Quantity) -> Text {
