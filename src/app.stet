@@ -32,13 +32,19 @@ pub type App {
   // What the last key did, if that needs saying.
   pub notice: Text = "",
   example: Example? = none,
+  // The beam as it was last opened or saved.
+  saved: Frozen<Beam>,
   // The whole App is copied for each key, so these share their contents.
   past: List<Frozen<Version>> = [],
   undone: List<Frozen<Version>> = [],
 }
 
 pub fn App.new(take beam: Beam) -> App {
-  App { cursor: exact(beam.length.div(4, :down)), current: Frozen.of(Study(beam)) }
+  App {
+    cursor: exact(beam.length.div(4, :down)),
+    saved: Frozen.of(beam),
+    current: Frozen.of(Study(beam)),
+  }
 }
 
 pub fn App.with_first_example() -> App {
@@ -83,6 +89,12 @@ fn App.try_change(edit self, selected: Size, change: fn(edit Beam) fails Refusal
   var changed = copy @current.beam
   change(edit changed) catch refusal { return @say(refusal.message) }
   @change(changed, selected)
+}
+
+pub fn App.mark_saved(edit self) { @saved = Frozen.of(@current.beam) }
+
+pub fn App.has_unsaved_work(self) -> Bool {
+  @current.beam != @saved.value and Example.all.all(example => example.beam() != @current.beam)
 }
 
 pub fn App.next_example(edit self) {

@@ -1,4 +1,5 @@
 // A beam with its supports and loads, and the changes that can be made to it.
+import json { Json }
 
 // Every number that describes a beam is exact to three places, and at most this large.
 pub const largest = 1_000_000_000
@@ -65,9 +66,12 @@ pub type Beam {
   // Everything is on the beam.
   claim every part in @parts { part.start() <= part.end() <= @length }
   // No two supports stand in one place.
+  // allow(slow-guard): a beam has tens of parts, and solving it costs far more than this test.
   claim every i in 0..@parts.size {
     every j in 0..i { not @parts[i].clashes_with(@parts[j]) }
   }
+
+pub Beam is Json { is_saved = true }
 
 pub fn Beam.new(length: Length, stiffness: Stiffness) -> Beam { Beam { length, stiffness } }
 

@@ -1,4 +1,4 @@
-// beam
+// beam [FILE]
 //
 // Explores a continuous beam on the whole terminal.
 import cli
@@ -7,19 +7,37 @@ import screen_io { ScreenIo }
 import terminal
 import extra/term_ui as ui
 import ./app { App }
+import ./setup_file
 import ./view { Explorer }
 
-// Explores the reactions, shear, bending moment and deflection of a beam.
-data Options is cli.Cli {}
+// Explores the reactions, shear, bending moment and deflection of a beam. Press ? for the keys.
+data Options {
+  file: cli.File?,  // the setup to open if it exists, and to save when S is pressed (beam.json)
+}
+
+Options is cli.Cli { file as "FILE" }
 
 // How long the program has to finish after a signal such as SIGTERM.
 const time_to_stop = 5s
 
+fn open(path: Path) -> App {
+  beam = setup_file.load(path) else return App.with_first_example()
+  var app = App(beam)
+  app.say("Opened {path.display()}")
+  app
+}
+
+fn save(edit app: App, path: Path) {
+  setup_file.save(path, app.current.beam) catch e { return app.say("Not saved: {e}") }
+  app.mark_saved()
+  app.say("Saved in {path.display()}")
+}
+
 // Takes over the terminal, runs the view until it ends, and then puts the terminal back.
-fn run_on_screen(edit explorer: Explorer) -> ui.Ending {
+fn run_on_screen(edit explorer: Explorer, path: Path) -> ui.Ending {
   (ending, received) = terminal.full_screen(time_to_stop, screen => with ScreenIo = screen.io() {
     ui.run(edit explorer, (edit draft, edit provider) => with ui.View = edit provider {
-      draft.show()
+      draft.show((edit app) => save(edit app, path))
     })
   })
 
@@ -29,9 +47,14 @@ fn run_on_screen(edit explorer: Explorer) -> ui.Ending {
 }
 
 fn main() -> u8 {
-  _ = cli.read<Options>("beam") catch e { return cli.report(e) }
-  var explorer = Explorer(App.with_first_example())
-  ending = run_on_screen(edit explorer) catch e {
+  options = cli.read<Options>("beam") catch e { return cli.report(e) }
+  path: Path = if options.file is some(file) { file.path() } else { "beam.json" }
+  app = open(path) catch e {
+    return io.report(1, "beam: can't open {path.display()}: {e}")
+  }
+
+  var explorer = Explorer(app)
+  ending = run_on_screen(edit explorer, path) catch e {
     return io.report(1, "beam: can't use the terminal: {e}")
   }
 

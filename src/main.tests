@@ -1,9 +1,11 @@
 // These tests run the real main on a fake terminal. Time is simulated, so waiting takes no time.
 import sockets { FakeSignals }
-import system { FakeEnv, FakeLog, FakeStdin, FakeStdout }
+import system { FakeDisk, FakeEnv, FakeLog, FakeStdin, FakeStdout }
 import unix { FakeTerminal }
+import ./beam { Beam, fixed, pin, point, spread }
 
 with Env = FakeEnv.new(),
+  Fs, Disk = FakeDisk.new(),
   Log = FakeLog.new(),
   Signals = FakeSignals.new(),
   Stdin = FakeStdin { input: [], stays_open: true },
@@ -34,4 +36,53 @@ test "the terminal is put back after SIGTERM" {
 test "it says so if there's no terminal" {
   Terminal.attached = false
   expect main() == 1 and Log.lines.any(line => line.contains("can't use the terminal"))
+}
+
+test "a setup is saved, and the next run carries on from it" {
+  run_as_written()
+  Stdin.after(1s, "fp\r1.234\t-0.001\rSq")
+  expect main() == 0
+  Stdin.after(1s, "\tSq")
+  expect main() == 0 and Stdout.out.contains("Opened")
+  expect setup_file.load("beam.json")
+    == Beam.of(10, 20_000, [fixed(5), pin(0), pin(10), spread(0, 10, 10), point(1.234, -0.001)])
+}
+
+test "any beam reads back from its file" (beam: Beam) {
+  run_as_written()
+  setup_file.save("beam.json", beam)
+  expect setup_file.load("beam.json") == beam
+}
+
+test "nothing is saved without being asked" {
+  run_as_written()
+  Stdin.after(1s, "pqq")
+  expect main() == 0 and not Fs.files.has("beam.json")
+}
+
+test "a save that fails says so, and the work still counts as unsaved" {
+  run_as_written()
+  Fs.free_bytes = 0
+  Stdin.after(1s, "pS")
+  Stdin.after(2s, "q")
+  Stdin.after(3s, "\x03")
+  expect main() == 130 and Stdout.out.contains("Not saved")
+}
+
+test "a file that isn't a sound beam is refused and left alone" {
+  run_as_written()
+  start = `{"length":5,"stiffness":1,"parts":[`
+  support = `{"support":{"at":1,"hold":"pinned"}}`
+  text = each<Text>(
+    "shopping list",
+    `{"length":0,"stiffness":1}`,
+    `{"length":5,"stiffness":1,"part":[]}`,
+    start + `{"point":{"at":6,"force":1}}]}`,
+    start + `{"spread":{"from":2,"to":2,"intensity":1}}]}`,
+    start + support + "," + support + "]}",
+  )
+  Fs.files["beam.json"] = copy text.bytes
+  Stdin.after(1s, "Sq")
+  expect main() == 1 and Fs.files["beam.json"] == text.bytes
+  expect Log.lines.any(line => line.contains("can't open"))
 }

@@ -20,11 +20,14 @@ const keys: List<(Text, Text)> = [
   ("c", "keep this arrangement as a faint comparison, or drop it"),
   ("t", "list every reaction, load and peak"),
   ("u r e", "undo; redo; go to the next example"),
-  ("q", "quit"),
+  ("S q", "save the setup; quit"),
 ]
 
 const conventions: List<Text> = [
-  "Positions are in m from the left end. Arrows show which way loads and reactions act on the beam. Shear is positive when the forces left of a cut add up to an upward one. Moment is positive when the beam sags. Deflection is positive upward. Where a value jumps, the cursor reads left → right.",
+  "Positions are in m from the left end. Arrows show which way loads and reactions act on the beam. "
+    + "Shear is positive when the forces left of a cut add up to an upward one. "
+    + "Moment is positive when the beam sags. Deflection is positive upward. "
+    + "Where a value jumps, the cursor reads left → right.",
   "The beam is elastic, with one EI and no weight of its own.",
 ]
 

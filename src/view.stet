@@ -10,20 +10,21 @@ import ./pages
 import ./screen
 import ./wording
 
-pub type Explorer { pub app: App, mode: Mode = :exploring }
+// `is_quitting` is set by a first q that would have lost work, and cleared by any other key.
+pub type Explorer { pub app: App, mode: Mode = :exploring, is_quitting: Bool = false }
 
 type Mode = exploring | typing(Form) | help | results
 
 pub fn Explorer.new(take app: App) -> Explorer { Explorer { app } }
 
 // This runs again after every key, so change the state only inside a handler.
-pub fn Explorer.show(edit self) {
+pub fn Explorer.show(edit self, save: fn(edit App)) {
   match edit @mode {
     :exploring => {
       main_screen(@app)
       status_line(@app)
       key_hints(@app)
-      ui.intercept_keys(event => @handle_key(event))
+      ui.intercept_keys(event => @handle_key(event, save))
     }
     :typing(open) => {
       main_screen(@app)
@@ -96,7 +97,7 @@ fn key_hints(app: App) {
   }
 
   others: List<Str> = [
-    "Tab select", ",. cursor", "p w s add", "c compare", "q quit", "x remove", "t table",
+    "Tab select", ",. cursor", "p w s add", "c compare", "q quit", "S save", "x remove", "t table",
     "e examples",
   ]
   hints =
@@ -113,9 +114,10 @@ fn steps(mods: tui.Mods) -> Int {
 }
 
 // Returns false if the key means nothing here.
-fn Explorer.handle_key(edit self, event: tui.Event) -> Bool {
+fn Explorer.handle_key(edit self, event: tui.Event, save: fn(edit App)) -> Bool {
   edit app = @app
   app.notice.clear()
+  was_quitting = replace(edit @is_quitting, false)
   match event {
     :key(:left, mods) => app.slide(-steps(mods))
     :key(:right, mods) => app.slide(steps(mods))
@@ -145,7 +147,12 @@ fn Explorer.handle_key(edit self, event: tui.Event) -> Bool {
     :key(:char('e'), :plain) => app.next_example()
     :key(:char('t'), :plain) => @mode = :results
     :key(:char('?'), :plain) => @mode = :help
-    :key(:char('q'), :plain) => ui.quit()
+    :key(:char('S'), :plain) => save(edit app)
+    :key(:char('q'), :plain) if was_quitting or not app.has_unsaved_work() => ui.quit()
+    :key(:char('q'), :plain) => {
+      @is_quitting = true
+      app.say("This setup isn't saved. S saves it, and another q quits.")
+    }
     else => return false
   }
 

@@ -22,7 +22,11 @@ fn User.of(length: beam.Length, parts: [beam.Part]) -> User {
 fn User.press(edit self, keys: Str) -> Text {
   @session.send_keys(keys, uses_alt: false)
   edit explorer = @explorer
-  @session.render((edit provider) => with ui.View = edit provider { explorer.show() }).text()
+  @session
+    .render((edit provider) => with ui.View = edit provider {
+      explorer.show((edit app) => app.mark_saved())
+    })
+    .text()
 }
 
 fn screen_after(keys: Str) -> Text {
@@ -228,4 +232,19 @@ test "t lists the reactions that are too crowded to label, and the comparison's"
     screen_after("t"),
     "Moment M kN·m, sagging +: max +17.578 at 1.875 m, min -31.25 at 5 m",
   )
+}
+
+test "q asks again only if work would be lost" {
+  (keys, quits) = each(
+    ("q", true),
+    ("eq", true),
+    ("pq", false),
+    ("pqq", true),
+    ("pq.q", false),
+    ("pSq", true),
+    ("puq", true),
+  )
+  var user = User()
+  _ = user.press(keys)
+  expect user.session.has_quit() == quits
 }
