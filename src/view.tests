@@ -1,5 +1,6 @@
 // A Session runs the view with no terminal.
 import ./beam { Beam, fixed, pin, point, spread }
+import ./fraction
 
 const left = "\x1b[D"
 const right = "\x1b[C"
@@ -247,4 +248,48 @@ test "q asks again only if work would be lost" {
   var user = User()
   _ = user.press(keys)
   expect user.session.has_quit() == quits
+}
+
+const all_keys: List<Text> = [left, right, up, down, shift_left, shift_tab, "\x1b"]
+  + "[]\tpwsfx,.<>gceurt?\rb@019-".char_list().map(key => "{key}")
+
+type Choices = List<u8> where it.size <= 80
+type Columns = Int where 0 <= it <= 140
+type Rows = Int where 0 <= it <= 50
+
+test "whatever is typed, results come with their signs and the comparison stays put" (
+  choices: Choices,
+  columns: Columns,
+  rows: Rows,
+) {
+  set_time_limit(120s)
+  var user = User((columns, rows))
+  for choice in choices {
+    key = all_keys[Int(choice) % all_keys.size]
+    before = copy user.explorer.app
+    shown = user.press(key)
+    app = user.explorer.app
+    expect key == "c" or app.earlier == before.earlier
+    expect app.selected_part() is not none or app.current.beam.parts.is_empty()
+    expect app.cursor.sign() >= 0
+      and not fraction.exact(app.current.beam.length).is_below(app.cursor)
+    if user.explorer.mode is :exploring | :typing(_) and shown.contains("max ") {
+      expect ["kN, left side up +", "kN·m, sagging +", "mm, up +"].all(
+        signs => shown.contains(signs)
+      )
+    }
+  }
+}
+
+test "the largest and smallest numbers fit on an ordinary screen" {
+  huge: beam.Length = beam.largest
+  extreme = each(
+    Beam.of(huge, 0.001, [point(huge, huge), pin(0), pin(0.001), spread(0, huge, huge)]),
+    Beam.of(huge, huge, [spread(0.001, 0.002, -0.001), fixed(0), fixed(0.003), pin(huge)]),
+    Beam.of(0.001, huge, [spread(0, 0.001, 0.001), pin(0), fixed(0.001)]),
+  )
+  var user = User { ..User(), explorer: Explorer(App(extreme)) }
+  expect user.press("").contains("Deflection")
+  expect user.press("c>").contains("Deflection")
+  for key in all_keys { _ = user.press(key) }
 }
