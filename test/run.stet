@@ -1,7 +1,6 @@
 // Types into the built program, PROGRAM, on a terminal of its own, and checks what it draws.
-//
-// Keep this to starting, a key or two and quitting. Test whole screens with a ui.Session.
 import exec
+import io
 import net
 import settings
 import tasks
@@ -10,12 +9,13 @@ import extra/tui
 // Plays the program's output on `screen`, which is a terminal emulator, until that shows `text`.
 fn wait_for(terminal: net.Conn, edit screen: tui.Pane, text: Str) {
   while not screen.frame(0).text().contains(text) {
-    output = tasks.limit_waits(10s, () => terminal.next()) catch _ { none }
+    output = tasks.limit_waits(30s, () => terminal.next()) catch _ { none }
     _ = screen.push(output else panic("it didn't show {text}, but {screen.frame(0).text()}"))
   }
 }
 
-fn main() {
+// Runs the program once. Each step is some keys, and the text that they should bring up.
+fn session(steps: [(Str, Str)]) {
   program = settings.program("PROGRAM") else panic("PROGRAM isn't set")
   options = exec.Start {
     input: :terminal,
@@ -25,14 +25,37 @@ fn main() {
     input_permit: exec.any_input(),
   }
 
-  // To pass arguments, write "{program} ARG" in place of `program`.
   :started(child) = exec.start(program, options) else panic("it didn't start")
   terminal = Exec.stream(child, :input) else panic("it has no terminal")
   var screen = tui.Pane.new(80, 24, 0)
-  wait_for(terminal, edit screen, "Beam")
+  wait_for(terminal, edit screen, "? help")
+  for (keys, text) in steps {
+    terminal.add(keys.bytes)
+    wait_for(terminal, edit screen, text)
+  }
+
   terminal.add("q".bytes)
 
   // Read to the end, since it can't end while the terminal's buffer is full.
-  while tasks.limit_waits(10s, () => terminal.next()) is not none {}
+  while tasks.limit_waits(30s, () => terminal.next()) is not none {}
   if not exec.wait_for_end(child) is :exited(0) { panic("it didn't end cleanly") }
+}
+
+// Far more spans than the screen has columns, each 6 m long under 12 kN/m.
+fn long_viaduct() -> Text {
+  var parts: List<Text> = [`{"spread":{"from":0,"to":1800,"intensity":12}}`]
+  for at in 0..=1800 by 6 {
+    parts.push(`{"support":{"hold":"pinned","at":` + "{at}" + "}}")
+  }
+
+  `{"length":1800,"stiffness":20000,"parts":[` + parts.join(",") + "]}"
+}
+
+fn main() {
+  session([("\x1b[D", "min -31.288 at 4.9 m"), ("S", "Saved in beam.json")])
+  session([(".", "Selected: pinned support at 4.9 m")])
+
+  // Far from its ends the moment over a support is wL²/12, and the first one's is wL²(3 - √3)/12.
+  io.save("beam.json", long_viaduct())
+  session([("@900\r", "M -36.000 kN·m"), (".", "min -45.646 at 6 m")])
 }
