@@ -118,16 +118,17 @@ fn peaks(study: Study, quantity: Quantity, style: Style) -> List<Run> {
   ]
 }
 
+fn cursor_place(app: App) -> Run {
+  Run { text: "Cursor {figures.rounded(app.cursor)} m", style: drawing.cursor }
+}
+
 // The values at the cursor, and under them the earlier arrangement's.
 fn readout(app: App, columns: Size) -> List<Line> {
-  place = "Cursor {figures.rounded(app.cursor)} m"
-  now = flow(
-    [Run { text: place, style: drawing.cursor }] + values(app.current, app.cursor),
-    columns,
-  )
+  place = cursor_place(app)
+  now = flow([place] + values(app.current, app.cursor), columns)
   earlier = app.earlier else return now
 
-  was = [Run { text: "was".pad_start(place.size) }] + values(earlier, app.cursor)
+  was = [Run { text: "was".pad_start(place.text.size) }] + values(earlier, app.cursor)
   now + flow(was.map(run => Run { ..run, style: faint }), columns)
 }
 
@@ -152,7 +153,8 @@ fn explain(edit frame: Frame, app: App, mechanism: Mechanism, top: Int) -> Bool 
     lines.append(tui.wrap([Run { text: paragraph }], width))
   }
 
-  spare = frame.rows - top - lines.size
+  _ = put_lines(edit frame, frame.rows - 1, flow([cursor_place(app)], frame.columns))
+  spare = frame.rows - 1 - top - lines.size
   for index, line in lines {
     frame.put_row((frame.columns - width) / 2, top + spare / 3 + index, line)
   }

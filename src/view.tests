@@ -293,3 +293,7 @@ test "the largest and smallest numbers fit on an ordinary screen" {
   expect user.press("c>").contains("Deflection")
   for key in all_keys { _ = user.press(key) }
 }
+
+test "the cursor's place shows while the beam falls, since a new support goes there" {
+  expect says(screen_after("xx."), "Cursor 2.6 m")
+}
