@@ -134,6 +134,13 @@ fn Part.ending_at(self, end: Position) -> Part {
 
 // The supports from left to right.
 pub fn Beam.supports(self) -> List<Support> {
+  claim every support in result { @parts.has(:support(support)) }
+  claim every part in @parts {
+    if part is :support(support) { result.has(support) }
+  }
+
+  claim every i in 1..result.size { result[i - 1].at < result[i].at }
+
   @parts
     .filter_map(part => if part is :support(support) { support } else { none })
     .sorted_by(support => support.at)

@@ -173,6 +173,8 @@ fn trace_beam(pieces: [Piece], reactions: [Reaction], left_end: Section) -> List
 
 // Fails with the Mechanism if the supports can't hold the beam.
 pub fn solve(beam: Beam) -> Solution {
+  claim succeeds == (stability.mechanism(beam.supports()) is none)
+
   supports = beam.supports()
   if stability.mechanism(supports) is some(mechanism) { fail mechanism }
 

@@ -10,6 +10,9 @@ pub type Outcome = held(Results) | falls(Mechanism)
 pub type Study { pub readonly beam: Beam, pub readonly outcome: Outcome }
 
 pub fn Study.new(take beam: Beam) -> Study {
+  claim result.beam == old beam
+  claim (result.outcome is :held(_)) == (stability.mechanism(result.beam.supports()) is none)
+
   solution = solver.solve(beam) catch mechanism {
     return Study { beam, outcome: :falls(mechanism) }
   }
