@@ -1,4 +1,5 @@
 // These tests run the real main on a fake terminal. Time is simulated, so waiting takes no time.
+import sim
 import sockets { FakeSignals }
 import system { FakeDisk, FakeEnv, FakeLog, FakeStdin, FakeStdout }
 import unix { FakeTerminal }
@@ -85,4 +86,18 @@ test "a file that isn't a sound beam is refused and left alone" {
   Stdin.after(1s, "Sq")
   expect main() == 1 and Fs.files["beam.json"] == text.bytes
   expect Log.lines.any(line => line.contains("can't open"))
+}
+
+test "a crash or a failing disk leaves the old setup or the new one" {
+  before = Beam.of(5, 1000, [fixed(0)])
+  after = Beam.of(8, 1000, [pin(0), pin(8), point(3, 2)])
+  setup_file.save("beam.json", before)
+  simulate(() => sim.with_crashes(() => {
+    setup_file.save("beam.json", after) catch _ {}
+  }))
+
+  Disk.restart(Sim.below(9))
+
+  found = setup_file.load("beam.json")
+  expect found == before or found == after
 }
