@@ -14,3 +14,19 @@ SPEC.md leaves these open. Each has the answer that the program gives today.
 5. Every support and load stays on the beam, and a change that's refused changes nothing.
 6. The faint comparison stays as it was when I kept it, and is drawn to the same scale.
 7. A saved setup opens exactly as I saved it, and a file that can't be opened is left alone.
+
+## Other rules
+- Every number in a setup has at most three decimals, and is at most 1,000,000,000 in size.
+- A result is shown to three decimals or four significant digits, whichever says more, and a half rounds away from zero. Below 0.001 and from 1,000,000 it has four digits and an exponent. Zeros at the end mean that it was rounded: 30 is exact, and 30.000 isn't.
+- Each diagram reports its highest and its lowest value. If one is reached in several places, the leftmost is named.
+- Where a value jumps, the cursor reads both sides. At an end of the beam it reads the value just inside.
+- The count of redundant reactions leaves out horizontal ones, so fixed ends have two.
+- Each plot is scaled to fill its rows. A comparison shares that scale.
+- A sliding part stops at the end of the beam. A support hops over another that it would land on.
+- When the length changes, whatever reaches the right end follows it. If anything else would be left off the beam, the change is refused.
+- Only a beam that's held can be kept for comparison. Its peaks are beside the current ones if there's room, and always under `t`.
+- A label with no room beside the beam is left out, and is still listed under `t`.
+- A terminal that's too small for whole numbers and their signs gets a request to enlarge it, and no results.
+- Only `S` saves. It saves the beam alone, and replaces the file even if something else has changed it since.
+- `q` asks again if the beam isn't saved and isn't an example. Ctrl-C doesn't ask.
+- A file that exists but isn't a sound setup stops the program with exit code 1.
