@@ -38,9 +38,18 @@ pub fn Part.end(self) -> Position {
 
 pub fn Part.width(self) -> Amount { @end() - @start() }
 
+// Whether they differ only in where they are: the same kind of support, or of load and as heavy.
+pub spec fn Part.is_like(self, other: Part) -> Bool {
+  match self {
+    :support(own) => other is :support(theirs) and own.hold == theirs.hold
+    :point(own) => other is :point(theirs) and own.force == theirs.force
+    :spread(own) => other is :spread(theirs) and own.intensity == theirs.intensity
+  }
+}
+
 pub fn Part.moved_to(self, start: Position) -> Part {
   require start + @width() <= largest
-  claim result.start() == start and result.width() == @width()
+  claim result.start() == start and result.width() == @width() and result.is_like(self)
 
   match self {
     :support(support) => :support(Support { ..support, at: start })
@@ -108,8 +117,28 @@ pub fn Beam.replace(edit self, index: Size, part: Part) {
 pub fn Beam.remove(edit self, index: Size) {
   require index < @parts.size
   claim @parts == (old @parts)[..index] + (old @parts)[index + 1..]
+  claim @length == old @length and @stiffness == old @stiffness
 
   _ = @parts.remove(index)
+}
+
+// Where a part of this beam should start and end if the beam were given this length.
+spec fn Beam.new_start(self, part: Part, length: Length) -> Position {
+  if part.start() == @length { length } else { part.start() }
+}
+
+spec fn Beam.new_end(self, part: Part, length: Length) -> Position {
+  if part.end() == @length { length } else { part.end() }
+}
+
+// Whether that would leave a part off the beam, or put a support on an earlier one.
+spec fn Beam.is_obstacle(self, index: Int, length: Length) -> Bool {
+  part = @parts.get(index) else return false
+  @new_end(part, length) > length
+    or (part is :spread(load) and load.from >= length)
+    or (part is :support(_) and any other in @parts[..index] {
+      other is :support(_) and @new_start(other, length) == @new_start(part, length)
+    })
 }
 
 // Whatever reaches the right end stays attached to it, and everything else stays where it is.
@@ -118,8 +147,28 @@ pub fn Beam.resized(self, length: Length, stiffness: Stiffness) -> Beam {
     result.length == length and result.stiffness == stiffness and result.parts.size == @parts.size
   }
 
+  claim if succeeds {
+    every i, part in @parts {
+      result.parts[i].is_like(part)
+        and result.parts[i].start() == @new_start(part, length)
+        and result.parts[i].end() == @new_end(part, length)
+    }
+  }
+
+  claim fails == any i in 0..@parts.size { @is_obstacle(i, length) }
+
   var resized = Beam(length, stiffness)
-  for part in @parts {
+  for index, part in @parts {
+    invariant resized.length == length and resized.stiffness == stiffness
+    invariant resized.parts.size == index
+    invariant every i in 0..index {
+      resized.parts[i].is_like(@parts[i])
+        and resized.parts[i].start() == @new_start(@parts[i], length)
+        and resized.parts[i].end() == @new_end(@parts[i], length)
+    }
+
+    invariant every i in 0..index { not @is_obstacle(i, length) }
+
     resized.add(if part.end() == @length { part.ending_at(length) } else { part })
   }
 

@@ -26,4 +26,5 @@ test "what's at the right end follows it, and nothing else moves or is dropped" 
   expect beam.resized(5, 1).parts == [pin(4), pin(5), spread(2, 5, 1), point(5, 1)]
   expect beam.resized(each(4.999, 1), 1) fails :off_the_beam
   expect beam.resized(4, 1) fails :support_in_the_way
+  expect Beam.of(10, 1000, [spread(2, 10, 1)]).resized(each(2, 1), 1) fails :off_the_beam
 }
