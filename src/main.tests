@@ -55,6 +55,15 @@ test "any beam reads back from its file" (beam: Beam) {
   expect setup_file.load("beam.json") == beam
 }
 
+test "a setup that's saved by name is indented, and no other file is touched" {
+  run_as_written()
+  Env.arguments = ["roof.json"]
+  Fs.files["roof.json"] = copy `{"length":2.5,"stiffness":1}`.bytes
+  Stdin.after(1s, "Sq")
+  expect main() == 0 and not Fs.files.has("beam.json")
+  expect Fs.files["roof.json"].starts_with("\{\n  \"length\": 2.500,\n")
+}
+
 test "nothing is saved without being asked" {
   run_as_written()
   Stdin.after(1s, "pqq")
@@ -81,6 +90,12 @@ test "a file that isn't a sound beam is refused and left alone" {
     start + `{"point":{"at":6,"force":1}}]}`,
     start + `{"spread":{"from":2,"to":2,"intensity":1}}]}`,
     start + support + "," + support + "]}",
+    "",
+    start + support,
+    start + `{"point":{"at":1.0005,"force":1}}]}`,
+    start + `{"point":{"at":1,"force":1000000000.001}}]}`,
+    start + `{"point":{"at":1,"force":1,"angle":30}}]}`,
+    start + `{"point":{"at":1,"force":1,"force":2}}]}`,
   )
   Fs.files["beam.json"] = copy text.bytes
   Stdin.after(1s, "Sq")
