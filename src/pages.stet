@@ -60,7 +60,7 @@ pub fn results(app: App) {
 fn list_study(study: Study) {
   beam = study.beam
   ui.text(
-    "Beam {given(beam.length)} m, EI {given(beam.stiffness)} kN·m², {wording.determinacy(beam)}"
+    "Beam {given(beam.length)} m, EI {given(beam.stiffness)} kN·m², {wording.determinacy(study)}"
   )
   for part in beam.parts.sorted_by(each => each.start()) {
     if part is not :support(_) { ui.text("  {wording.part(part)}") }

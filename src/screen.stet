@@ -48,7 +48,7 @@ fn heading(app: App, columns: Size) -> List<Line> {
     [
       Run { text: "Beam {given(beam.length)} m", style: strong },
       Run { text: "EI {given(beam.stiffness)} kN·m²" },
-      Run { text: wording.determinacy(beam), style: faint },
+      Run { text: wording.determinacy(app.current), style: faint },
       Run { text: "step {given(app.step.distance)} m", style: faint },
     ],
     columns,

@@ -174,6 +174,7 @@ fn trace_beam(pieces: [Piece], reactions: [Reaction], left_end: Section) -> List
 // Fails with the Mechanism if the supports can't hold the beam.
 pub fn solve(beam: Beam) -> Solution {
   claim succeeds == (stability.mechanism(beam.supports()) is none)
+  claim if fails stability.Mechanism(found) { stability.mechanism(beam.supports()) == found }
 
   supports = beam.supports()
   if stability.mechanism(supports) is some(mechanism) { fail mechanism }

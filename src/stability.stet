@@ -1,12 +1,12 @@
 // Whether the supports can hold a beam. That doesn't depend on the loads.
-import ./beam { Beam, Position, Support }
+import ./beam { Beam, Part, Position, Support }
 import ./fraction { Fraction, exact }
 
 pub type Mechanism = no_supports | lone_pin(Position)
 
 // Moving as a rigid bar, the beam rises by `lift + tilt * x` at x mm. This says whether every
 // support would let it.
-spec fn allows(supports: [Support], lift: Int, tilt: Int) -> Bool {
+pub spec fn allows(supports: [Support], lift: Int, tilt: Int) -> Bool {
   every support in supports {
     lift + tilt * support.at.units == 0 and (support.hold is :pinned or tilt == 0)
   }
@@ -32,6 +32,29 @@ pub fn mechanism(supports: [Support]) -> Mechanism? {
     [only] if only.hold is :pinned => :lone_pin(only.at)
     else => none
   }
+}
+
+// A support has a force to be found, and a fixed one has a moment too.
+spec fn unknown_reactions(part: Part) -> Int {
+  if part is :support(support) {
+    if support.hold is :fixed { 2 } else { 1 }
+  } else {
+    0
+  }
+}
+
+// How many more reactions there are than statics' two equations can find, for the vertical forces
+// and the moments. It's negative if there are too few.
+pub fn redundants(beam: Beam) -> Int {
+  claim result == beam.parts.sum(part => unknown_reactions(part)) - 2
+  claim (result < 0) == (mechanism(beam.supports()) is not none)
+
+  unknowns = beam.supports().sum(support => match support.hold {
+    :pinned => 1
+    :fixed => 2
+  })
+
+  unknowns - 2
 }
 
 // The loads' moment about a point, in kN·m.

@@ -8,10 +8,24 @@ pub data Results { reactions: List<Reaction>, shear: Diagram, moment: Diagram, d
 pub type Outcome = held(Results) | falls(Mechanism)
 
 pub type Study { pub readonly beam: Beam, pub readonly outcome: Outcome }
+  // The outcome is the stability verdict on this very beam.
+  claim match @outcome {
+    :held(_) => stability.mechanism(@beam.supports()) is none
+    :falls(mechanism) => stability.mechanism(@beam.supports()) == mechanism
+  }
+
+// A beam has results exactly when its supports stop it from dropping or tipping as a rigid bar.
+pub proof fn is_held_unless_it_can_move(study: Study, lift: Int, tilt: Int) {
+  spec supports = study.beam.supports()
+  claim match study.outcome {
+    :held(_) => not stability.allows(supports, lift, tilt) or (lift == 0 and tilt == 0)
+    :falls(:no_supports) => stability.allows(supports, -1, 0)
+    :falls(:lone_pin(at)) => stability.allows(supports, -at.units, 1)
+  }
+}
 
 pub fn Study.new(take beam: Beam) -> Study {
   claim result.beam == old beam
-  claim (result.outcome is :held(_)) == (stability.mechanism(result.beam.supports()) is none)
 
   solution = solver.solve(beam) catch mechanism {
     return Study { beam, outcome: :falls(mechanism) }
@@ -28,6 +42,8 @@ pub fn Study.new(take beam: Beam) -> Study {
 }
 
 pub fn Study.diagram(self, quantity: Quantity) -> read Diagram? {
+  claim (result is none) == (@outcome is :falls(_))
+
   :held(results) = @outcome else return none
   match quantity {
     :shear => results.shear

@@ -49,6 +49,20 @@ test "the first screen has two spans, with 3wL/8 and 5wL/4 under them" {
   expect says(shown, "10 kN/m") and says(shown, "▲ ▲ ▲ ↑18.75 kN ↑62.5 kN ↑18.75 kN")
 }
 
+test "the heading counts the redundant reactions" {
+  (parts, verdict) = each<(List<beam.Part>, Text)>(
+    ([point(1, 5)], "unstable"),
+    ([pin(3), point(1, 5)], "unstable"),
+    ([fixed(3)], "determinate"),
+    ([pin(0), pin(6)], "determinate"),
+    ([pin(6), fixed(0)], "indeterminate, 1 redundant"),
+    ([fixed(0), fixed(6)], "indeterminate, 2 redundant"),
+    ([fixed(0), pin(2), point(3, 1), pin(4), fixed(6)], "indeterminate, 4 redundant"),
+  )
+  var user = User.of(6, parts)
+  expect says(user.press(""), "kN·m² {verdict} step") and says(user.press("t"), "kN·m², {verdict} ")
+}
+
 test "arrows give each reaction's direction" {
   expect says(screen_of(4, [fixed(0), point(4, 10)]), "↑10 kN ↺ 40 kN·m")
   expect says(screen_of(4, [fixed(4), point(0, 10)]), "↑10 kN ↻ 40 kN·m")

@@ -5,16 +5,18 @@ import ./figures { given }
 import ./fraction { Fraction }
 import ./solver { Reaction }
 import ./stability { Mechanism }
+import ./study { Study }
 
-// Statics has two equations for a beam's vertical forces and moments.
-pub fn determinacy(beam: Beam) -> Text {
-  unknowns = beam.supports().sum(support => match support.hold {
-    :pinned => 1
-    :fixed => 2
-  })
+// It takes the study, so that it's proved to agree with whether there are diagrams under it.
+pub fn determinacy(study: Study) -> Text {
+  spec spare = stability.redundants(study.beam)
+  claim (result == "unstable") == (study.outcome is :falls(_))
+  claim (result == "determinate") == (spare == 0)
+  claim if spare > 0 { result == "indeterminate, {spare} redundant" }
 
-  if unknowns < 2 { return "unstable" }
-  if unknowns == 2 { "determinate" } else { "indeterminate, {unknowns - 2} redundant" }
+  redundants = stability.redundants(study.beam)
+  if redundants < 0 { return "unstable" }
+  if redundants == 0 { "determinate" } else { "indeterminate, {redundants} redundant" }
 }
 
 pub fn part(described: Part) -> Text {
