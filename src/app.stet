@@ -20,6 +20,8 @@ pub table Direction | sign: Int {
 
 type Version { beam: Beam, selected: Size }
 
+spec fn can_select(beam: Beam, index: Int) -> Bool { index == 0 or index < beam.parts.size }
+
 pub type App {
   pub readonly current: Frozen<Study>,
   // The arrangement that's kept for comparison. Its supports always hold it.
@@ -30,13 +32,59 @@ pub type App {
   pub readonly cursor: Fraction,
   pub readonly step: Step = :usual,
   // What the last key did, if that needs saying.
-  pub notice: Text = "",
+  pub readonly notice: Text = "",
   example: Example? = none,
   // The beam as it was last opened or saved.
   saved: Frozen<Beam>,
   // The whole App is copied for each key, so these share their contents.
   past: List<Frozen<Version>> = [],
   undone: List<Frozen<Version>> = [],
+}
+  claim if @earlier is some(kept) { kept.outcome is :held(_) }
+  claim can_select(@current.beam, @selected)
+  claim every version in @past { can_select(version.beam, version.selected) }
+  claim every version in @undone { can_select(version.beam, version.selected) }
+  // The comparison stays as it was kept.
+  claim every method except [toggle_comparison] { identical(@earlier, old @earlier) }
+  // A change to the beam is one step to undo. Anything else leaves the history alone.
+  claim every pub method except [undo, redo] { @has_history_after(old self) }
+  // Whatever gives a notice has changed nothing, unless the notice is an example's title.
+  claim every pub method except [next_example] {
+    @notice == old @notice or @is_untouched_since(old self)
+  }
+
+spec fn App.has_history_after(self, before: App) -> Bool {
+  if @current.beam == before.current.beam {
+    return @past == before.past and @undone == before.undone
+  }
+
+  @undone.is_empty() and before.is_on_top_of(@past, before.past)
+}
+
+// Whether `stack` is `below` with one more version, which has this beam and selection.
+spec fn App.is_on_top_of(self, stack: [Frozen<Version>], below: [Frozen<Version>]) -> Bool {
+  stack.size == below.size + 1
+    and stack[..below.size] == below
+    and stack[below.size].beam == @current.beam
+    and stack[below.size].selected == @selected
+}
+
+// Whether the two have the same beam, selection and history.
+pub spec fn App.is_untouched_since(self, before: App) -> Bool {
+  @current.beam == before.current.beam
+    and @selected == before.selected
+    and @past == before.past
+    and @undone == before.undone
+}
+
+// Whether the selected part is all that can have changed.
+pub spec fn App.keeps_the_rest_of(self, before: App) -> Bool {
+  (now, was) = (@current.beam, before.current.beam)
+  @selected == before.selected
+    and now.length == was.length
+    and now.stiffness == was.stiffness
+    and now.parts.size == was.parts.size
+    and every i in 0..now.parts.size { i == @selected or now.parts[i] == was.parts[i] }
 }
 
 pub fn App.new(take beam: Beam) -> App {
@@ -53,7 +101,11 @@ pub fn App.with_first_example() -> App {
 
 pub fn App.say(edit self, notice: Str) { @notice = notice }
 
+pub fn App.clear_notice(edit self) { @notice.clear() }
+
 fn App.set_beam(edit self, take beam: Beam, selected: Size) {
+  proved require can_select(beam, selected)
+
   if exact(beam.length).is_below(@cursor) { @cursor = exact(beam.length) }
   @current = Frozen.of(Study(beam))
   @selected = selected
@@ -64,6 +116,10 @@ fn App.version(self) -> Frozen<Version> {
 }
 
 pub fn App.change(edit self, take beam: Beam, selected: Size) {
+  require selected == 0 or selected < beam.parts.size
+  claim @current.beam == old beam and @selected == selected
+  claim @notice == old @notice
+
   if beam != @current.beam {
     @past.push(@version())
     @undone.clear()
@@ -73,12 +129,26 @@ pub fn App.change(edit self, take beam: Beam, selected: Size) {
 }
 
 pub fn App.undo(edit self) {
+  spec before = old self
+  claim if before.past.is_empty() {
+    @is_untouched_since(before)
+  } else {
+    @is_on_top_of(before.past, @past) and before.is_on_top_of(@undone, before.undone)
+  }
+
   version = @past.pop() else return @say("There's nothing to undo.")
   @undone.push(@version())
   @set_beam(version.beam, version.selected)
 }
 
 pub fn App.redo(edit self) {
+  spec before = old self
+  claim if before.undone.is_empty() {
+    @is_untouched_since(before)
+  } else {
+    @is_on_top_of(before.undone, @undone) and before.is_on_top_of(@past, before.past)
+  }
+
   version = @undone.pop() else return @say("There's nothing to redo.")
   @past.push(@version())
   @set_beam(version.beam, version.selected)
@@ -106,6 +176,13 @@ pub fn App.next_example(edit self) {
 
 // Keeps the beam as it is now for comparison, or drops the one that's kept.
 pub fn App.toggle_comparison(edit self) {
+  claim @is_untouched_since(old self)
+  claim if old @earlier is none and @current.outcome is :held(_) {
+    @earlier is some(kept) and identical(kept, @current)
+  } else {
+    @earlier is none
+  }
+
   if @earlier.take() is not none { return @say("The comparison is gone.") }
   if @current.outcome is :falls(_) {
     return @say("Only a beam that's held can be kept for comparison.")
@@ -158,6 +235,14 @@ pub fn App.select_next(edit self, direction: Direction) {
 }
 
 pub fn App.add(edit self, part: Part) {
+  spec was = old @current.beam
+  claim @current.beam.length == was.length and @current.beam.stiffness == was.stiffness
+  claim if was.has_room_for(part) {
+    @current.beam.parts == was.parts + [part] and @selected == was.parts.size
+  } else {
+    @is_untouched_since(old self)
+  }
+
   @try_change(@current.beam.parts.size, (edit changed) => changed.add(part))
 }
 
@@ -176,11 +261,23 @@ pub fn App.add_spread_load(edit self) {
 }
 
 pub fn App.replace_selected(edit self, part: Part) {
+  claim @keeps_the_rest_of(old self)
+  claim @is_untouched_since(old self) or @selected_part() == part
+
   index = @selected
   @try_change(index, (edit changed) => changed.replace(index, part))
 }
 
 pub fn App.remove_selected(edit self) {
+  spec was = old @current.beam
+  claim @current.beam.length == was.length and @current.beam.stiffness == was.stiffness
+  claim @current.beam.parts
+    == if was.parts.is_empty() {
+      was.parts
+    } else {
+      was.parts[..old @selected] + was.parts[old @selected + 1..]
+    }
+
   if @selected_part() is none { return }
   index = @selected
   @try_change(max(index - 1, 0), (edit changed) => changed.remove(index))
@@ -189,6 +286,23 @@ pub fn App.remove_selected(edit self) {
 // `steps` is negative to go left. A part stops at the end of the beam, and a support that would
 // land on another hops over it.
 pub fn App.slide(edit self, steps: Int) {
+  claim @keeps_the_rest_of(old self)
+  claim if (old self).selected_part() is some(was) and @selected_part() is some(now) {
+    now.is_like(was) and now.width() == was.width()
+  }
+
+  // A load goes exactly as far as it's told to, unless the beam ends first.
+  claim if (old self).selected_part() is some(was) and was is not :support(_) {
+    @selected_part() is some(now)
+      and now.start().units == max(
+        0,
+        min(
+          was.start().units + @step.distance.units * steps,
+          @current.beam.length.units - was.width().units,
+        ),
+      )
+  }
+
   part = @selected_part() else return
   limit = @current.beam.length - part.width()
   var start = (part.start() + @step.distance * steps).clamp(0, limit)
@@ -206,6 +320,11 @@ pub fn App.slide(edit self, steps: Int) {
 
 // Adds to a load's downward force. Below zero, it pushes up.
 pub fn App.resize(edit self, steps: Int) {
+  claim @keeps_the_rest_of(old self)
+  claim if (old self).selected_part() is some(was) and @selected_part() is some(now) {
+    now.start() == was.start() and now.end() == was.end()
+  }
+
   more = @step.weight * steps
   resized: Part? = match @selected_part() else return {
     :point(load) => Weight.of(load.force + more).map(force => beam.point(load.at, force))
@@ -219,6 +338,11 @@ pub fn App.resize(edit self, steps: Int) {
 
 // Moves a spread load's right edge, or its left edge to widen one that reaches the right end.
 pub fn App.widen(edit self, steps: Int) {
+  claim @keeps_the_rest_of(old self)
+  claim if (old self).selected_part() is some(was) and @selected_part() is some(now) {
+    now.is_like(was)
+  }
+
   some(:spread(load)) = @selected_part() else return @say("Only a spread load has a width.")
   length = @current.beam.length
   width = min(load.to - load.from + @step.distance * steps, length)
@@ -231,6 +355,13 @@ pub fn App.widen(edit self, steps: Int) {
 }
 
 pub fn App.toggle_hold(edit self) {
+  claim @keeps_the_rest_of(old self)
+  claim if (old self).selected_part() is some(:support(was)) {
+    @selected_part() is some(:support(now)) and now.at == was.at and now.hold != was.hold
+  } else {
+    @is_untouched_since(old self)
+  }
+
   some(:support(support)) =
     @selected_part() else return @say("Only a support can be pinned or fixed. Tab selects one.")
   @replace_selected(match support.hold {

@@ -84,9 +84,12 @@ pub Beam is Json { is_saved = true }
 
 pub fn Beam.new(length: Length, stiffness: Stiffness) -> Beam { Beam { length, stiffness } }
 
+pub spec fn Beam.has_room_for(self, part: Part) -> Bool {
+  part.end() <= @length and not @parts.any(other => part.clashes_with(other))
+}
+
 pub fn Beam.add(edit self, part: Part) {
-  claim succeeds
-    == (part.end() <= @length and not (old @parts).any(other => part.clashes_with(other)))
+  claim succeeds == (old self).has_room_for(part)
   claim @parts == if succeeds { old @parts + [part] } else { old @parts }
   claim @length == old @length and @stiffness == old @stiffness
 

@@ -48,6 +48,10 @@ pub fn Form.for_cursor(app: App) -> Form {
 
 // If it fails, with a Mistake or the beam's Refusal, nothing changes.
 pub fn Form.apply(self, edit app: App) {
+  claim if fails { identical(app, old app) }
+  claim if @subject is :part(_) { app.keeps_the_rest_of(old app) }
+  claim if @subject is :cursor { app.is_untouched_since(old app) }
+
   match @subject {
     :part(part) => {
       var changed = copy app.current.beam

@@ -67,7 +67,7 @@ fn show_form(edit open: Form, edit app: App) -> Bool {
 
   is_canceled = ui.is_pressed(:escape)
   if not is_submitted and not is_canceled { return false }
-  app.notice.clear()
+  app.clear_notice()
   if is_canceled { return true }
   open.apply(edit app) catch e {
     match e {
@@ -116,7 +116,7 @@ fn steps(mods: tui.Mods) -> Int {
 // Returns false if the key means nothing here.
 fn Explorer.handle_key(edit self, event: tui.Event, save: fn(edit App)) -> Bool {
   edit app = @app
-  app.notice.clear()
+  app.clear_notice()
   was_quitting = replace(edit @is_quitting, false)
   match event {
     :key(:left, mods) => app.slide(-steps(mods))
