@@ -23,6 +23,15 @@ test "arithmetic follows the school rules" (
   expect left.to_float() == F64(a) / F64(b)
 }
 
+// The claims give each result's value. That it's in lowest terms, as == needs, rests on this test.
+test "large numbers come back to the same fields" (factors: [(u64, u64); 4], other: Int) {
+  var large = Fraction(other, 7)
+  for (top, bottom) in factors { large = large.scaled(Int(top / 2), Int(bottom / 4) + 1) }
+  long = Fraction(other, 3).shifted(-40).plus(Fraction(1, 11))
+  expect large.plus(long).minus(long) == large and large.times(long).over(long) == large
+  expect large.shifted(30).shifted(-30) == large and large.minus(large) == zero
+}
+
 test "a half rounds away from zero" {
   expect Fraction(5, 2).rounded().to_int() == 3 and Fraction(-5, 2).rounded().to_int() == -3
   expect Fraction(7, 3).rounded().to_int() == 2
