@@ -1,84 +1,126 @@
-// A second way to solve a beam, for the tests to compare with: Macaulay's method in floats, with
-// every reaction as an unknown. It calls none of the program's analysis.
-import ./beam { Amount, Beam }
+// A second way to solve a beam, for the tests to compare with: Macaulay's method, with every
+// reaction as an unknown. It calls none of the program's analysis, only its proved fractions.
+import ./beam { Beam }
+import ./diagram { Quantity }
+import ./fraction { Fraction, exact, zero }
 
 // One term of the bending moment: `size` times <x - at>^power / power!.
-data Term { at: F64, power: Int, size: F64 }
+data Term { at: Fraction, power: Int, size: Fraction = Fraction.whole(1) }
 
-pub type Model { terms: List<Term>, pub readonly reactions: List<(F64, F64)> }
-
-pub fn float(amount: Amount) -> F64 { F64(amount.units) / 1000 }
-
-// Integrates the moment `times` times, where -1 gives the shear. The value is just right of x.
-fn Term.value(self, x: F64, times: Int) -> F64 {
-  power = @power + times
-  if x < @at or power < 0 { return 0 }
-  var value = @size
-  for n in 1..=power { value *= (x - @at) / F64(n) }
-  value
+pub type Model {
+  beam: Beam,
+  terms: List<Term>,
+  // Each support's force and moment, from left to right.
+  pub readonly reactions: List<(Fraction, Fraction)>,
 }
 
-pub fn Model.value(self, x: F64, times: Int) -> F64 { @terms.sum(term => term.value(x, times)) }
+pub type Side = left | right
+
+// Integrates the moment `times` times, where -1 gives the shear.
+fn total(terms: [Term], x: Fraction, times: Int, side: Side = :right) -> Fraction {
+  var sum = zero
+  for term in terms {
+    power = term.power + times
+    if power < 0 or x.is_below(term.at) or (x == term.at and side is :left) { continue }
+    distance = x.minus(term.at)
+    var value = term.size
+    for n in 1..=power { value = value.times(distance).scaled(1, n) }
+    sum = sum.plus(value)
+  }
+
+  sum
+}
+
+// In the units of the screen. With `derivatives`, it's differentiated that many times.
+pub fn Model.value(
+  self,
+  quantity: Quantity,
+  x: Fraction,
+  side: Side,
+  derivatives: Int = 0,
+) -> Fraction {
+  match quantity {
+    :shear => total(@terms, x, -1 - derivatives, side)
+    :moment => total(@terms, x, -derivatives, side)
+    :deflection => total(@terms, x, 2 - derivatives, side).scaled(1000).over(exact(@beam.stiffness))
+  }
+}
+
+// The values just left and just right of a place. At an end, both are the one just inside.
+pub fn Model.sides(self, quantity: Quantity, x: Fraction) -> (Fraction, Fraction) {
+  (
+    @value(quantity, x, if x == zero { :right } else { :left }),
+    @value(quantity, x, if x == exact(@beam.length) { :left } else { :right }),
+  )
+}
+
+// The ends of the beam and of its parts, in order. Between them each diagram is one polynomial.
+pub fn Model.breaks(self) -> List<Fraction> {
+  var places: List<beam.Position> = [0, @beam.length]
+  for part in @beam.parts {
+    places.push_unique(part.start())
+    places.push_unique(part.end())
+  }
+
+  places.sorted().map(at => exact(at))
+}
 
 // Returns none if the equations have no single solution.
 pub fn Model.of(beam: Beam) -> Model? {
-  length = float(beam.length)
+  length = exact(beam.length)
   var loads = List<Term>()
 
   // The first two unknowns are the constants of integration. Each condition is a place and a
   // number of integrations at which the total is zero, and the first two are the free end.
-  var unknowns: List<Term> = [
-    Term { at: 0, power: -1, size: 1 },
-    Term { at: 0, power: -2, size: 1 },
-  ]
-  var conditions: List<(F64, Int)> = [(length, -1), (length, 0)]
-  for part in beam.parts {
+  var unknowns: List<Term> = [Term { at: zero, power: -1 }, Term { at: zero, power: -2 }]
+  var conditions: List<(Fraction, Int)> = [(length, -1), (length, 0)]
+  for part in beam.parts.sorted_by(each => each.start()) {
+    at = exact(part.start())
     match part {
-      :point(load) => loads.push(Term { at: float(load.at), power: 1, size: -float(load.force) })
+      :point(load) => loads.push(Term { at, power: 1, size: exact(-load.force) })
       :spread(load) => {
-        loads.push(Term { at: float(load.from), power: 2, size: -float(load.intensity) })
-        loads.push(Term { at: float(load.to), power: 2, size: float(load.intensity) })
+        loads.push(Term { at, power: 2, size: exact(-load.intensity) })
+        loads.push(Term { at: exact(load.to), power: 2, size: exact(load.intensity) })
       }
       :support(support) => {
-        unknowns.push(Term { at: float(support.at), power: 1, size: 1 })
-        conditions.push((float(support.at), 2))
+        unknowns.push(Term { at, power: 1 })
+        conditions.push((at, 2))
         if support.hold is :fixed {
-          unknowns.push(Term { at: float(support.at), power: 0, size: 1 })
-          conditions.push((float(support.at), 1))
+          unknowns.push(Term { at, power: 0 })
+          conditions.push((at, 1))
         }
       }
     }
   }
 
   rows = conditions.map(((x, times)) => {
-    unknowns.map(term => term.value(x, times)) + [-loads.sum(term => term.value(x, times))]
+    unknowns.map(term => total([term], x, times)) + [total(loads, x, times).negated()]
   })
 
   sizes = try gauss_jordan(rows)
   for index, size in sizes { unknowns[index].size = size }
 
-  reactions = unknowns.filter(term => term.power == 1).sorted_by(term => term.at).map(force => {
-    (
-      force.size,
-      -unknowns.sum(term => if term.power == 0 and term.at == force.at { term.size } else { 0.0 }),
-    )
+  reactions = unknowns.filter(term => term.power == 1).map(force => {
+    couple = unknowns.first_where(term => term.power == 0 and term.at == force.at)
+    (force.size, couple?.size.negated() else zero)
   })
 
-  Model { terms: loads + unknowns, reactions }
+  Model { beam, terms: loads + unknowns, reactions }
 }
 
-fn gauss_jordan(take rows: List<List<F64>>) -> List<F64>? {
+fn gauss_jordan(take rows: List<List<Fraction>>) -> List<Fraction>? {
   size = rows.size
   for column in 0..size {
-    rows.swap(column, column + (try rows[column..].find_max_by(row => row[column].abs())))
+    rows.swap(column, column + (try rows[column..].find_where(row => row[column] != zero)))
     pivot = copy rows[column]
-    if pivot[column].abs() < 1e-9 { return none }
     for index in 0..size {
-      if index == column { continue }
-      factor = rows[index][column] / pivot[column]
-      for at in 0..=size { rows[index][at] -= factor * pivot[at] }
+      if index == column or rows[index][column] == zero { continue }
+      factor = rows[index][column].over(pivot[column])
+      for at in column..=size {
+        rows[index][at] = rows[index][at].minus(factor.times(pivot[at]))
+      }
     }
   }
 
-  List.filled_by(size, index => rows[index][size] / rows[index][index])
+  List.filled_by(size, index => rows[index][size].over(rows[index][index]))
 }

@@ -1,9 +1,11 @@
 // The expected values are from the standard beam formulas, with EI = 1000 kN·m².
+import random
 import ./beam { Length, Part, fixed, pin, point, spread }
 import ./diagram { Point }
 import ./figures
 import ./fraction { Fraction, exact, zero }
-import ./macaulay { Model }
+import ./macaulay { Model, Side }
+import ./samples
 
 fn results(length: Length, parts: [Part]) -> Results {
   :held(found) = Study(Beam.of(length, 1000, parts)).outcome else panic("it should be held")
@@ -56,15 +58,15 @@ test "a fixed support makes the moment jump, and shields the far side" {
   expect found.deflection.read(zero) == :smooth(zero)
 }
 
-// Random beams have few places, so that parts often meet each other and the ends.
+// These random beams have few places, so that parts often meet each other and the ends.
 type Place = Int where 0 <= it <= 12
 type Sample = pinned(Place) | clamped(Place) | pushed(Place, i8) | covered(Place, Place, i8)
 
 fn meters(place: Place) -> beam.Position { beam.Amount.units(place * 700) }
 
-fn sample_beam(samples: [Sample]) -> Beam {
+fn sample_beam(drawn: [Sample]) -> Beam {
   var built = Beam(meters(12), 2500)
-  for sample in samples {
+  for sample in drawn {
     part = match sample {
       :pinned(at) => pin(meters(at))
       :clamped(at) => fixed(meters(at))
@@ -85,57 +87,87 @@ fn sample_beam(samples: [Sample]) -> Beam {
   built
 }
 
-const tolerance = 1e-6
-
-fn is_close(value: Fraction, expected: F64) -> Bool {
-  (value.to_float() - expected).abs() < tolerance
+test "a beam on a grid agrees with Macaulay's method" (drawn: List<Sample>) {
+  expect_agreement(sample_beam(drawn))
 }
 
-fn Model.diagram(self, quantity: Quantity, x: F64) -> F64 {
-  match quantity {
-    :shear => @value(x, -1)
-    :moment => @value(x, 0)
-    :deflection => @value(x, 2) * 1000 / 2500
-  }
+test "a beam of any length and EI agrees with Macaulay's method" (seed: u64) {
+  set_time_limit(120s)
+  var rng = random.new(seed)
+  for _ in 0..3 { expect_agreement(samples.any_beam(edit rng)) }
 }
 
-test "any beam agrees with Macaulay's method" (samples: List<Sample>) {
-  study = Study(sample_beam(samples))
-  model = Model.of(study.beam) else {
+fn expect_agreement(beam: Beam) {
+  study = Study(beam)
+  model = Model.of(beam) else {
     expect study.outcome is :falls(_)
     return
   }
 
   :held(found) = study.outcome else panic("the model holds it")
-  expect found.reactions.size == model.reactions.size
-  for index, (force, moment) in model.reactions {
-    expect is_close(found.reactions[index].force, force)
-      and is_close(found.reactions[index].moment, moment)
-  }
-
+  expect found.reactions.map(each => each.support) == beam.supports()
+  expect found.reactions.map(each => (each.force, each.moment)) == model.reactions
   for quantity in Quantity.all {
     curve = study.diagram(quantity) else panic("it's held")
-    for at_mm in 0..8400 by 175 {
-      reading = curve.read(Fraction(at_mm, 1000)) else panic("it's on the beam")
-      right = match reading {
-        :smooth(value) => value
-        :jump(_, value) => value
+    expect_readings(curve, model, quantity)
+    expect_nothing_beyond_peaks(curve, model, quantity)
+    for peak in [curve.lowest, curve.highest] { expect_reached(peak, model, quantity) }
+  }
+}
+
+// Five places settle a quartic, so this shows that the two agree all along the beam.
+fn expect_readings(curve: Diagram, model: Model, quantity: Quantity) {
+  breaks = model.breaks()
+  var places: List<Fraction> = [zero]
+  for index in 1..breaks.size {
+    (from, to) = (breaks[index - 1], breaks[index])
+    for quarter in 1..=4 { places.push(from.plus(to.minus(from).scaled(quarter, 4))) }
+  }
+
+  for at in places {
+    (left, right) = model.sides(quantity, at)
+    expect curve.read(at) == if left == right { :smooth(left) } else { :jump(left, right) }
+  }
+}
+
+// Exact values would be too slow for so many places, so it goes out from each break in floats.
+fn expect_nothing_beyond_peaks(curve: Diagram, model: Model, quantity: Quantity) {
+  (low, high) = (curve.lowest.value.to_float(), curve.highest.value.to_float())
+  breaks = model.breaks()
+  length = breaks[breaks.size - 1].to_float()
+  for index in 1..breaks.size {
+    width = breaks[index].minus(breaks[index - 1]).to_float()
+    steps = 16 + (600 * width / length).to_int_clamped(0, 600)
+    distances = List.filled_by(steps + 1, step => width / 2 * F64(step) / F64(steps))
+    for (at, side) in [(breaks[index - 1], Side.right), (breaks[index], Side.left)] {
+      rates = List.filled_by(5, order => model.value(quantity, at, side, order).to_float())
+      for distance in distances {
+        value = taylor_sum(rates, if side is :right { distance } else { -distance })
+        error = (high - low) * 1e-10
+        expect low - error <= value <= high + error
       }
-
-      expect is_close(right, model.diagram(quantity, F64(at_mm) / 1000))
-    }
-
-    // No place goes beyond a peak, and each peak is reached where it's said to be.
-    (low, high) = (curve.lowest.value.to_float(), curve.highest.value.to_float())
-    for at_mm in 0..8400 by 7 {
-      expect low - tolerance <= model.diagram(quantity, F64(at_mm) / 1000) <= high + tolerance
-    }
-
-    for peak in [curve.lowest, curve.highest] {
-      x = peak.at.to_float()
-      expect [x - 1e-11, x].any(
-        side => 0 <= side < 8.4 and is_close(peak.value, model.diagram(quantity, side))
-      )
     }
   }
+}
+
+fn taylor_sum(rates: [F64], offset: F64) -> F64 {
+  var sum = 0.0, factor = 1.0
+  for order, rate in rates {
+    sum += rate * factor
+    factor *= offset / F64(order + 1)
+  }
+
+  sum
+}
+
+// The peak is reached where it's said to be, and at no break that's further left.
+fn expect_reached(peak: Point, model: Model, quantity: Quantity) {
+  for at in model.breaks().filter(each => each.is_below(peak.at)) {
+    (left, right) = model.sides(quantity, at)
+    expect left != peak.value and right != peak.value
+  }
+
+  (left, right) = model.sides(quantity, peak.at)
+  expect peak.at.sign() >= 0 and model.breaks().any(at => not at.is_below(peak.at))
+  expect left == peak.value or right == peak.value
 }

@@ -1,0 +1,51 @@
+// Random beams for the tests. Generated values lean small, so these are drawn from a seed.
+import random { Rng }
+import ./beam { Amount, Beam, Length, Part, Position, Weight, fixed, pin, point, spread }
+
+// From 0.001 to the largest number. Half are of an everyday size, and many are round.
+fn magnitude(edit rng: Rng) -> Length {
+  digits = if rng.chance(0.5) { rng.between(4, 5) } else { rng.between(0, 12) }
+  units = rng.between(1, Int(10).pow(digits))
+  Amount.units(
+    if rng.chance(0.5) { units.round_up(Int(10).pow(max(digits - 2, 0))) } else { units }
+  )
+}
+
+fn weight(edit rng: Rng) -> Weight {
+  if rng.chance(0.05) { return 0 }
+  size = Amount(magnitude(edit rng))
+  if rng.chance(0.3) { -size } else { size }
+}
+
+// Parts often meet each other or an end, or miss by a millimeter.
+fn place(edit rng: Rng, length: Length) -> Position {
+  on_grid = length.units * rng.between(0, 6) / 6
+  Amount.units(match rng.below(5) {
+    0 => length.units * rng.below(2)
+    1 => on_grid
+    2 => (on_grid + rng.between(-1, 1)).clamp(0, length.units)
+    else => rng.between(0, length.units)
+  })
+}
+
+fn part(edit rng: Rng, length: Length) -> Part {
+  at = place(edit rng, length)
+  other = place(edit rng, length)
+  match rng.below(7) {
+    0 | 1 => pin(at)
+    2 => fixed(at)
+    3 | 4 if at != other => spread(min(at, other), max(at, other), weight(edit rng))
+    else => point(at, weight(edit rng))
+  }
+}
+
+// It has any length and EI, and may not be held.
+pub fn any_beam(edit rng: Rng, max_parts: Int = 12) -> Beam {
+  length = magnitude(edit rng)
+  var built = Beam(length, magnitude(edit rng))
+  for _ in 0..rng.between(1, max_parts) {
+    built.add(part(edit rng, length)) catch :support_in_the_way {}
+  }
+
+  built
+}
