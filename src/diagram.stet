@@ -28,12 +28,27 @@ pub fn Diagram.new(quantity: Quantity, pieces: [BentPiece], stiffness: Stiffness
   var highest = arcs[0].knots[0], lowest = arcs[0].knots[0]
   for arc in arcs {
     for knot in arc.knots {
-      if highest.value.is_below(knot.value) { highest = knot }
-      if knot.value.is_below(lowest.value) { lowest = knot }
+      if highest.value.is_below(knot.value) {
+        highest = Point { ..knot, value: knot.value.plus(arc.shortfall(knot)) }
+      }
+
+      if knot.value.is_below(lowest.value) {
+        lowest = Point { ..knot, value: knot.value.minus(arc.shortfall(knot)) }
+      }
     }
   }
 
   Diagram { arcs, highest, lowest }
+}
+
+// A knot whose place was rounded falls just short of its peak. This is enough to make that up, and
+// far too little to show. Without it, the rounding would decide between two equal peaks, and a peak
+// that ends in exactly a half would round the wrong way. It's zero for a knot that's exact.
+fn Arc.shortfall(self, knot: Point) -> Fraction {
+  (before, after) = (knot.at.minus(@from), @to.minus(knot.at))
+  if before == zero or after == zero { return zero }
+  doubt = (if before.is_below(after) { before } else { after }).shifted(-6)
+  integrated(@rates[..@rates.size - 1], before).abs().times(doubt)
 }
 
 fn rates_of(quantity: Quantity, bent: BentPiece, stiffness: Stiffness) -> List<Fraction> {
@@ -69,7 +84,7 @@ fn monotone_cuts(rates: [Fraction], length: Fraction) -> List<Fraction> {
   for index in 1..outer.size {
     (low, high) = (outer[index - 1], outer[index])
     if signs[index - 1] * signs[index] < 0 {
-      root = root_between(derivative, low, high, is_rising: signs[index] > 0)
+      root = root_between(derivative, length, low, high, is_rising: signs[index] > 0)
       if low.is_below(root) and root.is_below(high) { cuts.push(root) }
     }
 
@@ -79,22 +94,50 @@ fn monotone_cuts(rates: [Fraction], length: Fraction) -> List<Fraction> {
   cuts
 }
 
-const nanometers_per_meter = 1_000_000_000
-
 // A line's root is exact, and so every peak of the moment is. A curve's root is usually irrational,
-// so it's rounded to a nanometer, which also makes it exact when it's a round number.
-fn root_between(rates: [Fraction], start: Fraction, end: Fraction, is_rising: Bool) -> Fraction {
+// so it's rounded, which also makes it exact when it's a round number.
+fn root_between(
+  rates: [Fraction],
+  length: Fraction,
+  start: Fraction,
+  end: Fraction,
+  is_rising: Bool,
+) -> Fraction {
   if rates is [slope, value] { return value.over(slope).negated() }
 
+  root = bisect(rates, start, end, is_rising)
+  if root < 0.99 * length.to_float() { return rounded_distance(root) }
+
+  // Floats can't tell a root from the far end that it's very near, so search back from that end.
+  backward = List.filled_by(rates.size, index => {
+    rate = integrated(rates[..index + 1], length)
+    if (rates.size - index) % 2 == 0 { rate.negated() } else { rate }
+  })
+
+  short_by = bisect(backward, length.minus(end), length.minus(start), not is_rising)
+  length.minus(rounded_distance(short_by))
+}
+
+// In m. A root that's nearer than this to an end is taken to be at that end.
+const least_distance = 1e-100
+
+fn bisect(rates: [Fraction], start: Fraction, end: Fraction, is_rising: Bool) -> F64 {
   rough = rates.map(rate => rate.to_float())
   var low = start.to_float(), high = end.to_float()
-  for _ in 0..64 {
+  loop {
     middle = (low + high) / 2
+    if middle <= low or middle >= high or middle < least_distance { return low }
     if (roughly_integrated(rough, middle) < 0) == is_rising { low = middle } else { high = middle }
   }
+}
 
-  nanometers = (low * F64(nanometers_per_meter)).round().to_int() else panic("it's on the beam")
-  Fraction(nanometers, nanometers_per_meter)
+// To a nanometer, but with 9 to 13 significant digits.
+fn rounded_distance(distance: F64) -> Fraction {
+  if distance < least_distance { return zero }
+  power = distance.log10().floor().to_int() else panic("it's on the beam")
+  places = Int(9).clamp(8 - power, 12 - power)
+  digits = (distance * F64(10).powi(places)).round().to_int() else panic("it has 13 digits at most")
+  Fraction.whole(digits).shifted(-places)
 }
 
 fn roughly_integrated(rates: [F64], distance: F64) -> F64 {

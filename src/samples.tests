@@ -49,3 +49,16 @@ pub fn any_beam(edit rng: Rng, max_parts: Int = 12) -> Beam {
 
   built
 }
+
+// Each part has a mirror image.
+pub fn symmetric_beam(edit rng: Rng) -> Beam {
+  half = any_beam(edit rng, max_parts: 6)
+  var built = Beam(half.length, half.stiffness)
+  for each in half.parts {
+    for side in [each, each.moved_to(half.length - each.end())] {
+      built.add(side) catch :support_in_the_way {}
+    }
+  }
+
+  built
+}

@@ -1,6 +1,6 @@
 // The expected values are from the standard beam formulas, with EI = 1000 kN·m².
 import random
-import ./beam { Length, Part, fixed, pin, point, spread }
+import ./beam { Length, Part, Position, Weight, fixed, pin, point, spread }
 import ./diagram { Point }
 import ./figures
 import ./fraction { Fraction, exact, zero }
@@ -58,11 +58,36 @@ test "a fixed support makes the moment jump, and shields the far side" {
   expect found.deflection.read(zero) == :smooth(zero)
 }
 
+test "of two peaks that are equal, the left one is named" {
+  // Between fixed supports, twice the span with an eighth of the load sinks just as far.
+  at: Position = each(0.1, 0.2, 0.3, 0.4, 0.5, 0.6, 0.7, 0.8, 0.9)
+  short_first = [fixed(0), fixed(2), fixed(6), point(at, 8), point(2 + at * 2, 1)]
+  long_first = [fixed(0), fixed(4), fixed(6), point(at * 2, 1), point(4 + at, 8)]
+  expect results(6, short_first).deflection.lowest.at.is_below(exact(2))
+  expect results(6, long_first).deflection.lowest.at.is_below(exact(4))
+}
+
+test "a symmetric beam's peaks are named in its left half" (seed: u64) {
+  var rng = random.new(seed)
+  symmetric = samples.symmetric_beam(edit rng)
+  :held(found) = Study(symmetric).outcome else return
+  middle = exact(symmetric.length).scaled(1, 2)
+  for curve in [found.moment, found.deflection] {
+    expect not middle.is_below(curve.highest.at) and not middle.is_below(curve.lowest.at)
+  }
+}
+
+test "a peak that ends in exactly a half rounds away from zero" {
+  // With fixed ends it's 2Pa³b² / 3EI(3a + b)², which is 1.0005 mm here, at 12/7 m.
+  beam = Beam.of(3, 32_000, [fixed(0), fixed(3), point(2, 294.147)])
+  expect Study(beam).diagram(:deflection)?.lowest.shown() == "-1.001 at 1.714"
+}
+
 // These random beams have few places, so that parts often meet each other and the ends.
 type Place = Int where 0 <= it <= 12
 type Sample = pinned(Place) | clamped(Place) | pushed(Place, i8) | covered(Place, Place, i8)
 
-fn meters(place: Place) -> beam.Position { beam.Amount.units(place * 700) }
+fn meters(place: Place) -> Position { beam.Amount.units(place * 700) }
 
 fn sample_beam(drawn: [Sample]) -> Beam {
   var built = Beam(meters(12), 2500)
@@ -95,6 +120,20 @@ test "a beam of any length and EI agrees with Macaulay's method" (seed: u64) {
   set_time_limit(120s)
   var rng = random.new(seed)
   for _ in 0..3 { expect_agreement(samples.any_beam(edit rng)) }
+}
+
+test "a bump beside a support is found, however narrow it is" {
+  // A load of 1 N on one of two equal spans barely tilts the middle support.
+  (span, intensity, at) = each<(Length, Weight, Position)>(
+    (5, 10, 2),
+    (5, 1000, 0.001),
+    (5, 1000, 9.999),
+    (500, 1_000_000, 0.001),
+    (500, 1_000_000, 999.999),
+  )
+  parts = [pin(0), pin(span), pin(span * 2), spread(0, span * 2, intensity), point(at, 0.001)]
+  expect results(span * 2, parts).deflection.highest.value.sign() > 0
+  expect_agreement(Beam.of(span * 2, 1000, parts))
 }
 
 fn expect_agreement(beam: Beam) {
@@ -131,6 +170,7 @@ fn expect_readings(curve: Diagram, model: Model, quantity: Quantity) {
 }
 
 // Exact values would be too slow for so many places, so it goes out from each break in floats.
+// The places crowd toward the break, since the narrowest bumps are beside the supports.
 fn expect_nothing_beyond_peaks(curve: Diagram, model: Model, quantity: Quantity) {
   (low, high) = (curve.lowest.value.to_float(), curve.highest.value.to_float())
   breaks = model.breaks()
@@ -139,11 +179,13 @@ fn expect_nothing_beyond_peaks(curve: Diagram, model: Model, quantity: Quantity)
     width = breaks[index].minus(breaks[index - 1]).to_float()
     steps = 16 + (600 * width / length).to_int_clamped(0, 600)
     distances = List.filled_by(steps + 1, step => width / 2 * F64(step) / F64(steps))
+      + List.filled_by(120, halvings => width / 32 / F64(2).powi(halvings))
     for (at, side) in [(breaks[index - 1], Side.right), (breaks[index], Side.left)] {
       rates = List.filled_by(5, order => model.value(quantity, at, side, order).to_float())
+      sizes = rates.map(rate => rate.abs())
       for distance in distances {
         value = taylor_sum(rates, if side is :right { distance } else { -distance })
-        error = (high - low) * 1e-10
+        error = taylor_sum(sizes, distance) * 1e-13
         expect low - error <= value <= high + error
       }
     }
@@ -169,5 +211,13 @@ fn expect_reached(peak: Point, model: Model, quantity: Quantity) {
 
   (left, right) = model.sides(quantity, peak.at)
   expect peak.at.sign() >= 0 and model.breaks().any(at => not at.is_below(peak.at))
-  expect left == peak.value or right == peak.value
+  if left == peak.value or right == peak.value { return }
+
+  // Only a turn of the deflection may be inexact, and far less than the screen could show.
+  expect quantity is :deflection and not model.breaks().has(peak.at)
+  expect peak.value.minus(left).abs().is_below(left.abs().shifted(-12))
+  nearest = model.breaks().map(at => at.minus(peak.at).abs()).min_by(gap => gap.to_float())
+  nudge = (nearest else panic("a beam has ends")).shifted(-6)
+  slopes = [nudge.negated(), nudge].map(by => model.value(quantity, peak.at.plus(by), :right, 1))
+  expect slopes[0].sign() * slopes[1].sign() < 0
 }
