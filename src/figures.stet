@@ -16,12 +16,25 @@ pub fn given(amount: Amount) -> Text { amount.text().without_trailing_zeros() }
 // dropped only if nothing was rounded, so 30 is exact and 30.000 isn't.
 pub fn rounded(value: Fraction) -> Text {
   if value.sign() == 0 { return "0" }
-  power = leading_power(value)
-  if lowest_plain_power <= power <= highest_plain_power {
-    with_places(value, max(usual_places, significant_digits - 1 - power))
+  var power = leading_power(value)
+
+  // Rounding can carry into a new first digit, as from 9.9996e6 to 1.000e7.
+  places = places_for(power)
+  if value.shifted(places).rounded().abs().decimal().size > power + 1 + places { power += 1 }
+
+  if is_plain(power) {
+    with_places(value, places_for(power))
   } else {
     "{with_places(value.shifted(-power), significant_digits - 1)}e{power}"
   }
+}
+
+fn is_plain(power: Int) -> Bool { lowest_plain_power <= power <= highest_plain_power }
+
+// How many decimal places are kept of a number whose first digit has this power of ten.
+fn places_for(power: Int) -> Int {
+  significant = significant_digits - 1 - power
+  if is_plain(power) { max(usual_places, significant) } else { significant }
 }
 
 pub fn signed(value: Fraction) -> Text {
