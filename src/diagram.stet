@@ -15,7 +15,11 @@ pub data Point { at: Fraction, value: Fraction }
 
 // One polynomial, given by its derivatives at `from`. `knots` has its two ends, and enough points
 // between them that it only rises or only falls from each to the next.
-type Arc { from: Fraction, to: Fraction, rates: List<Fraction>, knots: List<Point> }
+type Arc { from: Fraction, to: Fraction, rates: List<Fraction>, knots: List<Knot> }
+
+// A turn is a knot at which the polynomial changes between rising and falling.
+data Knot { at: Fraction, value: Fraction, is_turn: Bool }
+data Cut { distance: Fraction, is_turn: Bool = false }
 
 // If a peak is reached in several places, it's the leftmost.
 pub type Diagram { arcs: List<Arc>, pub readonly highest: Point, pub readonly lowest: Point }
@@ -25,15 +29,16 @@ pub type Reading = smooth(Fraction) | jump(Fraction, Fraction)
 
 pub fn Diagram.new(quantity: Quantity, pieces: [BentPiece], stiffness: Stiffness) -> Diagram {
   arcs = pieces.map(bent => Arc.new(bent, rates_of(quantity, bent, stiffness)))
-  var highest = arcs[0].knots[0], lowest = arcs[0].knots[0]
+  left_end = Point { at: zero, value: arcs[0].knots[0].value }
+  var highest = left_end, lowest = left_end
   for arc in arcs {
     for knot in arc.knots {
       if highest.value.is_below(knot.value) {
-        highest = Point { ..knot, value: knot.value.plus(arc.shortfall(knot)) }
+        highest = Point { at: knot.at, value: knot.value.plus(arc.shortfall(knot)) }
       }
 
       if knot.value.is_below(lowest.value) {
-        lowest = Point { ..knot, value: knot.value.minus(arc.shortfall(knot)) }
+        lowest = Point { at: knot.at, value: knot.value.minus(arc.shortfall(knot)) }
       }
     }
   }
@@ -41,12 +46,12 @@ pub fn Diagram.new(quantity: Quantity, pieces: [BentPiece], stiffness: Stiffness
   Diagram { arcs, highest, lowest }
 }
 
-// A knot whose place was rounded falls just short of its peak. This is enough to make that up, and
+// A turn whose place was rounded falls just short of its peak. This is enough to make that up, and
 // far too little to show. Without it, the rounding would decide between two equal peaks, and a peak
-// that ends in exactly a half would round the wrong way. It's zero for a knot that's exact.
-fn Arc.shortfall(self, knot: Point) -> Fraction {
+// that ends in exactly a half would round the wrong way. It's zero for a turn that's exact.
+fn Arc.shortfall(self, knot: Knot) -> Fraction {
+  if not knot.is_turn { return zero }
   (before, after) = (knot.at.minus(@from), @to.minus(knot.at))
-  if before == zero or after == zero { return zero }
   doubt = (if before.is_below(after) { before } else { after }).shifted(-6)
   integrated(@rates[..@rates.size - 1], before).abs().times(doubt)
 }
@@ -67,28 +72,36 @@ fn rates_of(quantity: Quantity, bent: BentPiece, stiffness: Stiffness) -> List<F
 
 fn Arc.new(bent: BentPiece, take rates: List<Fraction>) -> Arc {
   from = exact(bent.piece.from)
-  knots = monotone_cuts(rates, bent.piece.length)
-    .map(distance => Point { at: from.plus(distance), value: integrated(rates, distance) })
+  knots = monotone_cuts(rates, bent.piece.length).map(cut => Knot {
+    at: from.plus(cut.distance),
+    value: integrated(rates, cut.distance),
+    is_turn: cut.is_turn,
+  })
+
   Arc { from, to: from.plus(bent.piece.length), rates, knots }
 }
 
 // Cuts 0 to `length` into stretches on which the polynomial only rises or only falls. On each such
 // stretch of its derivative, the derivative crosses zero at most once, so no turn can be missed.
-fn monotone_cuts(rates: [Fraction], length: Fraction) -> List<Fraction> {
-  if rates.size <= 2 { return [zero, copy length] }
+fn monotone_cuts(rates: [Fraction], length: Fraction) -> List<Cut> {
+  if rates.size <= 2 {
+    return [Cut { distance: zero }, Cut { distance: copy length }]
+  }
 
   derivative = rates[..rates.size - 1]
   outer = monotone_cuts(derivative, length)
-  signs = outer.map(distance => integrated(derivative, distance).sign())
-  var cuts: List<Fraction> = [zero]
+  signs = outer.map(cut => integrated(derivative, cut.distance).sign())
+  var cuts: List<Cut> = [Cut { distance: zero }]
   for index in 1..outer.size {
-    (low, high) = (outer[index - 1], outer[index])
+    (low, high) = (outer[index - 1].distance, outer[index].distance)
     if signs[index - 1] * signs[index] < 0 {
       root = root_between(derivative, length, low, high, is_rising: signs[index] > 0)
-      if low.is_below(root) and root.is_below(high) { cuts.push(root) }
+      if low.is_below(root) and root.is_below(high) {
+        cuts.push(Cut { distance: root, is_turn: true })
+      }
     }
 
-    cuts.push(high)
+    cuts.push(Cut { distance: high })
   }
 
   cuts

@@ -116,6 +116,22 @@ test "a beam on a grid agrees with Macaulay's method" (drawn: List<Sample>) {
   expect_agreement(sample_beam(drawn))
 }
 
+test "a point of zero shear isn't taken for the deepest point just past it" {
+  expect_agreement(sample_beam([
+    :pinned(0),
+    :clamped(1),
+    :clamped(3),
+    :clamped(5),
+    :pinned(7),
+    :clamped(9),
+    :covered(0, 9, 48),
+    :covered(9, 4, 72),
+    :covered(9, 4, 81),
+    :covered(7, 0, 76),
+    :pushed(6, -39),
+  ]))
+}
+
 test "a beam of any length and EI agrees with Macaulay's method" (seed: u64) {
   set_time_limit(120s)
   var rng = random.new(seed)
