@@ -30,6 +30,40 @@ pub fn is_written(text: Str, value: Fraction) -> Bool {
   not value.abs().is_below(least) and value.abs().is_below(shown.plus(unit.scaled(1, 2)))
 }
 
+// The same, with a plus sign if it's positive.
+pub fn is_signed(text: Str, value: Fraction) -> Bool {
+  text.starts_with("+") == (value.sign() > 0) and is_written(text.trim_prefix("+"), value)
+}
+
+// Goes through a screen's words in order, however they're spaced or wrapped.
+pub type Words { all: List<Text>, at: Size = 0 }
+
+pub fn Words.new(shown: Str) -> Words { Words { all: shown.words().map(word => "{word}") } }
+
+// The next word, or "" at the end.
+pub fn Words.next_word(edit self) -> Text {
+  word = copy (@all.get(@at) else return "")
+  @at += 1
+  word
+}
+
+// Passes the phrase if it comes next.
+pub fn Words.accept(edit self, phrase: Str) -> Bool {
+  wanted = Words(phrase).all
+  if @all[@at..].first_items(wanted.size) != wanted { return false }
+  @at += wanted.size
+  true
+}
+
+// Passes everything up to the end of the phrase.
+pub fn Words.skip_past(edit self, phrase: Str) -> Bool {
+  while not @accept(phrase) {
+    if @next_word() == "" { return false }
+  }
+
+  true
+}
+
 test "the reader accepts only the right text" {
   value = Fraction(-45, 16)
   expect is_written("-2.813", value)

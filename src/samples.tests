@@ -18,7 +18,7 @@ fn weight(edit rng: Rng) -> Weight {
 }
 
 // Parts often meet each other or an end, or miss by a millimeter.
-fn place(edit rng: Rng, length: Length) -> Position {
+pub fn place(edit rng: Rng, length: Length) -> Position {
   on_grid = length.units * rng.between(0, 6) / 6
   Amount.units(match rng.below(5) {
     0 => length.units * rng.below(2)

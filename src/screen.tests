@@ -1,0 +1,106 @@
+// Draws random beams at many sizes, and reads the numbers back.
+import random { Rng }
+import ./app { Direction }
+import ./beam { Beam }
+import ./macaulay { Model }
+import ./reader { Words, is_signed, is_written }
+import ./samples
+
+const headings: List<Text> = [
+  "Shear V kN, left side up +",
+  "Moment M kN·m, sagging +",
+  "Deflection δ mm, up +",
+]
+
+// The keys and the status line take two of the terminal's rows.
+const ordinary = (80, 22)
+const spacious = (200, 70)
+
+// Most have a comparison. The cursor is often at a part, an end or a peak.
+fn any_app(edit rng: Rng) -> App {
+  var app = App(samples.any_beam(edit rng))
+  app.toggle_comparison()
+  beam = samples.any_beam(edit rng)
+  app.change(beam, rng.below(beam.parts.size))
+  app.put_cursor(samples.place(edit rng, beam.length))
+  if rng.chance(0.4) { app.jump_cursor(Direction.all[rng.below(2)]) }
+  app
+}
+
+test "at any size, the screen has the same true peaks and the model's readings" (seed: u64) {
+  set_time_limit(120s)
+  var rng = random.new(seed)
+  app = any_app(edit rng)
+  now = Model.of(app.current.beam)
+  before = app.earlier.map(kept => Model.of(kept.beam) else panic("it's held"))
+  for size in [ordinary, spacious]
+      + List.filled_by(6, _ => (rng.between(40, 140), rng.between(10, 50))) {
+    var frame = Frame.new(size)
+    draw(edit frame, app)
+    var words = Words(frame.text())
+    if words.accept("Make the terminal larger. 80 by 24 is enough.") {
+      expect words.next_word() == "" and (size.0 < ordinary.0 or size.1 < ordinary.1)
+      continue
+    }
+
+    model = now else {
+      expect frame.text().contains("can't hold this beam")
+      expect ["max", "Shear", "Moment", "Deflection", "δ"].all(
+        word => not frame.text().contains(word)
+      )
+      continue
+    }
+
+    for quantity in Quantity.all {
+      expect words.skip_past(headings[Int(quantity)])
+      expect_peaks(edit words, app.current.beam, quantity)
+      if words.accept("was") {
+        expect_peaks(edit words, app.earlier?.beam else panic("nothing was kept"), quantity)
+      } else {
+        expect app.earlier is none or size != spacious
+      }
+    }
+
+    expect words.skip_past("Cursor")
+      and is_written(words.next_word(), app.cursor)
+      and words.accept("m")
+    expect_readings(edit words, model, app.cursor)
+    if before is some(kept) {
+      expect words.accept("was")
+      expect_readings(edit words, kept, app.cursor)
+    }
+
+    expect words.next_word() == ""
+  }
+}
+
+// A new Study has never seen a screen, and study.tests checks its peaks against the model.
+fn expect_peaks(edit words: Words, beam: Beam, quantity: Quantity) {
+  study = Study(beam)
+  curve = study.diagram(quantity) else panic("it's held")
+  for (name, peak) in [("max", curve.highest), ("min", curve.lowest)] {
+    expect words.accept(name) and is_signed(words.next_word(), peak.value)
+    expect words.accept("at") and is_written(words.next_word(), peak.at) and words.accept("m")
+  }
+}
+
+fn expect_readings(edit words: Words, model: Model, at: Fraction) {
+  if model.breaks().all(each => each.is_below(at)) {
+    expect words.accept("past the end")
+    return
+  }
+
+  for (quantity, symbol, unit) in [
+    (Quantity.shear, "V", "kN"),
+    (Quantity.moment, "M", "kN·m"),
+    (Quantity.deflection, "δ", "mm"),
+  ] {
+    (left, right) = model.sides(quantity, at)
+    expect words.accept(symbol) and is_signed(words.next_word(), left)
+    if left != right {
+      expect words.accept("→") and is_signed(words.next_word(), right)
+    }
+
+    expect words.accept(unit)
+  }
+}
