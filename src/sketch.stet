@@ -109,10 +109,31 @@ fn hollow_glyph(part: Part) -> Str {
   }
 }
 
+fn pushes_up(part: Part) -> Bool {
+  match part {
+    :point(load) => load.force < 0
+    :spread(load) => load.intensity < 0
+    :support(_) => false
+  }
+}
+
+// One load's arrow can hide another's, so once any load pushes up, each label has its own arrow.
+fn load_caption(beam: Beam, down: Amount, unit: Str) -> Text {
+  arrow = if not beam.parts.any(part => pushes_up(part)) {
+    ""
+  } else if down < 0 {
+    "↑"
+  } else {
+    "↓"
+  }
+
+  "{arrow}{given(down.abs())} {unit}"
+}
+
 fn caption(app: App, part: Part) -> Text {
   match part {
-    :point(load) => "{given(Amount(load.force).abs())} kN"
-    :spread(load) => "{given(Amount(load.intensity).abs())} kN/m"
+    :point(load) => load_caption(app.current.beam, load.force, "kN")
+    :spread(load) => load_caption(app.current.beam, load.intensity, "kN/m")
     :support(support) => {
       :held(results) = app.current.outcome else return "{support.hold}"
       reaction = results.reactions.first_where(each => each.support == support)

@@ -1,0 +1,145 @@
+// Draws random beams, and checks each label against the parts that it stands by.
+import random
+import ./beam { pin, point, spread }
+import ./fraction { Fraction, zero }
+import ./macaulay { Model }
+import ./reader { Words, is_written }
+import ./samples
+
+// A label as it's found on the screen, with the columns of its first and last characters.
+data Found { text: Text, first: Int, last: Int, is_below: Bool, is_selected: Bool }
+
+fn find_labels(frame: Frame, lanes: Size) -> List<Found> {
+  var labels = List<Found>()
+  for row, runs in frame.runs() {
+    if lanes <= row < lanes + 3 { continue }
+    cells = runs.flat_map(run => run.text.char_list().map(char => (char, run.style == selection)))
+    var is_open = false
+    for column, (char, is_selected) in cells {
+      if char == ' ' and not is_open { continue }
+      if not is_open {
+        labels.push(Found { text: "", first: column, last: 0, is_below: row > lanes, is_selected })
+      }
+
+      edit label = labels[labels.size - 1]
+      label.text.push_char(char)
+      label.last = column
+      is_open = not is_complete(label.text, cells[column + 1..].map(cell => "{cell.0}").join(""))
+    }
+  }
+
+  labels
+}
+
+// A label ends with a unit or a kind of support, unless a fixed support's moment comes next.
+fn is_complete(text: Str, rest: Str) -> Bool {
+  (rest.is_empty() or rest.starts_with(" "))
+    and ["kN", "kN/m", "kN·m", "pinned", "fixed"].any(ending => text.ends_with(ending))
+    and [" ↺", " ↻", " 0 kN·m"].all(moment => not rest.starts_with(moment))
+}
+
+fn is_directed(text: Str, value: Fraction, positive: Str, negative: Str) -> Bool {
+  arrow = if value == zero { "" } else if value.sign() > 0 { positive } else { negative }
+  text.strip_prefix(arrow) is some(number) and is_written(number, value.abs())
+}
+
+// A load's label may leave out its arrow only if no load pushes the other way.
+fn gives_load(text: Str, down: Amount, unit: Str, beam: Beam) -> Bool {
+  some(number) = text.strip_suffix(" {unit}") else return false
+  if number.strip_prefix("↑") is some(size) { return down < 0 and Amount.read(size) == -down }
+  if number.strip_prefix("↓") is some(size) { return Amount.read(size) == down }
+  Amount.read(number) == down and beam.parts.all(part => match part {
+    :point(load) => load.force >= 0
+    :spread(load) => load.intensity >= 0
+    :support(_) => true
+  })
+}
+
+fn gives_reaction(text: Str, support: beam.Support, beam: Beam, model: Model?) -> Bool {
+  solved = model else return text == support.hold.name
+  (force, moment) = solved.reactions[beam.supports().count(other => other.at < support.at)]
+  (first, some(rest)) = text.cut_text(" kN") else return false
+  is_directed(first, force, "↑", "↓") and match support.hold {
+    :pinned => rest.is_empty()
+    :fixed =>
+      rest.strip_suffix(" kN·m") is some(second) and is_directed(second.trim(), moment, "↺ ", "↻ ")
+  }
+}
+
+fn Found.describes(self, part: Part, beam: Beam, model: Model?, scale: Scale) -> Bool {
+  if @last < column_of(scale, part.start()) or column_of(scale, part.end()) < @first {
+    return false
+  }
+
+  match part {
+    :point(load) => not @is_below and gives_load(@text, load.force, "kN", beam)
+    :spread(load) => not @is_below and gives_load(@text, load.intensity, "kN/m", beam)
+    :support(support) => @is_below and gives_reaction(@text, support, beam, model)
+  }
+}
+
+fn sketched(app: App, scale: Scale, lanes: Size) -> Frame {
+  var frame = Frame.new((scale.columns, height(lanes)))
+  draw(edit frame, app, scale, 0, lanes)
+  frame
+}
+
+test "each label gives the number of a part that it stands by" (seed: u64) {
+  set_time_limit(120s)
+  var rng = random.new(seed), app = App(samples.any_beam(edit rng))
+  app.toggle_comparison()
+  drawn = samples.any_beam(edit rng)
+  app.change(drawn, rng.below(drawn.parts.size))
+  model = Model.of(drawn)
+  scale = Scale { length: exact(drawn.length).to_float(), columns: rng.between(50, 160) }
+  for lanes in [1, 2, 3, drawn.parts.size] {
+    labels = find_labels(sketched(app, scale, lanes), lanes)
+    for label in labels {
+      expect drawn.parts.any(part => label.describes(part, drawn, model, scale))
+    }
+
+    // The selected part always has its label, and with enough rows, so has every other.
+    [chosen] = labels.filter(label => label.is_selected) else panic("one label is highlighted")
+    expect chosen.describes(drawn.parts[app.selected], drawn, model, scale)
+    if lanes == drawn.parts.size {
+      expect labels.size == drawn.parts.size
+      for part in drawn.parts {
+        expect labels.any(label => label.describes(part, drawn, model, scale))
+      }
+    }
+  }
+}
+
+test "each part is drawn at its place along the beam" (seed: u64) {
+  var rng = random.new(seed)
+  drawn = samples.any_beam(edit rng, max_parts: 1)
+  part = drawn.parts[0]
+  columns = rng.between(50, 160)
+  scale = Scale { length: exact(drawn.length).to_float(), columns }
+  row = sketched(App(drawn), scale, 1)
+    .text()
+    .lines()[if part is :support(_) { 3 } else { 1 }]
+    .char_list()
+  first = row.find_where(char => char != ' ') else panic("it's drawn")
+  last = row.find_last_where(char => char != ' ') else panic("it's drawn")
+  expect row[first] == match part {
+    :support(support) => if support.hold is :fixed { '█' } else { '▲' }
+    :point(load) => if load.force >= 0 { '▼' } else { '▲' }
+    :spread(load) => if load.intensity >= 0 { '↓' } else { '↑' }
+  }
+
+  // The beam runs from the first cell inside one margin to the last inside the other.
+  for (column, at) in [(first, part.start()), (last, part.end())] {
+    ideal = 1 + F64(columns - 2) * F64(at.units) / F64(drawn.length.units)
+    expect (F64(column) + 0.5 - ideal).abs() <= 0.751
+    expect column == column_of(scale, at)
+  }
+}
+
+test "a load that's hidden by an opposite one still shows its direction" {
+  hidden =
+    Beam.of(10, 1000, [point(5, 20), point(5, -5), spread(0, 3, -1), spread(0, 3, 2), pin(0)])
+  labels = find_labels(sketched(App(hidden), Scale { length: 10, columns: 80 }, 2), 2)
+  expect labels.map(label => label.text).sorted()
+    == ["pinned", "↑1 kN/m", "↑5 kN", "↓2 kN/m", "↓20 kN"]
+}
