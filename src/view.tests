@@ -1,6 +1,8 @@
 // A Session runs the view with no terminal.
+import random
 import ./beam { Beam, fixed, pin, point, spread }
 import ./fraction
+import ./samples
 
 const left = "\x1b[D"
 const right = "\x1b[C"
@@ -293,6 +295,73 @@ test "whatever is typed, results come with their signs and the comparison stays 
       )
     }
   }
+}
+
+// A key, or a form that's filled in and sent. Many of them are refused.
+fn any_action(edit rng: random.Rng, current: Beam) -> Text {
+  if rng.chance(0.7) {
+    keys: List<Text> = [left, right, up, down, shift_left, shift_tab]
+      + "[]\t\tpwssfx,.<>gceuuurr".char_list().map(key => "{key}")
+    return keys[rng.below(keys.size)]
+  }
+
+  fields = List.filled_by(rng.between(1, 3), _ => match rng.below(6) {
+    0 => ""
+    1 => rng.choice<Text>(["-1", "0", "1.0005", "1000000000", "1000000001", "ten"]) else ""
+    2 => figures.given(rng.choice(current.parts)?.start() else 0)
+    else => figures.given(samples.place(edit rng, current.length))
+  })
+
+  "{rng.choice<Text>(["\r", "\r", "b", "@"]) else ""}{fields.join("\t")}\r"
+}
+
+test "a refused key changes nothing, and undo and redo follow a plain list" (seed: u64) {
+  set_time_limit(120s)
+  var rng = random.new(seed)
+  start = samples.any_beam(edit rng, max_parts: 6)
+  var user = User { ..User((40, 4)), explorer: Explorer(App(start)) }
+  var versions: List<Beam> = [start], at = 0
+  for _ in 0..40 {
+    before = copy user.explorer.app
+    action = any_action(edit rng, before.current.beam)
+    if action.starts_with("\r") and before.selected_part() is none { continue }
+    _ = user.press(action)
+    after = copy user.explorer.app
+
+    // A form stays open only to explain a mistake. Of the other notices, just e's and c's are news.
+    if user.explorer.mode is :typing(_) {
+      expect not after.notice.is_empty()
+      _ = user.press("\x1b")
+    }
+
+    if not after.notice.is_empty() and action != "e" and after.earlier == before.earlier {
+      var expected = before
+      expected.say(after.notice)
+      expect after == expected
+    }
+
+    if action == "u" {
+      expect after.notice.is_empty() == (at > 0)
+      at = max(at - 1, 0)
+    } else if action == "r" {
+      expect after.notice.is_empty() == (at + 1 < versions.size)
+      at = min(at + 1, versions.size - 1)
+    } else if after.current.beam != versions[at] {
+      at += 1
+      versions.truncate(at)
+      versions.push(after.current.beam)
+    }
+
+    expect user.explorer.app.current.beam == versions[at]
+  }
+
+  _ = user.press("r".repeat(versions.size))
+  for version in reverse versions {
+    expect user.explorer.app.current.beam == version
+    _ = user.press("u")
+  }
+
+  expect user.explorer.app.notice == "There's nothing to undo."
 }
 
 test "the largest and smallest numbers fit on an ordinary screen" {
