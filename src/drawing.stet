@@ -10,6 +10,9 @@ pub const selection = Style { color: :yellow, bold: true, reverse: true }
 
 const margin = 1
 
+// A narrower terminal could cut a number off.
+pub const min_columns = 50
+
 // Lays `length` meters across the screen. A cell is two braille dots wide.
 pub data Scale { length: F64, columns: Size }
 
@@ -50,4 +53,11 @@ pub fn flow(phrases: [Run], columns: Size) -> List<Line> {
 pub fn put_lines(edit frame: Frame, top: Int, lines: [Line]) -> Int {
   for index, line in lines { frame.put_row(0, top + index, line) }
   top + lines.size
+}
+
+// A number that's cut off or has lost its unit would mislead, so this replaces all that's drawn.
+pub fn ask_for_room(edit frame: Frame) {
+  frame = Frame.new((frame.columns, frame.rows))
+  request = Run { text: "Make the terminal larger. 80 by 24 is enough." }
+  _ = put_lines(edit frame, 0, tui.wrap([request], frame.columns))
 }

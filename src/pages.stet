@@ -1,5 +1,6 @@
 // The pages of text that replace the diagrams for a moment: the keys, and the results in full.
 import extra/term_ui as ui
+import extra/tui { Run }
 import ./app { App }
 import ./diagram { Quantity }
 import ./drawing { faint, strong }
@@ -45,15 +46,30 @@ pub fn help() {
   })
 }
 
-// Each line carries its own units and signs, since the page may scroll.
+// Enough for the units and signs, the page's border and a few of its lines.
+const min_rows = 8
+
+// A line can wrap and then scroll away from its units and signs, so those also stay above the page.
 pub fn results(app: App) {
-  page("Results", () => {
-    list_study(app.current)
-    if app.earlier is some(earlier) {
-      ui.label("")
-      ui.label("Kept for comparison", style: strong)
-      ui.column(style: faint, () => list_study(earlier))
+  ui.with_size((columns, rows) => {
+    if columns < drawing.min_columns or rows < min_rows {
+      return ui.canvas((edit frame) => drawing.ask_for_room(edit frame))
     }
+
+    signs = Quantity.all.map(quantity => wording.heading(quantity)) + ["Positions in m"]
+    lines = drawing.flow(signs.map(text => Run { text, style: faint }), columns)
+    ui.canvas(height: :fixed(lines.size), (edit frame) => {
+      _ = drawing.put_lines(edit frame, 0, lines)
+    })
+
+    page("Results", () => {
+      list_study(app.current)
+      if app.earlier is some(earlier) {
+        ui.label("")
+        ui.label("Kept for comparison", style: strong)
+        ui.column(style: faint, () => list_study(earlier))
+      }
+    })
   })
 }
 

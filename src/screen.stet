@@ -11,21 +11,13 @@ import ./stability { Mechanism }
 import ./study { Study }
 import ./wording
 
-const min_columns = 50
 const min_plot_rows = 2
 const ample_plot_rows = 4
 const name_width = 26
 
 pub fn draw(edit frame: Frame, app: App) {
-  if frame.columns >= min_columns and try_draw(edit frame, app) { return }
-
-  // A number that's cut off or has lost its unit would mislead, so none is shown.
-  frame = Frame.new((frame.columns, frame.rows))
-  _ = put_lines(
-    edit frame,
-    0,
-    tui.wrap([Run { text: "Make the terminal larger. 80 by 24 is enough." }], frame.columns),
-  )
+  if frame.columns >= drawing.min_columns and try_draw(edit frame, app) { return }
+  drawing.ask_for_room(edit frame)
 }
 
 // Returns false if the frame is too short.

@@ -251,6 +251,34 @@ test "t lists the reactions that are too crowded to label, and the comparison's"
   )
 }
 
+test "t keeps the units and signs in view however it's scrolled, or shows no results" {
+  (columns, rows) = (each(8, 49, 50, 64, 80), each(3, 7, 8, 12, 24))
+  var user = User((columns, rows))
+  _ = user.press("c{left}t")
+  var pages = ""
+  for _ in 0..40 {
+    shown = user.press("")
+    if columns < 50 or rows < 8 {
+      expect says("Make the terminal larger. 80 by 24 is enough.", shown.words().list().join(" "))
+    } else {
+      expect ["kN, left side up +", "kN·m, sagging +", "mm, up +", "Positions in m"].all(
+        signs => shown.contains(signs)
+      )
+    }
+
+    pages.add(shown)
+    _ = user.press(down)
+  }
+
+  expect columns < 50 or rows < 8 or ["-31.288", "↑62.5", "-1.693"].all(n => pages.contains(n))
+  expect user.press("\x1b") != "" and user.explorer.mode is :exploring
+}
+
+test "t explains a beam that isn't held, and lists no results for it" {
+  shown = screen_after("xxt")
+  expect says(shown, "Its only support is the pin at 10 m") and not shown.contains("max")
+}
+
 test "q asks again only if work would be lost" {
   (keys, quits) = each(
     ("q", true),
@@ -289,7 +317,7 @@ test "whatever is typed, results come with their signs and the comparison stays 
     expect app.selected_part() is not none or app.current.beam.parts.is_empty()
     expect app.cursor.sign() >= 0
       and not fraction.exact(app.current.beam.length).is_below(app.cursor)
-    if user.explorer.mode is :exploring | :typing(_) and shown.contains("max ") {
+    if shown.contains("max ") {
       expect ["kN, left side up +", "kN·m, sagging +", "mm, up +"].all(
         signs => shown.contains(signs)
       )
