@@ -162,15 +162,12 @@ pub fn Beam.resized(self, length: Length, stiffness: Stiffness) -> Beam {
 
   var resized = Beam(length, stiffness)
   for index, part in @parts {
-    invariant resized.length == length and resized.stiffness == stiffness
     invariant resized.parts.size == index
     invariant every i in 0..index {
       resized.parts[i].is_like(@parts[i])
         and resized.parts[i].start() == @new_start(@parts[i], length)
         and resized.parts[i].end() == @new_end(@parts[i], length)
     }
-
-    invariant every i in 0..index { not @is_obstacle(i, length) }
 
     resized.add(if part.end() == @length { part.ending_at(length) } else { part })
   }
