@@ -1,0 +1,23 @@
+# Reviews
+
+## 2027-01-06: independent review
+I drove the built program in a real terminal. The reactions and peaks of 2,700 random beams, of every size, had the same digits as a separate exact solver's. I also tried up to 1,000 spans, odd numbers in the forms, pastes, resizing, tiny terminals, doing things twice, and files that were linked, unsound, replaced while open or in a missing folder.
+
+### Bugs, worst first
+All are at 80 by 24, from the first example, unless they say otherwise.
+1. **A reaction is printed under the wrong support.** Put 10 kN/m on a 10 m beam with pins at 0, 4, 4.8, 5.4 and 10 m. The pin at 5.4 m pushes up with 87.081 kN, as `t` says. The label that's centered under it is "↓82.755 kN", which is its neighbor's, and nothing says so.
+2. **A load can vanish from the picture with no warning.** Press `pp`. Two loads of 10 kN act at 2.5 m, and the reactions add up to 120 kN. The screen shows one arrow and one "10 kN", so a hand calculation from it gives 110 kN. NOTES.md lets a label be left out, but nothing tells the user that one was.
+3. **The cursor misses a part that was just added at it.** Press `<s`. The cursor and the new support both say 2.108 m, so the deflection should be 0 and the shear should show its jump. It reads "V -11.316 kN" and "δ -4.456e-5 mm". `<p` misses the jump too.
+4. **The last two rows cut numbers short.** At 50 by 30, a load of -1234.567 kN/m from 100.125 m is "from 1…" in the status line and "-1234.5" in its form. NOTES.md asks for whole numbers. With a long path, a failed save loses its reason in the same way.
+5. **`<` and `>` do nothing while the beam isn't held.** Press `xx>`. The cursor should jump to the pin at 10 m, as README.md and the help say. It stays at 2.5 m, just when the user has to place a support.
+6. **A blank form moves the cursor.** Press `<@` and Enter. The form says "A blank keeps its value", but the cursor leaves the peak, and V goes from -2.327 to -2.33 kN.
+7. **80 by 24 isn't always enough.** Take a length of 123456.789 and an EI of 123456789.123, with fixed supports at 12345.678 and 52345.678, pins at 1000.5 and 92345.678, 0.001 kN/m all along, 12.345 kN at 33333.333 and 1234.5 kN at 3333.333. Press `c`, and put the cursor at 12345.678. It should show results, and says "Make the terminal larger. 80 by 24 is enough."
+
+### For the owner to decide
+I tried each of these. The first three can lose work.
+- `p`, `e`, `q` quits without asking, since an example is on the screen, though `u` would have brought the unsaved beam back. Ctrl-C never asks.
+- `S` replaces the file without asking, even with an example, or if something else has written to it since it was opened.
+- A file in a folder that doesn't exist opens as a new setup. `S` then fails until the folder is made, and there's no way to save elsewhere.
+- A deflection peak's digits are right, but its zeros don't always say whether it's exact. An exact -0.05 mm was written -0.05000, and a place within a nanometer of 3.5 m was written 3.5.
+- A file with a load past the end is refused with only `breaks a rule on "length" and "parts"`.
+- A key that changes the beam takes 0.03 s with 40 unequal spans, and 2.5 s with 300.
