@@ -128,6 +128,12 @@ test "a spread load's label moves aside for a point load's" {
   expect says(screen_of(10, [pin(0), pin(10), spread(0, 10, 15), point(5, 150)]), "15 kN/m 150 kN")
 }
 
+test "a reaction that reaches under the next support says whose it is" {
+  shown = screen_of(10, [spread(0, 10, 10), pin(0), pin(4), pin(4.8), pin(5.4), pin(10)])
+  expect not shown.contains("↓82.755 kN") or shown.contains("↓82.755 kN @4.8 m")
+  expect shown.contains("↑62.289 kN")
+}
+
 test "an arrow moves the middle support, and the moment follows" {
   // By the three-moment equation, M = -w (a³ + b³) / 8 (a + b).
   expect says(screen_after(left), "min -31.288 at 4.9 m")
