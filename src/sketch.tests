@@ -31,11 +31,11 @@ fn find_labels(frame: Frame, lanes: Size) -> List<Found> {
   labels
 }
 
-// A label ends with a unit or a kind of support, unless a fixed support's moment comes next.
+// A label ends with a unit or a kind of support, unless a moment or its place comes next.
 fn is_complete(text: Str, rest: Str) -> Bool {
   (rest.is_empty() or rest.starts_with(" "))
-    and ["kN", "kN/m", "kN·m", "pinned", "fixed"].any(ending => text.ends_with(ending))
-    and [" ↺", " ↻", " 0 kN·m"].all(moment => not rest.starts_with(moment))
+    and ["kN", "kN/m", "kN·m", " m", "pinned", "fixed"].any(ending => text.ends_with(ending))
+    and [" ↺", " ↻", " 0 kN·m", " @"].all(more => not rest.starts_with(more))
 }
 
 fn is_directed(text: Str, value: Fraction, positive: Str, negative: Str) -> Bool {
@@ -66,15 +66,32 @@ fn gives_reaction(text: Str, support: beam.Support, beam: Beam, model: Model?) -
   }
 }
 
-fn Found.describes(self, part: Part, beam: Beam, model: Model?, scale: Scale) -> Bool {
+// Whether a reader could take it for this part's label, going by its row, columns, unit and place.
+fn Found.points_to(self, part: Part, scale: Scale) -> Bool {
   if @last < column_of(scale, part.start()) or column_of(scale, part.end()) < @first {
     return false
   }
 
+  (text, place) = @text.cut_text(" @")
+  if place is some(written) {
+    some(meters) = written.strip_suffix(" m") else return false
+    (from, to) = meters.cut_text("–")
+    if Amount.read(from) != part.start() or Amount.read(to else from) != part.end() { return false }
+  }
+
   match part {
-    :point(load) => not @is_below and gives_load(@text, load.force, "kN", beam)
-    :spread(load) => not @is_below and gives_load(@text, load.intensity, "kN/m", beam)
-    :support(support) => @is_below and gives_reaction(@text, support, beam, model)
+    :point(_) => not @is_below and text.ends_with("kN")
+    :spread(_) => not @is_below and text.ends_with("kN/m")
+    :support(_) => @is_below
+  }
+}
+
+fn Found.describes(self, part: Part, beam: Beam, model: Model?, scale: Scale) -> Bool {
+  (text, _) = @text.cut_text(" @")
+  @points_to(part, scale) and match part {
+    :point(load) => gives_load(text, load.force, "kN", beam)
+    :spread(load) => gives_load(text, load.intensity, "kN/m", beam)
+    :support(support) => gives_reaction(text, support, beam, model)
   }
 }
 
@@ -84,7 +101,9 @@ fn sketched(app: App, scale: Scale, lanes: Size) -> Frame {
   frame
 }
 
-test "each label gives the number of a part that it stands by" (seed: u64) {
+test "each label points to just one place, and gives the number of a part that's there" (
+  seed: u64,
+) {
   set_time_limit(120s)
   var rng = random.new(seed), app = App(samples.any_beam(edit rng))
   app.toggle_comparison()
@@ -95,7 +114,9 @@ test "each label gives the number of a part that it stands by" (seed: u64) {
   for lanes in [1, 2, 3, drawn.parts.size] {
     labels = find_labels(sketched(app, scale, lanes), lanes)
     for label in labels {
-      expect drawn.parts.any(part => label.describes(part, drawn, model, scale))
+      meant = drawn.parts.filter(part => label.points_to(part, scale))
+      expect meant.any(part => label.describes(part, drawn, model, scale))
+      expect meant.all(part => part.start() == meant[0].start() and part.end() == meant[0].end())
     }
 
     // The selected part always has its label, and with enough rows, so has every other.
