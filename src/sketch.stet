@@ -31,6 +31,7 @@ pub fn draw(edit frame: Frame, app: App, scale: Scale, top: Int, lanes: Size) {
   for index, part in beam.parts {
     is_selected = index == app.selected
     label = Label {
+      part,
       text: caption(app, part),
       first: column_of(scale, part.start()),
       last: column_of(scale, part.end()),
@@ -143,38 +144,50 @@ fn caption(app: App, part: Part) -> Text {
 }
 
 // `first` and `last` are the columns of the part that it describes.
-data Label { text: Text, first: Int, last: Int, style: Style, is_selected: Bool }
+data Label { part: Part, text: Text, first: Int, last: Int, style: Style, is_selected: Bool }
 
-// Puts each label on one of the rows, as nearly centered as it can be while it still overlaps its
-// part's columns and touches no other label. The selected one goes first, and then those with the
-// least choice. One that has no room is left out, and the results page still lists it.
+// Whether a reader could take its text for the other part's, if it reached that far.
+fn Label.is_rival_of(self, other: Label) -> Bool {
+  (@part is :spread(_)) == (other.part is :spread(_))
+    and (@part.start() != other.part.start() or @part.end() != other.part.end())
+}
+
+fn Label.text_with_place(self) -> Text {
+  to = if @part is :spread(load) { "–{given(load.to)}" } else { "" }
+  "{@text} @{given(@part.start())}{to} m"
+}
+
+// Puts each label on one of the rows. One that can't keep clear of the other parts of its kind says
+// where its own is. The selected one goes first, and then those with the least choice. One that has
+// no room is left out, and the results page still lists it.
 fn put_labels(edit frame: Frame, labels: [Label], rows: [Int]) {
   var taken = List<Spot>()
   for label in labels.sorted_by(
     each => (not each.is_selected, each.last - each.first, each.first)
   ) {
-    spot = free_spot(label, taken, rows, frame.columns) else continue
-    frame.put(spot.start, spot.row, label.text, label.style)
+    rivals = labels.filter(other => label.is_rival_of(other))
+    clear = spots(label, label.text, rows, frame.columns)
+      .filter(spot => rivals.all(rival => spot.end <= rival.first or rival.last < spot.start))
+    choices = clear + spots(label, label.text_with_place(), rows, frame.columns)
+    spot = choices.first_where(each => not taken.any(other => each.touches(other))) else continue
+    frame.put(spot.start, spot.row, spot.text, label.style)
     taken.push(spot)
   }
 }
 
-data Spot { row: Int, start: Int, end: Int }
+data Spot { text: Text, row: Int, start: Int, end: Int }
 
-fn free_spot(label: Label, taken: [Spot], rows: [Int], columns: Size) -> Spot? {
-  width = tui.display_width(label.text)
+fn Spot.touches(self, other: Spot) -> Bool {
+  @row == other.row and other.start <= @end and @start <= other.end
+}
+
+// Everywhere that the text would overlap its part's columns, with the most nearly centered first in
+// each row.
+fn spots(label: Label, text: Str, rows: [Int], columns: Size) -> List<Spot> {
+  width = tui.display_width(text)
   starts = List
     .filled_by(label.last - label.first + width, offset => label.last - offset)
     .filter(start => 0 <= start <= columns - width)
     .sorted_by(start => (start + width / 2 - (label.first + label.last) / 2).abs())
-  for row in rows {
-    for start in starts {
-      end = start + width
-      if taken.all(spot => spot.row != row or end < spot.start or spot.end < start) {
-        return Spot { row, start, end }
-      }
-    }
-  }
-
-  none
+  rows.flat_map(row => starts.map(start => Spot { text, row, start, end: start + width }))
 }
