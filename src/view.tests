@@ -134,6 +134,11 @@ test "a reaction that reaches under the next support says whose it is" {
   expect shown.contains("↑62.289 kN")
 }
 
+test "a load that's hidden under another isn't passed over in silence" {
+  expect says(screen_after("pp"), "1 unlabeled, see t")
+  expect not screen_after("p").contains("unlabeled")
+}
+
 test "an arrow moves the middle support, and the moment follows" {
   // By the three-moment equation, M = -w (a³ + b³) / 8 (a + b).
   expect says(screen_after(left), "min -31.288 at 4.9 m")
