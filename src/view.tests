@@ -139,6 +139,28 @@ test "a load that's hidden under another isn't passed over in silence" {
   expect not screen_after("p").contains("unlabeled")
 }
 
+test "every part has a label, or is counted among those that don't" (seed: u64) {
+  set_time_limit(120s)
+  var rng = random.new(seed)
+  drawn = samples.any_beam(edit rng)
+  var user = User {
+    ..User((rng.between(50, 160), rng.between(32, 50))),
+    explorer: Explorer(App(drawn)),
+  }
+
+  shown = user.press("")
+
+  // Each label has just one of these words, and the heading has none.
+  (picture, _) = shown.cut_text(if shown.contains("Shear") { "Shear" } else { "can't hold" })
+  labeled = picture.words().list().count(word => word is "kN" | "kN/m" | "pinned" | "fixed")
+  missing = drawn.parts.size - labeled
+  if missing == 0 {
+    expect not shown.contains("unlabeled")
+  } else {
+    expect says(shown, " {missing} unlabeled, see t")
+  }
+}
+
 test "an arrow moves the middle support, and the moment follows" {
   // By the three-moment equation, M = -w (a³ + b³) / 8 (a + b).
   expect says(screen_after(left), "min -31.288 at 4.9 m")
