@@ -27,7 +27,7 @@ SPEC.md leaves these open. Each has the answer that the program gives today.
 - Only a beam that's held can be kept for comparison. Its peaks are beside the current ones if there's room, and always under `t`.
 - Once any load pushes up, every load's label has an arrow, since one load's mark can hide another's.
 - A label that reaches another part of its kind gives its own part's place, as in `↑20 kN @4.8 m`.
-- A label with no room beside the beam is left out, and is still listed under `t`.
+- A label with no room beside the beam is left out, and is still listed under `t`. The row of keys says how many were.
 - A terminal that's too small for whole numbers and their signs gets a request to enlarge it, and no results.
 - Only `S` saves. It saves the beam alone, and replaces the file even if something else has changed it since.
 - `q` asks again if the beam isn't saved and isn't an example. Ctrl-C doesn't ask.

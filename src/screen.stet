@@ -15,23 +15,29 @@ const min_plot_rows = 2
 const ample_plot_rows = 4
 const name_width = 26
 
-pub fn draw(edit frame: Frame, app: App) {
-  if frame.columns >= drawing.min_columns and try_draw(edit frame, app) { return }
-  drawing.ask_for_room(edit frame)
+// Returns how many parts it drew without a label.
+pub fn draw(edit frame: Frame, app: App) -> Int {
+  try_draw(edit frame, app) else {
+    drawing.ask_for_room(edit frame)
+    0
+  }
 }
 
-// Returns false if the frame is too short.
-fn try_draw(edit frame: Frame, app: App) -> Bool {
+// Returns none if the frame is too small.
+fn try_draw(edit frame: Frame, app: App) -> Int? {
+  if frame.columns < drawing.min_columns { return none }
   length = max(app.current.beam.length, app.earlier?.beam.length else 0)
   scale = Scale { length: exact(length).to_float(), columns: frame.columns }
   lanes = if frame.rows < 28 { 1 } else if frame.rows < 44 { 2 } else { 3 }
   sketch_top = put_lines(edit frame, 0, heading(app, frame.columns))
-  sketch.draw(edit frame, app, scale, sketch_top, lanes)
+  unlabeled = sketch.draw(edit frame, app, scale, sketch_top, lanes)
   top = sketch_top + sketch.height(lanes)
-  match app.current.outcome {
+  fits = match app.current.outcome {
     :held(_) => draw_diagrams(edit frame, app, scale, top)
     :falls(mechanism) => explain(edit frame, app, mechanism, top)
   }
+
+  if fits { unlabeled } else { none }
 }
 
 fn heading(app: App, columns: Size) -> List<Line> {

@@ -36,7 +36,7 @@ test "at any size, the screen has the same true peaks and the model's readings" 
   for size in [ordinary, spacious]
       + List.filled_by(6, _ => (rng.between(40, 140), rng.between(10, 50))) {
     var frame = Frame.new(size)
-    draw(edit frame, app)
+    _ = draw(edit frame, app)
     var words = Words(frame.text())
     if words.accept("Make the terminal larger. 80 by 24 is enough.") {
       expect words.next_word() == "" and (size.0 < ordinary.0 or size.1 < ordinary.1)

@@ -12,7 +12,8 @@ const load_style = Style { color: :red }
 // `lanes` is the number of rows for labels on each side of the beam.
 pub fn height(lanes: Size) -> Int { 2 * lanes + 3 }
 
-pub fn draw(edit frame: Frame, app: App, scale: Scale, top: Int, lanes: Size) {
+// Returns how many parts had no room for a label.
+pub fn draw(edit frame: Frame, app: App, scale: Scale, top: Int, lanes: Size) -> Int {
   beam = app.current.beam
   beam_row = top + lanes + 1
   if app.earlier is some(earlier) { draw_earlier(edit frame, earlier.beam, scale, beam_row) }
@@ -43,7 +44,7 @@ pub fn draw(edit frame: Frame, app: App, scale: Scale, top: Int, lanes: Size) {
   }
 
   put_labels(edit frame, above, List.filled_by(lanes, lane => beam_row - 2 - lane))
-  put_labels(edit frame, below, List.filled_by(lanes, lane => beam_row + 2 + lane))
+    + put_labels(edit frame, below, List.filled_by(lanes, lane => beam_row + 2 + lane))
 }
 
 fn draw_earlier(edit frame: Frame, beam: Beam, scale: Scale, beam_row: Int) {
@@ -159,8 +160,8 @@ fn Label.text_with_place(self) -> Text {
 
 // Puts each label on one of the rows. One that can't keep clear of the other parts of its kind says
 // where its own is. The selected one goes first, and then those with the least choice. One that has
-// no room is left out, and the results page still lists it.
-fn put_labels(edit frame: Frame, labels: [Label], rows: [Int]) {
+// no room is left out. Returns how many were.
+fn put_labels(edit frame: Frame, labels: [Label], rows: [Int]) -> Int {
   var taken = List<Spot>()
   for label in labels.sorted_by(
     each => (not each.is_selected, each.last - each.first, each.first)
@@ -173,6 +174,8 @@ fn put_labels(edit frame: Frame, labels: [Label], rows: [Int]) {
     frame.put(spot.start, spot.row, spot.text, label.style)
     taken.push(spot)
   }
+
+  labels.size - taken.size
 }
 
 data Spot { text: Text, row: Int, start: Int, end: Int }

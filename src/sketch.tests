@@ -97,7 +97,7 @@ fn Found.describes(self, part: Part, beam: Beam, model: Model?, scale: Scale) ->
 
 fn sketched(app: App, scale: Scale, lanes: Size) -> Frame {
   var frame = Frame.new((scale.columns, height(lanes)))
-  draw(edit frame, app, scale, 0, lanes)
+  _ = draw(edit frame, app, scale, 0, lanes)
   frame
 }
 

@@ -21,13 +21,13 @@ pub fn Explorer.new(take app: App) -> Explorer { Explorer { app } }
 pub fn Explorer.show(edit self, save: fn(edit App)) {
   match edit @mode {
     :exploring => {
-      main_screen(@app)
+      unlabeled = main_screen(@app)
       status_line(@app)
-      key_hints(@app)
+      key_hints(@app, unlabeled)
       ui.intercept_keys(event => @handle_key(event, save))
     }
     :typing(open) => {
-      main_screen(@app)
+      _ = main_screen(@app)
       if show_form(edit open, edit @app) { @mode = :exploring }
     }
     :help => {
@@ -41,7 +41,12 @@ pub fn Explorer.show(edit self, save: fn(edit App)) {
   }
 }
 
-fn main_screen(app: App) { ui.canvas((edit frame) => screen.draw(edit frame, app)) }
+// Returns how many parts it drew without a label.
+fn main_screen(app: App) -> Int {
+  var unlabeled = 0
+  ui.canvas((edit frame) => { unlabeled = screen.draw(edit frame, app) })
+  unlabeled
+}
 
 fn is_closing_page() -> Bool {
   ui.is_pressed(:escape) or ['?', 't', 'q'].any(key => ui.is_pressed(:char(key)))
@@ -87,8 +92,9 @@ fn status_line(app: App) {
   ui.label(" Selected: {wording.part(part)}", style: tui.Style { color: drawing.selection.color })
 }
 
-// As many as fit, with the most useful first.
-fn key_hints(app: App) {
+// As many as fit, with the most useful first. A part with no label may be hidden under another, so
+// a warning about those comes before them all.
+fn key_hints(app: App, unlabeled: Int) {
   for_selection: List<Str> = match app.selected_part() {
     some(:support(_)) => ["←→ slide", "f fix/pin"]
     some(:point(_)) => ["←→ slide", "↑↓ size"]
@@ -100,8 +106,12 @@ fn key_hints(app: App) {
     "Tab select", ",. cursor", "p w s add", "c compare", "q quit", "S save", "x remove", "t table",
     "e examples",
   ]
-  hints =
+  var hints =
     (["? help"] + for_selection + others).map(hint => tui.Run { text: hint, style: drawing.faint })
+  if unlabeled > 0 {
+    hints.insert(0, tui.Run { text: "{unlabeled} unlabeled, see t", style: drawing.alarm })
+  }
+
   ui.canvas(
     height: :fixed(1),
     (edit frame) => frame.put_row(0, 0, drawing.flow(hints, frame.columns)[0]),
