@@ -124,6 +124,11 @@ test "the cursor jumps to peaks and supports" {
   expect says(screen_after(">>>>>"), "Cursor 10 m")
 }
 
+test "a part that's added at a peak is under the cursor" {
+  expect says(screen_after("<s"), "δ 0 mm Selected: pinned support at 2.108 m")
+  expect says(screen_after("<p"), "Cursor 2.108 m V +2.587 → -7.413 kN")
+}
+
 test "a spread load's label moves aside for a point load's" {
   expect says(screen_of(10, [pin(0), pin(10), spread(0, 10, 15), point(5, 150)]), "15 kN/m 150 kN")
 }
