@@ -48,6 +48,10 @@ pub type App {
   claim every method except [toggle_comparison] { identical(@earlier, old @earlier) }
   // A change to the beam is one step to undo. Anything else leaves the history alone.
   claim every pub method except [undo, redo] { @has_history_after(old self) }
+  // A new beam is read at just the place that the screen gives, which is a whole millimeter.
+  claim every pub method {
+    @current.beam == old @current.beam or @cursor.is_in_thousandths()
+  }
   // Whatever gives a notice has changed nothing, unless the notice is an example's title.
   claim every pub method except [next_example] {
     @notice == old @notice or @is_untouched_since(old self)

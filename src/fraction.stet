@@ -18,6 +18,10 @@ spec fn Fraction.is_ratio(self, top: Int, bottom: Int) -> Bool {
   bottom != 0 and @top() * bottom == top * @bottom()
 }
 
+pub spec fn Fraction.is_in_thousandths(self) -> Bool {
+  any units: Int { @is_ratio(units, 1000) }
+}
+
 pub const zero = Fraction.whole(0)
 
 // The library's gcd isn't proved, so this checks that it really divides.
@@ -55,7 +59,7 @@ pub fn Fraction.new(numerator: Int, denominator: Int) -> Fraction {
 }
 
 pub fn exact(amount: Amount) -> Fraction {
-  claim result.is_ratio(amount.units, 1000)
+  claim result.is_ratio(amount.units, 1000) and result.is_in_thousandths()
 
   Fraction(amount.units, 1000)
 }
