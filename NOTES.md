@@ -20,6 +20,7 @@ SPEC.md leaves these open. Each has the answer that the program gives today.
 - A result is shown to three decimals or four significant digits, whichever says more, and a half rounds away from zero. Below 0.001 and from 1,000,000 it has four digits and an exponent. Zeros at the end mean that it was rounded: 30 is exact, and 30.000 isn't.
 - Each diagram reports its highest and its lowest value. If one is reached in several places, the leftmost is named.
 - Where a value jumps, the cursor reads both sides. At an end of the beam it reads the value just inside.
+- The cursor rests between millimeters only to read a peak. A change to the beam puts it on the nearest one.
 - The count of redundant reactions leaves out horizontal ones, so fixed ends have two.
 - Each plot is scaled to fill its rows. A comparison shares that scale.
 - A sliding part stops at the end of the beam. A support hops over another that it would land on.

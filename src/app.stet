@@ -28,7 +28,7 @@ pub type App {
   pub readonly earlier: Frozen<Study>? = none,
   // A position in the beam's parts. It's 0 if there are none.
   pub readonly selected: Size = 0,
-  // It can rest between millimeters, so that it can read a peak exactly.
+  // It can rest between millimeters, so that it can read a peak exactly, until the beam changes.
   pub readonly cursor: Fraction,
   pub readonly step: Step = :usual,
   // What the last key did, if that needs saying.
@@ -110,7 +110,7 @@ pub fn App.clear_notice(edit self) { @notice.clear() }
 fn App.set_beam(edit self, take beam: Beam, selected: Size) {
   proved require can_select(beam, selected)
 
-  if exact(beam.length).is_below(@cursor) { @cursor = exact(beam.length) }
+  if beam != @current.beam { @cursor = exact(min(@cursor_position(), beam.length)) }
   @current = Frozen.of(Study(beam))
   @selected = selected
 }
