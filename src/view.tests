@@ -443,6 +443,14 @@ test "the largest and smallest numbers fit on an ordinary screen" {
   for key in all_keys { _ = user.press(key) }
 }
 
+test "80 by 24 is enough even if every line of numbers wraps" {
+  supports = [fixed(12_345.678), fixed(52_345.678), pin(1000.5), pin(92_345.678)]
+  loads = [spread(0, 123_456.789, 0.001), point(33_333.333, 12.345), point(3333.333, 1234.5)]
+  long = Beam.of(123_456.789, 123_456_789.123, supports[..] + loads[..])
+  var user = User { ..User(), explorer: Explorer(App(long)) }
+  expect user.press("c@12345.678\r").contains("Deflection")
+}
+
 test "the cursor's place shows while the beam falls, since a new support goes there" {
   expect says(screen_after("xx."), "Cursor 2.6 m")
 }
