@@ -62,3 +62,24 @@ pub fn symmetric_beam(edit rng: Rng) -> Beam {
 
   built
 }
+
+// It's held, and all its numbers have many digits. The first part is a fixed support.
+pub fn wordy_beam(edit rng: Rng) -> Beam {
+  most = Int(10).pow(rng.between(6, 12))
+  length = Amount.units(rng.between(most / 2, most))
+  var built = Beam(length, Amount.units(rng.between(1, 1_000_000_000_000)))
+  for index in 0..6 {
+    from = rng.between(0, length.units - 1)
+    (at, to) = (Amount.units(from), Amount.units(rng.between(from + 1, length.units)))
+    size = Amount.units(rng.between(-most, most))
+    part = match index % 3 {
+      0 => fixed(at)
+      1 => point(at, size)
+      else => spread(at, to, size)
+    }
+
+    built.add(part) catch :support_in_the_way {}
+  }
+
+  built
+}

@@ -451,6 +451,19 @@ test "80 by 24 is enough even if every line of numbers wraps" {
   expect user.press("c@12345.678\r").contains("Deflection")
 }
 
+test "80 by 24 is enough for any long numbers, whatever is selected or being typed" (seed: u64) {
+  set_time_limit(120s)
+  var rng = random.new(seed)
+  wordy = samples.wordy_beam(edit rng)
+  var user = User { ..User(), explorer: Explorer(App(wordy)) }
+
+  // On a fixed support, the cursor has two jumps to read for each of the two arrangements.
+  _ = user.press("ggc@{figures.given(wordy.parts[0].start())}\r")
+  for _ in wordy.parts {
+    for keys in ["\t", "\r", "?\r", "\x1b"] { expect user.press(keys).contains("Deflection") }
+  }
+}
+
 test "the cursor's place shows while the beam falls, since a new support goes there" {
   expect says(screen_after("xx."), "Cursor 2.6 m")
 }
