@@ -11,7 +11,7 @@ import ./stability { Mechanism }
 import ./study { Study }
 import ./wording
 
-const min_plot_rows = 2
+const min_plot_rows = 1  // With every line of numbers wrapped, 80 by 24 has no room for more.
 const ample_plot_rows = 4
 const name_width = 26
 
@@ -81,7 +81,7 @@ fn draw_diagrams(edit frame: Frame, app: App, scale: Scale, top: Int) -> Bool {
 // Shear tends to go as far below its axis as above, which suits an odd number of rows.
 fn plot_rows(quantity: Quantity, room: Int) -> Int {
   third = room / 3
-  shear = if third % 2 == 0 and third > min_plot_rows { third - 1 } else { third }
+  shear = if third % 2 == 0 and third > 2 { third - 1 } else { third }
   match quantity {
     :shear => shear
     :moment => (room - shear).ceil_div(2)
