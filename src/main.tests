@@ -79,6 +79,14 @@ test "a save that fails says so, and the work still counts as unsaved" {
   expect main() == 130 and Stdout.out.contains("Not saved")
 }
 
+test "a save that fails says why, however long the path is" {
+  run_as_written()
+  Env.arguments = ["coursework/structures-2/week-07/continuous-beams/problem-4/roof.json"]
+  Stdin.after(1s, "S")
+  Stdin.after(2s, "q")
+  expect main() == 0 and Stdout.out.contains("Not saved") and Stdout.out.contains("folder")
+}
+
 test "a file that isn't a sound beam is refused and left alone" {
   run_as_written()
   start = `{"length":5,"stiffness":1,"parts":[`

@@ -464,6 +464,13 @@ test "80 by 24 is enough for any long numbers, whatever is selected or being typ
   }
 }
 
+test "a narrow terminal shows the selection's numbers whole, in its form too" {
+  narrow = Beam.of(123.456, 1000, [spread(100.125, 123.456, -1234.567), fixed(0)])
+  var user = User { ..User((50, 30)), explorer: Explorer(App(narrow)) }
+  expect says(user.press(""), "up from 100.125 to 123.456 m")
+  expect says(user.press("\r"), "kN/m down: -1234.567")
+}
+
 test "the cursor's place shows while the beam falls, since a new support goes there" {
   expect says(screen_after("xx."), "Cursor 2.6 m")
 }
