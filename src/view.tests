@@ -471,6 +471,45 @@ test "a narrow terminal shows the selection's numbers whole, in its form too" {
   expect says(user.press("\r"), "kN/m down: -1234.567")
 }
 
+// Whether the screen has all of this text, and no line ends inside one of its numbers.
+fn shows_whole(shown: Str, text: Str) -> Bool {
+  shown.words().list().join("").contains(text.words().list().join(""))
+    and text.words().all(word => word.to_float() is none or shown.words().has(word))
+}
+
+test "at any width, the selection, its form and a notice are shown whole" (seed: u64) {
+  set_time_limit(120s)
+  var rng = random.new(seed)
+  wordy = samples.wordy_beam(edit rng)
+  var user = User {
+    ..User((rng.between(30, 100), rng.between(10, 30))),
+    explorer: Explorer(App(wordy)),
+  }
+
+  for _ in wordy.parts {
+    shown = user.press("\t")
+    part = user.explorer.app.selected_part() else panic("it has parts")
+    expect shows_whole(shown, wording.part(part))
+    expect_whole_form(edit user, "\r")
+  }
+
+  for key in ["b", "@"] { expect_whole_form(edit user, key) }
+  shown = user.press("e")
+  expect shows_whole(shown, user.explorer.app.notice)
+}
+
+fn expect_whole_form(edit user: User, key: Str) {
+  opened = user.press(key)
+  :typing(open) = copy user.explorer.mode else panic("the key opens a form")
+  for field in open.fields {
+    expect shows_whole(opened, "{field.label}: {figures.given(field.current)}")
+  }
+
+  refused = user.press("-999999999.999\r")
+  expect shows_whole(refused, ": -999999999.999") and shows_whole(refused, user.explorer.app.notice)
+  _ = user.press("\x1b")
+}
+
 test "the cursor's place shows while the beam falls, since a new support goes there" {
   expect says(screen_after("xx."), "Cursor 2.6 m")
 }
