@@ -30,6 +30,7 @@ SPEC.md leaves these open. Each has the answer that the program gives today.
 - A label that reaches another part of its kind gives its own part's place, as in `↑20 kN @4.8 m`.
 - A label with no room beside the beam is left out, and is still listed under `t`. The row of keys says how many were.
 - A terminal that's too small for whole numbers and their signs gets a request to enlarge it, and no results.
+- The status line wraps, and on a narrow terminal a form has a row for each field, so that no number is cut short.
 - Only `S` saves. It saves the beam alone, and replaces the file even if something else has changed it since.
 - `q` asks again if the beam isn't saved and isn't an example. Ctrl-C doesn't ask.
 - A file that exists but isn't a sound setup stops the program with exit code 1.

@@ -52,11 +52,14 @@ fn is_closing_page() -> Bool {
   ui.is_pressed(:escape) or ['?', 't', 'q'].any(key => ui.is_pressed(:char(key)))
 }
 
-// It takes the last two rows, so the diagrams stay in view. Returns true once it's finished.
-fn show_form(edit open: Form, edit app: App) -> Bool {
+// A field needs room for the longest number, -999999999.999, and for the cursor after it.
+const field_width = 15
+
+// Returns true at Enter.
+fn show_fields(edit fields: [form.Field]) -> Bool {
   var is_submitted = false
   ui.row(gap: 1, padding: (1, 0), () => {
-    for edit field in open.fields {
+    for edit field in fields {
       ui.label("{field.label}:", style: drawing.strong)
       if ui.text_input(field.label, edit field.typed, placeholder: figures.given(field.current)) {
         is_submitted = true
@@ -64,10 +67,24 @@ fn show_form(edit open: Form, edit app: App) -> Bool {
     }
   })
 
+  is_submitted
+}
+
+// It takes the last rows, so the diagrams stay in view. Returns true once it's finished.
+fn show_form(edit open: Form, edit app: App) -> Bool {
+  var is_submitted = false
+  ui.with_size(height: :fit, (columns, _) => {
+    needed = 1 + open.fields.sum(field => tui.display_width(" {field.label}: ") + field_width)
+    per_row = if needed <= columns { open.fields.size } else { 1 }
+    for first in 0..open.fields.size by per_row {
+      if show_fields(edit open.fields[first..first + per_row]) { is_submitted = true }
+    }
+  })
+
   if app.notice.is_empty() {
-    ui.label(" Enter apply  Tab next  Esc cancel  A blank keeps its value.", style: drawing.faint)
+    message("Enter apply  Tab next  Esc cancel  A blank keeps its value.", drawing.faint)
   } else {
-    ui.label(" {app.notice}", style: drawing.alarm)
+    message(app.notice, drawing.alarm)
   }
 
   is_canceled = ui.is_pressed(:escape)
@@ -86,10 +103,13 @@ fn show_form(edit open: Form, edit app: App) -> Bool {
   true
 }
 
+// It wraps, since a number that's cut short would mislead.
+fn message(text: Str, style: tui.Style) { ui.column(padding: (1, 0), () => ui.text(text, style)) }
+
 fn status_line(app: App) {
-  if not app.notice.is_empty() { return ui.label(" {app.notice}", style: drawing.strong) }
-  part = app.selected_part() else return ui.label(" The beam is bare.")
-  ui.label(" Selected: {wording.part(part)}", style: tui.Style { color: drawing.selection.color })
+  if not app.notice.is_empty() { return message(app.notice, drawing.strong) }
+  part = app.selected_part() else return message("The beam is bare.", drawing.plain)
+  message("Selected: {wording.part(part)}", tui.Style { color: drawing.selection.color })
 }
 
 // As many as fit, with the most useful first. A part with no label may be hidden under another, so
