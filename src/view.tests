@@ -124,6 +124,11 @@ test "the cursor jumps to peaks and supports" {
   expect says(screen_after(">>>>>"), "Cursor 10 m")
 }
 
+test "the cursor jumps while the beam isn't held" {
+  expect says(screen_after("xx>"), "Cursor 10 m")
+  expect says(screen_after("xx<s"), "↑50 kN ↑50 kN")
+}
+
 test "a part that's added at a peak is under the cursor" {
   expect says(screen_after("<s"), "δ 0 mm Selected: pinned support at 2.108 m")
   expect says(screen_after("<p"), "Cursor 2.108 m V +2.587 → -7.413 kN")
