@@ -129,6 +129,32 @@ test "the cursor jumps while the beam isn't held" {
   expect says(screen_after("xx<s"), "↑50 kN ↑50 kN")
 }
 
+test "on any beam, jumps either way stop at both ends, every part and every peak" (seed: u64) {
+  set_time_limit(120s)
+  var rng = random.new(seed)
+  drawn = samples.any_beam(edit rng, max_parts: 6)
+  var user = User { ..User((40, 4)), explorer: Explorer(App(drawn)) }
+  var wanted = [fraction.zero, fraction.exact(drawn.length)][..]
+    + drawn.parts.map(part => fraction.exact(part.start()))
+    + drawn.parts.map(part => fraction.exact(part.end()))
+  if user.explorer.app.current.outcome is :held(found) {
+    for curve in [found.shear, found.moment, found.deflection] {
+      wanted.extend([curve.highest.at, curve.lowest.at])
+    }
+  }
+
+  _ = user.press("@0\r")
+  for key in [">", "<"] {
+    var visited = List<fraction.Fraction>()
+    while not visited.has(user.explorer.app.cursor) {
+      visited.push(user.explorer.app.cursor)
+      _ = user.press(key)
+    }
+
+    expect wanted.all(place => visited.has(place))
+  }
+}
+
 test "a part that's added at a peak is under the cursor" {
   expect says(screen_after("<s"), "δ 0 mm Selected: pinned support at 2.108 m")
   expect says(screen_after("<p"), "Cursor 2.108 m V +2.587 → -7.413 kN")
