@@ -214,16 +214,15 @@ pub fn App.move_cursor(edit self, steps: Int) {
   @put_cursor((@cursor_position() + @step.distance * steps).clamp(0, @current.beam.length))
 }
 
-// Goes to the next end, support, edge of a load, turn of the moment or peak of the deflection.
+// Goes to the next of the study's landmarks, if there's one that way.
 pub fn App.jump_cursor(edit self, direction: Direction) {
-  :held(results) = @current.outcome else return
-  stops = results.moment.landmarks() + [results.deflection.highest.at, results.deflection.lowest.at]
-  ahead = stops.filter(stop => match direction {
-    :left => stop.is_below(@cursor)
-    :right => @cursor.is_below(stop)
-  })
+  stops = @current.landmarks()
+  next = match direction {
+    :left => stops.last_where(stop => stop.is_below(@cursor))
+    :right => stops.first_where(stop => @cursor.is_below(stop))
+  }
 
-  @cursor = ahead.min_by(stop => stop.minus(@cursor).abs().to_float()) else return
+  @cursor = next else return
 }
 
 pub fn App.selected_part(self) -> Part? { @current.beam.parts.get(@selected) }

@@ -1,6 +1,7 @@
 // A beam together with its results, which are worked out once and can't fall out of step with it.
 import ./beam { Beam }
 import ./diagram { Diagram, Quantity }
+import ./fraction { Fraction, exact, zero }
 import ./solver { Reaction }
 import ./stability { Mechanism }
 
@@ -50,4 +51,18 @@ pub fn Study.diagram(self, quantity: Quantity) -> read Diagram? {
     :moment => results.moment
     :deflection => results.deflection
   }
+}
+
+// From left to right: the ends of the beam and of its parts, and if it's held, the turns of the
+// moment and the peaks of the deflection.
+pub fn Study.landmarks(self) -> List<Fraction> {
+  var places: List<Fraction> = [zero, exact(@beam.length)]
+  for part in @beam.parts { places.extend([exact(part.start()), exact(part.end())]) }
+  if @outcome is :held(results) {
+    places.append(results.moment.landmarks())
+    places.extend([results.deflection.highest.at, results.deflection.lowest.at])
+  }
+
+  places.sort_with((left, right) => left.is_below(right))
+  places
 }
