@@ -278,6 +278,8 @@ test "Enter takes exact numbers for the selection, and a blank keeps its value" 
   expect says(screen_after("@7.777\r"), "Cursor 7.777 m")
 }
 
+test "a blank keeps the cursor on its peak" { expect screen_after("<@\r") == screen_after("<") }
+
 test "b sets the length and the stiffness" {
   expect says(screen_after("b\t10000\r"), "min -3.385 at 2.108 m")
   expect says(screen_after("b12\r\t"), "from 0 to 12 m")
