@@ -280,6 +280,21 @@ test "Enter takes exact numbers for the selection, and a blank keeps its value" 
 
 test "a blank keeps the cursor on its peak" { expect screen_after("<@\r") == screen_after("<") }
 
+test "any form that's sent blank changes nothing at all" (seed: u64) {
+  set_time_limit(120s)
+  var rng = random.new(seed)
+  drawn = samples.any_beam(edit rng, max_parts: 6)
+  var user = User { ..User((40, 4)), explorer: Explorer(App(drawn)) }
+  for _ in 0..4 {
+    _ = user.press("\t{rng.choice<Text>(["<", ">"]) else ""}")
+    before = copy user.explorer
+    for keys in ["\r\r", "b\r", "@\r", "@ \r"] {
+      _ = user.press(keys)
+      expect user.explorer == before
+    }
+  }
+}
+
 test "b sets the length and the stiffness" {
   expect says(screen_after("b\t10000\r"), "min -3.385 at 2.108 m")
   expect says(screen_after("b12\r\t"), "from 0 to 12 m")
