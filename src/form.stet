@@ -63,6 +63,8 @@ pub fn Form.apply(self, edit app: App) {
       stiffness: Stiffness = @fields[1].between(0.001, largest)
       app.change(app.current.beam.resized(length, stiffness), app.selected)
     }
+    // The field's value is rounded, so a blank has to leave the cursor itself alone.
+    :cursor if @fields[0].typed.is_blank() => {}
     :cursor => app.put_cursor(@fields[0].position(app.current.beam.length))
   }
 }
