@@ -5,6 +5,9 @@ SPEC.md leaves these open. Each has the answer that the program gives today.
 - **Can a spread load vary along its length?** No, each one is uniform. They may overlap, and then add up.
 - **Does a single pin hold a beam whose loads balance on it exactly?** No. The slightest nudge would tip it, and its deflection has no single answer.
 - **Can two supports stand in one place?** No, since nothing would say how they share the reaction.
+- **Should `q` ask if unsaved work is only in the undo history?** It doesn't, so `e` and then `q` loses the beam that the example replaced.
+- **Should `S` ask before it replaces a file with an example, or one that something else has changed?** It doesn't.
+- **Should a file in a missing folder be refused at the start?** It isn't. `S` fails until the folder is made, and can't save anywhere else.
 
 ## Rules that must always hold
 1. Every reaction, shear, moment and deflection is the one that a careful hand calculation gives, however many supports there are.
@@ -17,7 +20,7 @@ SPEC.md leaves these open. Each has the answer that the program gives today.
 
 ## Other rules
 - Every number in a setup has at most three decimals, and is at most 1,000,000,000 in size.
-- A result is shown to three decimals or four significant digits, whichever says more, and a half rounds away from zero. Below 0.001 and from 1,000,000 it has four digits and an exponent. Zeros at the end mean that it was rounded: 30 is exact, and 30.000 isn't.
+- A result is shown to three decimals or four significant digits, whichever says more, and a half rounds away from zero. Below 0.001 and from 1,000,000 it has four digits and an exponent. Zeros at the end mean that it was rounded: 30 is exact, and 30.000 isn't. For a deflection's peak, which is found numerically, they can be wrong about that.
 - Each diagram reports its highest and its lowest value. If one is reached in several places, the leftmost is named.
 - Where a value jumps, the cursor reads both sides. At an end of the beam it reads the value just inside.
 - The cursor rests between millimeters only to read a peak. A change to the beam puts it on the nearest one.
@@ -28,7 +31,7 @@ SPEC.md leaves these open. Each has the answer that the program gives today.
 - Only a beam that's held can be kept for comparison. Its peaks are beside the current ones if there's room, and always under `t`.
 - Once any load pushes up, every load's label has an arrow, since one load's mark can hide another's.
 - A label that reaches another part of its kind gives its own part's place, as in `↑20 kN @4.8 m`.
-- A label with no room beside the beam is left out, and is still listed under `t`. The row of keys says how many were.
+- A label with no room beside the beam is left out, and is still listed under `t`. The row of keys says how many were, except while a form takes its place.
 - A terminal that's too small for whole numbers and their signs gets a request to enlarge it, and no results.
 - The status line wraps, and on a narrow terminal a form has a row for each field, so that no number is cut short.
 - Only `S` saves. It saves the beam alone, and replaces the file even if something else has changed it since.

@@ -4,7 +4,7 @@
 I drove the built program in a real terminal. The reactions and peaks of 2,700 random beams, of every size, had the same digits as a separate exact solver's. I also tried up to 1,000 spans, odd numbers in the forms, pastes, resizing, tiny terminals, doing things twice, and files that were linked, unsound, replaced while open or in a missing folder.
 
 ### Bugs, worst first
-All are at 80 by 24, from the first example, unless they say otherwise.
+All seven have since been fixed. They were at 80 by 24, from the first example, unless they say otherwise.
 1. **A reaction is printed under the wrong support.** Put 10 kN/m on a 10 m beam with pins at 0, 4, 4.8, 5.4 and 10 m. The pin at 5.4 m pushes up with 87.081 kN, as `t` says. The label that's centered under it is "↓82.755 kN", which is its neighbor's, and nothing says so.
 2. **A load can vanish from the picture with no warning.** Press `pp`. Two loads of 10 kN act at 2.5 m, and the reactions add up to 120 kN. The screen shows one arrow and one "10 kN", so a hand calculation from it gives 110 kN. NOTES.md lets a label be left out, but nothing tells the user that one was.
 3. **The cursor misses a part that was just added at it.** Press `<s`. The cursor and the new support both say 2.108 m, so the deflection should be 0 and the shear should show its jump. It reads "V -11.316 kN" and "δ -4.456e-5 mm". `<p` misses the jump too.
