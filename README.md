@@ -36,16 +36,18 @@ Positions are in m from the left end, forces in kN, moments in kN·m and deflect
 The beam is an elastic (Euler-Bernoulli) one with one EI, no weight of its own and no axial force. It's solved by the slope-deflection method in exact fractions, which are rounded only to be shown. The place of a deflection's peak is usually irrational, so it's found numerically, far more finely than it's shown, unless it's within 1e-100 m of a support or a load.
 
 ## How sure is it?
-The claims are about calls that return. None says that the program can't panic.
+The rules below are proved, and the reactions, diagrams and peaks are tested. The proofs are about the commands themselves. Which key runs which command, what a form does with the numbers that you type, and what reaches the screen are only tested. Nothing proves that the program can't panic.
 
 **Proved**
 - *The beam.* Every support and load is on it, and no two supports share a place. Adding or replacing a part is refused only if it would break that. Adding, replacing or removing one leaves the other parts, the length and EI alone.
-- *Moving a part.* Sliding keeps a load's size and width, and keeps a support pinned or fixed. A load goes exactly as far as it's told, or to the end. Resizing a load doesn't move it, and widening keeps its kN/m. None of these touches another part. How far a support hops, and by how much a load grows or widens, are only tested.
+- *Changing a part* touches no other part. Sliding keeps a load's size and width, and keeps a support pinned or fixed. A load slides exactly as far as it's told, or to the end. Resizing a load doesn't move it, and widening keeps its kN/m. Where a support slides to, how much a load grows and where a widened one's edges go are only tested.
 - *A new length* moves just what reaches the right end, and every part keeps its kN, kN/m or kind of support. It's refused only if something would be off the beam or on another support.
-- *Refusals and undo.* A command that gives a refusal, or a form that fails, leaves the beam and the history as they were. Each change to the beam is one step, which undo and redo retrace. Only the command that keeps or drops the comparison changes it. Which key runs which command, and how typed numbers are read, are only tested.
-- *Stability.* The analysis gives no results exactly when the supports would let the beam drop or tip as a rigid bar. The heading's word is "unstable" in just that case, and otherwise it counts one reaction for each pin and two for each fixed support, less two. Putting those on the screen is only tested.
-- *Fractions* add, subtract, multiply, divide, order and round to a whole number exactly. That relies on a check, on every call, that reducing one leaves no remainder. That they end in lowest terms, which testing two for equality needs, is only tested.
-- *Files.* The text that's saved gives the same beam to the strict reader that opens it. The program writes only to the file that it opened or found missing, so one that can't be opened is left alone. That the disk gives back what was written isn't proved.
+- *Refusals and undo.* A refused command or form leaves the beam and its history as they were. Each change to the beam is one step, which undo and redo retrace.
+- *The comparison* stays as it was kept until you drop it.
+- *The cursor* is on a whole millimeter after any change to the beam. That it's the nearest one is only tested.
+- *Stability.* A beam gets no results, and is called "unstable", exactly when its supports would let it drop or tip as a rigid bar. Otherwise its count of redundant reactions is one for each pin and two for each fixed support, less two.
+- *Fractions* add, subtract, multiply, divide, order and round to a whole number exactly. That relies on a check, on every call, that reducing one leaves no remainder. That two equal ones are recognized as equal is only tested.
+- *Files.* The text that's saved reads back as the same beam, if the disk gives back what was written. The program writes only to the file that it opened or found missing when it started, so one that it can't open is left alone. It doesn't look again before it saves.
 
 **Checked on every solve:** the reactions, carried along the whole beam, leave it exactly in equilibrium, with no deflection at any support and no slope at a fixed one. That check shares the solver's code for the loads, so it doesn't replace the tests below.
 
@@ -53,7 +55,8 @@ The claims are about calls that return. None says that the program can't panic.
 - The reactions and values, against textbook formulas, and for exact equality with Macaulay's method on random beams of up to 12 parts, with any length, EI and loads. That includes both sides of each jump and both ends.
 - The peaks: that they're reached where they're said to be, that none of over a thousand other places goes beyond them, and that the left one of a tie is named.
 - The numbers as they're written, by reading the peaks, the cursor's values and each label back from random beams' screens, at random sizes and with a comparison. The `t` page and the explanations have only examples.
-- That units and signs stay in view, on the `t` page too.
-- The keys and forms, including that a refused one changes nothing and that undo follows a plain list.
+- That no label could be taken for another part's, and that any without room are counted.
+- That units and signs stay in view, on the `t` page too, that the status line and forms show whole numbers, and that 80 by 24 is enough.
+- The keys and forms, including that a refused key or a blank form changes nothing, that undo follows a plain list, and that the cursor jumps to every part and peak.
 - The plots and the comparison's scale, on a few examples.
 - That a crash during a save leaves the old setup or the new one.
