@@ -2,9 +2,6 @@
 
 ## Open questions
 SPEC.md leaves these open. Each has the answer that the program gives today.
-- **Can a spread load vary along its length?** No, each one is uniform. They may overlap, and then add up.
-- **Does a single pin hold a beam whose loads balance on it exactly?** No. The slightest nudge would tip it, and its deflection has no single answer.
-- **Can two supports stand in one place?** No, since nothing would say how they share the reaction.
 - **Should `q` ask if unsaved work is only in the undo history?** It doesn't, so `e` and then `q` loses the beam that the example replaced.
 - **Should `S` ask before it replaces a file with an example, or one that something else has changed?** It doesn't.
 - **Should a file in a missing folder be refused at the start?** It isn't. `S` fails until the folder is made, and can't save anywhere else.
@@ -19,6 +16,9 @@ SPEC.md leaves these open. Each has the answer that the program gives today.
 7. A saved setup opens exactly as I saved it, and a file that can't be opened is left alone.
 
 ## Other rules
+- Each spread load is uniform. They may overlap, and then add up.
+- A lone pin never holds a beam, even if the loads balance on it exactly.
+- Two supports never share a place.
 - Every number in a setup has at most three decimals, and is at most 1,000,000,000 in size.
 - A result is shown to three decimals or four significant digits, whichever says more, and a half rounds away from zero. Below 0.001 and from 1,000,000 it has four digits and an exponent. Zeros at the end mean that it was rounded: 30 is exact, and 30.000 isn't. For a deflection's peak, which is found numerically, they can be wrong about that.
 - Each diagram reports its highest and its lowest value. If one is reached in several places, the leftmost is named.
