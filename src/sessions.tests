@@ -1,5 +1,6 @@
 // These tests keep the real main running at 80 by 24, so that its file can change between keys.
 import json
+import random { Rng }
 import extra/tui
 import server/scenarios { HostProcess, read_file, remove_file, start_command, wait, write_file }
 import ./beam { Beam, pin, point }
@@ -99,5 +100,108 @@ test "a beam that S didn't save is unsaved, even if it's just as I opened it" wi
     remove_file("roof.json")
     _ = press(program, "Sq")
     expect program.exit_code() == 0 and read_roof() == roof(12)
+  })
+}
+
+// The ticket's rules for S, kept apart from the code. `versions` ends with the beam on the screen.
+type Model {
+  versions: List<Beam>,
+  last_opened_or_saved: Beam?,
+  example: Example?,
+  has_pressed_e: Bool = false,
+  asked_about: Beam? = none,
+}
+
+// Changes the file to one of only a few things, so that it often returns to an earlier one.
+fn meddle(edit rng: Rng, model: Model) {
+  match rng.below(6) {
+    0 => remove_file("roof.json")
+    1 => write_file(
+      "roof.json",
+      rng.choice<Text>(["", "my notes", `{"length":0,"stiffness":1}`]) else "",
+    )
+    2 => write_roof(model.versions[rng.below(model.versions.size)])
+    3 => write_roof(model.last_opened_or_saved else roof(12))
+    else => write_roof(roof(if rng.chance(0.5) { 15 } else { 18 }))
+  }
+}
+
+fn Model.press_other_key(edit self, edit rng: Rng, program: HostProcess) {
+  @asked_about = none
+  var next = copy @versions[@versions.size - 1]
+  match rng.below(4) {
+    0 => {
+      _ = press(program, "e")
+      example = @example?.next() else Example.two_spans
+      (next, @example, @has_pressed_e) = (example.beam(), example, true)
+    }
+    1 => {
+      stiffness = beam.Amount.units(rng.between(1, 3))
+      _ = press(program, "b\t{stiffness}\r")
+      next = Beam.of(next.length, stiffness, next.parts)
+    }
+    2 => {
+      _ = press(program, "u")
+      @versions.truncate(max(@versions.size - 1, 1))
+      return
+    }
+    // z means nothing, Ctrl-L redraws, and the last one is a paste.
+    else => {
+      _ = press(program, rng.choice<Text>([".", "z", "tt", "\x0c", "\x1b[200~S\x1b[201~"]) else "")
+    }
+  }
+
+  if next != @versions[@versions.size - 1] { @versions.push(next) }
+}
+
+fn Model.press_save(edit self, program: HostProcess) {
+  (text, found) = (read_file("roof.json"), read_roof())
+  on_screen = copy @versions[@versions.size - 1]
+  was_asked = @asked_about.take() == found
+  refusal: Text? = if text is none or found == on_screen {
+    none
+  } else if found is none {
+    "can't be opened"
+  } else if was_asked {
+    none
+  } else if found != @last_opened_or_saved {
+    "roof.json has changed"
+  } else if @has_pressed_e {
+    "you pressed e"
+  } else {
+    none
+  }
+
+  shown = press(program, "S")
+  if refusal is some(reason) {
+    expect read_file("roof.json") == text and shown.contains(reason)
+    expect shown.contains("Another S replaces it") == (found is not none)
+    @asked_about = found
+  } else {
+    expect read_roof() == on_screen and shown.contains("Saved in roof.json")
+    (@last_opened_or_saved, @has_pressed_e) = (on_screen, false)
+  }
+}
+
+test "whatever happens to the file between keys, S follows the rules" (seed: u64) with scenarios {
+  set_time_limit(120s)
+  scenarios.run(main.main, autostart: false, () => {
+    var rng = random.new(seed)
+    if rng.chance(0.7) { write_roof(roof(12)) }
+    opened = read_roof()
+    var model = Model {
+      versions: [opened else Example.two_spans.beam()],
+      last_opened_or_saved: opened,
+      example: if opened is none { :two_spans } else { none },
+    }
+
+    program = launch("roof.json")
+    for _ in 0..30 {
+      match rng.below(4) {
+        0 => meddle(edit rng, model)
+        1 => model.press_other_key(edit rng, program)
+        else => model.press_save(program)
+      }
+    }
   })
 }
