@@ -3,7 +3,6 @@
 ## Open questions
 SPEC.md leaves these open. Each has the answer that the program gives today.
 - **Should `q` ask if unsaved work is only in the undo history?** It doesn't, so `e` and then `q` loses the beam that the example replaced.
-- **Should `S` ask before it replaces a file with an example, or one that something else has changed?** It doesn't.
 - **Should a file in a missing folder be refused at the start?** It isn't. `S` fails until the folder is made, and can't save anywhere else.
 
 ## Rules that must always hold
@@ -14,6 +13,7 @@ SPEC.md leaves these open. Each has the answer that the program gives today.
 5. Every support and load stays on the beam, and a change that's refused changes nothing.
 6. The faint comparison stays as it was when I kept it, and is drawn to the same scale.
 7. A saved setup opens exactly as I saved it, and a file that can't be opened is left alone.
+8. One press of `S` never replaces a setup that something else wrote, and no number of presses replaces a file that can't be opened.
 
 ## Other rules
 - Each spread load is uniform. They may overlap, and then add up.
@@ -34,6 +34,8 @@ SPEC.md leaves these open. Each has the answer that the program gives today.
 - A label with no room beside the beam is left out, and is still listed under `t`. The row of keys says how many were, except while a form takes its place.
 - A terminal that's too small for whole numbers and their signs gets a request to enlarge it, and no results.
 - The status line wraps, and on a narrow terminal a form has a row for each field, so that no number is cut short.
-- Only `S` saves. It saves the beam alone, and replaces the file even if something else has changed it since.
+- Only `S` saves, and it saves the beam alone.
+- If a file has changed and `e` has been pressed too, `S` gives the change as its reason to ask.
+- A beam that `S` didn't save counts as unsaved until it's saved, even if it's the one that was opened.
 - `q` asks again if the beam isn't saved and isn't an example. Ctrl-C doesn't ask.
 - A file that exists but isn't a sound setup stops the program with exit code 1.

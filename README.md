@@ -30,6 +30,15 @@ The first example is two 5 m spans under 10 kN/m, with the middle support select
 | `S` | Save the setup, as JSON |
 | `?` `q` | Help, and quit |
 
+## Saving
+`S` looks at the file first, and the first of these that fits applies:
+1. It's missing, or holds the beam that's on the screen: `S` saves.
+2. It can't be opened as a setup: `S` writes nothing and says why, however often it's pressed.
+3. It holds a beam other than the one last opened or saved here, or `e` has been pressed since then: `S` writes nothing, and says which. If the very next key is `S`, and the file's beam is still the same, that saves.
+4. Otherwise `S` saves at once.
+
+A change that's made between the look and the write can't be seen, and is lost.
+
 ## Units and signs
 Positions are in m from the left end, forces in kN, moments in kN·m and deflections in mm. Arrows show which way loads and reactions act on the beam. Shear is positive when the forces left of a cut add up to an upward one, moment is positive when the beam sags, and deflection is positive upward. Positive values are plotted above the axis.
 
@@ -47,7 +56,7 @@ The rules below are proved, and the reactions, diagrams and peaks are tested. Th
 - *The cursor* is on a whole millimeter after any change to the beam. That it's the nearest one is only tested.
 - *Stability.* A beam gets no results, and is called "unstable", exactly when its supports would let it drop or tip as a rigid bar. Otherwise its count of redundant reactions is one for each pin and two for each fixed support, less two.
 - *Fractions* add, subtract, multiply, divide, order and round to a whole number exactly. That relies on a check, on every call, that reducing one leaves no remainder. That two equal ones are recognized as equal is only tested.
-- *Files.* The text that's saved reads back as the same beam, if the disk gives back what was written. The program writes only to the file that it opened or found missing when it started, so one that it can't open is left alone. It doesn't look again before it saves.
+- *Files.* The text that's saved reads back as the same beam, if the disk gives back what was written. The program writes only to the file that it opened or found missing when it started. Before each write it looks again, and goes on only if the file is missing, or holds the beam on the screen, one that you agreed to replace, or the one last opened or saved with no example chosen since. So a file that can't be opened is left alone. Keeping track of what you agreed to, opened, saved and chose is only tested.
 
 **Checked on every solve:** the reactions, carried along the whole beam, leave it exactly in equilibrium, with no deflection at any support and no slope at a fixed one. That check shares the solver's code for the loads, so it doesn't replace the tests below.
 
@@ -59,4 +68,5 @@ The rules below are proved, and the reactions, diagrams and peaks are tested. Th
 - That units and signs stay in view, on the `t` page too, that the status line and forms show whole numbers, and that 80 by 24 is enough.
 - The keys and forms, including that a refused key or a blank form changes nothing, that undo follows a plain list, and that the cursor jumps to every part and peak.
 - The plots and the comparison's scale, on a few examples.
+- That `S` saves, asks or refuses as it should, on random keys while something else changes the file.
 - That a crash during a save leaves the old setup or the new one.

@@ -34,8 +34,12 @@ pub type App {
   // What the last key did, if that needs saying.
   pub readonly notice: Text = "",
   example: Example? = none,
-  // The beam as it was last opened or saved.
-  saved: Frozen<Beam>,
+  // The beam as it was last opened or saved. It's none if there was no file to open.
+  pub readonly saved: Frozen<Beam>?,
+  // Whether the user has gone to an example since then.
+  pub readonly has_browsed: Bool = false,
+  // Whether a save of that same beam has since been refused or has failed, so it may be in no file.
+  is_saved_in_doubt: Bool = false,
   // The whole App is copied for each key, so these share their contents.
   past: List<Frozen<Version>> = [],
   undone: List<Frozen<Version>> = [],
@@ -100,7 +104,7 @@ pub fn App.new(take beam: Beam) -> App {
 }
 
 pub fn App.with_first_example() -> App {
-  App { ..App(Example.two_spans.beam()), example: :two_spans }
+  App { ..App(Example.two_spans.beam()), example: :two_spans, saved: none }
 }
 
 pub fn App.say(edit self, notice: Str) { @notice = notice }
@@ -165,16 +169,28 @@ fn App.try_change(edit self, selected: Size, change: fn(edit Beam) fails Refusal
   @change(changed, selected)
 }
 
-pub fn App.mark_saved(edit self) { @saved = Frozen.of(@current.beam) }
+pub fn App.mark_saved(edit self) {
+  @saved = Frozen.of(@current.beam)
+  (@has_browsed, @is_saved_in_doubt) = (false, false)
+}
+
+pub fn App.mark_not_saved(edit self) {
+  if @was_last_saved(@current.beam) { @is_saved_in_doubt = true }
+}
+
+// Whether it's the beam that was last opened or saved.
+pub fn App.was_last_saved(self, beam: Beam) -> Bool { @saved is some(last) and last.value == beam }
 
 pub fn App.has_unsaved_work(self) -> Bool {
-  @current.beam != @saved.value and Example.all.all(example => example.beam() != @current.beam)
+  (@is_saved_in_doubt or not @was_last_saved(@current.beam))
+    and Example.all.all(example => example.beam() != @current.beam)
 }
 
 pub fn App.next_example(edit self) {
   example = if @example is some(last) { last.next() } else { Example.two_spans }
   @change(example.beam(), 0)
   @example = example
+  @has_browsed = true
   @say("Example: {example.title}")
 }
 

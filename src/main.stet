@@ -7,6 +7,7 @@ import screen_io { ScreenIo }
 import terminal
 import extra/term_ui as ui
 import ./app { App }
+import ./beam { Beam }
 import ./setup_file
 import ./view { Explorer }
 
@@ -22,7 +23,8 @@ const time_to_stop = 5s
 
 // The only way to change a file is to save the setup, at a path that has been read without fault.
 claim never uses files except [files.read, setup_file.save]
-claim never uses setup_file.save except [run_on_screen]
+claim never uses setup_file.save except [save]
+claim never uses save except [run_on_screen]
 claim before run_on_screen(_, path) { setup_file.load(path) returned _ }
 
 fn open(path: Path) -> App {
@@ -32,13 +34,53 @@ fn open(path: Path) -> App {
   app
 }
 
-fn save(edit app: App, path: Path) {
+// Looks at the file, and saves unless that would destroy something. `agreed` is a beam that the
+// user has just agreed to replace. Returns the file's beam if it asks about that.
+fn save(edit app: App, path: Path, agreed: Beam?) -> Beam? {
+  spec was = old app
+
+  // It only replaces a setup, and only one that's the user's own or that they agreed to lose.
+  claim before setup_file.save(to, written) {
+    written == was.current.beam and last setup_file.load(to) returned found and match found {
+      none => true
+      some(beam) =>
+        beam == written or agreed == beam or (was.saved?.value == beam and not was.has_browsed)
+    }
+  }
+
   // Work only counts as saved once the beam that's on the screen is in the file.
   claim before App.mark_saved(marked) { setup_file.save(path, marked.current.beam) returned _ }
 
-  setup_file.save(path, app.current.beam) catch e { return app.say("Not saved: {e}") }
+  app.mark_not_saved()  // This stands unless the write succeeds.
+  in_file = setup_file.load(path) catch e {
+    app.say("Not saved: {path.display()} can't be opened as a setup: {e}")
+    return none
+  }
+
+  if in_file is some(found) and agreed != found and objection(app, found, path) is some(reason) {
+    app.say("{reason} Another S replaces it.")
+    return found
+  }
+
+  setup_file.save(path, app.current.beam) catch e {
+    app.say("Not saved: {e}")
+    return none
+  }
+
   app.mark_saved()
   app.say("Saved in {path.display()}")
+  none
+}
+
+// Why the user might not mean to replace the beam that was found in the file.
+fn objection(app: App, found: Beam, path: Path) -> Text? {
+  if found == app.current.beam { return none }
+  if not app.was_last_saved(found) { return "Not saved: {path.display()} has changed." }
+  if app.has_browsed {
+    return "Not saved over {path.display()}: you pressed e for an example."
+  }
+
+  none
 }
 
 // Takes over the terminal, runs the view until it ends, and then puts the terminal back.
@@ -47,7 +89,7 @@ fn run_on_screen(edit explorer: Explorer, path: Path) -> ui.Ending {
 
   (ending, received) = terminal.full_screen(time_to_stop, screen => with ScreenIo = screen.io() {
     ui.run(edit explorer, (edit draft, edit provider) => with ui.View = edit provider {
-      draft.show((edit app) => save(edit app, path))
+      draft.show((edit app, agreed) => save(edit app, path, agreed))
     })
   })
 

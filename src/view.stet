@@ -2,7 +2,7 @@
 import extra/term_ui as ui
 import extra/tui
 import ./app { App }
-import ./beam
+import ./beam { Beam }
 import ./drawing
 import ./figures
 import ./form { Form }
@@ -10,15 +10,20 @@ import ./pages
 import ./screen
 import ./wording
 
-// `is_quitting` is set by a first q that would have lost work, and cleared by any other key.
-pub type Explorer { pub app: App, mode: Mode = :exploring, is_quitting: Bool = false }
+// A question is open only until the next key.
+pub type Explorer { pub app: App, mode: Mode = :exploring, question: Question? = none }
+
+// What the last key held back from, and would do if it were pressed again. `replace` has the beam
+// that was in the file.
+type Question = quit | replace(Beam)
 
 type Mode = exploring | typing(Form) | help | results
 
 pub fn Explorer.new(take app: App) -> Explorer { Explorer { app } }
 
 // This runs again after every key, so change the state only inside a handler.
-pub fn Explorer.show(edit self, save: fn(edit App)) {
+// `save` is given the file's beam if the user has agreed to replace it, and returns it to ask.
+pub fn Explorer.show(edit self, save: fn(edit App, Beam?) -> Beam?) {
   match edit @mode {
     :exploring => {
       unlabeled = main_screen(@app)
@@ -144,10 +149,10 @@ fn steps(mods: tui.Mods) -> Int {
 }
 
 // Returns false if the key means nothing here.
-fn Explorer.handle_key(edit self, event: tui.Event, save: fn(edit App)) -> Bool {
+fn Explorer.handle_key(edit self, event: tui.Event, save: fn(edit App, Beam?) -> Beam?) -> Bool {
   edit app = @app
   app.clear_notice()
-  was_quitting = replace(edit @is_quitting, false)
+  asked = @question.take()
   match event {
     :key(:left, mods) => app.slide(-steps(mods))
     :key(:right, mods) => app.slide(steps(mods))
@@ -177,10 +182,13 @@ fn Explorer.handle_key(edit self, event: tui.Event, save: fn(edit App)) -> Bool 
     :key(:char('e'), :plain) => app.next_example()
     :key(:char('t'), :plain) => @mode = :results
     :key(:char('?'), :plain) => @mode = :help
-    :key(:char('S'), :plain) => save(edit app)
-    :key(:char('q'), :plain) if was_quitting or not app.has_unsaved_work() => ui.quit()
+    :key(:char('S'), :plain) => {
+      agreed = if asked is some(:replace(found)) { found } else { none }
+      @question = save(edit app, agreed).map(found => Question.replace(found))
+    }
+    :key(:char('q'), :plain) if asked == :quit or not app.has_unsaved_work() => ui.quit()
     :key(:char('q'), :plain) => {
-      @is_quitting = true
+      @question = :quit
       app.say("This setup isn't saved. S saves it, and another q quits.")
     }
     else => return false

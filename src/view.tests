@@ -27,7 +27,10 @@ fn User.press(edit self, keys: Str) -> Text {
   edit explorer = @explorer
   @session
     .render((edit provider) => with ui.View = edit provider {
-      explorer.show((edit app) => app.mark_saved())
+      explorer.show((edit app, _) => {
+        app.mark_saved()
+        none
+      })
     })
     .text()
 }
