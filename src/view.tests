@@ -377,10 +377,25 @@ test "q asks again only if work would be lost" {
     ("pq.q", false),
     ("pSq", true),
     ("puq", true),
+    ("peq", false),
+    ("peqq", true),
+    ("pSeq", true),
   )
   var user = User()
   _ = user.press(keys)
   expect user.session.has_quit() == quits
+}
+
+test "q says that u leads back to work that an example has replaced" {
+  var user = User()
+  expect says(user.press("peeq"), "u leads back to it") and not user.session.has_quit()
+  expect user.press("uu") == screen_after("p")
+}
+
+test "q doesn't ask about the beam that was opened, behind an example" {
+  var user = User.of(6, [pin(0), pin(6), point(3, 12)])
+  _ = user.press("eq")
+  expect user.session.has_quit()
 }
 
 const all_keys: List<Text> = [left, right, up, down, shift_left, shift_tab, "\x1b"]
