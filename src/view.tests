@@ -1,6 +1,7 @@
 // A Session runs the view with no terminal.
 import random
 import ./beam { Beam, fixed, pin, point, spread }
+import ./examples { Example }
 import ./fraction
 import ./samples
 
@@ -396,6 +397,35 @@ test "q doesn't ask about the beam that was opened, behind an example" {
   var user = User.of(6, [pin(0), pin(6), point(3, 12)])
   _ = user.press("eq")
   expect user.session.has_quit()
+}
+
+test "q asks just when the latest beam of my own that u reaches isn't saved" (seed: u64) {
+  set_time_limit(120s)
+  var rng = random.new(seed), user = User((100, 4)), saved: Beam? = none
+  if rng.chance(0.5) {
+    user.explorer = Explorer(App(samples.any_beam(edit rng, max_parts: 3)))
+    saved = user.explorer.app.current.beam
+  }
+
+  examples = Example.all.map(example => example.beam())
+  for _ in 0..12 {
+    key = rng.choice<Text>(["p", "x", "e", "e", "u", "r", "S"]) else ""
+    _ = user.press(key)
+    if key == "S" { saved = user.explorer.app.current.beam }
+
+    var undoing = copy user.explorer.app
+    undoing.clear_notice()
+    while examples.has(undoing.current.beam) and undoing.notice.is_empty() { undoing.undo() }
+    own = undoing.current.beam
+    is_at_risk = not examples.has(own) and saved != own
+
+    var quitter = User { ..User((100, 4)), explorer: user.explorer }
+    shown = quitter.press("q")
+    expect quitter.session.has_quit() == not is_at_risk
+    expect says(shown, "u leads back") == (is_at_risk and own != user.explorer.app.current.beam)
+    _ = quitter.press("q")
+    expect quitter.session.has_quit()
+  }
 }
 
 const all_keys: List<Text> = [left, right, up, down, shift_left, shift_tab, "\x1b"]
