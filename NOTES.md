@@ -2,7 +2,6 @@
 
 ## Open questions
 SPEC.md leaves these open. Each has the answer that the program gives today.
-- **Should `q` ask if unsaved work is only in the undo history?** It doesn't, so `e` and then `q` loses the beam that the example replaced.
 - **Should a file in a missing folder be refused at the start?** It isn't. `S` fails until the folder is made, and can't save anywhere else.
 
 ## Rules that must always hold
@@ -37,5 +36,5 @@ SPEC.md leaves these open. Each has the answer that the program gives today.
 - Only `S` saves, and it saves the beam alone.
 - If a file has changed and `e` has been pressed too, `S` gives the change as its reason to ask.
 - A beam that `S` didn't save counts as unsaved until it's saved, even if it's the one that was opened.
-- `q` asks again if the beam isn't saved and isn't an example. Ctrl-C doesn't ask.
+- `q` asks again if the latest beam that isn't an example, on the screen or back in the undo history, isn't saved. Ctrl-C never asks.
 - A file that exists but isn't a sound setup stops the program with exit code 1.

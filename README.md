@@ -69,4 +69,5 @@ The rules below are proved, and the reactions, diagrams and peaks are tested. Th
 - The keys and forms, including that a refused key or a blank form changes nothing, that undo follows a plain list, and that the cursor jumps to every part and peak.
 - The plots and the comparison's scale, on a few examples.
 - That `S` saves, asks or refuses as it should, on random keys while something else changes the file.
+- That `q` asks about unsaved work, even behind an example.
 - That a crash during a save leaves the old setup or the new one.

@@ -181,9 +181,15 @@ pub fn App.mark_not_saved(edit self) {
 // Whether it's the beam that was last opened or saved.
 pub fn App.was_last_saved(self, beam: Beam) -> Bool { @saved is some(last) and last.value == beam }
 
-pub fn App.has_unsaved_work(self) -> Bool {
-  (@is_saved_in_doubt or not @was_last_saved(@current.beam))
-    and Example.all.all(example => example.beam() != @current.beam)
+// The latest beam that isn't an example, on the screen or in the undo history, unless it's saved.
+pub fn App.unsaved_work(self) -> Beam? {
+  latest = if examples.has(@current.beam) {
+    (try @past.last_where(version => not examples.has(version.beam))).beam
+  } else {
+    @current.beam
+  }
+
+  if @was_last_saved(latest) and not @is_saved_in_doubt { none } else { latest }
 }
 
 pub fn App.next_example(edit self) {

@@ -29,3 +29,5 @@ pub fn Example.beam(self) -> Beam {
 }
 
 pub fn Example.next(self) -> Example { Example.all[(Int(self) + 1) % Example.all.size] }
+
+pub fn has(beam: Beam) -> Bool { Example.all.any(example => example.beam() == beam) }

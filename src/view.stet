@@ -186,10 +186,17 @@ fn Explorer.handle_key(edit self, event: tui.Event, save: fn(edit App, Beam?) ->
       agreed = if asked is some(:replace(found)) { found } else { none }
       @question = save(edit app, agreed).map(found => Question.replace(found))
     }
-    :key(:char('q'), :plain) if asked == :quit or not app.has_unsaved_work() => ui.quit()
-    :key(:char('q'), :plain) => {
+    :key(:char('q'), :plain) => if asked != :quit and app.unsaved_work() is some(work) {
       @question = :quit
-      app.say("This setup isn't saved. S saves it, and another q quits.")
+      app.say(
+        if work == app.current.beam {
+          "This setup isn't saved. S saves it, and another q quits."
+        } else {
+          "An earlier setup isn't saved. u leads back to it, and another q quits."
+        }
+      )
+    } else {
+      ui.quit()
     }
     else => return false
   }

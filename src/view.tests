@@ -407,7 +407,7 @@ test "q asks just when the latest beam of my own that u reaches isn't saved" (se
     saved = user.explorer.app.current.beam
   }
 
-  examples = Example.all.map(example => example.beam())
+  built_in = Example.all.map(example => example.beam())
   for _ in 0..12 {
     key = rng.choice<Text>(["p", "x", "e", "e", "u", "r", "S"]) else ""
     _ = user.press(key)
@@ -415,9 +415,9 @@ test "q asks just when the latest beam of my own that u reaches isn't saved" (se
 
     var undoing = copy user.explorer.app
     undoing.clear_notice()
-    while examples.has(undoing.current.beam) and undoing.notice.is_empty() { undoing.undo() }
+    while built_in.has(undoing.current.beam) and undoing.notice.is_empty() { undoing.undo() }
     own = undoing.current.beam
-    is_at_risk = not examples.has(own) and saved != own
+    is_at_risk = not built_in.has(own) and saved != own
 
     var quitter = User { ..User((100, 4)), explorer: user.explorer }
     shown = quitter.press("q")
