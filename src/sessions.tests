@@ -205,3 +205,22 @@ test "whatever happens to the file between keys, S follows the rules" (seed: u64
     }
   })
 }
+
+test "a file in a missing folder is refused at the start" with scenarios {
+  scenarios.run(main.main, autostart: false, () => {
+    program = launch("nowhere/roof.json")
+    expect program.exit_code() == 1 and program.stderr().contains("folder is missing")
+    expect read_file("nowhere/roof.json") is none
+  })
+}
+
+test "a name that doesn't exist is said to be new, if I gave it" with scenarios {
+  scenarios.run(main.main, autostart: false, () => {
+    expect press(launch(""), "").contains("Selected: pinned support at 5 m")
+    program = launch("rof.json")
+    shown = press(program, "")
+    expect shown.contains("rof.json is new") and shown.contains("↑62.5 kN")
+    expect read_file("rof.json") is none
+    expect press(program, "S").contains("Saved in rof.json") and read_file("rof.json") is not none
+  })
+}
