@@ -224,3 +224,22 @@ test "a name that doesn't exist is said to be new, if I gave it" with scenarios 
     expect press(program, "S").contains("Saved in rof.json") and read_file("rof.json") is not none
   })
 }
+
+test "any name is either refused, or named on the screen and saved by one S" with scenarios {
+  scenarios.run(main.main, autostart: false, () => {
+    for existing in ["roof.json", "a/roof.json", "a/b/roof.json"] {
+      write_file(existing, json.encode(roof(12)))
+    }
+
+    folder = each("", "./", "a/", "a/b/", "a/../", "gone/", "a/gone/", "gone/b/", "gone/../")
+    file = each("roof.json", "new.json", "gone/")
+    name = "{folder}{file}"
+    program = launch(name)
+    if name.contains("gone") {
+      expect program.exit_code() == 1 and program.stderr().contains("folder is missing")
+    } else {
+      greeting = if file == "new.json" { "{name} is new" } else { "Opened {name}" }
+      expect press(program, "").contains(greeting) and press(program, "pS").contains("Saved in")
+    }
+  })
+}
