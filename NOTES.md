@@ -1,8 +1,7 @@
 # Notes
 
 ## Open questions
-SPEC.md leaves these open. Each has the answer that the program gives today.
-- **Should a file in a missing folder be refused at the start?** It isn't. `S` fails until the folder is made, and can't save anywhere else.
+None.
 
 ## Rules that must always hold
 1. Every reaction, shear, moment and deflection is the one that a careful hand calculation gives, however many supports there are.
@@ -37,4 +36,5 @@ SPEC.md leaves these open. Each has the answer that the program gives today.
 - If a file has changed and `e` has been pressed too, `S` gives the change as its reason to ask.
 - A beam that `S` didn't save counts as unsaved until it's saved, even if it's the one that was opened.
 - `q` asks again if the latest beam that isn't an example, on the screen or back in the undo history, isn't saved. Ctrl-C never asks.
+- With no name given, a missing beam.json gets no notice.
 - A file that exists but isn't a sound setup stops the program with exit code 1.

@@ -6,6 +6,8 @@ Slide supports and loads along a beam, and watch the reactions, shear, bending m
     tmp/main              # opens beam.json, or an example if there isn't one
     tmp/main roof.json    # the same, with a file of your choice
 
+If you give a name that doesn't exist, the status line says that it's new, and `S` creates it. If its folder is missing too, the program stops with exit code 1.
+
 It needs a UTF-8 terminal whose font has braille. 80 by 24 is enough, and a larger one gives finer plots.
 
 The first example is two 5 m spans under 10 kN/m, with the middle support selected. Press `c` to keep it for comparison, and then Shift-← to move that support 1 m. The moment over it goes from -31.25 to -35 kN·m.

@@ -2,6 +2,7 @@
 //
 // Explores a continuous beam on the whole terminal.
 import cli
+import error
 import io
 import screen_io { ScreenIo }
 import terminal
@@ -27,10 +28,19 @@ claim never uses setup_file.save except [save]
 claim never uses save except [run_on_screen]
 claim before run_on_screen(_, path) { setup_file.load(path) returned _ }
 
-fn open(path: Path) -> App {
-  beam = setup_file.load(path) else return App.with_first_example()
-  var app = App(beam)
-  app.say("Opened {path.display()}")
+fn open(path: Path, is_named: Bool) -> App {
+  if setup_file.load(path) is some(beam) {
+    var opened = App(beam)
+    opened.say("Opened {path.display()}")
+    return opened
+  }
+
+  var app = App.with_first_example()
+  if is_named {
+    if not setup_file.has_folder(path) { fail error.other("its folder is missing") }
+    app.say("{path.display()} is new. This is an example, and S creates the file.")
+  }
+
   app
 }
 
@@ -101,7 +111,7 @@ fn run_on_screen(edit explorer: Explorer, path: Path) -> ui.Ending {
 fn main() -> u8 {
   options = cli.read<Options>("beam") catch e { return cli.report(e) }
   path: Path = if options.file is some(file) { file.path() } else { "beam.json" }
-  app = open(path) catch e {
+  app = open(path, is_named: options.file is not none) catch e {
     return io.report(1, "beam: can't open {path.display()}: {e}")
   }
 

@@ -6,7 +6,7 @@ import unix { FakeTerminal }
 import ./beam { Beam, fixed, pin, point, spread }
 
 with Env = FakeEnv.new(),
-  Fs, Disk = FakeDisk.new(),
+  Fs, Disk, FileInfo = FakeDisk.new(),
   Log = FakeLog.new(),
   Signals = FakeSignals.new(),
   Stdin = FakeStdin { input: [], stays_open: true },
@@ -81,10 +81,13 @@ test "a save that fails says so, and the work still counts as unsaved" {
 
 test "a save that fails says why, however long the path is" {
   run_as_written()
-  Env.arguments = ["coursework/structures-2/week-07/continuous-beams/problem-4/roof.json"]
+  folder = "coursework/structures-2/week-07/continuous-beams/problem-4"
+  Env.arguments = ["{folder}/roof.json"]
+  Fs.files["{folder}/notes.txt"] = []
+  Fs.free_bytes = 0
   Stdin.after(1s, "S")
   Stdin.after(2s, "q")
-  expect main() == 0 and Stdout.out.contains("Not saved") and Stdout.out.contains("folder")
+  expect main() == 0 and Stdout.out.contains("Not saved") and Stdout.out.contains("full")
 }
 
 test "a file that isn't a sound beam is refused and left alone" {

@@ -1,6 +1,7 @@
 // Keeps a beam in a JSON file that people can read and edit.
 import io
 import json
+import unix { FileInfo }
 import ./beam { Beam }
 
 fn contents(beam: Beam) -> Text {
@@ -42,6 +43,18 @@ pub fn load(path: Path) -> Beam? {
 
   bytes = io.read(path) catch io.Error { reason: :missing, .. } { return none }
   parse(bytes)
+}
+
+// Whether the folder that would hold a missing file is there.
+pub fn has_folder(path: Path) -> Bool {
+  if path.display().ends_with("/") { return false }  // What's missing is itself a folder.
+
+  // The limits allow the file but not its folder, so `io.exists` would be denied.
+  match FileInfo.open_parent(path, :read) {
+    :ok(_) => true
+    :failed(:missing) => false
+    :failed(reason) => fail io.error(path, reason)
+  }
 }
 
 pub fn save(path: Path, beam: Beam) {

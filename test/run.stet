@@ -15,8 +15,7 @@ fn wait_for(terminal: net.Conn, edit screen: tui.Pane, text: Str) {
 }
 
 // Runs the program once. Each step is some keys, and the text that they should bring up.
-fn session(steps: [(Str, Str)]) {
-  program = settings.program("PROGRAM") else panic("PROGRAM isn't set")
+fn session(program: exec.Command, steps: [(Str, Str)]) {
   options = exec.Start {
     input: :terminal,
     output: :terminal,
@@ -52,10 +51,21 @@ fn long_viaduct() -> Text {
 }
 
 fn main() {
-  session([("\x1b[D", "min -31.288 at 4.9 m"), ("S", "Saved in beam.json")])
-  session([(".", "Selected: pinned support at 4.9 m")])
+  program = settings.program("PROGRAM") else panic("PROGRAM isn't set")
+  session(program, [("\x1b[D", "min -31.288 at 4.9 m"), ("S", "Saved in beam.json")])
+  session(program, [(".", "Selected: pinned support at 4.9 m")])
 
   // Far from its ends the moment over a support is wL²/12, and the first one's is wL²(3 - √3)/12.
   io.save("beam.json", long_viaduct())
-  session([("@900\r", "M -36.000 kN·m"), (".", "min -45.646 at 6 m")])
+  session(program, [("@900\r", "M -36.000 kN·m"), (".", "min -45.646 at 6 m")])
+
+  // Only the built program is held to the limits, which don't list a file's folder.
+  io.make_folders("week")
+  session("{program} week/roof.json", [("", "week/roof.json is new"), ("S", "Saved in week/")])
+  refused = exec.run("{program} nowhere/roof.json", timeout: 30s)
+  if refused.status is not :exited(1) or not refused.error.contains("folder is missing") {
+    panic("a missing folder wasn't refused")
+  }
+
+  if io.exists("nowhere") { panic("it made the folder") }
 }
