@@ -174,6 +174,22 @@ test "a reaction that reaches under the next support says whose it is" {
   expect shown.contains("↑62.289 kN")
 }
 
+test "reactions move sideways, and give their places once they've left their supports" {
+  expect says(screen_after("\r1.9\r"), "▲ ↓25.914 kN ↑93.722 kN ↑32.193 kN Shear")
+  expect says(screen_after("\r0.1\r"), "▲ ↓1212.375 kN @0 m ↑1275.126 kN @0.1 m ↑37.249 kN Shear")
+}
+
+test "the first example has all its labels, wherever the middle support slides" {
+  set_time_limit(120s)
+  var user = User()
+  var shown = user.press("\r0.1\r")
+  for tenths in 1..=99 {
+    expect user.explorer.app.selected_part() == pin(beam.Amount.units(100 * tenths))
+    expect shown.contains("Shear") and not shown.contains("unlabeled")
+    shown = user.press(right)
+  }
+}
+
 test "a load that's hidden under another isn't passed over in silence" {
   expect says(screen_after("pp"), "1 unlabeled, see t")
   expect not screen_after("p").contains("unlabeled")
