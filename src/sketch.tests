@@ -7,7 +7,7 @@ import ./reader { Words, is_written }
 import ./samples
 
 // A label as it's found on the screen, with the columns of its first and last characters.
-data Found { text: Text, first: Int, last: Int, is_below: Bool, is_selected: Bool }
+data Found { text: Text, row: Int, first: Int, last: Int, is_below: Bool, is_selected: Bool }
 
 fn find_labels(frame: Frame, lanes: Size) -> List<Found> {
   var labels = List<Found>()
@@ -18,7 +18,14 @@ fn find_labels(frame: Frame, lanes: Size) -> List<Found> {
     for column, (char, is_selected) in cells {
       if char == ' ' and not is_open { continue }
       if not is_open {
-        labels.push(Found { text: "", first: column, last: 0, is_below: row > lanes, is_selected })
+        labels.push(Found {
+          text: "",
+          row,
+          first: column,
+          last: 0,
+          is_below: row > lanes,
+          is_selected,
+        })
       }
 
       edit label = labels[labels.size - 1]
@@ -67,12 +74,11 @@ fn gives_reaction(text: Str, support: beam.Support, beam: Beam, model: Model?) -
 }
 
 // Whether a reader could take it for this part's label, going by its row, columns, unit and place.
+// Only a reaction that gives its place may stand apart from its part.
 fn Found.points_to(self, part: Part, scale: Scale) -> Bool {
-  if @last < column_of(scale, part.start()) or column_of(scale, part.end()) < @first {
-    return false
-  }
-
   (text, place) = @text.cut_text(" @")
+  is_apart = @last < column_of(scale, part.start()) or column_of(scale, part.end()) < @first
+  if is_apart and not (@is_below and place is not none) { return false }
   if place is some(written) {
     some(meters) = written.strip_suffix(" m") else return false
     (from, to) = meters.cut_text("–")
@@ -127,6 +133,39 @@ test "each label points to just one place, and gives the number of a part that's
       for part in drawn.parts {
         expect labels.any(label => label.describes(part, drawn, model, scale))
       }
+    }
+  }
+}
+
+// The supports that these labels point to, each with the width of its label if that gave its place.
+fn supports_of(labels: [Found], beam: Beam, scale: Scale) -> List<(Position, Int)> {
+  labels.filter(label => label.is_below).map(label => {
+    [part] = beam.parts.filter(each => label.points_to(each, scale)) else panic("it means just one")
+    (text, _) = label.text.cut_text(" @")
+    (part.start(), "{text} @{given(part.start())} m".char_count())
+  })
+}
+
+test "reactions are in order, and one is left out only if no row has room for it" (seed: u64) {
+  set_time_limit(120s)
+  var rng = random.new(seed)
+  drawn = samples.any_beam(edit rng, max_parts: 20)
+  var app = App(drawn)
+  app.change(drawn, rng.below(drawn.parts.size))
+  scale = Scale { length: exact(drawn.length).to_float(), columns: rng.between(50, 160) }
+  ample = drawn.parts.size
+  all = supports_of(find_labels(sketched(app, scale, ample), ample), drawn, scale)
+  expect all.map(each => each.0).sorted() == drawn.supports().map(support => support.at)
+
+  for lanes in 1..=3 {
+    labels = find_labels(sketched(app, scale, lanes), lanes)
+    shown = supports_of(labels, drawn, scale)
+    expect shown.all(each => all.has(each) and shown.count(other => other == each) == 1)
+    for row in lanes + 3..2 * lanes + 3 {
+      in_row = supports_of(labels.filter(label => label.row == row), drawn, scale)
+      expect in_row.is_sorted()
+      room = scale.columns - in_row.sum(each => each.1 + 1)
+      expect all.all(each => shown.has(each) or each.1 > room)
     }
   }
 }
