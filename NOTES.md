@@ -12,6 +12,7 @@ None.
 6. The faint comparison stays as it was when I kept it, and is drawn to the same scale.
 7. A saved setup opens exactly as I saved it, and a file that can't be opened is left alone.
 8. One press of `S` never replaces a setup that something else wrote, and no number of presses replaces a file that can't be opened.
+9. Every reaction on the screen is right, and can't be taken for another support's.
 
 ## Other rules
 - Each spread load is uniform. They may overlap, and then add up.
@@ -28,7 +29,8 @@ None.
 - When the length changes, whatever reaches the right end follows it. If anything else would be left off the beam, the change is refused.
 - Only a beam that's held can be kept for comparison. Its peaks are beside the current ones if there's room, and always under `t`.
 - Once any load pushes up, every load's label has an arrow, since one load's mark can hide another's.
-- A label that reaches another part of its kind gives its own part's place, as in `↑20 kN @4.8 m`.
+- A label gives its own part's place, as in `↑20 kN @4.8 m`, if it reaches another part of its kind, or no longer stands under its support.
+- Reactions move sideways to make room for another, and keep their order within a row. A taller terminal's extra rows are used first. If a row has room for them all with their places, none is left out.
 - A label with no room beside the beam is left out, and is still listed under `t`. The row of keys says how many were, except while a form takes its place.
 - A terminal that's too small for whole numbers and their signs gets a request to enlarge it, and no results.
 - The status line wraps, and on a narrow terminal a form has a row for each field, so that no number is cut short.

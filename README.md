@@ -58,6 +58,7 @@ The rules below are proved, and the reactions, diagrams and peaks are tested. Th
 - *The cursor* is on a whole millimeter after any change to the beam. That it's the nearest one is only tested.
 - *Stability.* A beam gets no results, and is called "unstable", exactly when its supports would let it drop or tip as a rigid bar. Otherwise its count of redundant reactions is one for each pin and two for each fixed support, less two.
 - *Fractions* add, subtract, multiply, divide, order and round to a whole number exactly. That relies on a check, on every call, that reducing one leaves no remainder. That two equal ones are recognized as equal is only tested.
+- *A row of reactions* that's rearranged keeps its labels in order, apart and on the screen, and leaves none out if there's room for them all with their places. Which labels it's given, and where each may stand without its place, are only tested.
 - *Files.* The text that's saved reads back as the same beam, if the disk gives back what was written. The program writes only to the file that it opened or found missing when it started. Before each write it looks again, and goes on only if the file is missing, or holds the beam on the screen, one that you agreed to replace, or the one last opened or saved with no example chosen since. So a file that can't be opened is left alone. Keeping track of what you agreed to, opened, saved and chose is only tested.
 
 **Checked on every solve:** the reactions, carried along the whole beam, leave it exactly in equilibrium, with no deflection at any support and no slope at a fixed one. That check shares the solver's code for the loads, so it doesn't replace the tests below.
@@ -66,7 +67,7 @@ The rules below are proved, and the reactions, diagrams and peaks are tested. Th
 - The reactions and values, against textbook formulas, and for exact equality with Macaulay's method on random beams of up to 12 parts, with any length, EI and loads. That includes both sides of each jump and both ends.
 - The peaks: that they're reached where they're said to be, that none of over a thousand other places goes beyond them, and that the left one of a tie is named.
 - The numbers as they're written, by reading the peaks, the cursor's values and each label back from random beams' screens, at random sizes and with a comparison. The `t` page and the explanations have only examples.
-- That no label could be taken for another part's, and that any without room are counted.
+- That no label could be taken for another part's, that a reaction is left out only if no row has room for it, and that any without room are counted.
 - That units and signs stay in view, on the `t` page too, that the status line and forms show whole numbers, and that 80 by 24 is enough.
 - The keys and forms, including that a refused key or a blank form changes nothing, that undo follows a plain list, and that the cursor jumps to every part and peak.
 - The plots and the comparison's scale, on a few examples.

@@ -5,6 +5,7 @@ import ./beam { Amount, Beam, Part, Position }
 import ./drawing { Scale, faint, plain, selection, strong }
 import ./figures { given }
 import ./fraction { exact }
+import ./label_row
 import ./wording
 
 const load_style = Style { color: :red }
@@ -159,38 +160,88 @@ fn Label.text_with_place(self) -> Text {
 }
 
 // Puts each label on one of the rows. One that can't keep clear of the other parts of its kind says
-// where its own is. The selected one goes first, and then those with the least choice. One that has
-// no room is left out. Returns how many were.
+// where its own is. The selected one goes first, and then those with the least choice. A reaction
+// that finds no room under its support then joins the first row whose labels can move aside for it.
+// Any other is left out. Returns how many were.
 fn put_labels(edit frame: Frame, labels: [Label], rows: [Int]) -> Int {
-  var taken = List<Spot>()
-  for label in labels.sorted_by(
-    each => (not each.is_selected, each.last - each.first, each.first)
-  ) {
-    rivals = labels.filter(other => label.is_rival_of(other))
-    clear = spots(label, label.text, rows, frame.columns)
-      .filter(spot => rivals.all(rival => spot.end <= rival.first or rival.last < spot.start))
-    choices = clear + spots(label, label.text_with_place(), rows, frame.columns)
-    spot = choices.first_where(each => not taken.any(other => each.touches(other))) else continue
-    frame.put(spot.start, spot.row, spot.text, label.style)
-    taken.push(spot)
+  ranked = labels.sorted_by(each => (not each.is_selected, each.last - each.first, each.first))
+  requests = ranked.map(label => label.request(labels, frame.columns))
+  var taken = List<Spot>(), crowded_out = List<Size>()
+  for owner, label in ranked {
+    placed = label.text_with_place()
+    choices = spots(owner, label.text, requests[owner].bare_starts, rows)
+      + spots(owner, placed, label.starts(placed, frame.columns), rows)
+    if choices.first_where(each => not taken.any(other => each.touches(other))) is some(spot) {
+      taken.push(spot)
+    } else if label.part is :support(_) {
+      crowded_out.push(owner)
+    }
+  }
+
+  for newcomer in crowded_out {
+    for row in rows {
+      owners = taken.filter(spot => spot.row == row).map(spot => spot.owner) + [newcomer]
+      moved = spread_out(owners, row, ranked, requests, frame.columns) else continue
+      taken.retain(spot => spot.row != row)
+      taken.append(moved)
+      break
+    }
+  }
+
+  for spot in taken {
+    frame.put(spot.start, spot.row, spot.text, ranked[spot.owner].style)
   }
 
   labels.size - taken.size
 }
 
-data Spot { text: Text, row: Int, start: Int, end: Int }
+// Spots for all these owners on one row, in the order of their parts, if there's room.
+fn spread_out(
+  owners: [Size],
+  row: Int,
+  labels: [Label],
+  requests: [label_row.Request],
+  columns: Size,
+) -> List<Spot>? {
+  ordered = owners.sorted_by(owner => labels[owner].part.start())
+  slots = try label_row.arrange(ordered.map(owner => requests[owner]), 0, columns)
+  List.filled_by(ordered.size, i => {
+    (owner, slot) = (ordered[i], slots[i])
+    text = if slot.gives_place { labels[owner].text_with_place() } else { labels[owner].text }
+    Spot { owner, text, row, start: slot.start, end: slot.end }
+  })
+}
+
+// It can go without its place only where it overlaps its own part's columns, and no rival's.
+fn Label.request(self, labels: [Label], columns: Size) -> label_row.Request {
+  rivals = labels.filter(other => @is_rival_of(other))
+  width = tui.display_width(@text)
+  label_row.Request {
+    column: @first,
+    bare_starts: @starts(@text, columns)
+      .filter(start => rivals.all(rival => start + width <= rival.first or rival.last < start)),
+    bare_width: width,
+    placed_width: tui.display_width(@text_with_place()),
+  }
+}
+
+// Everywhere that the text would overlap its part's columns, with the most nearly centered first.
+fn Label.starts(self, text: Str, columns: Size) -> List<Int> {
+  width = tui.display_width(text)
+  List
+    .filled_by(@last - @first + width, offset => @last - offset)
+    .filter(start => 0 <= start <= columns - width)
+    .sorted_by(start => (start + width / 2 - (@first + @last) / 2).abs())
+}
+
+// `owner` is its label's position in a list.
+data Spot { owner: Size, text: Text, row: Int, start: Int, end: Int }
 
 fn Spot.touches(self, other: Spot) -> Bool {
   @row == other.row and other.start <= @end and @start <= other.end
 }
 
-// Everywhere that the text would overlap its part's columns, with the most nearly centered first in
-// each row.
-fn spots(label: Label, text: Str, rows: [Int], columns: Size) -> List<Spot> {
+fn spots(owner: Size, text: Str, starts: [Int], rows: [Int]) -> List<Spot> {
   width = tui.display_width(text)
-  starts = List
-    .filled_by(label.last - label.first + width, offset => label.last - offset)
-    .filter(start => 0 <= start <= columns - width)
-    .sorted_by(start => (start + width / 2 - (label.first + label.last) / 2).abs())
-  rows.flat_map(row => starts.map(start => Spot { text, row, start, end: start + width }))
+  rows.flat_map(row => starts.map(start => Spot { owner, text, row, start, end: start + width }))
 }

@@ -168,10 +168,12 @@ test "a spread load's label moves aside for a point load's" {
   expect says(screen_of(10, [pin(0), pin(10), spread(0, 10, 15), point(5, 150)]), "15 kN/m 150 kN")
 }
 
-test "a reaction that reaches under the next support says whose it is" {
+test "a reaction says whose it is, unless it stands under its own support alone" {
   shown = screen_of(10, [spread(0, 10, 10), pin(0), pin(4), pin(4.8), pin(5.4), pin(10)])
-  expect not shown.contains("↓82.755 kN") or shown.contains("↓82.755 kN @4.8 m")
-  expect shown.contains("↑62.289 kN")
+  expect shown.lines()[4].trim_end()
+    == " ▲                              ▲     ▲    ▲                                  ▲"
+  expect shown.lines()[5]
+    == "↑15.602 kN       ↑62.289 kN @4 m ↓82.755 kN ↑87.081 kN @5.4 m         ↑17.783 kN"
 }
 
 test "reactions move sideways, and give their places once they've left their supports" {
