@@ -197,6 +197,15 @@ test "a load that's hidden under another isn't passed over in silence" {
   expect not screen_after("p").contains("unlabeled")
 }
 
+test "of two opposite loads in one place, the mark is the labeled one's" {
+  var user = User.of(10, [pin(0), pin(10), point(4, 20), point(4, -30)])
+  for _ in 0..4 {
+    shown = user.press("\t")
+    expect says(shown, "↓20 kN ▼ ━") or says(shown, "↑30 kN ▲ ━")
+    expect says(shown, "↓6 kN ↓4 kN") and says(shown, "1 unlabeled, see t")
+  }
+}
+
 test "every part has a label, or is counted among those that don't" (seed: u64) {
   set_time_limit(120s)
   var rng = random.new(seed)
