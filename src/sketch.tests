@@ -170,6 +170,29 @@ test "reactions are in order, and one is left out only if no row has room for it
   }
 }
 
+test "a point load's mark points the same way as the nearest label of its column" (seed: u64) {
+  set_time_limit(120s)
+  var rng = random.new(seed), drawn = samples.any_beam(edit rng, max_parts: 4)
+  for _ in 0..8 {
+    drawn.add(point(samples.place(edit rng, drawn.length), Amount.units(rng.between(-9999, 9999))))
+  }
+
+  var app = App(drawn)
+  app.change(drawn, rng.below(drawn.parts.size))
+  scale = Scale { length: exact(drawn.length).to_float(), columns: rng.between(50, 160) }
+  points = drawn.parts.filter(part => part is :point(_))
+  for lanes in 1..=3 {
+    frame = sketched(app, scale, lanes)
+    labels = find_labels(frame, lanes)
+    for column, mark in frame.text().lines()[lanes].char_list() {
+      here = points.filter(part => column_of(scale, part.start()) == column)
+      own = labels.filter(label => here.any(part => label.points_to(part, scale)))
+      nearest = own.max_by(label => label.row) else continue
+      expect mark == if nearest.text.starts_with("↑") { '▲' } else { '▼' }
+    }
+  }
+}
+
 test "each part is drawn at its place along the beam" (seed: u64) {
   var rng = random.new(seed)
   drawn = samples.any_beam(edit rng, max_parts: 1)
