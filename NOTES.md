@@ -1,7 +1,7 @@
 # Notes
 
 ## Open questions
-None.
+- **Should overlapping spread loads show the labeled one's marks, as point loads do?** They don't. The selected or the latest one is on top, so a spread load's label can stand over marks that point the other way. Its own arrow is right.
 
 ## Rules that must always hold
 1. Every reaction, shear, moment and deflection is the one that a careful hand calculation gives, however many supports there are.
@@ -29,6 +29,7 @@ None.
 - When the length changes, whatever reaches the right end follows it. If anything else would be left off the beam, the change is refused.
 - Only a beam that's held can be kept for comparison. Its peaks are beside the current ones if there's room, and always under `t`.
 - Once any load pushes up, every load's label has an arrow, since one load's mark can hide another's.
+- Where point loads share a column, the mark is the labeled one's. If several have labels, it's the one whose label is nearest.
 - A label gives its own part's place, as in `↑20 kN @4.8 m`, if it reaches another part of its kind, or no longer stands under its support.
 - Reactions move sideways to make room for another, and keep their order within a row. A taller terminal's extra rows are used first. If a row has room for them all with their places, none is left out.
 - A label with no room beside the beam is left out, and is still listed under `t`. The row of keys says how many were, except while a form takes its place.

@@ -68,6 +68,7 @@ The rules below are proved, and the reactions, diagrams and peaks are tested. Th
 - The peaks: that they're reached where they're said to be, that none of over a thousand other places goes beyond them, and that the left one of a tie is named.
 - The numbers as they're written, by reading the peaks, the cursor's values and each label back from random beams' screens, at random sizes and with a comparison. The `t` page and the explanations have only examples.
 - That no label could be taken for another part's, that a reaction is left out only if no row has room for it, and that any without room are counted.
+- That a point load's mark agrees with the label over it.
 - That units and signs stay in view, on the `t` page too, that the status line and forms show whole numbers, and that 80 by 24 is enough.
 - The keys and forms, including that a refused key or a blank form changes nothing, that undo follows a plain list, and that the cursor jumps to every part and peak.
 - The plots and the comparison's scale, on a few examples.

@@ -21,18 +21,11 @@ pub fn draw(edit frame: Frame, app: App, scale: Scale, top: Int, lanes: Size) ->
   fill(edit frame, scale, 0, beam.length, beam_row, "━", strong)
   frame.put(scale.column(app.cursor.to_float()), beam_row, "╋", drawing.cursor)
 
-  // Point loads go over spread loads, and a selected load goes over others of its kind.
-  indexes = List.filled_by(beam.parts.size, index => index)
-  for index in indexes.sorted_by(i => (beam.parts[i] is not :spread(_), i == app.selected)) {
-    part = beam.parts[index]
-    style = if index == app.selected { highlighted(part) } else { style_of(part) }
-    fill(edit frame, scale, part.start(), part.end(), row_of(part, beam_row), glyph(part), style)
-  }
-
   var above = List<Label>(), below = List<Label>()
   for index, part in beam.parts {
     is_selected = index == app.selected
     label = Label {
+      index,
       part,
       text: caption(app, part),
       first: column_of(scale, part.start()),
@@ -44,8 +37,23 @@ pub fn draw(edit frame: Frame, app: App, scale: Scale, top: Int, lanes: Size) ->
     if part is :support(_) { below.push(label) } else { above.push(label) }
   }
 
-  put_labels(edit frame, above, List.filled_by(lanes, lane => beam_row - 2 - lane))
-    + put_labels(edit frame, below, List.filled_by(lanes, lane => beam_row + 2 + lane))
+  load_rows = put_labels(edit frame, above, List.filled_by(lanes, lane => beam_row - 2 - lane))
+  support_rows = put_labels(edit frame, below, List.filled_by(lanes, lane => beam_row + 2 + lane))
+
+  // Point loads go over spread loads, and a selected load goes over others of its kind. Otherwise a
+  // column shows the point load whose label is nearest, so that the two agree.
+  layers = List.filled_by(beam.parts.size, index => {
+    nearness = if beam.parts[index] is :point(_) { load_rows.get(index) else -1 } else { -1 }
+    (beam.parts[index] is not :spread(_), index == app.selected, nearness, index)
+  })
+
+  for (_, _, _, index) in layers.sorted() {
+    part = beam.parts[index]
+    style = if index == app.selected { highlighted(part) } else { style_of(part) }
+    fill(edit frame, scale, part.start(), part.end(), row_of(part, beam_row), glyph(part), style)
+  }
+
+  beam.parts.size - load_rows.size - support_rows.size
 }
 
 fn draw_earlier(edit frame: Frame, beam: Beam, scale: Scale, beam_row: Int) {
@@ -145,8 +153,17 @@ fn caption(app: App, part: Part) -> Text {
   }
 }
 
-// `first` and `last` are the columns of the part that it describes.
-data Label { part: Part, text: Text, first: Int, last: Int, style: Style, is_selected: Bool }
+// `index` is its part's position in the beam's parts, and `first` and `last` are that part's
+// columns.
+data Label {
+  index: Size,
+  part: Part,
+  text: Text,
+  first: Int,
+  last: Int,
+  style: Style,
+  is_selected: Bool,
+}
 
 // Whether a reader could take its text for the other part's, if it reached that far.
 fn Label.is_rival_of(self, other: Label) -> Bool {
@@ -162,8 +179,8 @@ fn Label.text_with_place(self) -> Text {
 // Puts each label on one of the rows. One that can't keep clear of the other parts of its kind says
 // where its own is. The selected one goes first, and then those with the least choice. A reaction
 // that finds no room under its support then joins the first row whose labels can move aside for it.
-// Any other is left out. Returns how many were.
-fn put_labels(edit frame: Frame, labels: [Label], rows: [Int]) -> Int {
+// Any other is left out. Returns the row of each that it drew, by its part's index.
+fn put_labels(edit frame: Frame, labels: [Label], rows: [Int]) -> Map<Int, Int> {
   ranked = labels.sorted_by(each => (not each.is_selected, each.last - each.first, each.first))
   requests = ranked.map(label => label.request(labels, frame.columns))
   var taken = List<Spot>(), crowded_out = List<Size>()
@@ -192,7 +209,7 @@ fn put_labels(edit frame: Frame, labels: [Label], rows: [Int]) -> Int {
     frame.put(spot.start, spot.row, spot.text, ranked[spot.owner].style)
   }
 
-  labels.size - taken.size
+  Map.of(taken, spot => (ranked[spot.owner].index, spot.row))
 }
 
 // Spots for all these owners on one row, in the order of their parts, if there's room.
