@@ -114,6 +114,19 @@ test "a file that isn't a sound beam is refused and left alone" {
   expect Log.lines.any(line => line.contains("can't open"))
 }
 
+test "a file's bad part is named, with what's wrong with it" {
+  run_as_written()
+  (part, reason) = each(
+    (`{"point":{"at":7,"force":1}}`, "it's off the beam"),
+    (`{"support":{"at":0,"hold":"fixed"}}`, "it shares a place with another support"),
+    (`{"spread":{"from":4,"to":2,"intensity":1}}`, "it doesn't end after it starts"),
+  )
+  text = `{"length":6,"stiffness":1,"parts":[{"support":{"at":0,"hold":"pinned"}},` + part + "]}"
+  Fs.files["beam.json"] = copy text.bytes
+  expect main() == 1 and Fs.files["beam.json"] == text.bytes
+  expect Log.lines.any(line => line.contains("parts[1]") and line.contains(reason))
+}
+
 test "a crash or a failing disk leaves the old setup or the new one" {
   before = Beam.of(5, 1000, [fixed(0)])
   after = Beam.of(8, 1000, [pin(0), pin(8), point(3, 2)])
