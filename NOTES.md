@@ -40,4 +40,4 @@
 - A beam that `S` didn't save counts as unsaved until it's saved, even if it's the one that was opened.
 - `q` asks again if the latest beam that isn't an example, on the screen or back in the undo history, isn't saved. Ctrl-C never asks.
 - With no name given, a missing beam.json gets no notice.
-- A file that exists but isn't a sound setup stops the program with exit code 1.
+- A file that exists but isn't a sound setup stops the program with exit code 1. The message names the first part that's off the beam, shares a place with an earlier support, or doesn't end after it starts.

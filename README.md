@@ -74,4 +74,5 @@ The rules below are proved, and the reactions, diagrams and peaks are tested. Th
 - The plots and the comparison's scale, on a few examples.
 - That `S` saves, asks or refuses as it should, on random keys while something else changes the file.
 - That `q` asks about unsaved work, even behind an example.
+- That a missing folder is refused, and that an unsound file's bad part is named with the right reason.
 - That a crash during a save leaves the old setup or the new one.

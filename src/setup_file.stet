@@ -1,8 +1,8 @@
 // Keeps a beam in a JSON file that people can read and edit.
 import io
-import json
+import json { Json }
 import unix { FileInfo }
-import ./beam { Beam }
+import ./beam { Amount, Beam, Length }
 
 fn contents(beam: Beam) -> Text {
   claim json.means_strictly(result, beam)
@@ -16,7 +16,43 @@ fn contents(beam: Beam) -> Text {
 }
 
 // A misspelled field is an error and not a lost load.
-fn parse(bytes: [u8]) -> Beam { json.decode_strict<Beam>(bytes) }
+fn parse(bytes: [u8]) -> Beam {
+  json.decode_strict<Beam>(bytes) catch e { fail (find_bad_part(bytes) else e) }
+}
+
+// Just where a file puts its parts. Unlike a Beam, it can be read when those make no sense.
+data Outline is Json { length: Length, parts: List<Whereabouts> }
+type Whereabouts = support(Place) | point(Place) | spread(Extent)
+data Place { at: Amount }
+data Extent { from: Amount, to: Amount }
+
+// A Beam's own rules decide whether a file opens, but they don't say which part broke them.
+fn find_bad_part(bytes: [u8]) -> json.Error? {
+  outline = json.decode_strict<Outline>(bytes, ignores_unknown_names: true) catch _ { return none }
+  var supports = Set<Amount>()
+  for index, part in outline.parts {
+    (start, end) = match part {
+      :support(place) | :point(place) => (place.at, place.at)
+      :spread(extent) => (extent.from, extent.to)
+    }
+
+    reason: LogLine = if part is :spread(_) and end <= start {
+      "it doesn't end after it starts"
+    } else if start < 0 or end > outline.length {
+      "it's off the beam"
+    } else if part is :support(_) and supports.has(start) {
+      "it shares a place with another support"
+    } else {
+      if part is :support(_) { supports.add(start) }
+      continue
+    }
+
+    // A path that the reader didn't write itself is otherwise shown as *.
+    return json.Error { path: "parts[{index}]", reason }.with_logged_path("parts[{index}]")
+  }
+
+  none
+}
 
 // The very text that's saved gives the same beam to the very reader that opens it.
 pub proof fn reads_back(beam: Beam) {
