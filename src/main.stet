@@ -62,7 +62,7 @@ fn save(edit app: App, path: Path, agreed: Beam?) -> Beam? {
   claim before App.mark_saved(marked) { setup_file.save(path, marked.current.beam) returned _ }
 
   app.mark_not_saved()  // This stands unless the write succeeds.
-  in_file = setup_file.load(path) catch e {
+  in_file = setup_file.load_again(path) catch e {
     app.say("Not saved: {path.display()} can't be opened as a setup: {e}")
     return none
   }

@@ -81,6 +81,15 @@ pub fn load(path: Path) -> Beam? {
   parse(bytes)
 }
 
+// The same, but it refuses a pipe or a device, since reading one could freeze the screen.
+pub fn load_again(path: Path) -> Beam? {
+  if io.stat(path) is some(found) and found.kind is not :file | :folder {
+    fail io.error(path, :not_file)
+  }
+
+  load(path)
+}
+
 // Whether the folder that would hold a missing file is there.
 pub fn has_folder(path: Path) -> Bool {
   if path.display().ends_with("/") { return false }  // What's missing is itself a folder.

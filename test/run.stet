@@ -1,5 +1,6 @@
 // Types into the built program, PROGRAM, on a terminal of its own, and checks what it draws.
 import exec
+import file_details
 import io
 import net
 import settings
@@ -15,7 +16,7 @@ fn wait_for(terminal: net.Conn, edit screen: tui.Pane, text: Str) {
 }
 
 // Runs the program once. Each step is some keys, and the text that they should bring up.
-fn session(program: exec.Command, steps: [(Str, Str)]) {
+fn session(program: exec.Command, steps: [(Str, Str)], on_start: fn() = do_nothing) {
   options = exec.Start {
     input: :terminal,
     output: :terminal,
@@ -28,6 +29,7 @@ fn session(program: exec.Command, steps: [(Str, Str)]) {
   terminal = Exec.stream(child, :input) else panic("it has no terminal")
   var screen = tui.Pane.new(80, 24, 0)
   wait_for(terminal, edit screen, "? help")
+  on_start()
   for (keys, text) in steps {
     terminal.add(keys.bytes)
     wait_for(terminal, edit screen, text)
@@ -39,6 +41,8 @@ fn session(program: exec.Command, steps: [(Str, Str)]) {
   while tasks.limit_waits(30s, () => terminal.next()) is not none {}
   if not exec.wait_for_end(child) is :exited(0) { panic("it didn't end cleanly") }
 }
+
+fn do_nothing() {}
 
 // Far more spans than the screen has columns, each 6 m long under 12 kN/m.
 fn long_viaduct() -> Text {
@@ -68,4 +72,9 @@ fn main() {
   }
 
   if io.exists("nowhere") { panic("it made the folder") }
+
+  // Reading a pipe would wait forever for something to write to it.
+  session("{program} pipe.json", [("S", "Not saved")], on_start: () => {
+    file_details.make_pipe("pipe.json", 0o600) catch e { panic("no pipe: {e}") }
+  })
 }
