@@ -17,8 +17,30 @@ pub type Hold = pinned | fixed
 
 pub data Support { at: Position, hold: Hold }
 pub data PointLoad { at: Position, force: Weight }
-pub data SpreadLoad { from: Position, to: Position, intensity: Weight } where from < to
+
+// It varies linearly, from `intensity` at its left end to `end_intensity` at its right.
+pub data SpreadLoad { from: Position, to: Position, intensity: Weight, end_intensity: Weight }
+  where from < to
+
 pub type Part = support(Support) | point(PointLoad) | spread(SpreadLoad)
+
+pub fn SpreadLoad.is_uniform(self) -> Bool { @end_intensity == @intensity }
+
+// A spread load as a file has it, where a uniform one needs no `end_intensity`.
+pub data WrittenSpread { from: Position, to: Position, intensity: Weight, end_intensity: Weight? }
+  where from < to
+
+pub SpreadLoad is StandIn {
+  fn stand_in(self) -> WrittenSpread {
+    end_intensity = if @is_uniform() { none } else { @end_intensity }
+    WrittenSpread { from: @from, to: @to, intensity: @intensity, end_intensity }
+  }
+
+  fn from_stand_in(take written: WrittenSpread) -> SpreadLoad? {
+    WrittenSpread { from, to, intensity, end_intensity } = written
+    SpreadLoad { from, to, intensity, end_intensity: end_intensity else intensity }
+  }
+}
 
 pub fn Part.start(self) -> Position {
   match self {
@@ -43,7 +65,9 @@ pub spec fn Part.is_like(self, other: Part) -> Bool {
   match self {
     :support(own) => other is :support(theirs) and own.hold == theirs.hold
     :point(own) => other is :point(theirs) and own.force == theirs.force
-    :spread(own) => other is :spread(theirs) and own.intensity == theirs.intensity
+    :spread(own) => other is :spread(theirs)
+      and own.intensity == theirs.intensity
+      and own.end_intensity == theirs.end_intensity
   }
 }
 
@@ -54,7 +78,7 @@ pub fn Part.moved_to(self, start: Position) -> Part {
   match self {
     :support(support) => :support(Support { ..support, at: start })
     :point(load) => :point(PointLoad { ..load, at: start })
-    :spread(load) => spread(start, start + @width(), load.intensity)
+    :spread(load) => :spread(SpreadLoad { ..load, from: start, to: start + @width() })
   }
 }
 
@@ -178,7 +202,7 @@ pub fn Beam.resized(self, length: Length, stiffness: Stiffness) -> Beam {
 fn Part.ending_at(self, end: Position) -> Part {
   :spread(load) = self else return @moved_to(end)
   if load.from >= end { fail Refusal.off_the_beam }
-  spread(load.from, end, load.intensity)
+  :spread(SpreadLoad { ..load, to: end })
 }
 
 // The supports from left to right.
@@ -206,7 +230,13 @@ pub fn point(at: Position, force: Weight) -> Part { :point(PointLoad { at, force
 pub fn spread(from: Position, to: Position, intensity: Weight) -> Part {
   require from < to
 
-  :spread(SpreadLoad { from, to, intensity })
+  sloping(from, to, intensity, intensity)
+}
+
+pub fn sloping(from: Position, to: Position, intensity: Weight, end_intensity: Weight) -> Part {
+  require from < to
+
+  :spread(SpreadLoad { from, to, intensity, end_intensity })
 }
 
 // The parts have to fit.

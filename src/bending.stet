@@ -14,8 +14,14 @@ pub data Section {
 }
 
 // A piece of beam that has no support or change of load inside it. It has a point load of `force`
-// at its start, and a spread load of `intensity` all along.
-pub data Piece { from: Position, length: Fraction, force: Fraction, intensity: Fraction }
+// at its start, and a spread load that starts at `intensity` and grows by `gradient` per meter.
+pub data Piece {
+  from: Position,
+  length: Fraction,
+  force: Fraction,
+  intensity: Fraction,
+  gradient: Fraction,
+}
 
 // Cuts the beam wherever a part starts or ends. The last piece is at the right end and has no
 // length, so that a load or a support there has a piece to stand on.
@@ -28,18 +34,23 @@ pub fn pieces(beam: Beam) -> List<Piece> {
   var all = List<Piece>()
   for index, from in cuts {
     to = cuts.get(index + 1) else from
-    var force = zero, intensity = zero
+    var force = zero, intensity = zero, gradient = zero
     for part in beam.parts {
       match part {
         :point(load) => if load.at == from { force = force.plus(exact(load.force)) }
         :spread(load) => if load.from <= from < load.to {
           intensity = intensity.plus(exact(load.intensity))
+          if not load.is_uniform() {
+            rise = exact(load.end_intensity - load.intensity).over(exact(part.width()))
+            intensity = intensity.plus(rise.times(exact(from - load.from)))
+            gradient = gradient.plus(rise)
+          }
         }
         :support(_) => {}
       }
     }
 
-    all.push(Piece { from, length: exact(to - from), force, intensity })
+    all.push(Piece { from, length: exact(to - from), force, intensity, gradient })
   }
 
   all
@@ -50,15 +61,28 @@ pub fn Section.past_load(take self, force: Fraction) -> Section {
   Section { ..self, shear: @shear.minus(force) }
 }
 
-// The section at the end of a piece. Each quantity is the integral of the one before it.
+// The derivatives of the deflection at a piece's start, with the highest first. Each is the
+// derivative of the next, so the last four are the shear, moment, slope and deflection.
+pub fn Piece.rates(self, start: Section) -> List<Fraction> {
+  var rates: List<Fraction> = [
+    @intensity.negated(),
+    start.shear,
+    start.moment,
+    start.slope,
+    start.deflection,
+  ]
+  if @gradient != zero { rates.insert(0, @gradient.negated()) }
+  rates
+}
+
+// The section at the end of a piece.
 pub fn Section.past(take self, piece: Piece) -> Section {
-  start = @past_load(piece.force)
-  rates = [piece.intensity.negated(), start.shear, start.moment, start.slope, start.deflection]
+  rates = piece.rates(@past_load(piece.force))
   Section {
-    shear: integrated(rates[..2], piece.length),
-    moment: integrated(rates[..3], piece.length),
-    slope: integrated(rates[..4], piece.length),
-    deflection: integrated(rates[..5], piece.length),
+    shear: integrated(rates[..rates.size - 3], piece.length),
+    moment: integrated(rates[..rates.size - 2], piece.length),
+    slope: integrated(rates[..rates.size - 1], piece.length),
+    deflection: integrated(rates, piece.length),
   }
 }
 

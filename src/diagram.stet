@@ -57,15 +57,13 @@ fn Arc.shortfall(self, knot: Knot) -> Fraction {
 }
 
 fn rates_of(quantity: Quantity, bent: BentPiece, stiffness: Stiffness) -> List<Fraction> {
-  (load, start) = (bent.piece.intensity.negated(), bent.start)
+  rates = bent.piece.rates(bent.start)
   match quantity {
-    :shear => [load, start.shear]
-    :moment => [load, start.shear, start.moment]
+    :shear => copy rates[..rates.size - 3]
+    :moment => copy rates[..rates.size - 2]
     :deflection => {
       to_mm = Fraction.whole(1000).over(exact(stiffness))
-      [load, start.shear, start.moment, start.slope, start.deflection].map(
-        rate => rate.times(to_mm)
-      )
+      rates.map(rate => rate.times(to_mm))
     }
   }
 }
@@ -107,8 +105,9 @@ fn monotone_cuts(rates: [Fraction], length: Fraction) -> List<Cut> {
   cuts
 }
 
-// A line's root is exact, and so every peak of the moment is. A curve's root is usually irrational,
-// so it's rounded, which also makes it exact when it's a round number.
+// A line's root is exact, and so is every peak of the shear, and of the moment under a uniform
+// load. A curve's root is usually irrational, so it's rounded, which also makes it exact when it's
+// a round number.
 fn root_between(
   rates: [Fraction],
   length: Fraction,

@@ -79,8 +79,12 @@ pub fn Model.of(beam: Beam) -> Model? {
     match part {
       :point(load) => loads.push(Term { at, power: 1, size: exact(-load.force) })
       :spread(load) => {
+        end = exact(load.to)
+        ramp = exact(load.end_intensity).minus(exact(load.intensity)).over(end.minus(at))
         loads.push(Term { at, power: 2, size: exact(-load.intensity) })
-        loads.push(Term { at: exact(load.to), power: 2, size: exact(load.intensity) })
+        loads.push(Term { at, power: 3, size: ramp.negated() })
+        loads.push(Term { at: end, power: 2, size: exact(load.end_intensity) })
+        loads.push(Term { at: end, power: 3, size: ramp })
       }
       :support(support) => {
         unknowns.push(Term { at, power: 1 })

@@ -105,6 +105,8 @@ test "a file that isn't a sound beam is refused and left alone" {
     start + support,
     start + `{"point":{"at":1.0005,"force":1}}]}`,
     start + `{"point":{"at":1,"force":1000000000.001}}]}`,
+    start + `{"spread":{"from":1,"to":2,"intensity":1,"end_intensity":-1000000000.001}}]}`,
+    start + `{"spread":{"from":1,"to":2,"end_intensity":1}}]}`,
     start + `{"point":{"at":1,"force":1,"angle":30}}]}`,
     start + `{"point":{"at":1,"force":1,"force":2}}]}`,
   )

@@ -1,6 +1,21 @@
 import random { Rng }
-import ./beam { Amount }
+import ./beam { Amount, fixed, point, sloping, spread }
 import ./samples
+
+test "a beam with uniform loads is written and read as it was before loads could slope" {
+  old_file = `{"length":6.000,"stiffness":1.000,"parts":[{"support":{"at":0.000,"hold":"fixed"}},`
+    + `{"point":{"at":1.000,"force":2.000}},{"spread":{"from":3.000,"to":4.000,"intensity":5.000}}]}`
+  uniform = Beam.of(6, 1, [fixed(0), point(1, 2), spread(3, 4, 5)])
+  expect parse(old_file) == uniform and contents(uniform) == "{json.pretty(old_file)}\n"
+}
+
+test "end_intensity is written only if it differs" {
+  start = `{"length":6,"stiffness":1,"parts":[{"spread":{"from":0,"to":6,"intensity":5,`
+  end: beam.Weight = each(-5, 0, 5)
+  opened = parse(start + `"end_intensity":` + "{end}" + "}}]}")
+  expect opened.parts == [sloping(0, 6, 5, end)]
+  expect contents(opened).contains("end_intensity") == (end != 5)
+}
 
 // A part's JSON, which needn't be sound. `places` has its position, or its two ends.
 fn written(kind: Str, places: Str) -> Text {

@@ -61,14 +61,17 @@ pub fn redundants(beam: Beam) -> Int {
 pub fn clockwise_moment(beam: Beam, pivot: Position) -> Fraction {
   var total = fraction.zero
   for part in beam.parts {
-    force = match part {
-      :point(load) => exact(load.force)
-      :spread(load) => exact(load.intensity).times(exact(load.to - load.from))
-      :support(_) => continue
+    arm = exact(part.start() - pivot)
+    match part {
+      :point(load) => total = total.plus(exact(load.force).times(arm))
+      // It's two triangles, each of which acts a third of the way from its tall side.
+      :spread(load) => for (height, thirds) in [(load.intensity, 1), (load.end_intensity, 2)] {
+        width = exact(part.width())
+        force = exact(height).times(width).scaled(1, 2)
+        total = total.plus(force.times(arm.plus(width.scaled(thirds, 3))))
+      }
+      :support(_) => {}
     }
-
-    center = exact(part.start() + part.end()).scaled(1, 2)
-    total = total.plus(force.times(center.minus(exact(pivot))))
   }
 
   total

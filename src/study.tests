@@ -1,6 +1,6 @@
 // The expected values are from the standard beam formulas, with EI = 1000 kN·m².
 import random
-import ./beam { Length, Part, Position, Weight, fixed, pin, point, spread }
+import ./beam { Length, Part, Position, Weight, fixed, pin, point, sloping, spread }
 import ./diagram { Point }
 import ./figures
 import ./fraction { Fraction, exact, zero }
@@ -41,6 +41,19 @@ test "the deepest point isn't under an off-center load" {
 test "a peak of the moment is exact where no decimal is" {
   found = results(3, [pin(0), pin(3), spread(0, 1, 18)])
   expect found.moment.highest == Point { at: Fraction(5, 6), value: Fraction(25, 4) }
+}
+
+test "a triangular load peaks at wL²/9√3, at L/√3 from its low end" {
+  found = results(6, [pin(0), pin(6), sloping(0, 6, 0, 12)])
+  expect found.reactions.map(each => each.force) == [exact(12), exact(24)]
+  expect found.moment.highest.shown() == "27.713 at 3.464"
+}
+
+test "the shear peaks where a sloping load changes direction" {
+  found = results(6, [pin(0), pin(6), sloping(0, 6, -12, 12)])
+  expect found.shear.highest.shown() == "6 at 3" and found.shear.lowest.shown() == "-12 at 0"
+  expect found.moment.highest.shown() == "6.928 at 4.732"
+  expect found.moment.lowest.shown() == "-6.928 at 1.268"
 }
 
 test "a reading has both sides of a jump, and one side at an end" {
@@ -85,7 +98,13 @@ test "a peak that ends in exactly a half rounds away from zero" {
 
 // These random beams have few places, so that parts often meet each other and the ends.
 type Place = Int where 0 <= it <= 12
-type Sample = pinned(Place) | clamped(Place) | pushed(Place, i8) | covered(Place, Place, i8)
+
+type Sample =
+  | pinned(Place)
+  | clamped(Place)
+  | pushed(Place, i8)
+  | covered(Place, Place, i8)
+  | ramped(Place, Place, i8, i8)
 
 fn meters(place: Place) -> Position { beam.Amount.units(place * 700) }
 
@@ -103,6 +122,11 @@ fn sample_beam(drawn: [Sample]) -> Beam {
           meters(max(one, other)),
           beam.Amount.units(Int(intensity) * 70),
         )
+      }
+      :ramped(one, other, left, right) => {
+        if one == other { continue }
+        (from, to) = (meters(min(one, other)), meters(max(one, other)))
+        sloping(from, to, beam.Amount.units(Int(left) * 70), beam.Amount.units(Int(right) * 70))
       }
     }
 
@@ -166,17 +190,17 @@ fn expect_agreement(beam: Beam) {
     curve = study.diagram(quantity) else panic("it's held")
     expect_readings(curve, model, quantity)
     expect_nothing_beyond_peaks(curve, model, quantity)
-    for peak in [curve.lowest, curve.highest] { expect_reached(peak, model, quantity) }
+    for peak in [curve.lowest, curve.highest] { expect_reached(peak, beam, model, quantity) }
   }
 }
 
-// Five places settle a quartic, so this shows that the two agree all along the beam.
+// Six places settle a quintic, so this shows that the two agree all along the beam.
 fn expect_readings(curve: Diagram, model: Model, quantity: Quantity) {
   breaks = model.breaks()
   var places: List<Fraction> = [zero]
   for index in 1..breaks.size {
     (from, to) = (breaks[index - 1], breaks[index])
-    for quarter in 1..=4 { places.push(from.plus(to.minus(from).scaled(quarter, 4))) }
+    for fifth in 1..=5 { places.push(from.plus(to.minus(from).scaled(fifth, 5))) }
   }
 
   for at in places {
@@ -197,7 +221,7 @@ fn expect_nothing_beyond_peaks(curve: Diagram, model: Model, quantity: Quantity)
     distances = List.filled_by(steps + 1, step => width / 2 * F64(step) / F64(steps))
       + List.filled_by(120, halvings => width / 32 / F64(2).powi(halvings))
     for (at, side) in [(breaks[index - 1], Side.right), (breaks[index], Side.left)] {
-      rates = List.filled_by(5, order => model.value(quantity, at, side, order).to_float())
+      rates = List.filled_by(6, order => model.value(quantity, at, side, order).to_float())
       sizes = rates.map(rate => rate.abs())
       for distance in distances {
         value = taylor_sum(rates, if side is :right { distance } else { -distance })
@@ -219,7 +243,7 @@ fn taylor_sum(rates: [F64], offset: F64) -> F64 {
 }
 
 // The peak is reached where it's said to be, and at no break that's further left.
-fn expect_reached(peak: Point, model: Model, quantity: Quantity) {
+fn expect_reached(peak: Point, beam: Beam, model: Model, quantity: Quantity) {
   for at in model.breaks().filter(each => each.is_below(peak.at)) {
     (left, right) = model.sides(quantity, at)
     expect left != peak.value and right != peak.value
@@ -229,8 +253,16 @@ fn expect_reached(peak: Point, model: Model, quantity: Quantity) {
   expect peak.at.sign() >= 0 and model.breaks().any(at => not at.is_below(peak.at))
   if left == peak.value or right == peak.value { return }
 
-  // Only a turn of the deflection may be inexact, and far less than the screen could show.
-  expect quantity is :deflection and not model.breaks().has(peak.at)
+  // Only a turn of the deflection, or of the moment under a sloping load, may be inexact, and far
+  // less than the screen could show.
+  is_under_slope = beam.parts.any(
+    part => part is :spread(load)
+      and load.intensity != load.end_intensity
+      and exact(load.from).is_below(peak.at)
+      and peak.at.is_below(exact(load.to))
+  )
+  expect quantity is :deflection or (quantity is :moment and is_under_slope)
+  expect not model.breaks().has(peak.at)
   expect peak.value.minus(left).abs().is_below(left.abs().shifted(-12))
   nearest = model.breaks().map(at => at.minus(peak.at).abs()).min_by(gap => gap.to_float())
   nudge = (nearest else panic("a beam has ends")).shifted(-6)

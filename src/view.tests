@@ -1,6 +1,6 @@
 // A Session runs the view with no terminal.
 import random
-import ./beam { Beam, fixed, pin, point, spread }
+import ./beam { Beam, fixed, pin, point, sloping, spread }
 import ./examples { Example }
 import ./fraction
 import ./samples
@@ -79,6 +79,8 @@ test "a beam that isn't held is explained" {
   expect says(screen_of(6, [point(1, 5)]), "can't hold this beam. It has no supports")
   expect says(screen_of(6, [pin(3), point(1, 5)]), "tip it counterclockwise with 10 kN·m")
   expect says(screen_of(6, [pin(1), spread(0, 6, 2)]), "tip it clockwise with 24 kN·m")
+  expect says(screen_of(6, [pin(3), sloping(0, 6, 0, 12)]), "tip it clockwise with 36 kN·m")
+  expect says(screen_of(6, [pin(3), sloping(1, 4, 6, -2)]), "counterclockwise with 9 kN·m")
   expect says(screen_of(6, [pin(3), spread(0, 6, 2)]), "the slightest nudge would tip it")
 }
 
