@@ -1,7 +1,7 @@
 // Shear, moment and deflection as functions of position, with their peaks. Nothing here knows the
 // size of the screen.
 import ./beam { Stiffness }
-import ./bending { integrated }
+import ./bending { Piece, integrated }
 import ./fraction { Fraction, exact, zero }
 import ./solver { BentPiece }
 
@@ -70,7 +70,7 @@ fn rates_of(quantity: Quantity, bent: BentPiece, stiffness: Stiffness) -> List<F
 
 fn Arc.new(bent: BentPiece, take rates: List<Fraction>) -> Arc {
   from = exact(bent.piece.from)
-  knots = monotone_cuts(rates, bent.piece.length).map(cut => Knot {
+  knots = monotone_cuts(rates, bent.piece).map(cut => Knot {
     at: from.plus(cut.distance),
     value: integrated(rates, cut.distance),
     is_turn: cut.is_turn,
@@ -79,21 +79,21 @@ fn Arc.new(bent: BentPiece, take rates: List<Fraction>) -> Arc {
   Arc { from, to: from.plus(bent.piece.length), rates, knots }
 }
 
-// Cuts 0 to `length` into stretches on which the polynomial only rises or only falls. On each such
+// Cuts the piece into stretches on which the polynomial only rises or only falls. On each such
 // stretch of its derivative, the derivative crosses zero at most once, so no turn can be missed.
-fn monotone_cuts(rates: [Fraction], length: Fraction) -> List<Cut> {
+fn monotone_cuts(rates: [Fraction], piece: Piece) -> List<Cut> {
   if rates.size <= 2 {
-    return [Cut { distance: zero }, Cut { distance: copy length }]
+    return [Cut { distance: zero }, Cut { distance: copy piece.length }]
   }
 
   derivative = rates[..rates.size - 1]
-  outer = monotone_cuts(derivative, length)
+  outer = monotone_cuts(derivative, piece)
   signs = outer.map(cut => integrated(derivative, cut.distance).sign())
   var cuts: List<Cut> = [Cut { distance: zero }]
   for index in 1..outer.size {
     (low, high) = (outer[index - 1].distance, outer[index].distance)
     if signs[index - 1] * signs[index] < 0 {
-      root = root_between(derivative, length, low, high, is_rising: signs[index] > 0)
+      root = root_between(derivative, piece, low, high, is_rising: signs[index] > 0)
       if low.is_below(root) and root.is_below(high) {
         cuts.push(Cut { distance: root, is_turn: true })
       }
@@ -110,13 +110,23 @@ fn monotone_cuts(rates: [Fraction], length: Fraction) -> List<Cut> {
 // a round number.
 fn root_between(
   rates: [Fraction],
-  length: Fraction,
+  piece: Piece,
   start: Fraction,
   end: Fraction,
   is_rising: Bool,
 ) -> Fraction {
   if rates is [slope, value] { return value.over(slope).negated() }
 
+  // Under a sloping load this is the shear. If its root is a fraction, the moment there could be
+  // exactly zero or end in a half, and rounding the place would change what's shown.
+  if piece.gradient != zero and rates is [curvature, slope, value] {
+    discriminant = slope.times(slope).minus(curvature.times(value).scaled(2))
+    if discriminant.square_root() is some(steepness) {
+      return (if is_rising { steepness } else { steepness.negated() }).minus(slope).over(curvature)
+    }
+  }
+
+  length = piece.length
   root = bisect(rates, start, end, is_rising)
   if root < 0.99 * length.to_float() { return rounded_distance(root) }
 
@@ -168,6 +178,11 @@ pub fn Diagram.read(self, at: Fraction) -> Reading? {
   left = arc.value(at)
   right = if @arcs.get(index + 1) is some(next) and next.from == at { next.value(at) } else { left }
   if left == right { :smooth(left) } else { :jump(left, right) }
+}
+
+pub fn Diagram.turns_at(self, at: Fraction) -> Bool {
+  arc = @arcs.get(@arcs.partition_point(each => each.to.is_below(at))) else return false
+  arc.knots.any(knot => knot.is_turn and knot.at == at)
 }
 
 // The ends of its pieces and the places where it turns, from left to right.

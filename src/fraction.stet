@@ -129,6 +129,13 @@ pub fn Fraction.is_below(self, other: Fraction) -> Bool {
   @numerator.mul(other.denominator).compare(other.numerator.mul(@denominator)) < 0
 }
 
+// Returns none unless it's the square of a fraction.
+pub fn Fraction.square_root(self) -> Fraction? {
+  root =
+    reduced(@numerator.magnitude.sqrt().to_integer(), @denominator.magnitude.sqrt().to_integer())
+  if root.times(root) == self { root } else { none }
+}
+
 pub fn Fraction.is_whole(self) -> Bool { @denominator == Integer.from_int(1) }
 
 // The nearest whole number. A half rounds away from zero.

@@ -36,3 +36,8 @@ test "a half rounds away from zero" {
   expect Fraction(5, 2).rounded().to_int() == 3 and Fraction(-5, 2).rounded().to_int() == -3
   expect Fraction(7, 3).rounded().to_int() == 2
 }
+
+test "only a square has a square root" {
+  expect Fraction(4, 9).square_root() == Fraction(2, 3) and zero.square_root() == zero
+  expect each(Fraction(2, 9), Fraction(4, 7), Fraction(-4, 9)).square_root() is none
+}

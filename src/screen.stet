@@ -133,7 +133,7 @@ fn readout(app: App, columns: Size) -> List<Line> {
 fn values(study: Study, at: Fraction) -> List<Run> {
   var phrases = List<Run>()
   for quantity in Quantity.all {
-    reading = study.diagram(quantity)?.read(at) else return [Run { text: "past the end" }]
+    reading = study.read(quantity, at) else return [Run { text: "past the end" }]
     phrases.push(Run {
       text: "{quantity.symbol} {wording.reading(reading)} {quantity.unit}",
       style: plot.style_of(quantity),

@@ -1,6 +1,6 @@
 // A beam together with its results, which are worked out once and can't fall out of step with it.
 import ./beam { Beam }
-import ./diagram { Diagram, Quantity }
+import ./diagram { Diagram, Quantity, Reading }
 import ./fraction { Fraction, exact, zero }
 import ./solver { Reaction }
 import ./stability { Mechanism }
@@ -51,6 +51,13 @@ pub fn Study.diagram(self, quantity: Quantity) -> read Diagram? {
     :moment => results.moment
     :deflection => results.deflection
   }
+}
+
+// Returns none if the beam isn't held, or doesn't reach that far.
+pub fn Study.read(self, quantity: Quantity, at: Fraction) -> Reading? {
+  // A place between millimeters may be a moment's peak, rounded. The true peak has no shear.
+  is_peak = not at.shifted(3).is_whole() and (try @diagram(:moment)).turns_at(at)
+  if quantity is :shear and is_peak { :smooth(zero) } else { @diagram(quantity)?.read(at) }
 }
 
 // From left to right: the ends of the beam and of its parts, and if it's held, the turns of the

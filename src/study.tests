@@ -56,6 +56,12 @@ test "the shear peaks where a sloping load changes direction" {
   expect found.moment.lowest.shown() == "-6.928 at 1.268"
 }
 
+test "a moment's peak under a sloping load is exact if its place is a fraction" {
+  // The shear is (3x - 1)(x - 2), so the moment is x³ - 3.5x² + 2x.
+  found = results(2, [fixed(2), point(0, -2), sloping(0, 2, 7, -5)])
+  expect found.moment.highest == Point { at: Fraction(1, 3), value: Fraction(17, 54) }
+}
+
 test "a reading has both sides of a jump, and one side at an end" {
   found = results(10, [pin(0), pin(10), point(3, 20)])
   expect found.shear.read(exact(3)) == :jump(exact(14), exact(-6))

@@ -130,6 +130,13 @@ test "the cursor jumps to peaks and supports" {
   expect says(screen_after(">>>>>"), "Cursor 10 m")
 }
 
+test "the cursor reads no shear at a moment's peak, though its place is irrational" {
+  var user = User.of(6, [pin(0), pin(6), sloping(0, 6, 0, 12)])
+  expect says(user.press("c>>"), "Cursor 3.464 m V 0 kN M +27.713 kN·m")
+  expect says(user.press(""), "was V 0 kN")
+  expect says(user.press("@3.464\r"), "Cursor 3.464 m V +7.04e-4 kN")
+}
+
 test "the cursor jumps while the beam isn't held" {
   expect says(screen_after("xx>"), "Cursor 10 m")
   expect says(screen_after("xx<s"), "↑50 kN ↑50 kN")
