@@ -343,18 +343,28 @@ pub fn App.slide(edit self, steps: Int) {
   @replace_selected(part.moved_to(start))
 }
 
-// Adds to a load's downward force. Below zero, it pushes up.
+// Adds to a load's downward force, at both ends if it's spread. Below zero, it pushes up.
 pub fn App.resize(edit self, steps: Int) {
   claim @keeps_the_rest_of(old self)
   claim if (old self).selected_part() is some(was) and @selected_part() is some(now) {
     now.start() == was.start() and now.end() == was.end()
   }
 
+  claim if (old self).selected_part() is some(:spread(was)) {
+    @selected_part() is some(:spread(now))
+      and now.intensity - was.intensity == now.end_intensity - was.end_intensity
+  }
+
   more = @step.weight * steps
   resized: Part? = match @selected_part() else return {
     :point(load) => Weight.of(load.force + more).map(force => beam.point(load.at, force))
-    :spread(load) =>
-      Weight.of(load.intensity + more).map(intensity => beam.spread(load.from, load.to, intensity))
+    :spread(load) => match (
+      Weight.of(load.intensity + more),
+      Weight.of(load.end_intensity + more),
+    ) {
+      (some(left), some(right)) => beam.sloping(load.from, load.to, left, right)
+      else => none
+    }
     :support(_) => return @say("Only a load has a size. Tab selects one.")
   }
 
@@ -376,7 +386,7 @@ pub fn App.widen(edit self, steps: Int) {
   }
 
   from = min(load.from, length - width)
-  @replace_selected(beam.spread(from, from + width, load.intensity))
+  @replace_selected(beam.sloping(from, from + width, load.intensity, load.end_intensity))
 }
 
 pub fn App.toggle_hold(edit self) {

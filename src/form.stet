@@ -3,8 +3,10 @@ import ./app { App }
 import ./beam { Amount, Length, Part, Position, Stiffness, Weight, largest }
 import ./figures
 
-// A field that's left blank keeps its current value.
-pub data Field { label: Text, current: Amount, typed: Text = "" }
+// A field that's left blank keeps its current value. One with none is the same as the field before.
+pub data Field { label: Text, current: Amount?, typed: Text = "" }
+
+pub fn Field.placeholder(self) -> Text { figures.given(@current else return "same") }
 
 type Subject = part(Part) | whole_beam | cursor
 
@@ -23,6 +25,10 @@ pub fn Form.for_part(part: Part) -> Form {
       Field { label: "From m", current: load.from },
       Field { label: "To m", current: load.to },
       Field { label: "kN/m down", current: load.intensity },
+      Field {
+        label: "kN/m at right end",
+        current: if load.is_uniform() { none } else { load.end_intensity },
+      },
     ]
   }
 
@@ -80,7 +86,9 @@ fn Form.typed_part(self, part: Part, length: Length) -> Part {
         fail Mistake { message: "A spread load has to end to the right of its start." }
       }
 
-      beam.spread(at, to, @fields[2].weight())
+      (left, right) = (@fields[2].weight(), @fields[3])
+      stays_uniform = right.current is none and right.typed.is_blank()
+      beam.sloping(at, to, left, if stays_uniform { left } else { right.weight() })
     }
   }
 }

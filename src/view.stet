@@ -4,7 +4,6 @@ import extra/tui
 import ./app { App }
 import ./beam { Beam }
 import ./drawing
-import ./figures
 import ./form { Form }
 import ./pages
 import ./screen
@@ -66,7 +65,7 @@ fn show_fields(edit fields: [form.Field]) -> Bool {
   ui.row(gap: 1, padding: (1, 0), () => {
     for edit field in fields {
       ui.label("{field.label}:", style: drawing.strong)
-      if ui.text_input(field.label, edit field.typed, placeholder: figures.given(field.current)) {
+      if ui.text_input(field.label, edit field.typed, placeholder: field.placeholder()) {
         is_submitted = true
       }
     }
@@ -75,12 +74,21 @@ fn show_fields(edit fields: [form.Field]) -> Bool {
   is_submitted
 }
 
+fn row_width(fields: [form.Field]) -> Int {
+  1 + fields.sum(field => tui.display_width(" {field.label}: ") + field_width)
+}
+
+// At 80 by 24, four rows of fields could leave no room for the diagrams.
+fn fields_per_row(fields: [form.Field], columns: Int) -> Int {
+  if row_width(fields) <= columns { return fields.size }
+  if fields.chunks(2).all(pair => row_width(pair) <= columns) { 2 } else { 1 }
+}
+
 // It takes the last rows, so the diagrams stay in view. Returns true once it's finished.
 fn show_form(edit open: Form, edit app: App) -> Bool {
   var is_submitted = false
   ui.with_size(height: :fit, (columns, _) => {
-    needed = 1 + open.fields.sum(field => tui.display_width(" {field.label}: ") + field_width)
-    per_row = if needed <= columns { open.fields.size } else { 1 }
+    per_row = fields_per_row(open.fields, columns)
     for first in 0..open.fields.size by per_row {
       if show_fields(edit open.fields[first..first + per_row]) { is_submitted = true }
     }

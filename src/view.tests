@@ -2,6 +2,7 @@
 import random
 import ./beam { Beam, fixed, pin, point, sloping, spread }
 import ./examples { Example }
+import ./figures
 import ./fraction
 import ./samples
 
@@ -9,6 +10,7 @@ const left = "\x1b[D"
 const right = "\x1b[C"
 const up = "\x1b[A"
 const down = "\x1b[B"
+const shift_up = "\x1b[1;2A"
 const shift_left = "\x1b[1;2D"
 const shift_tab = "\x1b[Z"
 
@@ -21,6 +23,13 @@ fn User.new(size: (Int, Int) = (80, 24)) -> User {
 fn User.of(length: beam.Length, parts: [beam.Part]) -> User {
   User { ..User(), explorer: Explorer(App(Beam.of(length, 1000, parts))) }
 }
+
+// The ticket's cases have this EI.
+fn User.with_steel(length: beam.Length, parts: [beam.Part]) -> User {
+  User { ..User(), explorer: Explorer(App(Beam.of(length, 20_000, parts))) }
+}
+
+fn User.with_simple_span() -> User { User.with_steel(6, [pin(0), pin(6)]) }
 
 // Types the keys, and returns the text that's then on the screen.
 fn User.press(edit self, keys: Str) -> Text {
@@ -318,6 +327,51 @@ test "Enter takes exact numbers for the selection, and a blank keeps its value" 
   expect says(screen_after("@7.777\r"), "Cursor 7.777 m")
 }
 
+test "a triangular load is typed with the diagrams in view, and ↑ raises both its ends" {
+  var user = User.with_simple_span()
+  for keys in ["w\r", "0\t", "6\t", "0\t", "12"] { expect user.press(keys).contains("Deflection") }
+  shown = user.press("\r")
+  expect says(shown, "↑12 kN ↑24 kN") and says(shown, "max +27.713 at 3.464 m")
+  expect says(shown, "min -5.072 at 3.116 m")
+
+  raised = user.press(up)
+  expect says(raised, "spread load from 1 kN/m down at 0 m to 13 kN/m down at 6 m")
+  expect says(raised, "↑15 kN ↑27 kN")
+}
+
+test "a blank right end keeps a uniform load uniform, and keeps a sloping load's value" {
+  var user = User.with_simple_span()
+  expect says(user.press("w\r0\t6\t8\t\r"), "↑24 kN ↑24 kN")
+  for (keys, part) in [
+    ("\r\t\t\t2\r", sloping(0, 6, 8, 2)),
+    ("\r\t\t-5\r", sloping(0, 6, -5, 2)),
+    ("\r\t\t2\r", spread(0, 6, 2)),
+    ("\r\t\t3\r", spread(0, 6, 3)),
+  ] {
+    _ = user.press(keys)
+    expect user.explorer.app.selected_part() == part
+  }
+}
+
+test "sliding, widening and a new length keep both ends of a sloping load" {
+  (keys, from, to) = each<(Text, beam.Position, beam.Position)>(
+    (left, 1.9, 5.9),
+    ("]", 1.9, 6),
+    ("[", 2, 5.9),
+    ("b8\r", 2, 8),
+  )
+  var user = User.of(6, [sloping(2, 6, -3, 7)])
+  _ = user.press(keys)
+  expect user.explorer.app.selected_part() == sloping(from, to, -3, 7)
+}
+
+test "neither end of a sloping load changes if one is at the limit" {
+  part = each(sloping(0, 1, 0, beam.largest), sloping(0, 1, beam.largest, 0))
+  var user = User.of(1, [part])
+  expect says(user.press(shift_up), "the largest load")
+    and user.explorer.app.selected_part() == part
+}
+
 test "a blank keeps the cursor on its peak" { expect screen_after("<@\r") == screen_after("<") }
 
 test "any form that's sent blank changes nothing at all" (seed: u64) {
@@ -348,6 +402,7 @@ test "a mistake is explained, and changes nothing" {
     ("\r10\r", "There's already a support there."),
     ("\t\r6\t6\r", "has to end to the right of its start"),
     ("\t\r1\t\t1e30\r", "kN/m down: give -1000000000 to 1000000000"),
+    ("\t\r1\t\t\tten\r", "kN/m at right end: give -1000000000 to 1000000000"),
     ("b0\r", "Length m: give 0.001 to"),
     ("b12\t-5\r", "EI kN·m²: give 0.001 to"),
     ("b4\r", "something past the end"),
@@ -503,7 +558,7 @@ fn any_action(edit rng: random.Rng, current: Beam) -> Text {
     return keys[rng.below(keys.size)]
   }
 
-  fields = List.filled_by(rng.between(1, 3), _ => match rng.below(6) {
+  fields = List.filled_by(rng.between(1, 4), _ => match rng.below(6) {
     0 => ""
     1 => rng.choice<Text>(["-1", "0", "1.0005", "1000000000", "1000000001", "ten"]) else ""
     2 => figures.given(rng.choice(current.parts)?.start() else 0)
@@ -634,7 +689,10 @@ fn expect_whole_form(edit user: User, key: Str) {
   opened = user.press(key)
   :typing(open) = copy user.explorer.mode else panic("the key opens a form")
   for field in open.fields {
-    expect shows_whole(opened, "{field.label}: {figures.given(field.current)}")
+    expect shows_whole(
+      opened,
+      "{field.label}: {field.current.map(value => figures.given(value)) else "same"}",
+    )
   }
 
   refused = user.press("-999999999.999\r")

@@ -23,7 +23,11 @@ pub fn part(described: Part) -> Text {
   match described {
     :support(support) => "{support.hold} support at {given(support.at)} m"
     :point(load) => "point load of {downward(load.force, "kN")} at {given(load.at)} m"
-    :spread(load) => "spread load of {downward(load.intensity, "kN/m")} from {given(load.from)} to {given(load.to)} m"
+    :spread(load) if load.is_uniform() => "spread load of {downward(load.intensity, "kN/m")} from {given(load.from)} to {given(load.to)} m"
+    :spread(load) => {
+      left = "{downward(load.intensity, "kN/m")} at {given(load.from)} m"
+      "spread load from {left} to {downward(load.end_intensity, "kN/m")} at {given(load.to)} m"
+    }
   }
 }
 
