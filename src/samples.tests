@@ -1,6 +1,6 @@
 // Random beams for the tests. Generated values lean small, so these are drawn from a seed.
 import random { Rng }
-import ./beam { Amount, Beam, Length, Part, Position, Weight, fixed, pin, point, spread }
+import ./beam { Amount, Beam, Length, Part, Position, Weight, fixed, pin, point, sloping, spread }
 
 // From 0.001 to the largest number. Half are of an everyday size, and many are round.
 fn magnitude(edit rng: Rng) -> Length {
@@ -31,10 +31,20 @@ pub fn place(edit rng: Rng, length: Length) -> Position {
 fn part(edit rng: Rng, length: Length) -> Part {
   at = place(edit rng, length)
   other = place(edit rng, length)
-  match rng.below(7) {
+  match rng.below(8) {
     0 | 1 => pin(at)
     2 => fixed(at)
     3 | 4 if at != other => spread(min(at, other), max(at, other), weight(edit rng))
+    5 if at != other => {
+      left = weight(edit rng)
+      right = match rng.below(4) {
+        0 => 0
+        1 => -left
+        else => weight(edit rng)
+      }
+
+      sloping(min(at, other), max(at, other), left, right)
+    }
     else => point(at, weight(edit rng))
   }
 }
@@ -50,12 +60,19 @@ pub fn any_beam(edit rng: Rng, max_parts: Int = 12) -> Beam {
   built
 }
 
+fn mirrored(original: Part, length: Length) -> Part {
+  match original.moved_to(length - original.end()) {
+    :spread(load) => sloping(load.from, load.to, load.end_intensity, load.intensity)
+    moved => moved
+  }
+}
+
 // Each part has a mirror image.
 pub fn symmetric_beam(edit rng: Rng) -> Beam {
   half = any_beam(edit rng, max_parts: 6)
   var built = Beam(half.length, half.stiffness)
   for each in half.parts {
-    for side in [each, each.moved_to(half.length - each.end())] {
+    for side in [each, mirrored(each, half.length)] {
       built.add(side) catch :support_in_the_way {}
     }
   }
@@ -75,7 +92,8 @@ pub fn wordy_beam(edit rng: Rng) -> Beam {
     part = match index % 3 {
       0 => fixed(at)
       1 => point(at, size)
-      else => spread(at, to, size)
+      2 if index == 2 => spread(at, to, size)
+      else => sloping(at, to, size, Amount.units(rng.between(-most, most)))
     }
 
     built.add(part) catch :support_in_the_way {}

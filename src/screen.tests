@@ -2,6 +2,7 @@
 import random { Rng }
 import ./app { Direction }
 import ./beam { Beam }
+import ./fraction { zero }
 import ./macaulay { Model }
 import ./reader { Words, is_signed, is_written }
 import ./samples
@@ -84,6 +85,14 @@ fn expect_peaks(edit words: Words, beam: Beam, quantity: Quantity) {
   }
 }
 
+// Whether it's between millimeters, with the shear changing sign just there.
+fn is_rounded_peak(model: Model, at: Fraction) -> Bool {
+  nudge = (model.breaks().map(x => x.minus(at).abs()).min_by(gap => gap.to_float())
+    else panic("a beam has ends")).shifted(-6)
+  signs = [at.minus(nudge), at.plus(nudge)].map(x => model.value(:shear, x, :right).sign())
+  not at.shifted(3).is_whole() and signs[0] * signs[1] < 0
+}
+
 fn expect_readings(edit words: Words, model: Model, at: Fraction) {
   if model.breaks().all(each => each.is_below(at)) {
     expect words.accept("past the end")
@@ -95,7 +104,12 @@ fn expect_readings(edit words: Words, model: Model, at: Fraction) {
     (Quantity.moment, "M", "kN·m"),
     (Quantity.deflection, "δ", "mm"),
   ] {
-    (left, right) = model.sides(quantity, at)
+    (left, right) = if quantity is :shear and is_rounded_peak(model, at) {
+      (zero, zero)
+    } else {
+      model.sides(quantity, at)
+    }
+
     expect words.accept(symbol) and is_signed(words.next_word(), left)
     if left != right {
       expect words.accept("→") and is_signed(words.next_word(), right)

@@ -1,7 +1,7 @@
 // The picture of the beam, with its loads above it and its supports and reactions below.
 import extra/tui { Frame, Style }
 import ./app { App }
-import ./beam { Amount, Beam, Part, Position }
+import ./beam { Amount, Beam, Part, Position, SpreadLoad }
 import ./drawing { Scale, faint, plain, selection, strong }
 import ./figures { given }
 import ./fraction { exact }
@@ -50,7 +50,10 @@ pub fn draw(edit frame: Frame, app: App, scale: Scale, top: Int, lanes: Size) ->
   for (_, _, _, index) in layers.sorted() {
     part = beam.parts[index]
     style = if index == app.selected { highlighted(part) } else { style_of(part) }
-    fill(edit frame, scale, part.start(), part.end(), row_of(part, beam_row), glyph(part), style)
+    (first, last) = (column_of(scale, part.start()), column_of(scale, part.end()))
+    for column in first..=last {
+      frame.put(column, row_of(part, beam_row), glyph(part, column - first, last - column), style)
+    }
   }
 
   beam.parts.size - load_rows.size - support_rows.size
@@ -98,15 +101,35 @@ fn style_of(part: Part) -> Style {
 // In reverse video, a fixed support's block would vanish and a spread load would be a slab.
 fn highlighted(part: Part) -> Style { Style { ..selection, reverse: part is :point(_) } }
 
-fn glyph(part: Part) -> Str {
+// The mark for a column that has this many of the part's others before and after it.
+fn glyph(part: Part, before: Int, after: Int) -> Str {
   match part {
     :support(support) => match support.hold {
       :pinned => "▲"
       :fixed => "█"
     }
     :point(load) => if load.force < 0 { "▲" } else { "▼" }
-    :spread(load) => if load.intensity < 0 { "↑" } else { "↓" }
+    :spread(load) => spread_glyph(load, before, after)
   }
+}
+
+// The arrows are doubled toward the heavier end, however slight the slope, and dashed near zero.
+fn spread_glyph(load: SpreadLoad, before: Int, after: Int) -> Str {
+  (left, right) = (load.intensity.units, load.end_intensity.units)
+  heavier = if left.abs() > right.abs() { left } else { right }
+
+  // The load in this column is total / steps. A lone column shows the heavier end.
+  steps = max(before + after, 1)
+  total = if before + after == 0 { heavier } else { left * after + right * before }
+  (up, down) = if 2 * total.abs() > (left.abs() + right.abs()) * steps {
+    ("⇑", "⇓")
+  } else if 4 * total.abs() < heavier.abs() * steps {
+    ("⇡", "⇣")
+  } else {
+    ("↑", "↓")
+  }
+
+  if total < 0 or (total == 0 and heavier < 0) { up } else { down }
 }
 
 fn hollow_glyph(part: Part) -> Str {
@@ -123,7 +146,7 @@ fn hollow_glyph(part: Part) -> Str {
 fn pushes_up(part: Part) -> Bool {
   match part {
     :point(load) => load.force < 0
-    :spread(load) => load.intensity < 0
+    :spread(load) => load.intensity < 0 or load.end_intensity < 0
     :support(_) => false
   }
 }
@@ -141,10 +164,16 @@ fn load_caption(beam: Beam, down: Amount, unit: Str) -> Text {
   "{arrow}{given(down.abs())} {unit}"
 }
 
+fn end_caption(down: Amount) -> Text {
+  if down == 0 { return "0" }
+  "{if down < 0 { "↑" } else { "↓" }}{given(down.abs())}"
+}
+
 fn caption(app: App, part: Part) -> Text {
   match part {
     :point(load) => load_caption(app.current.beam, load.force, "kN")
-    :spread(load) => load_caption(app.current.beam, load.intensity, "kN/m")
+    :spread(load) if load.is_uniform() => load_caption(app.current.beam, load.intensity, "kN/m")
+    :spread(load) => "{end_caption(load.intensity)} to {end_caption(load.end_intensity)} kN/m"
     :support(support) => {
       :held(results) = app.current.outcome else return "{support.hold}"
       reaction = results.reactions.first_where(each => each.support == support)

@@ -1,6 +1,6 @@
 // Draws random beams, and checks each label against the parts that it stands by.
 import random
-import ./beam { pin, point, spread }
+import ./beam { pin, point, sloping, spread }
 import ./fraction { Fraction, zero }
 import ./macaulay { Model }
 import ./reader { Words, is_written }
@@ -57,8 +57,18 @@ fn gives_load(text: Str, down: Amount, unit: Str, beam: Beam) -> Bool {
   if number.strip_prefix("↓") is some(size) { return Amount.read(size) == down }
   Amount.read(number) == down and beam.parts.all(part => match part {
     :point(load) => load.force >= 0
-    :spread(load) => load.intensity >= 0
+    :spread(load) => load.intensity >= 0 and load.end_intensity >= 0
     :support(_) => true
+  })
+}
+
+// Each end has its arrow, unless it's zero.
+fn gives_slope(text: Str, load: SpreadLoad) -> Bool {
+  (left, some(right)) = text.trim_suffix(" kN/m").cut_text(" to ") else return false
+  [(left, load.intensity), (right, load.end_intensity)].all(((end, down)) => {
+    if down == 0 { return end == "0" }
+    end.strip_prefix(if down < 0 { "↑" } else { "↓" }) is some(size)
+      and Amount.read(size) == down.abs()
   })
 }
 
@@ -96,9 +106,20 @@ fn Found.describes(self, part: Part, beam: Beam, model: Model?, scale: Scale) ->
   (text, _) = @text.cut_text(" @")
   @points_to(part, scale) and match part {
     :point(load) => gives_load(text, load.force, "kN", beam)
+    :spread(load) if load.intensity != load.end_intensity => gives_slope(text, load)
     :spread(load) => gives_load(text, load.intensity, "kN/m", beam)
     :support(support) => gives_reaction(text, support, beam, model)
   }
+}
+
+// A sloping load's label has four numbers if it gives its place, which a narrow screen may not
+// hold.
+fn may_be_too_wide(part: Part, scale: Scale) -> Bool {
+  :spread(load) = part else return false
+  numbers = [load.intensity.abs(), load.end_intensity.abs(), load.from, load.to].sum(
+    each => given(each).size
+  )
+  load.intensity != load.end_intensity and numbers + "↓ to ↓ kN/m @– m".char_count() > scale.columns
 }
 
 fn sketched(app: App, scale: Scale, lanes: Size) -> Frame {
@@ -124,6 +145,8 @@ test "each label points to just one place, and gives the number of a part that's
       expect meant.any(part => label.describes(part, drawn, model, scale))
       expect meant.all(part => part.start() == meant[0].start() and part.end() == meant[0].end())
     }
+
+    if drawn.parts.any(part => may_be_too_wide(part, scale)) { continue }
 
     // The selected part always has its label, and with enough rows, so has every other.
     [chosen] = labels.filter(label => label.is_selected) else panic("one label is highlighted")
@@ -193,6 +216,40 @@ test "a point load's mark points the same way as the nearest label of its column
   }
 }
 
+fn expect_spread_marks(marks: [Char], load: SpreadLoad) {
+  (left, right) = (load.intensity, load.end_intensity)
+  if left == right {
+    expect marks.all(mark => mark == if left >= 0 { '↓' } else { '↑' })
+    return
+  }
+
+  // They change direction only if the load does, within a column of where it does.
+  ups = marks.map(mark => mark is '⇑' | '↑' | '⇡')
+  if left >= 0 and right >= 0 { expect not ups.has(true) }
+  if left <= 0 and right <= 0 { expect not ups.has(false) }
+  if marks.size == 1 { return }
+  if min(left, right) < 0 < max(left, right) {
+    [before, _] = ups.chunks_by(is_up => is_up) else panic("they change direction once")
+    crossing = F64(marks.size) * F64(left.units) / F64(left.units - right.units)
+    expect before[0] == (left < 0) and (F64(before.size) - crossing).abs() <= 1
+  }
+
+  expect (marks[0] is '⇑' | '⇓') == (left.abs() > right.abs())
+  expect (marks[marks.size - 1] is '⇑' | '⇓') == (right.abs() > left.abs())
+}
+
+test "a sloping load's label gives both ends, and its marks show the heavier and which way" {
+  (left, right, label, marks) = each<(beam.Weight, beam.Weight, Text, Text)>(
+    (0, 12, "0 to ↓12 kN/m", "⇣⇣⇣⇣⇣↓↓↓↓↓⇓⇓⇓⇓⇓⇓⇓⇓⇓⇓"),
+    (-12, 0, "↑12 to 0 kN/m", "⇑⇑⇑⇑⇑⇑⇑⇑⇑⇑↑↑↑↑↑⇡⇡⇡⇡⇡"),
+    (-12, 12, "↑12 to ↓12 kN/m", "↑↑↑↑↑↑↑↑⇡⇡⇣⇣↓↓↓↓↓↓↓↓"),
+    (10.001, 10, "↓10.001 to ↓10 kN/m", "⇓⇓⇓⇓⇓⇓⇓⇓⇓⇓↓↓↓↓↓↓↓↓↓↓"),
+  )
+  app = App(Beam.of(6, 1000, [sloping(0, 6, left, right)]))
+  shown = sketched(app, Scale { length: 6, columns: 22 }, 1).text()
+  expect shown.lines()[0].trim() == label and shown.lines()[1].trim() == marks
+}
+
 test "each part is drawn at its place along the beam" (seed: u64) {
   var rng = random.new(seed)
   drawn = samples.any_beam(edit rng, max_parts: 1)
@@ -205,10 +262,10 @@ test "each part is drawn at its place along the beam" (seed: u64) {
     .char_list()
   first = row.find_where(char => char != ' ') else panic("it's drawn")
   last = row.find_last_where(char => char != ' ') else panic("it's drawn")
-  expect row[first] == match part {
-    :support(support) => if support.hold is :fixed { '█' } else { '▲' }
-    :point(load) => if load.force >= 0 { '▼' } else { '▲' }
-    :spread(load) => if load.intensity >= 0 { '↓' } else { '↑' }
+  match part {
+    :support(support) => expect row[first] == if support.hold is :fixed { '█' } else { '▲' }
+    :point(load) => expect row[first] == if load.force >= 0 { '▼' } else { '▲' }
+    :spread(load) => expect_spread_marks(row[first..=last], load)
   }
 
   // The beam runs from the first cell inside one margin to the last inside the other.

@@ -339,6 +339,16 @@ test "a triangular load is typed with the diagrams in view, and ↑ raises both 
   expect says(raised, "↑15 kN ↑27 kN")
 }
 
+test "a load that changes direction has its shear's peak there" {
+  var user = User.with_steel(6, [pin(0), pin(6), sloping(0, 6, -12, 12)])
+  shown = user.press("")
+  expect says(shown, "↑12 to ↓12 kN/m ↑↑↑")
+    and says(shown, "↓↓↓ ━")
+    and says(shown, "↓12 kN ↑12 kN")
+  expect says(shown, "max +6 at 3 m min -12 at 0 m")
+  expect says(shown, "max +6.928 at 4.732 m min -6.928 at 1.268 m")
+}
+
 test "a blank right end keeps a uniform load uniform, and keeps a sloping load's value" {
   var user = User.with_simple_span()
   expect says(user.press("w\r0\t6\t8\t\r"), "↑24 kN ↑24 kN")
