@@ -4,8 +4,8 @@ import ./examples { Example }
 import ./fraction { Fraction, exact }
 import ./study { Study }
 
-// How far one key moves something, in m, and how much it changes a load, in kN or kN/m. Neither
-// depends on the terminal's width.
+// How far one key moves something, in m, and how much it changes a load, in kN, kN/m or kN·m.
+// Neither depends on the terminal's width.
 pub table Step | distance: Amount | weight: Amount {
   coarse       | 1                | 10
   usual        | 0.1              | 1
@@ -277,6 +277,8 @@ const new_load = 10
 
 pub fn App.add_point_load(edit self) { @add(beam.point(@cursor_position(), new_load)) }
 
+pub fn App.add_couple(edit self) { @add(beam.couple(@cursor_position(), new_load)) }
+
 // It covers a fifth of the beam, from the cursor if there's room.
 pub fn App.add_spread_load(edit self) {
   length = @current.beam.length
@@ -343,7 +345,8 @@ pub fn App.slide(edit self, steps: Int) {
   @replace_selected(part.moved_to(start))
 }
 
-// Adds to a load's downward force, at both ends if it's spread. Below zero, it pushes up.
+// Adds to a load's downward force, at both ends if it's spread. Below zero, it pushes up. A couple
+// gains in the clockwise direction.
 pub fn App.resize(edit self, steps: Int) {
   claim @keeps_the_rest_of(old self)
   claim if (old self).selected_part() is some(was) and @selected_part() is some(now) {
@@ -365,6 +368,7 @@ pub fn App.resize(edit self, steps: Int) {
       (some(left), some(right)) => beam.sloping(load.from, load.to, left, right)
       else => none
     }
+    :couple(load) => Weight.of(load.moment + more).map(moment => beam.couple(load.at, moment))
     :support(_) => return @say("Only a load has a size. Tab selects one.")
   }
 

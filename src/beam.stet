@@ -9,7 +9,7 @@ pub type Position = Amount where 0 <= it <= largest  // m from the left end
 pub type Length = Amount where 0 < it <= largest     // m
 pub type Stiffness = Amount where 0 < it <= largest  // EI in kN·m²
 
-// kN, or kN/m if it's spread. Down is positive.
+// kN, or kN/m if it's spread, with down positive. For a couple it's kN·m, with clockwise positive.
 pub type Weight = Amount where -largest <= it <= largest
 
 // A pin stops the beam from rising or sinking. A fixed support stops it from turning too.
@@ -22,7 +22,8 @@ pub data PointLoad { at: Position, force: Weight }
 pub data SpreadLoad { from: Position, to: Position, intensity: Weight, end_intensity: Weight }
   where from < to
 
-pub type Part = support(Support) | point(PointLoad) | spread(SpreadLoad)
+pub data Couple { at: Position, moment: Weight }
+pub type Part = support(Support) | point(PointLoad) | spread(SpreadLoad) | couple(Couple)
 
 pub fn SpreadLoad.is_uniform(self) -> Bool { @end_intensity == @intensity }
 
@@ -47,6 +48,7 @@ pub fn Part.start(self) -> Position {
     :support(support) => support.at
     :point(load) => load.at
     :spread(load) => load.from
+    :couple(load) => load.at
   }
 }
 
@@ -55,6 +57,7 @@ pub fn Part.end(self) -> Position {
     :support(support) => support.at
     :point(load) => load.at
     :spread(load) => load.to
+    :couple(load) => load.at
   }
 }
 
@@ -68,6 +71,7 @@ pub spec fn Part.is_like(self, other: Part) -> Bool {
     :spread(own) => other is :spread(theirs)
       and own.intensity == theirs.intensity
       and own.end_intensity == theirs.end_intensity
+    :couple(own) => other is :couple(theirs) and own.moment == theirs.moment
   }
 }
 
@@ -79,6 +83,7 @@ pub fn Part.moved_to(self, start: Position) -> Part {
     :support(support) => :support(Support { ..support, at: start })
     :point(load) => :point(PointLoad { ..load, at: start })
     :spread(load) => :spread(SpreadLoad { ..load, from: start, to: start + @width() })
+    :couple(load) => couple(start, load.moment)
   }
 }
 
@@ -238,6 +243,8 @@ pub fn sloping(from: Position, to: Position, intensity: Weight, end_intensity: W
 
   :spread(SpreadLoad { from, to, intensity, end_intensity })
 }
+
+pub fn couple(at: Position, moment: Weight) -> Part { :couple(Couple { at, moment }) }
 
 // The parts have to fit.
 pub fn Beam.of(length: Length, stiffness: Stiffness, parts: [Part]) -> Beam {

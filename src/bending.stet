@@ -14,11 +14,13 @@ pub data Section {
 }
 
 // A piece of beam that has no support or change of load inside it. It has a point load of `force`
-// at its start, and a spread load that starts at `intensity` and grows by `gradient` per meter.
+// and a clockwise `couple` at its start, and a spread load that starts at `intensity` and grows by
+// `gradient` per meter.
 pub data Piece {
   from: Position,
   length: Fraction,
   force: Fraction,
+  couple: Fraction,
   intensity: Fraction,
   gradient: Fraction,
 }
@@ -34,10 +36,11 @@ pub fn pieces(beam: Beam) -> List<Piece> {
   var all = List<Piece>()
   for index, from in cuts {
     to = cuts.get(index + 1) else from
-    var force = zero, intensity = zero, gradient = zero
+    var force = zero, couple = zero, intensity = zero, gradient = zero
     for part in beam.parts {
       match part {
         :point(load) => if load.at == from { force = force.plus(exact(load.force)) }
+        :couple(load) => if load.at == from { couple = couple.plus(exact(load.moment)) }
         :spread(load) => if load.from <= from < load.to {
           intensity = intensity.plus(exact(load.intensity))
           if not load.is_uniform() {
@@ -50,15 +53,17 @@ pub fn pieces(beam: Beam) -> List<Piece> {
       }
     }
 
-    all.push(Piece { from, length: exact(to - from), force, intensity, gradient })
+    all.push(Piece { from, length: exact(to - from), force, couple, intensity, gradient })
   }
 
   all
 }
 
-// The section just past a downward point load.
-pub fn Section.past_load(take self, force: Fraction) -> Section {
-  Section { ..self, shear: @shear.minus(force) }
+// The section just past the point load and the couple at a piece's start.
+pub fn Section.past_loads(take self, piece: Piece) -> Section {
+  @shear = @shear.minus(piece.force)
+  if piece.couple != zero { @moment = @moment.plus(piece.couple) }
+  self
 }
 
 // The derivatives of the deflection at a piece's start, with the highest first. Each is the
@@ -77,7 +82,7 @@ pub fn Piece.rates(self, start: Section) -> List<Fraction> {
 
 // The section at the end of a piece.
 pub fn Section.past(take self, piece: Piece) -> Section {
-  rates = piece.rates(@past_load(piece.force))
+  rates = piece.rates(@past_loads(piece))
   Section {
     shear: integrated(rates[..rates.size - 3], piece.length),
     moment: integrated(rates[..rates.size - 2], piece.length),

@@ -21,6 +21,10 @@ pub fn Form.for_part(part: Part) -> Form {
       Field { label: "At m", current: load.at },
       Field { label: "kN down", current: load.force },
     ]
+    :couple(load) => [
+      Field { label: "At m", current: load.at },
+      Field { label: "kN·m clockwise", current: load.moment },
+    ]
     :spread(load) => [
       Field { label: "From m", current: load.from },
       Field { label: "To m", current: load.to },
@@ -80,6 +84,7 @@ fn Form.typed_part(self, part: Part, length: Length) -> Part {
   match part {
     :support(support) => :support(beam.Support { ..support, at })
     :point(_) => beam.point(at, @fields[1].weight())
+    :couple(_) => beam.couple(at, @fields[1].weight())
     :spread(_) => {
       to = @fields[1].position(length)
       if to <= at {

@@ -78,6 +78,7 @@ pub fn Model.of(beam: Beam) -> Model? {
     at = exact(part.start())
     match part {
       :point(load) => loads.push(Term { at, power: 1, size: exact(-load.force) })
+      :couple(load) => loads.push(Term { at, power: 0, size: exact(load.moment) })
       :spread(load) => {
         end = exact(load.to)
         ramp = exact(load.end_intensity).minus(exact(load.intensity)).over(end.minus(at))

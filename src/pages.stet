@@ -14,6 +14,7 @@ const keys: List<(Text, Text)> = [
   ("[ ]", "narrow or widen a spread load"),
   ("Tab", "select the next support or load (with Shift, the one before)"),
   ("p w s", "add a point load, a spread load or a support at the cursor"),
+  ("m", "add a couple (↻ ↺) at the cursor"),
   ("f x", "switch a support between pinned and fixed; remove the selection"),
   (", . < >", "move the cursor a step; jump it to a peak, support or load"),
   ("Enter b @", "type exact numbers for the selection, the beam or the cursor"),

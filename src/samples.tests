@@ -1,6 +1,8 @@
 // Random beams for the tests. Generated values lean small, so these are drawn from a seed.
 import random { Rng }
-import ./beam { Amount, Beam, Length, Part, Position, Weight, fixed, pin, point, sloping, spread }
+import ./beam {
+  Amount, Beam, Length, Part, Position, Weight, couple, fixed, pin, point, sloping, spread,
+}
 
 // From 0.001 to the largest number. Half are of an everyday size, and many are round.
 fn magnitude(edit rng: Rng) -> Length {
@@ -31,7 +33,7 @@ pub fn place(edit rng: Rng, length: Length) -> Position {
 fn part(edit rng: Rng, length: Length) -> Part {
   at = place(edit rng, length)
   other = place(edit rng, length)
-  match rng.below(8) {
+  match rng.below(9) {
     0 | 1 => pin(at)
     2 => fixed(at)
     3 | 4 if at != other => spread(min(at, other), max(at, other), weight(edit rng))
@@ -45,6 +47,7 @@ fn part(edit rng: Rng, length: Length) -> Part {
 
       sloping(min(at, other), max(at, other), left, right)
     }
+    6 => couple(at, weight(edit rng))
     else => point(at, weight(edit rng))
   }
 }
@@ -63,6 +66,7 @@ pub fn any_beam(edit rng: Rng, max_parts: Int = 12) -> Beam {
 fn mirrored(original: Part, length: Length) -> Part {
   match original.moved_to(length - original.end()) {
     :spread(load) => sloping(load.from, load.to, load.end_intensity, load.intensity)
+    :couple(load) => couple(load.at, -load.moment)
     moved => moved
   }
 }
@@ -85,11 +89,12 @@ pub fn wordy_beam(edit rng: Rng) -> Beam {
   most = Int(10).pow(rng.between(6, 12))
   length = Amount.units(rng.between(most / 2, most))
   var built = Beam(length, Amount.units(rng.between(1, 1_000_000_000_000)))
-  for index in 0..6 {
+  for index in 0..7 {
     from = rng.between(0, length.units - 1)
     (at, to) = (Amount.units(from), Amount.units(rng.between(from + 1, length.units)))
     size = Amount.units(rng.between(-most, most))
     part = match index % 3 {
+      0 if index == 6 => couple(at, size)
       0 => fixed(at)
       1 => point(at, size)
       2 if index == 2 => spread(at, to, size)

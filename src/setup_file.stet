@@ -22,7 +22,7 @@ fn parse(bytes: [u8]) -> Beam {
 
 // Just where a file puts its parts. Unlike a Beam, it can be read when those make no sense.
 data Outline is Json { length: Length, parts: List<Whereabouts> }
-type Whereabouts = support(Place) | point(Place) | spread(Extent)
+type Whereabouts = support(Place) | point(Place) | spread(Extent) | couple(Place)
 data Place { at: Amount }
 data Extent { from: Amount, to: Amount }
 
@@ -32,7 +32,7 @@ fn find_bad_part(bytes: [u8]) -> json.Error? {
   var supports = Set<Amount>()
   for index, part in outline.parts {
     (start, end) = match part {
-      :support(place) | :point(place) => (place.at, place.at)
+      :support(place) | :point(place) | :couple(place) => (place.at, place.at)
       :spread(extent) => (extent.from, extent.to)
     }
 

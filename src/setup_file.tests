@@ -22,6 +22,7 @@ fn written(kind: Str, places: Str) -> Text {
   rest = match kind {
     "support" => `"hold":"pinned"`
     "point" => `"force":1`
+    "couple" => `"moment":1`
     else => `"intensity":1`
   }
 
@@ -35,13 +36,14 @@ fn bad_part(edit rng: Rng, sound: Beam) -> (Text, Text) {
   (before, after) = (-beyond, sound.length + beyond)
   outside = if rng.chance(0.5) { before } else { after }
   off = "it's off the beam"
-  match rng.below(6) {
+  match rng.below(7) {
     0 => (written("support", "\"at\":{outside}"), off)
     1 => (written("point", "\"at\":{outside}"), off)
     2 => (written("spread", "\"from\":{before},\"to\":{first}"), off)
     3 => (written("spread", "\"from\":{first},\"to\":{after}"), off)
     4 if rng.choice(sound.supports()) is some(other) =>
       (written("support", "\"at\":{other.at}"), "it shares a place with another support")
+    5 => (written("couple", "\"at\":{outside}"), off)
     else => (
       written("spread", "\"from\":{max(first, second)},\"to\":{min(first, second)}"),
       "it doesn't end after it starts",

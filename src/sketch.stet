@@ -1,4 +1,5 @@
-// The picture of the beam, with its loads above it and its supports and reactions below.
+// The picture of the beam, with its loads above it, its couples on it, and its supports and
+// reactions below.
 import extra/tui { Frame, Style }
 import ./app { App }
 import ./beam { Amount, Beam, Part, Position, SpreadLoad }
@@ -17,12 +18,18 @@ pub fn height(lanes: Size) -> Int { 2 * lanes + 3 }
 pub fn draw(edit frame: Frame, app: App, scale: Scale, top: Int, lanes: Size) -> Int {
   beam = app.current.beam
   beam_row = top + lanes + 1
-  if app.earlier is some(earlier) { draw_earlier(edit frame, earlier.beam, scale, beam_row) }
+  if app.earlier is some(earlier) {
+    fill(edit frame, scale, 0, earlier.beam.length, beam_row, "┄", faint)
+  }
+
   fill(edit frame, scale, 0, beam.length, beam_row, "━", strong)
-  frame.put(scale.column(app.cursor.to_float()), beam_row, "╋", drawing.cursor)
+  cursor_column = scale.column(app.cursor.to_float())
+  frame.put(cursor_column, beam_row, "╋", drawing.cursor)
+  if app.earlier is some(earlier) { draw_earlier(edit frame, earlier.beam, scale, beam_row) }
 
   var above = List<Label>(), below = List<Label>()
   for index, part in beam.parts {
+    if is_hidden(app, index, scale) { continue }
     is_selected = index == app.selected
     label = Label {
       index,
@@ -49,8 +56,15 @@ pub fn draw(edit frame: Frame, app: App, scale: Scale, top: Int, lanes: Size) ->
 
   for (_, _, _, index) in layers.sorted() {
     part = beam.parts[index]
-    style = if index == app.selected { highlighted(part) } else { style_of(part) }
     (first, last) = (column_of(scale, part.start()), column_of(scale, part.end()))
+    style = if index == app.selected {
+      highlighted(part)
+    } else if is_on_beam(part) and first == cursor_column {
+      drawing.cursor  // It covers the cursor's own mark.
+    } else {
+      style_of(part)
+    }
+
     for column in first..=last {
       frame.put(column, row_of(part, beam_row), glyph(part, column - first, last - column), style)
     }
@@ -59,8 +73,22 @@ pub fn draw(edit frame: Frame, app: App, scale: Scale, top: Int, lanes: Size) ->
   beam.parts.size - load_rows.size - support_rows.size
 }
 
+// Of the marks on the beam itself, a column shows the selected one, or else the latest.
+fn is_hidden(app: App, index: Size, scale: Scale) -> Bool {
+  parts = app.current.beam.parts
+  if index == app.selected or not is_on_beam(parts[index]) { return false }
+  column = column_of(scale, parts[index].start())
+  for rank, other in parts {
+    is_drawn_later = rank > index or rank == app.selected
+    if is_drawn_later and is_on_beam(other) and column_of(scale, other.start()) == column {
+      return true
+    }
+  }
+
+  false
+}
+
 fn draw_earlier(edit frame: Frame, beam: Beam, scale: Scale, beam_row: Int) {
-  fill(edit frame, scale, 0, beam.length, beam_row, "┄", faint)
   for part in beam.parts.sorted_by(each => each is not :spread(_)) {
     fill(
       edit frame,
@@ -90,7 +118,10 @@ fn fill(
   }
 }
 
+fn is_on_beam(part: Part) -> Bool { part is :couple(_) }
+
 fn row_of(part: Part, beam_row: Int) -> Int {
+  if is_on_beam(part) { return beam_row }
   if part is :support(_) { beam_row + 1 } else { beam_row - 1 }
 }
 
@@ -99,7 +130,9 @@ fn style_of(part: Part) -> Style {
 }
 
 // In reverse video, a fixed support's block would vanish and a spread load would be a slab.
-fn highlighted(part: Part) -> Style { Style { ..selection, reverse: part is :point(_) } }
+fn highlighted(part: Part) -> Style {
+  Style { ..selection, reverse: part is not :support(_) | :spread(_) }
+}
 
 // The mark for a column that has this many of the part's others before and after it.
 fn glyph(part: Part, before: Int, after: Int) -> Str {
@@ -110,7 +143,12 @@ fn glyph(part: Part, before: Int, after: Int) -> Str {
     }
     :point(load) => if load.force < 0 { "▲" } else { "▼" }
     :spread(load) => spread_glyph(load, before, after)
+    :couple(load) => couple_glyph(load.moment)
   }
+}
+
+fn couple_glyph(clockwise: Amount) -> Str {
+  if clockwise < 0 { "↺" } else { "↻" }
 }
 
 // The arrows are doubled toward the heavier end, however slight the slope, and dashed near zero.
@@ -140,6 +178,7 @@ fn hollow_glyph(part: Part) -> Str {
     }
     :point(load) => if load.force < 0 { "△" } else { "▽" }
     :spread(_) => "·"
+    :couple(load) => if load.moment < 0 { "↶" } else { "↷" }
   }
 }
 
@@ -147,7 +186,7 @@ fn pushes_up(part: Part) -> Bool {
   match part {
     :point(load) => load.force < 0
     :spread(load) => load.intensity < 0 or load.end_intensity < 0
-    :support(_) => false
+    :support(_) | :couple(_) => false
   }
 }
 
@@ -174,6 +213,7 @@ fn caption(app: App, part: Part) -> Text {
     :point(load) => load_caption(app.current.beam, load.force, "kN")
     :spread(load) if load.is_uniform() => load_caption(app.current.beam, load.intensity, "kN/m")
     :spread(load) => "{end_caption(load.intensity)} to {end_caption(load.end_intensity)} kN/m"
+    :couple(load) => "{couple_glyph(load.moment)} {given(load.moment.abs())} kN·m"
     :support(support) => {
       :held(results) = app.current.outcome else return "{support.hold}"
       reaction = results.reactions.first_where(each => each.support == support)
@@ -197,6 +237,7 @@ data Label {
 // Whether a reader could take its text for the other part's, if it reached that far.
 fn Label.is_rival_of(self, other: Label) -> Bool {
   (@part is :spread(_)) == (other.part is :spread(_))
+    and is_on_beam(@part) == is_on_beam(other.part)
     and (@part.start() != other.part.start() or @part.end() != other.part.end())
 }
 

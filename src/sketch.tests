@@ -1,6 +1,6 @@
 // Draws random beams, and checks each label against the parts that it stands by.
 import random
-import ./beam { pin, point, sloping, spread }
+import ./beam { couple, pin, point, sloping, spread }
 import ./fraction { Fraction, zero }
 import ./macaulay { Model }
 import ./reader { Words, is_written }
@@ -31,18 +31,20 @@ fn find_labels(frame: Frame, lanes: Size) -> List<Found> {
       edit label = labels[labels.size - 1]
       label.text.push_char(char)
       label.last = column
-      is_open = not is_complete(label.text, cells[column + 1..].map(cell => "{cell.0}").join(""))
+      is_open = not label.is_complete(cells[column + 1..].map(cell => "{cell.0}").join(""))
     }
   }
 
   labels
 }
 
-// A label ends with a unit or a kind of support, unless a moment or its place comes next.
-fn is_complete(text: Str, rest: Str) -> Bool {
+// A label ends with a unit or a kind of support, unless a reaction's moment or its place comes
+// next.
+fn Found.is_complete(self, rest: Str) -> Bool {
   (rest.is_empty() or rest.starts_with(" "))
-    and ["kN", "kN/m", "kN·m", " m", "pinned", "fixed"].any(ending => text.ends_with(ending))
-    and [" ↺", " ↻", " 0 kN·m", " @"].all(more => not rest.starts_with(more))
+    and ["kN", "kN/m", "kN·m", " m", "pinned", "fixed"].any(ending => @text.ends_with(ending))
+    and not rest.starts_with(" @")
+    and not (@is_below and [" ↺", " ↻", " 0 kN·m"].any(more => rest.starts_with(more)))
 }
 
 fn is_directed(text: Str, value: Fraction, positive: Str, negative: Str) -> Bool {
@@ -58,7 +60,7 @@ fn gives_load(text: Str, down: Amount, unit: Str, beam: Beam) -> Bool {
   Amount.read(number) == down and beam.parts.all(part => match part {
     :point(load) => load.force >= 0
     :spread(load) => load.intensity >= 0 and load.end_intensity >= 0
-    :support(_) => true
+    :support(_) | :couple(_) => true
   })
 }
 
@@ -98,6 +100,7 @@ fn Found.points_to(self, part: Part, scale: Scale) -> Bool {
   match part {
     :point(_) => not @is_below and text.ends_with("kN")
     :spread(_) => not @is_below and text.ends_with("kN/m")
+    :couple(_) => not @is_below and text.ends_with("kN·m")
     :support(_) => @is_below
   }
 }
@@ -108,6 +111,8 @@ fn Found.describes(self, part: Part, beam: Beam, model: Model?, scale: Scale) ->
     :point(load) => gives_load(text, load.force, "kN", beam)
     :spread(load) if load.intensity != load.end_intensity => gives_slope(text, load)
     :spread(load) => gives_load(text, load.intensity, "kN/m", beam)
+    :couple(load) => text.strip_prefix(if load.moment < 0 { "↺ " } else { "↻ " }) is some(rest)
+      and Amount.read(rest.trim_suffix(" kN·m")) == load.moment.abs()
     :support(support) => gives_reaction(text, support, beam, model)
   }
 }
@@ -146,18 +151,38 @@ test "each label points to just one place, and gives the number of a part that's
       expect meant.all(part => part.start() == meant[0].start() and part.end() == meant[0].end())
     }
 
-    if drawn.parts.any(part => may_be_too_wide(part, scale)) { continue }
-
-    // The selected part always has its label, and with enough rows, so has every other.
-    [chosen] = labels.filter(label => label.is_selected) else panic("one label is highlighted")
-    expect chosen.describes(drawn.parts[app.selected], drawn, model, scale)
+    // The selected part always has its label, and with enough rows, so has every other. That's
+    // unless it's wider than the screen, or its mark is hidden.
+    selected = drawn.parts[app.selected]
+    highlighted = labels.filter(label => label.is_selected)
+    expect highlighted.all(label => label.describes(selected, drawn, model, scale))
+    expect highlighted.size == 1 or (highlighted.is_empty() and may_be_too_wide(selected, scale))
     if lanes == drawn.parts.size {
-      expect labels.size == drawn.parts.size
+      on_beam = drawn.parts.filter(part => part is :couple(_))
+      columns = Set.of(on_beam.map(part => column_of(scale, part.start())))
+      missing = drawn.parts.size - labels.size - (on_beam.size - columns.size)
+      expect 0 <= missing <= drawn.parts.count(part => may_be_too_wide(part, scale))
       for part in drawn.parts {
-        expect labels.any(label => label.describes(part, drawn, model, scale))
+        expect on_beam.has(part)
+          or may_be_too_wide(part, scale)
+          or labels.any(label => label.describes(part, drawn, model, scale))
+      }
+
+      // Each mark on the beam has the label of a part that it shows.
+      marks = sketched(app, scale, lanes).text().lines()[lanes + 1].char_list()
+      for column in columns {
+        expect on_beam.any(
+          part => column_of(scale, part.start()) == column
+            and marks[column] == mark_of(part)
+            and labels.any(label => label.describes(part, drawn, model, scale))
+        )
       }
     }
   }
+}
+
+fn mark_of(part: Part) -> Char {
+  if part is :couple(load) and load.moment < 0 { '↺' } else { '↻' }
 }
 
 // The supports that these labels point to, each with the width of its label if that gave its place.
@@ -258,13 +283,14 @@ test "each part is drawn at its place along the beam" (seed: u64) {
   scale = Scale { length: exact(drawn.length).to_float(), columns }
   row = sketched(App(drawn), scale, 1)
     .text()
-    .lines()[if part is :support(_) { 3 } else { 1 }]
+    .lines()[if part is :support(_) { 3 } else if part is :couple(_) { 2 } else { 1 }]
     .char_list()
-  first = row.find_where(char => char != ' ') else panic("it's drawn")
-  last = row.find_last_where(char => char != ' ') else panic("it's drawn")
+  first = row.find_where(char => char is not ' ' | '━' | '╋') else panic("it's drawn")
+  last = row.find_last_where(char => char is not ' ' | '━' | '╋') else panic("it's drawn")
   match part {
     :support(support) => expect row[first] == if support.hold is :fixed { '█' } else { '▲' }
     :point(load) => expect row[first] == if load.force >= 0 { '▼' } else { '▲' }
+    :couple(_) => expect row[first] == mark_of(part)
     :spread(load) => expect_spread_marks(row[first..=last], load)
   }
 
@@ -282,4 +308,11 @@ test "a load that's hidden by an opposite one still shows its direction" {
   labels = find_labels(sketched(App(hidden), Scale { length: 10, columns: 80 }, 2), 2)
   expect labels.map(label => label.text).sorted()
     == ["pinned", "↑1 kN/m", "↑5 kN", "↓2 kN/m", "↓20 kN"]
+}
+
+test "a couple and a point load in one place each have their mark and label" {
+  app = App(Beam.of(10, 1000, [point(10, 20), couple(10, -5)]))
+  frame = sketched(app, Scale { length: 10, columns: 80 }, 2)
+  expect find_labels(frame, 2).map(label => label.text) == ["↺ 5 kN·m", "20 kN"]
+  expect frame.text().lines()[2].trim() == "▼" and frame.text().contains("━↺")
 }

@@ -8,7 +8,7 @@ import ./stability
 // What a support does to the beam. Up and counterclockwise are positive.
 pub data Reaction { support: Support, force: Fraction, moment: Fraction }
 
-// `start` is the section just right of the piece's point load and of any support under it.
+// `start` is the section just right of the piece's point load and couple, and of any support there.
 pub data BentPiece { piece: Piece, start: Section }
 
 // The pieces run from the left end to the right end, and each has some length.
@@ -158,7 +158,7 @@ fn trace_beam(pieces: [Piece], reactions: [Reaction], left_end: Section) -> List
     }
 
     if piece.length != zero {
-      bent.push(BentPiece { piece, start: section.past_load(piece.force) })
+      bent.push(BentPiece { piece, start: section.past_loads(piece) })
     }
 
     section = section.past(piece)

@@ -1,5 +1,5 @@
 // The expected values are from the standard beam formulas.
-import ./beam { Amount, Length, Part, fixed, pin, point, spread }
+import ./beam { Amount, Length, Part, couple, fixed, pin, point, spread }
 
 // Each support's force and moment, from left to right.
 fn reactions(length: Length, parts: [Part]) -> List<(Fraction, Fraction)> {
@@ -41,6 +41,12 @@ test "three equal spans have 0.4wL and 1.1wL" {
 test "a load on a support goes straight into it" {
   expect reactions(10, [pin(0), pin(5), fixed(10), point(0, 1), point(5, 2), point(10, 3)])
     == exactly([(1, 0), (2, 0), (3, 0)])
+}
+
+test "a couple on a fixed support goes straight into it, and one on a pin carries half over" {
+  expect reactions(8, [fixed(0), fixed(4), pin(8), couple(4, 10)])
+    == exactly([(0, 0), (0, 10), (0, 0)])
+  expect reactions(5, [fixed(0), pin(5), couple(5, 10)]) == exactly([(-3, -5), (3, 0)])
 }
 
 test "two pins 1 mm apart hold a very long cantilever exactly" {

@@ -70,6 +70,7 @@ pub fn clockwise_moment(beam: Beam, pivot: Position) -> Fraction {
         force = exact(height).times(width).scaled(1, 2)
         total = total.plus(force.times(arm.plus(width.scaled(thirds, 3))))
       }
+      :couple(load) => total = total.plus(exact(load.moment))
       :support(_) => {}
     }
   }

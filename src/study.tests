@@ -1,6 +1,6 @@
 // The expected values are from the standard beam formulas, with EI = 1000 kN·m².
 import random
-import ./beam { Length, Part, Position, Weight, fixed, pin, point, sloping, spread }
+import ./beam { Length, Part, Position, Weight, couple, fixed, pin, point, sloping, spread }
 import ./diagram { Point }
 import ./figures
 import ./fraction { Fraction, exact, zero }
@@ -111,6 +111,7 @@ type Sample =
   | pushed(Place, i8)
   | covered(Place, Place, i8)
   | ramped(Place, Place, i8, i8)
+  | turned(Place, i8)
 
 fn meters(place: Place) -> Position { beam.Amount.units(place * 700) }
 
@@ -121,6 +122,7 @@ fn sample_beam(drawn: [Sample]) -> Beam {
       :pinned(at) => pin(meters(at))
       :clamped(at) => fixed(meters(at))
       :pushed(at, force) => point(meters(at), beam.Amount.units(Int(force) * 130))
+      :turned(at, moment) => couple(meters(at), beam.Amount.units(Int(moment) * 110))
       :covered(one, other, intensity) => {
         if one == other { continue }
         spread(

@@ -130,14 +130,14 @@ fn status_line(app: App) {
 fn key_hints(app: App, unlabeled: Int) {
   for_selection: List<Str> = match app.selected_part() {
     some(:support(_)) => ["←→ slide", "f fix/pin"]
-    some(:point(_)) => ["←→ slide", "↑↓ size"]
+    some(:point(_) | :couple(_)) => ["←→ slide", "↑↓ size"]
     some(:spread(_)) => ["←→ slide", "↑↓ size", "[] width"]
     none => []
   }
 
   others: List<Str> = [
-    "Tab select", ",. cursor", "p w s add", "c compare", "q quit", "S save", "x remove", "t table",
-    "e examples",
+    "Tab select", ",. cursor", "p w m s add", "c compare", "q quit", "S save", "x remove",
+    "t table", "e examples",
   ]
   var hints =
     (["? help"] + for_selection + others).map(hint => tui.Run { text: hint, style: drawing.faint })
@@ -171,6 +171,7 @@ fn Explorer.handle_key(edit self, event: tui.Event, save: fn(edit App, Beam?) ->
     :key(:tab, mods) => app.select_next(if mods.has_shift { :left } else { :right })
     :key(:char('p'), :plain) => app.add_point_load()
     :key(:char('w'), :plain) => app.add_spread_load()
+    :key(:char('m'), :plain) => app.add_couple()
     :key(:char('s'), :plain) => app.add_support()
     :key(:char('f'), :plain) => app.toggle_hold()
     :key(:char('x') | :delete | :backspace, :plain) => app.remove_selected()

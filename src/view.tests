@@ -1,6 +1,6 @@
 // A Session runs the view with no terminal.
 import random
-import ./beam { Beam, fixed, pin, point, sloping, spread }
+import ./beam { Beam, couple, fixed, pin, point, sloping, spread }
 import ./examples { Example }
 import ./figures
 import ./fraction
@@ -90,6 +90,10 @@ test "a beam that isn't held is explained" {
   expect says(screen_of(6, [pin(1), spread(0, 6, 2)]), "tip it clockwise with 24 kN·m")
   expect says(screen_of(6, [pin(3), sloping(0, 6, 0, 12)]), "tip it clockwise with 36 kN·m")
   expect says(screen_of(6, [pin(3), sloping(1, 4, 6, -2)]), "counterclockwise with 9 kN·m")
+  expect says(
+    screen_of(6, [pin(3), sloping(0, 6, 0, 12), couple(1, -10)]),
+    "tip it clockwise with 26 kN·m",
+  )
   expect says(screen_of(6, [pin(3), spread(0, 6, 2)]), "the slightest nudge would tip it")
 }
 
@@ -237,7 +241,11 @@ test "every part has a label, or is counted among those that don't" (seed: u64) 
 
   // Each label has just one of these words, and the heading has none.
   (picture, _) = shown.cut_text(if shown.contains("Shear") { "Shear" } else { "can't hold" })
+
+  // A couple's has "kN·m", as a fixed support's does below the beam.
+  (above, _) = picture.cut_text("━")
   labeled = picture.words().list().count(word => word is "kN" | "kN/m" | "pinned" | "fixed")
+    + above.words().list().count(word => word == "kN·m")
   missing = drawn.parts.size - labeled
   if missing == 0 {
     expect not shown.contains("unlabeled")
@@ -271,6 +279,36 @@ test "a point load is added at the cursor, and can be resized until it pushes up
   expect says(screen_after("p{down.repeat(13)}"), "point load of 3 kN up at 2.5 m")
   var user = User.of(1, [point(0, beam.largest)])
   expect says(user.press(up), "the largest load")
+}
+
+test "m adds a couple, and both sides of the moment's jump count as peaks" {
+  var user = User.with_simple_span()
+  shown = user.press("@2\rm{shift_up}{shift_up}")
+  expect says(shown, "↻ 30 kN·m") and says(shown, "━↻━") and says(shown, "↓5 kN ↑5 kN")
+  expect says(shown, "M -10 → +20 kN·m") and says(shown, "max +20 at 2 m min -10 at 2 m")
+  expect says(user.press("t"), "couple of 30 kN·m clockwise at 2 m")
+}
+
+test "a couple bends a cantilever from its tip, but not from its support" {
+  var user = User.with_steel(4, [couple(4, 10), fixed(0)])
+  shown = user.press("")
+  expect says(shown, "█ 0 kN ↺ 10 kN·m") and says(shown, "min -4 at 4 m")
+  on_support = user.press("\r0\r")
+  expect says(on_support, "█ 0 kN ↺ 10 kN·m")
+  expect on_support.words().list().join(" ").count("max 0 at 0 m min 0 at 0 m") == 3
+}
+
+test "a couple slides, turns counterclockwise below zero, and can be typed, removed and undone" {
+  turned = screen_after("m{down.repeat(13)}{right}")
+  expect says(turned, "couple of 3 kN·m counterclockwise at 2.6 m") and says(turned, "↺ 3 kN·m")
+  expect says(screen_after("m\r7\t-1.5\r"), "couple of 1.5 kN·m counterclockwise at 7 m")
+  expect not screen_after("mx").contains("↻") and screen_after("mxu") == screen_after("m")
+  expect says(screen_after("mc{shift_left}"), "━↻━━━━━━━↷━")
+}
+
+test "a couple that's hidden under another counts as unlabeled, however tall the terminal" {
+  var user = User((80, each(24, 50)))
+  expect says(user.press("mm"), "1 unlabeled, see t")
 }
 
 test "a spread load slides, widens and narrows within the beam" {
@@ -530,7 +568,7 @@ test "q asks just when the latest beam of my own that u reaches isn't saved" (se
 }
 
 const all_keys: List<Text> = [left, right, up, down, shift_left, shift_tab, "\x1b"]
-  + "[]\tpwsfx,.<>gceurt?\rb@019-".char_list().map(key => "{key}")
+  + "[]\tpwmsfx,.<>gceurt?\rb@019-".char_list().map(key => "{key}")
 
 type Choices = List<u8> where it.size <= 80
 type Columns = Int where 0 <= it <= 140
@@ -564,7 +602,7 @@ test "whatever is typed, results come with their signs and the comparison stays 
 fn any_action(edit rng: random.Rng, current: Beam) -> Text {
   if rng.chance(0.7) {
     keys: List<Text> = [left, right, up, down, shift_left, shift_tab]
-      + "[]\t\tpwssfx,.<>gceuuurr".char_list().map(key => "{key}")
+      + "[]\t\tpwmssfx,.<>gceuuurr".char_list().map(key => "{key}")
     return keys[rng.below(keys.size)]
   }
 

@@ -28,11 +28,17 @@ pub fn part(described: Part) -> Text {
       left = "{downward(load.intensity, "kN/m")} at {given(load.from)} m"
       "spread load from {left} to {downward(load.end_intensity, "kN/m")} at {given(load.to)} m"
     }
+    :couple(load) =>
+      "couple of {given(load.moment.abs())} kN·m {rotation(load.moment >= 0)} at {given(load.at)} m"
   }
 }
 
 fn downward(amount: beam.Amount, unit: Str) -> Text {
   "{given(amount.abs())} {unit} {if amount < 0 { "up" } else { "down" }}"
+}
+
+fn rotation(is_clockwise: Bool) -> Str {
+  if is_clockwise { "clockwise" } else { "counterclockwise" }
 }
 
 // Arrows give the directions, so these numbers have no signs.
@@ -85,6 +91,5 @@ fn tipping(beam: Beam, pivot: beam.Position) -> Text {
     return "It's balanced there for now, but the slightest nudge would tip it."
   }
 
-  direction = if moment.sign() > 0 { "clockwise" } else { "counterclockwise" }
-  "The loads tip it {direction} with {figures.rounded(moment.abs())} kN·m."
+  "The loads tip it {rotation(moment.sign() > 0)} with {figures.rounded(moment.abs())} kN·m."
 }
