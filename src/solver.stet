@@ -173,14 +173,13 @@ fn trace_beam(pieces: [Piece], reactions: [Reaction], left_end: Section) -> List
 
 // Fails with the Mechanism if the supports can't hold the beam.
 pub fn solve(beam: Beam) -> Solution {
-  claim succeeds == (stability.mechanism(beam.supports()) is none)
-  claim if fails stability.Mechanism(found) { stability.mechanism(beam.supports()) == found }
+  claim succeeds == (stability.mechanism(beam) is none)
+  claim if fails stability.Mechanism(found) { stability.mechanism(beam) == found }
 
-  supports = beam.supports()
-  if stability.mechanism(supports) is some(mechanism) { fail mechanism }
+  if stability.mechanism(beam) is some(mechanism) { fail mechanism }
 
   pieces = bending.pieces(beam)
-  (reactions, left_end) = find_reactions(beam, supports, pieces)
+  (reactions, left_end) = find_reactions(beam, beam.supports(), pieces)
   bent = trace_beam(pieces, reactions, left_end) else panic("the reactions don't fit the beam")
   Solution { reactions, pieces: bent }
 }

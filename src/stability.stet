@@ -4,6 +4,45 @@ import ./fraction { Fraction, exact }
 
 pub type Mechanism = no_supports | lone_pin(Position)
 
+// How a piece of the beam can still move without bending.
+type Play = free | turns(about: Position) | still
+
+fn Play.holds(self, at: Position) -> Bool { self is :still or self == :turns(at) }
+
+// What's left of it once this place can't rise or sink.
+fn Play.pinned(self, at: Position) -> Play {
+  if self is :free or self == :turns(at) { :turns(at) } else { :still }
+}
+
+// What a piece's own supports leave it, counting any at its ends.
+fn own_play(supports: [Support], from: Position, to: Position) -> Play {
+  var play = Play.free
+  for support in supports {
+    if from <= support.at <= to {
+      play = if support.hold is :fixed { :still } else { play.pinned(support.at) }
+    }
+  }
+
+  play
+}
+
+// The play of the piece between each joint and the next. A joint that one piece holds is a pin for
+// its neighbor, and one pass each way carries that as far as it goes.
+fn plays(supports: [Support], joints: [Position]) -> List<Play> {
+  require joints.size >= 2
+
+  var all = List.filled_by(joints.size - 1, i => own_play(supports, joints[i], joints[i + 1]))
+  for i in 1..all.size {
+    if all[i - 1].holds(joints[i]) { all[i] = all[i].pinned(joints[i]) }
+  }
+
+  for i in reverse 1..all.size {
+    if all[i].holds(joints[i]) { all[i - 1] = all[i - 1].pinned(joints[i]) }
+  }
+
+  all
+}
+
 // Moving as a rigid bar, the beam rises by `lift + tilt * x` at x mm. This says whether every
 // support would let it.
 pub spec fn allows(supports: [Support], lift: Int, tilt: Int) -> Bool {
@@ -13,9 +52,11 @@ pub spec fn allows(supports: [Support], lift: Int, tilt: Int) -> Bool {
 }
 
 // Says how the beam could move without bending, or returns none if it's held.
-pub fn mechanism(supports: [Support]) -> Mechanism? {
+pub fn mechanism(beam: Beam) -> Mechanism? {
+  spec supports = beam.supports()
+
   // A beam that's called held can't drop or tip, as long as its supports stand apart.
-  claim if result is none and (supports.size < 2 or supports[0].at != supports[1].at) {
+  claim if result is none {
     every lift: Int {
       every tilt: Int {
         if allows(supports, lift, tilt) { lift == 0 and tilt == 0 }
@@ -27,10 +68,10 @@ pub fn mechanism(supports: [Support]) -> Mechanism? {
   claim if result is some(:no_supports) { allows(supports, -1, 0) }
   claim if result is some(:lone_pin(at)) { allows(supports, -at.units, 1) }
 
-  match supports {
-    [] => :no_supports
-    [only] if only.hold is :pinned => :lone_pin(only.at)
-    else => none
+  match plays(beam.supports(), [0, beam.length])[0] {
+    :free => :no_supports
+    :turns(at) => :lone_pin(at)
+    :still => none
   }
 }
 
@@ -47,7 +88,7 @@ spec fn unknown_reactions(part: Part) -> Int {
 // and the moments. It's negative if there are too few.
 pub fn redundants(beam: Beam) -> Int {
   claim result == beam.parts.sum(part => unknown_reactions(part)) - 2
-  claim (result < 0) == (mechanism(beam.supports()) is not none)
+  claim (result < 0) == (mechanism(beam) is not none)
 
   unknowns = beam.supports().sum(support => match support.hold {
     :pinned => 1
@@ -79,9 +120,16 @@ pub fn clockwise_moment(beam: Beam, pivot: Position) -> Fraction {
 }
 
 test "it takes two pins or one fixed support to hold a beam" {
-  pin = Support { at: 3, hold: :pinned }
-  expect mechanism([]) == :no_supports
-  expect mechanism([pin]) == :lone_pin(3)
-  expect mechanism([Support { at: 3, hold: :fixed }]) is none
-  expect mechanism([pin, Support { at: 3.001, hold: :pinned }]) is none
+  expect mechanism(Beam(6, 1)) == :no_supports
+  expect mechanism(Beam.of(6, 1, [beam.pin(3)])) == :lone_pin(3)
+  expect mechanism(Beam.of(6, 1, [beam.fixed(3)])) is none
+  expect mechanism(Beam.of(6, 1, [beam.pin(3), beam.pin(3.001)])) is none
+}
+
+test "a piece that's held is a pin for its neighbor, on either side" {
+  pins = [1, 5, 9].map(at => Support { at: beam.Amount(at), hold: :pinned })
+  expect plays(pins, [0, each(3, 5, 7), 10]) == [:still, :still]
+  expect plays(pins, [0, 4, 6, 10]) == [:turns(1), :turns(5), :turns(9)]
+  expect plays(pins, [0, 6, 8, 10]) == [:still, :turns(6), :turns(9)]
+  expect plays(pins, [0, 2, 3, 4, 10]) == [:turns(1), :free, :turns(4), :still]
 }

@@ -11,8 +11,8 @@ pub type Outcome = held(Results) | falls(Mechanism)
 pub type Study { pub readonly beam: Beam, pub readonly outcome: Outcome }
   // The outcome is the stability verdict on this very beam.
   claim match @outcome {
-    :held(_) => stability.mechanism(@beam.supports()) is none
-    :falls(mechanism) => stability.mechanism(@beam.supports()) == mechanism
+    :held(_) => stability.mechanism(@beam) is none
+    :falls(mechanism) => stability.mechanism(@beam) == mechanism
   }
 
 // A beam has results exactly when its supports stop it from dropping or tipping as a rigid bar.
