@@ -369,7 +369,7 @@ pub fn App.resize(edit self, steps: Int) {
       else => none
     }
     :couple(load) => Weight.of(load.moment + more).map(moment => beam.couple(load.at, moment))
-    :support(_) => return @say("Only a load has a size. Tab selects one.")
+    :support(_) | :hinge(_) => return @say("Only a load has a size. Tab selects one.")
   }
 
   @replace_selected(resized else return @say("That's the largest load there can be."))

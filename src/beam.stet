@@ -1,4 +1,4 @@
-// A beam with its supports and loads, and the changes that can be made to it.
+// A beam with its supports, hinges and loads, and the changes that can be made to it.
 import json { Json }
 
 // Every number that describes a beam is exact to three places, and at most this large.
@@ -23,7 +23,16 @@ pub data SpreadLoad { from: Position, to: Position, intensity: Weight, end_inten
   where from < to
 
 pub data Couple { at: Position, moment: Weight }
-pub type Part = support(Support) | point(PointLoad) | spread(SpreadLoad) | couple(Couple)
+
+// It carries shear but no moment, and the beam can kink there.
+pub data Hinge { at: Position }
+
+pub type Part =
+  | support(Support)
+  | point(PointLoad)
+  | spread(SpreadLoad)
+  | couple(Couple)
+  | hinge(Hinge)
 
 pub fn SpreadLoad.is_uniform(self) -> Bool { @end_intensity == @intensity }
 
@@ -49,6 +58,7 @@ pub fn Part.start(self) -> Position {
     :point(load) => load.at
     :spread(load) => load.from
     :couple(load) => load.at
+    :hinge(joint) => joint.at
   }
 }
 
@@ -58,6 +68,7 @@ pub fn Part.end(self) -> Position {
     :point(load) => load.at
     :spread(load) => load.to
     :couple(load) => load.at
+    :hinge(joint) => joint.at
   }
 }
 
@@ -72,6 +83,7 @@ pub spec fn Part.is_like(self, other: Part) -> Bool {
       and own.intensity == theirs.intensity
       and own.end_intensity == theirs.end_intensity
     :couple(own) => other is :couple(theirs) and own.moment == theirs.moment
+    :hinge(_) => other is :hinge(_)
   }
 }
 
@@ -84,16 +96,46 @@ pub fn Part.moved_to(self, start: Position) -> Part {
     :point(load) => :point(PointLoad { ..load, at: start })
     :spread(load) => :spread(SpreadLoad { ..load, from: start, to: start + @width() })
     :couple(load) => couple(start, load.moment)
+    :hinge(_) => hinge(start)
   }
 }
 
-fn Part.clashes_with(self, other: Part) -> Bool {
-  self is :support(first) and other is :support(second) and first.at == second.at
+pub table Refusal        | message: Str {
+  off_the_beam           | "That would leave something past the end of the beam."
+  support_in_the_way     | "There's already a support there."
+  hinge_at_an_end        | "A hinge can't be at an end of the beam."
+  hinge_in_the_way       | "There's already a hinge there."
+  hinge_on_fixed_support | "A hinge and a fixed support can't share a place."
+  hinge_on_couple        | "A hinge and a couple can't share a place."
 }
 
-pub table Refusal    | message: Str {
-  off_the_beam       | "That would leave something past the end of the beam."
-  support_in_the_way | "There's already a support there."
+// Why these two can't both be on a beam, if they can't.
+fn Part.clash(self, other: Part) -> Refusal? {
+  if @start() != other.start() { return none }
+  match (self, other) {
+    (:support(_), :support(_)) => :support_in_the_way
+    (:hinge(_), :hinge(_)) => :hinge_in_the_way
+    (:hinge(_), :couple(_)) | (:couple(_), :hinge(_)) => :hinge_on_couple
+    (:hinge(_), :support(support)) | (:support(support), :hinge(_)) if support.hold is :fixed =>
+      :hinge_on_fixed_support
+    else => none
+  }
+}
+
+pub fn Part.clashes_with(self, other: Part) -> Bool { @clash(other) is not none }
+
+// Why it can't be on a beam of this length, if it can't.
+fn Part.misfit(self, length: Length) -> Refusal? {
+  if @end() > length { return :off_the_beam }
+  if self is :hinge(joint) and (joint.at == 0 or joint.at == length) {
+    :hinge_at_an_end
+  } else {
+    none
+  }
+}
+
+pub spec fn Part.fits(self, length: Length) -> Bool {
+  @end() <= length and (self is not :hinge(_) or 0 < @start() < length)
 }
 
 pub type Beam {
@@ -103,7 +145,9 @@ pub type Beam {
 }
   // Everything is on the beam.
   claim every part in @parts { part.start() <= part.end() <= @length }
-  // No two supports stand in one place.
+  // No hinge is at an end.
+  claim every part in @parts { part is not :hinge(_) or 0 < part.start() < @length }
+  // No two supports share a place, and nor does a hinge with a hinge, a fixed support or a couple.
   // allow(slow-guard): a beam has tens of parts, and solving it costs far more than this test.
   claim every i in 0..@parts.size {
     every j in 0..i { not @parts[i].clashes_with(@parts[j]) }
@@ -114,7 +158,7 @@ pub Beam is Json { is_saved = true }
 pub fn Beam.new(length: Length, stiffness: Stiffness) -> Beam { Beam { length, stiffness } }
 
 pub spec fn Beam.has_room_for(self, part: Part) -> Bool {
-  part.end() <= @length and not @parts.any(other => part.clashes_with(other))
+  part.fits(@length) and not @parts.any(other => part.clashes_with(other))
 }
 
 pub fn Beam.add(edit self, part: Part) {
@@ -122,15 +166,18 @@ pub fn Beam.add(edit self, part: Part) {
   claim @parts == if succeeds { old @parts + [part] } else { old @parts }
   claim @length == old @length and @stiffness == old @stiffness
 
-  if part.end() > @length { fail Refusal.off_the_beam }
-  if @parts.any(other => part.clashes_with(other)) { fail Refusal.support_in_the_way }
+  if part.misfit(@length) is some(refusal) { fail refusal }
+  for other in @parts {
+    if part.clash(other) is some(refusal) { fail refusal }
+  }
+
   @parts.push(part)
 }
 
 pub fn Beam.replace(edit self, index: Size, part: Part) {
   require index < @parts.size
   claim succeeds
-    == (part.end() <= @length
+    == (part.fits(@length)
       and every i in 0..@parts.size { i == index or not part.clashes_with((old @parts)[i]) })
   claim @parts.size == old @parts.size and every i in 0..@parts.size {
     @parts[i] == if succeeds and i == index { part } else { (old @parts)[i] }
@@ -138,9 +185,9 @@ pub fn Beam.replace(edit self, index: Size, part: Part) {
 
   claim @length == old @length and @stiffness == old @stiffness
 
-  if part.end() > @length { fail Refusal.off_the_beam }
+  if part.misfit(@length) is some(refusal) { fail refusal }
   for i, other in @parts {
-    if i != index and part.clashes_with(other) { fail Refusal.support_in_the_way }
+    if i != index and part.clash(other) is some(refusal) { fail refusal }
   }
 
   @parts[index] = part
@@ -163,11 +210,12 @@ spec fn Beam.new_end(self, part: Part, length: Length) -> Position {
   if part.end() == @length { length } else { part.end() }
 }
 
-// Whether that would leave a part off the beam, or put a support on an earlier one.
+// Whether that would leave a part off the beam, a hinge at its end, or a support on an earlier one.
 spec fn Beam.is_obstacle(self, index: Int, length: Length) -> Bool {
   part = @parts.get(index) else return false
   @new_end(part, length) > length
     or (part is :spread(load) and load.from >= length)
+    or (part is :hinge(joint) and joint.at == length)
     or (part is :support(_) and any other in @parts[..index] {
       other is :support(_) and @new_start(other, length) == @new_start(part, length)
     })
@@ -224,6 +272,23 @@ pub fn Beam.supports(self) -> List<Support> {
     .sorted_by(support => support.at)
 }
 
+// The ends of the beam and the hinges between them, from left to right.
+pub fn Beam.joints(self) -> List<Position> {
+  claim result.size >= 2 and result[0] == 0 and result[result.size - 1] == @length
+  claim every i in 1..result.size - 1 { @parts.has(hinge(result[i])) }
+  claim every part in @parts {
+    if part is :hinge(joint) { result.has(joint.at) }
+  }
+
+  claim every i in 1..result.size { result[i - 1] < result[i] }
+
+  var places =
+    @parts.filter_map(part => if part is :hinge(joint) { joint.at } else { none }).sorted()
+  places.insert(0, 0)
+  places.push(@length)
+  places
+}
+
 // Short ways to write parts and beams, for the examples and the tests.
 
 pub fn pin(at: Position) -> Part { :support(Support { at, hold: :pinned }) }
@@ -245,6 +310,8 @@ pub fn sloping(from: Position, to: Position, intensity: Weight, end_intensity: W
 }
 
 pub fn couple(at: Position, moment: Weight) -> Part { :couple(Couple { at, moment }) }
+
+pub fn hinge(at: Position) -> Part { :hinge(Hinge { at }) }
 
 // The parts have to fit.
 pub fn Beam.of(length: Length, stiffness: Stiffness, parts: [Part]) -> Beam {

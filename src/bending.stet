@@ -13,9 +13,9 @@ pub data Section {
   deflection: Fraction = zero,
 }
 
-// A piece of beam that has no support or change of load inside it. It has a point load of `force`
-// and a clockwise `couple` at its start, and a spread load that starts at `intensity` and grows by
-// `gradient` per meter.
+// A piece of beam that has no support, hinge or change of load inside it. It has a point load of
+// `force` and a clockwise `couple` at its start, and a spread load that starts at `intensity` and
+// grows by `gradient` per meter.
 pub data Piece {
   from: Position,
   length: Fraction,
@@ -23,6 +23,7 @@ pub data Piece {
   couple: Fraction,
   intensity: Fraction,
   gradient: Fraction,
+  starts_at_hinge: Bool,
 }
 
 // Cuts the beam wherever a part starts or ends. The last piece is at the right end and has no
@@ -36,7 +37,7 @@ pub fn pieces(beam: Beam) -> List<Piece> {
   var all = List<Piece>()
   for index, from in cuts {
     to = cuts.get(index + 1) else from
-    var force = zero, couple = zero, intensity = zero, gradient = zero
+    var force = zero, couple = zero, intensity = zero, gradient = zero, starts_at_hinge = false
     for part in beam.parts {
       match part {
         :point(load) => if load.at == from { force = force.plus(exact(load.force)) }
@@ -49,11 +50,20 @@ pub fn pieces(beam: Beam) -> List<Piece> {
             gradient = gradient.plus(rise)
           }
         }
+        :hinge(joint) => if joint.at == from { starts_at_hinge = true }
         :support(_) => {}
       }
     }
 
-    all.push(Piece { from, length: exact(to - from), force, couple, intensity, gradient })
+    all.push(Piece {
+      from,
+      length: exact(to - from),
+      force,
+      couple,
+      intensity,
+      gradient,
+      starts_at_hinge,
+    })
   }
 
   all

@@ -16,7 +16,7 @@ pub data Mistake { message: Text }
 
 pub fn Form.for_part(part: Part) -> Form {
   fields: List<Field> = match part {
-    :support(support) => [Field { label: "At m", current: support.at }]
+    :support(_) | :hinge(_) => [Field { label: "At m", current: part.start() }]
     :point(load) => [
       Field { label: "At m", current: load.at },
       Field { label: "kN down", current: load.force },
@@ -82,7 +82,7 @@ pub fn Form.apply(self, edit app: App) {
 fn Form.typed_part(self, part: Part, length: Length) -> Part {
   at = @fields[0].position(length)
   match part {
-    :support(support) => :support(beam.Support { ..support, at })
+    :support(_) | :hinge(_) => part.moved_to(at)
     :point(_) => beam.point(at, @fields[1].weight())
     :couple(_) => beam.couple(at, @fields[1].weight())
     :spread(_) => {

@@ -87,6 +87,11 @@ pub fn Model.of(beam: Beam) -> Model? {
         loads.push(Term { at: end, power: 2, size: exact(load.end_intensity) })
         loads.push(Term { at: end, power: 3, size: ramp })
       }
+      // The slope takes a step there, and the moment is zero.
+      :hinge(_) => {
+        unknowns.push(Term { at, power: -1 })
+        conditions.push((at, 0))
+      }
       :support(support) => {
         unknowns.push(Term { at, power: 1 })
         conditions.push((at, 2))

@@ -1,5 +1,5 @@
-// The picture of the beam, with its loads above it, its couples on it, and its supports and
-// reactions below.
+// The picture of the beam, with its loads above it, its couples and hinges on it, and its supports
+// and reactions below.
 import extra/tui { Frame, Style }
 import ./app { App }
 import ./beam { Amount, Beam, Part, Position, SpreadLoad }
@@ -118,7 +118,7 @@ fn fill(
   }
 }
 
-fn is_on_beam(part: Part) -> Bool { part is :couple(_) }
+fn is_on_beam(part: Part) -> Bool { part is :couple(_) | :hinge(_) }
 
 fn row_of(part: Part, beam_row: Int) -> Int {
   if is_on_beam(part) { return beam_row }
@@ -126,7 +126,7 @@ fn row_of(part: Part, beam_row: Int) -> Int {
 }
 
 fn style_of(part: Part) -> Style {
-  if part is :support(_) { plain } else { load_style }
+  if part is :support(_) | :hinge(_) { plain } else { load_style }
 }
 
 // In reverse video, a fixed support's block would vanish and a spread load would be a slab.
@@ -144,6 +144,7 @@ fn glyph(part: Part, before: Int, after: Int) -> Str {
     :point(load) => if load.force < 0 { "▲" } else { "▼" }
     :spread(load) => spread_glyph(load, before, after)
     :couple(load) => couple_glyph(load.moment)
+    :hinge(_) => "○"
   }
 }
 
@@ -178,6 +179,7 @@ fn hollow_glyph(part: Part) -> Str {
     }
     :point(load) => if load.force < 0 { "△" } else { "▽" }
     :spread(_) => "·"
+    :hinge(_) => "◌"
     :couple(load) => if load.moment < 0 { "↶" } else { "↷" }
   }
 }
@@ -186,7 +188,7 @@ fn pushes_up(part: Part) -> Bool {
   match part {
     :point(load) => load.force < 0
     :spread(load) => load.intensity < 0 or load.end_intensity < 0
-    :support(_) | :couple(_) => false
+    :support(_) | :couple(_) | :hinge(_) => false
   }
 }
 
@@ -214,6 +216,7 @@ fn caption(app: App, part: Part) -> Text {
     :spread(load) if load.is_uniform() => load_caption(app.current.beam, load.intensity, "kN/m")
     :spread(load) => "{end_caption(load.intensity)} to {end_caption(load.end_intensity)} kN/m"
     :couple(load) => "{couple_glyph(load.moment)} {given(load.moment.abs())} kN·m"
+    :hinge(_) => "hinge"
     :support(support) => {
       :held(results) = app.current.outcome else return "{support.hold}"
       reaction = results.reactions.first_where(each => each.support == support)

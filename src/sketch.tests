@@ -60,7 +60,7 @@ fn gives_load(text: Str, down: Amount, unit: Str, beam: Beam) -> Bool {
   Amount.read(number) == down and beam.parts.all(part => match part {
     :point(load) => load.force >= 0
     :spread(load) => load.intensity >= 0 and load.end_intensity >= 0
-    :support(_) | :couple(_) => true
+    :support(_) | :couple(_) | :hinge(_) => true
   })
 }
 
@@ -101,6 +101,7 @@ fn Found.points_to(self, part: Part, scale: Scale) -> Bool {
     :point(_) => not @is_below and text.ends_with("kN")
     :spread(_) => not @is_below and text.ends_with("kN/m")
     :couple(_) => not @is_below and text.ends_with("kN·m")
+    :hinge(_) => text == "hinge"
     :support(_) => @is_below
   }
 }
@@ -113,6 +114,7 @@ fn Found.describes(self, part: Part, beam: Beam, model: Model?, scale: Scale) ->
     :spread(load) => gives_load(text, load.intensity, "kN/m", beam)
     :couple(load) => text.strip_prefix(if load.moment < 0 { "↺ " } else { "↻ " }) is some(rest)
       and Amount.read(rest.trim_suffix(" kN·m")) == load.moment.abs()
+    :hinge(_) => true
     :support(support) => gives_reaction(text, support, beam, model)
   }
 }
@@ -182,7 +184,8 @@ test "each label points to just one place, and gives the number of a part that's
 }
 
 fn mark_of(part: Part) -> Char {
-  if part is :couple(load) and load.moment < 0 { '↺' } else { '↻' }
+  :couple(load) = part else return '○'
+  if load.moment < 0 { '↺' } else { '↻' }
 }
 
 // The supports that these labels point to, each with the width of its label if that gave its place.
@@ -290,7 +293,7 @@ test "each part is drawn at its place along the beam" (seed: u64) {
   match part {
     :support(support) => expect row[first] == if support.hold is :fixed { '█' } else { '▲' }
     :point(load) => expect row[first] == if load.force >= 0 { '▼' } else { '▲' }
-    :couple(_) => expect row[first] == mark_of(part)
+    :couple(_) | :hinge(_) => expect row[first] == mark_of(part)
     :spread(load) => expect_spread_marks(row[first..=last], load)
   }
 

@@ -1,5 +1,5 @@
 // The expected values are from the standard beam formulas.
-import ./beam { Amount, Length, Part, couple, fixed, pin, point, spread }
+import ./beam { Amount, Length, Part, couple, fixed, hinge, pin, point, spread }
 
 // Each support's force and moment, from left to right.
 fn reactions(length: Length, parts: [Part]) -> List<(Fraction, Fraction)> {
@@ -62,14 +62,31 @@ test "a beam that isn't held has no solution, even if its loads balance" {
 test "the check rejects reactions that balance but don't fit the supports" {
   two_spans = Beam.of(10, 1000, [pin(0), pin(5), pin(10), spread(0, 10, 8)])
   pieces = bending.pieces(two_spans)
-  (right, left_end) = find_reactions(two_spans, two_spans.supports(), pieces)
-  expect trace_beam(pieces, right, left_end) is not none
+  right = find_unknowns(two_spans, two_spans.supports(), pieces)
+  expect trace_beam(pieces, right) is not none
 
   var wrong = copy right
-  for index, force in [20, 40, 20] { wrong[index].force = Fraction.whole(force) }
-  expect trace_beam(pieces, wrong, left_end) is none
+  for index, force in [20, 40, 20] { wrong.reactions[index].force = Fraction.whole(force) }
+  expect trace_beam(pieces, wrong) is none
 
   var unbalanced = copy right
-  unbalanced[2].force = zero
-  expect trace_beam(pieces, unbalanced, left_end) is none
+  unbalanced.reactions[2].force = zero
+  expect trace_beam(pieces, unbalanced) is none
+
+  hinged = bending.pieces(Beam.of(10, 1000, two_spans.parts + [hinge(6)]))
+  expect trace_beam(hinged, Unknowns { ..right, kinks: [zero] }) is none
+}
+
+test "a span that's hung between two hinges loads the cantilevers' tips" {
+  expect reactions(10, [fixed(0), fixed(10), hinge(2), hinge(7), point(3, 10)])
+    == exactly([(8, 16), (2, -6)])
+}
+
+test "two cantilevers share a load on their hinge by their stiffnesses" {
+  expect reactions(3, [fixed(0), fixed(3), hinge(1), point(1, 9)]) == exactly([(8, 8), (1, -2)])
+}
+
+test "a hinge over a pin makes two simple spans" {
+  expect reactions(10, [pin(0), pin(4), pin(10), hinge(4), spread(0, 10, 2)])
+    == exactly([(4, 0), (10, 0), (6, 0)])
 }

@@ -2,7 +2,8 @@
 import ./beam { Beam, Part, Position, Support }
 import ./fraction { Fraction, exact }
 
-pub type Mechanism = no_supports | lone_pin(Position)
+// A beam with hinges is always `loose`, over the leftmost run of pieces that can move.
+pub type Mechanism = no_supports | lone_pin(Position) | loose(from: Position, to: Position)
 
 // How a piece of the beam can still move without bending.
 type Play = free | turns(about: Position) | still
@@ -68,10 +69,16 @@ pub fn mechanism(beam: Beam) -> Mechanism? {
   claim if result is some(:no_supports) { allows(supports, -1, 0) }
   claim if result is some(:lone_pin(at)) { allows(supports, -at.units, 1) }
 
-  match plays(beam.supports(), [0, beam.length])[0] {
-    :free => :no_supports
-    :turns(at) => :lone_pin(at)
-    :still => none
+  joints = beam.joints()
+  all = plays(beam.supports(), joints)
+  match all {
+    [:free] => :no_supports
+    [:turns(at)] => :lone_pin(at)
+    else => {
+      first = try all.find_where(play => play is not :still)
+      count = all[first..].find(:still) else (all.size - first)
+      :loose(joints[first], joints[first + count])
+    }
   }
 }
 
@@ -85,9 +92,13 @@ spec fn unknown_reactions(part: Part) -> Int {
 }
 
 // How many more reactions there are than statics' two equations can find, for the vertical forces
-// and the moments. It's negative if there are too few.
+// and the moments, and one more equation for each hinge. It's negative if there are too few, but a
+// beam with hinges can be loose even if it has some to spare.
 pub fn redundants(beam: Beam) -> Int {
-  claim result == beam.parts.sum(part => unknown_reactions(part)) - 2
+  claim result
+    == beam.parts.sum(part => unknown_reactions(part))
+      - 2
+      - beam.parts.count(part => part is :hinge(_))
   claim (result < 0) == (mechanism(beam) is not none)
 
   unknowns = beam.supports().sum(support => match support.hold {
@@ -95,7 +106,7 @@ pub fn redundants(beam: Beam) -> Int {
     :fixed => 2
   })
 
-  unknowns - 2
+  unknowns - 2 - beam.parts.count(part => part is :hinge(_))
 }
 
 // The loads' moment about a point, in kN·m.
@@ -112,7 +123,7 @@ pub fn clockwise_moment(beam: Beam, pivot: Position) -> Fraction {
         total = total.plus(force.times(arm.plus(width.scaled(thirds, 3))))
       }
       :couple(load) => total = total.plus(exact(load.moment))
-      :support(_) => {}
+      :support(_) | :hinge(_) => {}
     }
   }
 

@@ -22,6 +22,7 @@ pub proof fn is_held_unless_it_can_move(study: Study, lift: Int, tilt: Int) {
     :held(_) => not stability.allows(supports, lift, tilt) or (lift == 0 and tilt == 0)
     :falls(:no_supports) => stability.allows(supports, -1, 0)
     :falls(:lone_pin(at)) => stability.allows(supports, -at.units, 1)
+    :falls(:loose(_, _)) => true
   }
 }
 

@@ -1,6 +1,6 @@
 // The expected values are from the standard beam formulas, with EI = 1000 kN·m².
 import random
-import ./beam { Length, Part, Position, Weight, couple, fixed, pin, point, sloping, spread }
+import ./beam { Length, Part, Position, Weight, couple, fixed, hinge, pin, point, sloping, spread }
 import ./diagram { Point }
 import ./figures
 import ./fraction { Fraction, exact, zero }
@@ -112,6 +112,7 @@ type Sample =
   | covered(Place, Place, i8)
   | ramped(Place, Place, i8, i8)
   | turned(Place, i8)
+  | hinged(Place)
 
 fn meters(place: Place) -> Position { beam.Amount.units(place * 700) }
 
@@ -122,6 +123,7 @@ fn sample_beam(drawn: [Sample]) -> Beam {
       :pinned(at) => pin(meters(at))
       :clamped(at) => fixed(meters(at))
       :pushed(at, force) => point(meters(at), beam.Amount.units(Int(force) * 130))
+      :hinged(at) => hinge(meters(at))
       :turned(at, moment) => couple(meters(at), beam.Amount.units(Int(moment) * 110))
       :covered(one, other, intensity) => {
         if one == other { continue }
@@ -138,7 +140,7 @@ fn sample_beam(drawn: [Sample]) -> Beam {
       }
     }
 
-    built.add(part) catch :support_in_the_way {}
+    built.add(part) catch _ {}
   }
 
   built

@@ -132,6 +132,7 @@ fn key_hints(app: App, unlabeled: Int) {
     some(:support(_)) => ["←→ slide", "f fix/pin"]
     some(:point(_) | :couple(_)) => ["←→ slide", "↑↓ size"]
     some(:spread(_)) => ["←→ slide", "↑↓ size", "[] width"]
+    some(:hinge(_)) => ["←→ slide"]
     none => []
   }
 

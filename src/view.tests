@@ -1,6 +1,6 @@
 // A Session runs the view with no terminal.
 import random
-import ./beam { Beam, couple, fixed, pin, point, sloping, spread }
+import ./beam { Beam, couple, fixed, hinge, pin, point, sloping, spread }
 import ./examples { Example }
 import ./figures
 import ./fraction
@@ -95,6 +95,28 @@ test "a beam that isn't held is explained" {
     "tip it clockwise with 26 kN·m",
   )
   expect says(screen_of(6, [pin(3), spread(0, 6, 2)]), "the slightest nudge would tip it")
+}
+
+test "a beam with a loose piece is unstable, whatever its count of redundants" {
+  parts = [fixed(0), pin(2), pin(4), pin(12), hinge(6), hinge(8)]
+  var user = User.with_steel(12, parts)
+  shown = user.press("")
+  expect says(shown, "unstable") and says(shown, "It can move from 6 to 12 m without bending")
+  expect says(shown, "Press s to add a support there") and not shown.contains("max")
+  expect says(user.press("c"), "Only a beam that's held")
+  expect says(user.press("@10\rs"), "indeterminate, 2 redundant")
+}
+
+test "the leftmost stretch of loose pieces is named" {
+  (parts, stretch) = each<(List<beam.Part>, Text)>(
+    ([pin(0), pin(5), pin(10), hinge(4), hinge(6)], "0 to 10"),
+    ([pin(0), pin(5), pin(10), hinge(6), hinge(8)], "6 to 10"),
+    ([fixed(5), hinge(2), hinge(8)], "0 to 2"),
+    ([pin(5), hinge(5)], "0 to 10"),
+    ([hinge(5)], "0 to 10"),
+    ([fixed(0), fixed(10), hinge(2), hinge(5), hinge(7)], "2 to 7"),
+  )
+  expect says(screen_of(10, parts), "It can move from {stretch} m")
 }
 
 test "e goes through the examples and back to the first" {

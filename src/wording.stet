@@ -11,11 +11,11 @@ import ./study { Study }
 pub fn determinacy(study: Study) -> Text {
   spec spare = stability.redundants(study.beam)
   claim (result == "unstable") == (study.outcome is :falls(_))
-  claim (result == "determinate") == (spare == 0)
-  claim if spare > 0 { result == "indeterminate, {spare} redundant" }
+  claim (result == "determinate") == (study.outcome is :held(_) and spare == 0)
+  claim if study.outcome is :held(_) and spare > 0 { result == "indeterminate, {spare} redundant" }
 
+  if study.outcome is :falls(_) { return "unstable" }
   redundants = stability.redundants(study.beam)
-  if redundants < 0 { return "unstable" }
   if redundants == 0 { "determinate" } else { "indeterminate, {redundants} redundant" }
 }
 
@@ -28,6 +28,7 @@ pub fn part(described: Part) -> Text {
       left = "{downward(load.intensity, "kN/m")} at {given(load.from)} m"
       "spread load from {left} to {downward(load.end_intensity, "kN/m")} at {given(load.to)} m"
     }
+    :hinge(joint) => "hinge at {given(joint.at)} m"
     :couple(load) =>
       "couple of {given(load.moment.abs())} kN·m {rotation(load.moment >= 0)} at {given(load.at)} m"
   }
@@ -81,6 +82,10 @@ pub fn explanation(beam: Beam, mechanism: Mechanism) -> List<Text> {
     :lone_pin(at) => [
       "Its only support is the pin at {given(at)} m, and a pin can't stop it from turning. {tipping(beam, at)}",
       "Press s to add a second support at the cursor, or select the pin and press f to fix it.",
+    ]
+    :loose(from, to) => [
+      "It can move from {given(from)} to {given(to)} m without bending, whatever its loads. That stretch has too few supports for its hinges.",
+      "Press s to add a support there at the cursor, or select a hinge and press x to remove it. It may take more than one.",
     ]
   }
 }
