@@ -129,6 +129,19 @@ test "a file's bad part is named, with what's wrong with it" {
   expect Log.lines.any(line => line.contains("parts[1]") and line.contains(reason))
 }
 
+test "a file with a hinge or a couple where it can't be is refused, and the part is named" {
+  run_as_written()
+  (part, reason) = each(
+    (`{"hinge":{"at":2}}`, "it's a hinge that shares a place with a fixed support"),
+    (`{"hinge":{"at":6}}`, "it's a hinge at an end of the beam"),
+    (`{"couple":{"at":7,"moment":1}}`, "it's off the beam"),
+  )
+  text = `{"length":6,"stiffness":1,"parts":[{"support":{"at":2,"hold":"fixed"}},` + part + "]}"
+  Fs.files["beam.json"] = copy text.bytes
+  expect main() == 1 and Fs.files["beam.json"] == text.bytes
+  expect Log.lines.any(line => line.contains("parts[1]") and line.contains(reason))
+}
+
 test "a crash or a failing disk leaves the old setup or the new one" {
   before = Beam.of(5, 1000, [fixed(0)])
   after = Beam.of(8, 1000, [pin(0), pin(8), point(3, 2)])

@@ -3,7 +3,7 @@ import json
 import random { Rng }
 import extra/tui
 import server/scenarios { HostProcess, read_file, remove_file, start_command, wait, write_file }
-import ./beam { Beam, pin, point }
+import ./beam { Beam, couple, fixed, hinge, pin, point, sloping }
 import ./examples { Example }
 import ./main
 
@@ -241,5 +241,36 @@ test "any name is either refused, or named on the screen and saved by one S" wit
       greeting = if file == "new.json" { "{name} is new" } else { "Opened {name}" }
       expect press(program, "").contains(greeting) and press(program, "pS").contains("Saved in")
     }
+  })
+}
+
+test "a beam with every kind of part is solved, saved and opened again" with scenarios {
+  scenarios.run(main.main, autostart: false, () => {
+    loads = [point(3, 20), sloping(2, 10, 6, 18), couple(10, -15)]
+    mixed = Beam.of(12, 20_000, [fixed(0), pin(8), pin(12), hinge(3)][..] + loads[..])
+    write_roof(mixed)
+    program = launch("roof.json")
+    shown = press(program, "@10\r")
+    for words in [
+      "indeterminate, 1 redundant",
+      "↑41.160 kN ↺ 120.231 kN·m",
+      "↑83.327 kN ↓8.487 kN",
+      "max +12.445 at 4.649 m",
+      "min -17.804 at 3 m",
+      "M -1.974 → -16.974 kN·m",
+    ] {
+      expect shown.contains(words)
+    }
+
+    remove_file("roof.json")
+    _ = press(program, "Sq")
+    expect read_roof() == mixed and press(launch("roof.json"), "@10\r") == shown
+  })
+}
+
+test "a lone pin's explanation counts a file's couples and sloping loads" with scenarios {
+  scenarios.run(main.main, autostart: false, () => {
+    write_roof(Beam.of(6, 20_000, [pin(3), sloping(0, 6, 0, 12), couple(1, -10)]))
+    expect press(launch("roof.json"), "").contains("The loads tip it clockwise with 26 kN·m.")
   })
 }

@@ -22,28 +22,51 @@ fn parse(bytes: [u8]) -> Beam {
 
 // Just where a file puts its parts. Unlike a Beam, it can be read when those make no sense.
 data Outline is Json { length: Length, parts: List<Whereabouts> }
-type Whereabouts = support(Place) | point(Place) | spread(Extent) | couple(Place)
+type Whereabouts = support(Footing) | point(Place) | spread(Extent) | couple(Place) | hinge(Place)
+data Footing { at: Amount, hold: Text = "" }
 data Place { at: Amount }
 data Extent { from: Amount, to: Amount }
+
+fn Whereabouts.ends(self) -> (Amount, Amount) {
+  match self {
+    :support(footing) => (footing.at, footing.at)
+    :point(place) | :couple(place) | :hinge(place) => (place.at, place.at)
+    :spread(extent) => (extent.from, extent.to)
+  }
+}
+
+// Why it can't be in the same place as an earlier part, if it can't.
+fn Whereabouts.clash(self, earlier: Whereabouts) -> LogLine? {
+  match (self, earlier) {
+    (:support(_), :support(_)) => "it shares a place with another support"
+    (:hinge(_), :hinge(_)) => "it shares a place with another hinge"
+    (:hinge(_), :couple(_)) => "it's a hinge that shares a place with a couple"
+    (:couple(_), :hinge(_)) => "it's a couple that shares a place with a hinge"
+    (:hinge(_), :support(footing)) if footing.hold == "fixed" =>
+      "it's a hinge that shares a place with a fixed support"
+    (:support(footing), :hinge(_)) if footing.hold == "fixed" =>
+      "it's a fixed support that shares a place with a hinge"
+    else => none
+  }
+}
 
 // A Beam's own rules decide whether a file opens, but they don't say which part broke them.
 fn find_bad_part(bytes: [u8]) -> json.Error? {
   outline = json.decode_strict<Outline>(bytes, ignores_unknown_names: true) catch _ { return none }
-  var supports = Set<Amount>()
+  var by_start = Map<Amount, List<Whereabouts>>()
   for index, part in outline.parts {
-    (start, end) = match part {
-      :support(place) | :point(place) | :couple(place) => (place.at, place.at)
-      :spread(extent) => (extent.from, extent.to)
-    }
-
+    (start, end) = part.ends()
+    edit earlier = by_start.get_or_insert(start, [])
     reason: LogLine = if part is :spread(_) and end <= start {
       "it doesn't end after it starts"
     } else if start < 0 or end > outline.length {
       "it's off the beam"
-    } else if part is :support(_) and supports.has(start) {
-      "it shares a place with another support"
+    } else if part is :hinge(_) and (start == 0 or start == outline.length) {
+      "it's a hinge at an end of the beam"
+    } else if earlier.filter_map(other => part.clash(other)).first() is some(clash) {
+      clash
     } else {
-      if part is :support(_) { supports.add(start) }
+      earlier.push(part)
       continue
     }
 

@@ -1,5 +1,5 @@
 import random { Rng }
-import ./beam { Amount, fixed, point, sloping, spread }
+import ./beam { Amount, couple, fixed, hinge, point, sloping, spread }
 import ./samples
 
 test "a beam with uniform loads is written and read as it was before loads could slope" {
@@ -15,6 +15,48 @@ test "end_intensity is written only if it differs" {
   opened = parse(start + `"end_intensity":` + "{end}" + "}}]}")
   expect opened.parts == [sloping(0, 6, 5, end)]
   expect contents(opened).contains("end_intensity") == (end != 5)
+}
+
+test "a couple and a hinge are written as the ticket has them" {
+  parts = `[{"couple":{"at":2.000,"moment":30.000}},{"hinge":{"at":6.000}}]`
+  text = `{"length":8.000,"stiffness":1.000,"parts":` + parts + "}"
+  both = Beam.of(8, 1, [couple(2, 30), hinge(6)])
+  expect parse(text.replace(".000", "")) == both and json.encode(both) == text
+}
+
+// Every kind of part, at an end, inside the beam or off it.
+fn any_part_text() -> (Str, Int, Text) {
+  (kind, at) = (each("pinned", "fixed", "point", "couple", "hinge"), each(0, 2, 6, 7))
+  text = match kind {
+    "pinned" | "fixed" => "\{\"support\":\{\"at\":{at},\"hold\":\"{kind}\"}}"
+    "hinge" => "\{\"hinge\":\{\"at\":{at}}}"
+    else => written(kind, "\"at\":{at}")
+  }
+
+  (kind, at, text)
+}
+
+test "a file of any two parts opens just if they can be there, or else names the bad one" {
+  (first, second) = (any_part_text(), any_part_text())
+  misplaced = [first, second].find_where(((kind, at, _)) => at > 6 or (kind == "hinge" and at != 2))
+  kinds = [first.0, second.0].sorted().join(" ")
+  clashes = first.1 == second.1
+    and kinds is "fixed fixed" | "fixed pinned" | "pinned pinned" | "hinge hinge" | "fixed hinge"
+      | "couple hinge"
+
+  text = "\{\"length\":6,\"stiffness\":1,\"parts\":[{first.2},{second.2}]}"
+  outcome = "{parse(text).parts.size} parts" catch e { "{e}" }
+  if misplaced is some(index) {
+    is_off = [first.1, second.1][index] > 6
+    expect outcome
+      == "\"parts[{index}]\": it's {if is_off { "off" } else { "a hinge at an end of" }} the beam"
+  } else if clashes {
+    expect outcome.starts_with("\"parts[1]\"") and outcome.contains("shares a place with")
+    expect kinds.words()
+      .all(kind => outcome.contains(if kind is "pinned" | "fixed" { "support" } else { kind }))
+  } else {
+    expect outcome == "2 parts"
+  }
 }
 
 // A part's JSON, which needn't be sound. `places` has its position, or its two ends.
