@@ -273,6 +273,8 @@ pub fn App.add(edit self, part: Part) {
 
 pub fn App.add_support(edit self) { @add(beam.pin(@cursor_position())) }
 
+pub fn App.add_hinge(edit self) { @add(beam.hinge(@cursor_position())) }
+
 const new_load = 10
 
 pub fn App.add_point_load(edit self) { @add(beam.point(@cursor_position(), new_load)) }
@@ -310,16 +312,19 @@ pub fn App.remove_selected(edit self) {
   @try_change(max(index - 1, 0), (edit changed) => changed.remove(index))
 }
 
-// `steps` is negative to go left. A part stops at the end of the beam, and a support that would
-// land on another hops over it.
+// `steps` is negative to go left. A part stops at the end of the beam, and hops over a place that
+// it can't share.
 pub fn App.slide(edit self, steps: Int) {
   claim @keeps_the_rest_of(old self)
   claim if (old self).selected_part() is some(was) and @selected_part() is some(now) {
     now.is_like(was) and now.width() == was.width()
   }
 
-  // A load goes exactly as far as it's told to, unless the beam ends first.
-  claim if (old self).selected_part() is some(was) and was is not :support(_) {
+  // A load goes exactly as far as it's told to, unless the beam ends first. A couple may have a
+  // hinge to hop.
+  claim if (old self).selected_part() is some(was)
+      and (was is :point(_) | :spread(_)
+        or (was is :couple(_) and not (old @current.beam).parts.any(part => part is :hinge(_)))) {
     @selected_part() is some(now)
       and now.start().units == max(
         0,
@@ -335,11 +340,9 @@ pub fn App.slide(edit self, steps: Int) {
   var start = (part.start() + @step.distance * steps).clamp(0, limit)
   if start == part.start() { return @say("It's at the end of the beam.") }
 
-  if part is :support(_) {
-    supports = @current.beam.supports()
-    while 0 < start < limit and supports.any(other => other.at == start) {
-      start = (start + @step.distance * steps.sign()).clamp(0, limit)
-    }
+  while 0 < start < limit
+      and @current.beam.parts.any(other => part.moved_to(start).clashes_with(other)) {
+    start = (start + @step.distance * steps.sign()).clamp(0, limit)
   }
 
   @replace_selected(part.moved_to(start))
@@ -395,7 +398,8 @@ pub fn App.widen(edit self, steps: Int) {
 
 pub fn App.toggle_hold(edit self) {
   claim @keeps_the_rest_of(old self)
-  claim if (old self).selected_part() is some(:support(was)) {
+  claim if (old self).selected_part() is some(:support(was))
+      and not (old @current.beam).parts.has(beam.hinge(was.at)) {
     @selected_part() is some(:support(now)) and now.at == was.at and now.hold != was.hold
   } else {
     @is_untouched_since(old self)

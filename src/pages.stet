@@ -12,15 +12,15 @@ const keys: List<(Text, Text)> = [
   ("← →", "slide the selection (with Shift, ten steps)"),
   ("↑ ↓", "add to or take from a load (with Shift, ten steps)"),
   ("[ ]", "narrow or widen a spread load"),
-  ("Tab", "select the next support or load (with Shift, the one before)"),
+  ("Tab", "select the next part (with Shift, the one before)"),
   ("p w s", "add a point load, a spread load or a support at the cursor"),
-  ("m", "add a couple (↻ ↺) at the cursor"),
+  ("m h", "add a couple (↻ ↺) or a hinge (○) at the cursor"),
   ("f x", "switch a support between pinned and fixed; remove the selection"),
-  (", . < >", "move the cursor a step; jump it to a peak, support or load"),
+  (", . < >", "move the cursor a step; jump it to a peak or a part"),
   ("Enter b @", "type exact numbers for the selection, the beam or the cursor"),
   ("g", "change the step: 0.1, 0.01, 0.001 or 1 m"),
   ("c", "keep this arrangement as a faint comparison, or drop it"),
-  ("t", "list every reaction, load and peak"),
+  ("t", "list every reaction, load, hinge and peak"),
   ("u r e", "undo; redo; go to the next example"),
   ("S q", "save the setup; quit"),
 ]
@@ -30,6 +30,7 @@ const conventions: List<Text> = [
     + "Shear is positive when the forces left of a cut add up to an upward one. "
     + "Moment is positive when the beam sags. Deflection is positive upward. "
     + "Where a value jumps, the cursor reads left → right.",
+  "A sloping load's arrows are doubled (⇓) toward its heavier end.",
   "The beam is elastic, with one EI and no weight of its own.",
 ]
 

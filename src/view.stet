@@ -137,7 +137,7 @@ fn key_hints(app: App, unlabeled: Int) {
   }
 
   others: List<Str> = [
-    "Tab select", ",. cursor", "p w m s add", "c compare", "q quit", "S save", "x remove",
+    "Tab select", ",. cursor", "p w m s h add", "c compare", "q quit", "S save", "x remove",
     "t table", "e examples",
   ]
   var hints =
@@ -174,6 +174,7 @@ fn Explorer.handle_key(edit self, event: tui.Event, save: fn(edit App, Beam?) ->
     :key(:char('w'), :plain) => app.add_spread_load()
     :key(:char('m'), :plain) => app.add_couple()
     :key(:char('s'), :plain) => app.add_support()
+    :key(:char('h'), :plain) => app.add_hinge()
     :key(:char('f'), :plain) => app.toggle_hold()
     :key(:char('x') | :delete | :backspace, :plain) => app.remove_selected()
     :key(:char(','), :plain) => app.move_cursor(-1)

@@ -340,6 +340,70 @@ test "a spread load slides, widens and narrows within the beam" {
   expect says(screen_after("\t{right}"), "It's at the end of the beam.")
 }
 
+test "h adds a hinge, which takes a redundant and leaves no moment" {
+  var user = User()
+  shown = user.press("c@6\rh")
+  expect says(shown, "kN·m² determinate")
+    and says(shown, "━○━")
+    and says(shown, "Selected: hinge at 6 m")
+  expect ["↑20 kN ↑60 kN", "V +20 kN M 0 kN·m δ +0.125 mm", "min -25 at 5 m"].all(
+    words => says(shown, words)
+  )
+  expect reactions_of(user) == [20, 60, 20]
+  listed = user.press("t")
+  expect says(listed, "hinge at 6 m") and says(listed, "min -31.25 at 5 m")
+
+  _ = user.press("t\r5\r")
+  expect reactions_of(user) == [25, 50, 25]
+  _ = user.press("\r6.25\r")
+  expect reactions_of(user) == [18.75, 62.5, 18.75]
+}
+
+fn reactions_of(user: User) -> List<F64> {
+  :held(found) = user.explorer.app.current.outcome else return []
+  found.reactions.map(reaction => reaction.force.to_float())
+}
+
+test "a key, a form or a length that would misplace a hinge is refused, with the reason" {
+  (setup, keys, reason) = each<(Text, Text, Text)>(
+    ("@5\rh", "h", "There's already a hinge there."),
+    ("@5\rh", "m", "A hinge and a couple can't share a place."),
+    ("@5\rh@0\r", "h", "A hinge can't be at an end of the beam."),
+    ("@5\rh@10\r", "h", "A hinge can't be at an end of the beam."),
+    ("@5\rh\t\t\t", "f", "A hinge and a fixed support can't share a place."),
+    ("f@5\r", "h", "A hinge and a fixed support can't share a place."),
+    ("@9.9\rh", right, "A hinge can't be at an end of the beam."),
+    ("@0.5\rh", shift_left, "A hinge can't be at an end of the beam."),
+    ("@9.9\rm@9.8\rh", right, "A hinge can't be at an end of the beam."),
+    ("@6\rh", "b6\r", "A hinge can't be at an end of the beam."),
+    ("@6\rh", "\r0\r", "A hinge can't be at an end of the beam."),
+    ("@6\rh,m", "\r6\r", "A hinge and a couple can't share a place."),
+  )
+  var user = User()
+  _ = user.press(setup)
+  var expected = copy user.explorer.app
+  expected.say(reason)
+  expect says(user.press(keys), reason) and user.explorer.app == expected
+}
+
+test "a sliding part hops over just the places that it can't share" {
+  kinds = [pin(0), fixed(0), point(0, 1), couple(0, 1), hinge(0)]
+  (mover, other) = (each(0..5), each(0..5))
+  hops =
+    (min(mover, other), max(mover, other)) is (0, 0) | (0, 1) | (1, 1) | (1, 4) | (3, 4) | (4, 4)
+  (key, from, beyond) =
+    each<(Text, beam.Position, beam.Position)>((right, 4.9, 5.1), (left, 5.1, 4.9))
+  var user = User.of(10, [kinds[mover].moved_to(from), kinds[other].moved_to(5)])
+  _ = user.press(key)
+  expect user.explorer.app.selected_part() == kinds[mover].moved_to(if hops { beyond } else { 5 })
+}
+
+test "a hinge is jumped to, removed and undone, and stays in the comparison" {
+  expect says(screen_after("h@2.4\r>"), "Cursor 2.5 m")
+  expect says(screen_after("hx"), "1 redundant") and screen_after("hxu") == screen_after("h")
+  expect says(screen_after("hc{shift_left}"), "━○━━━━━━━◌━")
+}
+
 test "a lone pin is explained until it's fixed or given a partner" {
   lone_pin = "xx"
   expect says(screen_after("xxx"), "can't hold this beam")
@@ -487,6 +551,7 @@ test "a mistake is explained, and changes nothing" {
 test "? explains the keys and the signs, and q only closes it" {
   var user = User()
   shown = user.press("?")
+  expect says(shown, "m h add a couple (↻ ↺) or a hinge (○) at the cursor")
   expect says(shown, "narrow or widen a spread load") and says(shown, "no weight of its own")
   expect user.press("q") == screen_after("") and not user.session.has_quit()
 }
@@ -590,7 +655,7 @@ test "q asks just when the latest beam of my own that u reaches isn't saved" (se
 }
 
 const all_keys: List<Text> = [left, right, up, down, shift_left, shift_tab, "\x1b"]
-  + "[]\tpwmsfx,.<>gceurt?\rb@019-".char_list().map(key => "{key}")
+  + "[]\tpwmshfx,.<>gceurt?\rb@019-".char_list().map(key => "{key}")
 
 type Choices = List<u8> where it.size <= 80
 type Columns = Int where 0 <= it <= 140
@@ -624,7 +689,7 @@ test "whatever is typed, results come with their signs and the comparison stays 
 fn any_action(edit rng: random.Rng, current: Beam) -> Text {
   if rng.chance(0.7) {
     keys: List<Text> = [left, right, up, down, shift_left, shift_tab]
-      + "[]\t\tpwmssfx,.<>gceuuurr".char_list().map(key => "{key}")
+      + "[]\t\tpwmsshhfx,.<>gceuuurr".char_list().map(key => "{key}")
     return keys[rng.below(keys.size)]
   }
 
@@ -636,6 +701,15 @@ fn any_action(edit rng: random.Rng, current: Beam) -> Text {
   })
 
   "{rng.choice<Text>(["\r", "\r", "b", "@"]) else ""}{fields.join("\t")}\r"
+}
+
+fn expect_hinges_in_place(shown: Beam) {
+  for part in shown.parts {
+    :hinge(joint) = part else continue
+    here = shown.parts.filter(other => other.start() == joint.at)
+    expect 0 < joint.at < shown.length and here.count(other => other is :hinge(_)) == 1
+    expect not here.has(fixed(joint.at)) and not here.any(other => other is :couple(_))
+  }
 }
 
 test "a refused key changes nothing, and undo and redo follow a plain list" (seed: u64) {
@@ -676,6 +750,7 @@ test "a refused key changes nothing, and undo and redo follow a plain list" (see
     }
 
     expect user.explorer.app.current.beam == versions[at]
+    expect_hinges_in_place(versions[at])
   }
 
   _ = user.press("r".repeat(versions.size))
