@@ -118,6 +118,34 @@ pub fn Model.of(beam: Beam) -> Model? {
   Model { beam, terms: loads + unknowns, reactions }
 }
 
+// Whether the piece between two neighboring joints can move while no part of the beam bends. It can
+// if holding both its ends would add something to what the supports already demand.
+pub fn can_move(beam: Beam, from: Fraction, to: Fraction) -> Bool {
+  var motions: List<Term> = [Term { at: zero, power: -1 }, Term { at: zero, power: -2 }]
+  var conditions = List<(Fraction, Int)>()
+  for part in beam.parts {
+    at = exact(part.start())
+    if part is :hinge(_) { motions.push(Term { at, power: -1 }) }
+    if part is :support(support) {
+      conditions.push((at, 2))
+      if support.hold is :fixed { conditions.push((at, 1)) }
+    }
+  }
+
+  conditions.extend([(from, 2), (to, 2)])
+  rows = conditions.map(((x, times)) => motions.map(term => total([term], x, times)))
+  rank(rows[..rows.size - 2]) < rank(rows)
+}
+
+fn rank(rows: [List<Fraction>]) -> Int {
+  first = rows.first() else return 0
+  column = first.find_where(value => value != zero) else return rank(rows[1..])
+  1 + rank(rows[1..].map(row => {
+    factor = row[column].over(first[column])
+    List.filled_by(row.size, at => row[at].minus(factor.times(first[at])))
+  }))
+}
+
 fn gauss_jordan(take rows: List<List<Fraction>>) -> List<Fraction>? {
   size = rows.size
   for column in 0..size {

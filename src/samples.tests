@@ -1,7 +1,7 @@
 // Random beams for the tests. Generated values lean small, so these are drawn from a seed.
 import random { Rng }
 import ./beam {
-  Amount, Beam, Length, Part, Position, Weight, couple, fixed, pin, point, sloping, spread,
+  Amount, Beam, Length, Part, Position, Weight, couple, fixed, hinge, pin, point, sloping, spread,
 }
 
 // From 0.001 to the largest number. Half are of an everyday size, and many are round.
@@ -33,7 +33,7 @@ pub fn place(edit rng: Rng, length: Length) -> Position {
 fn part(edit rng: Rng, length: Length) -> Part {
   at = place(edit rng, length)
   other = place(edit rng, length)
-  match rng.below(9) {
+  match rng.below(10) {
     0 | 1 => pin(at)
     2 => fixed(at)
     3 | 4 if at != other => spread(min(at, other), max(at, other), weight(edit rng))
@@ -48,6 +48,7 @@ fn part(edit rng: Rng, length: Length) -> Part {
       sloping(min(at, other), max(at, other), left, right)
     }
     6 => couple(at, weight(edit rng))
+    7 if 0 < at < length => hinge(at)
     else => point(at, weight(edit rng))
   }
 }
@@ -57,7 +58,7 @@ pub fn any_beam(edit rng: Rng, max_parts: Int = 12) -> Beam {
   length = magnitude(edit rng)
   var built = Beam(length, magnitude(edit rng))
   for _ in 0..rng.between(1, max_parts) {
-    built.add(part(edit rng, length)) catch :support_in_the_way {}
+    built.add(part(edit rng, length)) catch _ {}
   }
 
   built
@@ -77,8 +78,28 @@ pub fn symmetric_beam(edit rng: Rng) -> Beam {
   var built = Beam(half.length, half.stiffness)
   for each in half.parts {
     for side in [each, mirrored(each, half.length)] {
-      built.add(side) catch :support_in_the_way {}
+      built.add(side) catch _ {}
     }
+  }
+
+  built
+}
+
+// It has many hinges, and about enough supports to hold them, so it's often only just held or
+// loose.
+pub fn hinged_beam(edit rng: Rng) -> Beam {
+  length = magnitude(edit rng)
+  var built = Beam(length, magnitude(edit rng))
+  hinges = rng.between(1, 4)
+  for index in 0..2 * hinges + rng.between(2, 5) {
+    at = place(edit rng, length)
+    built.add(
+      if index < hinges { hinge(at) } else if rng.chance(0.25) { fixed(at) } else { pin(at) }
+    ) catch _ {}
+  }
+
+  for _ in 0..4 {
+    built.add(part(edit rng, length)) catch _ {}
   }
 
   built

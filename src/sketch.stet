@@ -41,16 +41,16 @@ pub fn draw(edit frame: Frame, app: App, scale: Scale, top: Int, lanes: Size) ->
       is_selected,
     }
 
-    if part is :support(_) { below.push(label) } else { above.push(label) }
+    if part is :support(_) | :hinge(_) { below.push(label) } else { above.push(label) }
   }
 
-  load_rows = put_labels(edit frame, above, List.filled_by(lanes, lane => beam_row - 2 - lane))
-  support_rows = put_labels(edit frame, below, List.filled_by(lanes, lane => beam_row + 2 + lane))
+  upper_rows = put_labels(edit frame, above, List.filled_by(lanes, lane => beam_row - 2 - lane))
+  lower_rows = put_labels(edit frame, below, List.filled_by(lanes, lane => beam_row + 2 + lane))
 
   // Point loads go over spread loads, and a selected load goes over others of its kind. Otherwise a
   // column shows the point load whose label is nearest, so that the two agree.
   layers = List.filled_by(beam.parts.size, index => {
-    nearness = if beam.parts[index] is :point(_) { load_rows.get(index) else -1 } else { -1 }
+    nearness = if beam.parts[index] is :point(_) { upper_rows.get(index) else -1 } else { -1 }
     (beam.parts[index] is not :spread(_), index == app.selected, nearness, index)
   })
 
@@ -70,7 +70,7 @@ pub fn draw(edit frame: Frame, app: App, scale: Scale, top: Int, lanes: Size) ->
     }
   }
 
-  beam.parts.size - load_rows.size - support_rows.size
+  beam.parts.size - upper_rows.size - lower_rows.size
 }
 
 // Of the marks on the beam itself, a column shows the selected one, or else the latest.
@@ -250,31 +250,37 @@ fn Label.text_with_place(self) -> Text {
 }
 
 // Puts each label on one of the rows. One that can't keep clear of the other parts of its kind says
-// where its own is. The selected one goes first, and then those with the least choice. A reaction
-// that finds no room under its support then joins the first row whose labels can move aside for it.
-// Any other is left out. Returns the row of each that it drew, by its part's index.
+// where its own is. The selected one goes first, and then those with the least choice. A label
+// below the beam that finds no room under its part then joins the first row whose labels can move
+// aside for it. Any other is left out. Returns the row of each that it drew, by its part's index.
 fn put_labels(edit frame: Frame, labels: [Label], rows: [Int]) -> Map<Int, Int> {
   ranked = labels.sorted_by(each => (not each.is_selected, each.last - each.first, each.first))
   requests = ranked.map(label => label.request(labels, frame.columns))
-  var taken = List<Spot>(), crowded_out = List<Size>()
-  for owner, label in ranked {
-    placed = label.text_with_place()
-    choices = spots(owner, label.text, requests[owner].bare_starts, rows)
-      + spots(owner, placed, label.starts(placed, frame.columns), rows)
-    if choices.first_where(each => not taken.any(other => each.touches(other))) is some(spot) {
-      taken.push(spot)
-    } else if label.part is :support(_) {
-      crowded_out.push(owner)
-    }
-  }
+  var taken = List<Spot>()
 
-  for newcomer in crowded_out {
-    for row in rows {
-      owners = taken.filter(spot => spot.row == row).map(spot => spot.owner) + [newcomer]
-      moved = spread_out(owners, row, ranked, requests, frame.columns) else continue
-      taken.retain(spot => spot.row != row)
-      taken.append(moved)
-      break
+  // A hinge's mark already says what it is, so its label waits until the reactions have theirs.
+  for is_second_round in [false, true] {
+    var crowded_out = List<Size>()
+    for owner, label in ranked {
+      if (label.part is :hinge(_) and not label.is_selected) != is_second_round { continue }
+      placed = label.text_with_place()
+      choices = spots(owner, label.text, requests[owner].bare_starts, rows)
+        + spots(owner, placed, label.starts(placed, frame.columns), rows)
+      if choices.first_where(each => not taken.any(other => each.touches(other))) is some(spot) {
+        taken.push(spot)
+      } else if label.part is :support(_) | :hinge(_) {
+        crowded_out.push(owner)
+      }
+    }
+
+    for newcomer in crowded_out {
+      for row in rows {
+        owners = taken.filter(spot => spot.row == row).map(spot => spot.owner) + [newcomer]
+        moved = spread_out(owners, row, ranked, requests, frame.columns) else continue
+        taken.retain(spot => spot.row != row)
+        taken.append(moved)
+        break
+      }
     }
   }
 

@@ -1,6 +1,6 @@
 // Draws random beams, and checks each label against the parts that it stands by.
 import random
-import ./beam { couple, pin, point, sloping, spread }
+import ./beam { couple, hinge, pin, point, sloping, spread }
 import ./fraction { Fraction, zero }
 import ./macaulay { Model }
 import ./reader { Words, is_written }
@@ -42,7 +42,9 @@ fn find_labels(frame: Frame, lanes: Size) -> List<Found> {
 // next.
 fn Found.is_complete(self, rest: Str) -> Bool {
   (rest.is_empty() or rest.starts_with(" "))
-    and ["kN", "kN/m", "kN·m", " m", "pinned", "fixed"].any(ending => @text.ends_with(ending))
+    and ["kN", "kN/m", "kN·m", " m", "pinned", "fixed", "hinge"].any(
+      ending => @text.ends_with(ending)
+    )
     and not rest.starts_with(" @")
     and not (@is_below and [" ↺", " ↻", " 0 kN·m"].any(more => rest.starts_with(more)))
 }
@@ -86,7 +88,7 @@ fn gives_reaction(text: Str, support: beam.Support, beam: Beam, model: Model?) -
 }
 
 // Whether a reader could take it for this part's label, going by its row, columns, unit and place.
-// Only a reaction that gives its place may stand apart from its part.
+// Only a label below the beam that gives its place may stand apart from its part.
 fn Found.points_to(self, part: Part, scale: Scale) -> Bool {
   (text, place) = @text.cut_text(" @")
   is_apart = @last < column_of(scale, part.start()) or column_of(scale, part.end()) < @first
@@ -101,8 +103,8 @@ fn Found.points_to(self, part: Part, scale: Scale) -> Bool {
     :point(_) => not @is_below and text.ends_with("kN")
     :spread(_) => not @is_below and text.ends_with("kN/m")
     :couple(_) => not @is_below and text.ends_with("kN·m")
-    :hinge(_) => text == "hinge"
-    :support(_) => @is_below
+    :hinge(_) => @is_below and text == "hinge"
+    :support(_) => @is_below and text != "hinge"
   }
 }
 
@@ -160,7 +162,7 @@ test "each label points to just one place, and gives the number of a part that's
     expect highlighted.all(label => label.describes(selected, drawn, model, scale))
     expect highlighted.size == 1 or (highlighted.is_empty() and may_be_too_wide(selected, scale))
     if lanes == drawn.parts.size {
-      on_beam = drawn.parts.filter(part => part is :couple(_))
+      on_beam = drawn.parts.filter(part => part is :couple(_) | :hinge(_))
       columns = Set.of(on_beam.map(part => column_of(scale, part.start())))
       missing = drawn.parts.size - labels.size - (on_beam.size - columns.size)
       expect 0 <= missing <= drawn.parts.count(part => may_be_too_wide(part, scale))
@@ -190,7 +192,7 @@ fn mark_of(part: Part) -> Char {
 
 // The supports that these labels point to, each with the width of its label if that gave its place.
 fn supports_of(labels: [Found], beam: Beam, scale: Scale) -> List<(Position, Int)> {
-  labels.filter(label => label.is_below).map(label => {
+  labels.filter(label => label.is_below and not label.text.starts_with("hinge")).map(label => {
     [part] = beam.parts.filter(each => label.points_to(each, scale)) else panic("it means just one")
     (text, _) = label.text.cut_text(" @")
     (part.start(), "{text} @{given(part.start())} m".char_count())
@@ -215,7 +217,18 @@ test "reactions are in order, and one is left out only if no row has room for it
     for row in lanes + 3..2 * lanes + 3 {
       in_row = supports_of(labels.filter(label => label.row == row), drawn, scale)
       expect in_row.is_sorted()
-      room = scale.columns - in_row.sum(each => each.1 + 1)
+
+      // Of the hinges, only the selected one may take room that a reaction could have had.
+      has_hinge = labels.any(
+        label => label.row == row and label.is_selected and label.text.starts_with("hinge")
+      )
+      for_hinge = if has_hinge {
+        "hinge @{given(drawn.parts[app.selected].start())} m ".size
+      } else {
+        0
+      }
+
+      room = scale.columns - in_row.sum(each => each.1 + 1) - for_hinge
       expect all.all(each => shown.has(each) or each.1 > room)
     }
   }
@@ -286,7 +299,7 @@ test "each part is drawn at its place along the beam" (seed: u64) {
   scale = Scale { length: exact(drawn.length).to_float(), columns }
   row = sketched(App(drawn), scale, 1)
     .text()
-    .lines()[if part is :support(_) { 3 } else if part is :couple(_) { 2 } else { 1 }]
+    .lines()[if part is :support(_) { 3 } else if part is :couple(_) | :hinge(_) { 2 } else { 1 }]
     .char_list()
   first = row.find_where(char => char is not ' ' | '━' | '╋') else panic("it's drawn")
   last = row.find_last_where(char => char is not ' ' | '━' | '╋') else panic("it's drawn")

@@ -172,6 +172,35 @@ test "a beam of any length and EI agrees with Macaulay's method" (seed: u64) {
   for _ in 0..3 { expect_agreement(samples.any_beam(edit rng)) }
 }
 
+test "a beam with many hinges agrees with Macaulay's method" (seed: u64) {
+  set_time_limit(120s)
+  var rng = random.new(seed)
+  for _ in 0..3 { expect_agreement(samples.hinged_beam(edit rng)) }
+}
+
+test "the stretch that's named is the leftmost run of pieces that can move" (seed: u64) {
+  set_time_limit(120s)
+  var rng = random.new(seed)
+  for _ in 0..5 {
+    drawn = samples.hinged_beam(edit rng)
+    joints = (
+      drawn.parts.filter(part => part is :hinge(_)).map(part => part.start()) + [0, drawn.length]
+    ).sorted()
+    if joints.size == 2 { continue }
+    var stretch: (Position, Position)? = none
+    for i in 1..joints.size {
+      if macaulay.can_move(drawn, exact(joints[i - 1]), exact(joints[i])) {
+        stretch = (stretch?.0 else joints[i - 1], joints[i])
+      } else if stretch is not none {
+        break
+      }
+    }
+
+    expect stability.mechanism(drawn) == stretch.map(((from, to)) => Mechanism.loose(from, to))
+    expect stretch is not none or stability.redundants(drawn) >= 0
+  }
+}
+
 test "a bump beside a support is found, however narrow it is" {
   // A load of 1 N on one of two equal spans barely tilts the middle support.
   (span, intensity, at) = each<(Length, Weight, Position)>(
@@ -196,6 +225,10 @@ fn expect_agreement(beam: Beam) {
   :held(found) = study.outcome else panic("the model holds it")
   expect found.reactions.map(each => each.support) == beam.supports()
   expect found.reactions.map(each => (each.force, each.moment)) == model.reactions
+  for part in beam.parts {
+    if part is :hinge(joint) { expect found.moment.read(exact(joint.at)) == :smooth(zero) }
+  }
+
   for quantity in Quantity.all {
     curve = study.diagram(quantity) else panic("it's held")
     expect_readings(curve, model, quantity)

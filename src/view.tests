@@ -266,7 +266,9 @@ test "every part has a label, or is counted among those that don't" (seed: u64) 
 
   // A couple's has "kN·m", as a fixed support's does below the beam.
   (above, _) = picture.cut_text("━")
-  labeled = picture.words().list().count(word => word is "kN" | "kN/m" | "pinned" | "fixed")
+  labeled = picture.words()
+      .list()
+      .count(word => word is "kN" | "kN/m" | "pinned" | "fixed" | "hinge")
     + above.words().list().count(word => word == "kN·m")
   missing = drawn.parts.size - labeled
   if missing == 0 {
@@ -328,9 +330,9 @@ test "a couple slides, turns counterclockwise below zero, and can be typed, remo
   expect says(screen_after("mc{shift_left}"), "━↻━━━━━━━↷━")
 }
 
-test "a couple that's hidden under another counts as unlabeled, however tall the terminal" {
+test "a couple or a hinge that's hidden counts as unlabeled, however tall the terminal" {
   var user = User((80, each(24, 50)))
-  expect says(user.press("mm"), "1 unlabeled, see t")
+  expect says(user.press(each("mm", "ggh.h", "ggh.m", "ggm.h")), "1 unlabeled, see t")
 }
 
 test "a spread load slides, widens and narrows within the beam" {
@@ -346,22 +348,18 @@ test "h adds a hinge, which takes a redundant and leaves no moment" {
   expect says(shown, "kN·m² determinate")
     and says(shown, "━○━")
     and says(shown, "Selected: hinge at 6 m")
-  expect ["↑20 kN ↑60 kN", "V +20 kN M 0 kN·m δ +0.125 mm", "min -25 at 5 m"].all(
+  expect ["↑20 kN ↑60 kN hinge ↑20 kN", "V +20 kN M 0 kN·m δ +0.125 mm", "min -25 at 5 m"].all(
     words => says(shown, words)
   )
-  expect reactions_of(user) == [20, 60, 20]
   listed = user.press("t")
   expect says(listed, "hinge at 6 m") and says(listed, "min -31.25 at 5 m")
 
-  _ = user.press("t\r5\r")
-  expect reactions_of(user) == [25, 50, 25]
-  _ = user.press("\r6.25\r")
-  expect reactions_of(user) == [18.75, 62.5, 18.75]
-}
-
-fn reactions_of(user: User) -> List<F64> {
-  :held(found) = user.explorer.app.current.outcome else return []
-  found.reactions.map(reaction => reaction.force.to_float())
+  for (keys, row) in [
+    ("t\r5\r", "↑25 kN hinge @5 m ↑50 kN ↑25 kN"),
+    ("\r6.25\r", "↑18.75 kN ↑62.5 kN hinge ↑18.75 kN"),
+  ] {
+    expect says(user.press(keys), row)
+  }
 }
 
 test "a key, a form or a length that would misplace a hinge is refused, with the reason" {
