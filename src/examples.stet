@@ -1,5 +1,5 @@
 // Beams to start from. The first part of each is the one that's most worth moving.
-import ./beam { Beam, fixed, pin, point, spread }
+import ./beam { Beam, couple, fixed, hinge, pin, point, sloping, spread }
 
 pub table Example | title: Str {
   two_spans       | "two spans. What happens if the middle support moves?"
@@ -10,6 +10,8 @@ pub table Example | title: Str {
   overhang        | "an overhang. When does the left support have to pull down?"
   bridge          | "a truck on three spans. Where does it do the most harm?"
   seesaw          | "a seesaw. What would it take to hold it?"
+  hinged          | "a hinged beam. Which of its two pieces carries the other?"
+  triangle        | "a couple and a sloping load. What changes as the couple slides?"
 }
 
 const steel_girder = 20_000
@@ -25,6 +27,8 @@ pub fn Example.beam(self) -> Beam {
     :bridge =>
       Beam.of(36, 900_000, [point(18, 150), pin(0), pin(10), pin(26), pin(36), spread(0, 36, 15)])
     :seesaw => Beam.of(6, steel_girder, [pin(3), point(1, 30), point(6, 10)])
+    :hinged => Beam.of(10, steel_girder, [hinge(4), fixed(0), pin(10), spread(0, 10, 6)])
+    :triangle => Beam.of(9, steel_girder, [couple(3, 27), pin(0), pin(9), sloping(0, 9, 0, 12)])
   }
 }
 

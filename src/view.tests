@@ -121,7 +121,10 @@ test "the leftmost stretch of loose pieces is named" {
 
 test "e goes through the examples and back to the first" {
   expect says(screen_after("ee"), "Example: a cantilever")
-  expect says(screen_after("eeeeeeee"), "↑62.5 kN")
+  expect says(screen_after("e".repeat(8)), "↑42 kN ↺ 120 kN·m hinge ↑18 kN")
+  expect says(screen_after("e".repeat(9)), "↻ 27 kN·m 0 to ↓12 kN/m")
+  expect says(screen_after("e".repeat(9)), "↑15 kN ↑39 kN")
+  expect says(screen_after("e".repeat(10)), "↑62.5 kN")
 }
 
 test "the peaks, units and signs are the same at every size" {
