@@ -144,7 +144,8 @@ fn root_between(
 const least_distance = 1e-100
 
 fn bisect(rates: [Fraction], start: Fraction, end: Fraction, is_rising: Bool) -> F64 {
-  rough = rates.map(rate => rate.to_float())
+  halvings = fraction.halvings_to_fit(rates)
+  rough = rates.map(rate => rate.to_float(halvings))
   var low = start.to_float(), high = end.to_float()
   loop {
     middle = (low + high) / 2
@@ -194,12 +195,13 @@ pub fn Diagram.landmarks(self) -> List<Fraction> {
 pub type Outline { arcs: List<RoughArc> }
 type RoughArc { from: F64, to: F64, rates: List<F64>, knots: List<F64> }
 
-pub fn Diagram.outline(self) -> Outline {
+// Its values are halved this many times.
+pub fn Diagram.outline(self, halvings: Size) -> Outline {
   Outline {
     arcs: @arcs.map(arc => RoughArc {
       from: arc.from.to_float(),
       to: arc.to.to_float(),
-      rates: arc.rates.map(rate => rate.to_float()),
+      rates: arc.rates.map(rate => rate.to_float(halvings)),
       knots: arc.knots.map(knot => knot.at.to_float()),
     }),
   }

@@ -163,6 +163,27 @@ pub fn Fraction.shifted(self, power: Int) -> Fraction {
   }
 }
 
-pub fn Fraction.to_float(self) -> F64 {
-  @numerator.divide_to_float(@denominator) else panic("a beam's numbers all fit in a float")
+// Hinged pieces can act as a chain of levers, which multiplies a load past the range of a float.
+// This is how often to halve these numbers to be well within it. For any ordinary beam it's 0.
+pub fn halvings_to_fit(values: [Fraction]) -> Size {
+  var most = 0
+  for value in values {
+    bits = value.numerator.magnitude.bit_length() - value.denominator.magnitude.bit_length()
+    most = max(most, bits - max_float_bits)
+  }
+
+  most
+}
+
+// A float's exponent goes up to 1023, which leaves room for the sums that are made of these.
+const max_float_bits = 600
+
+pub fn Fraction.to_float(self, halvings: Size = 0) -> F64 {
+  quotient = if halvings == 0 {
+    @numerator.divide_to_float(@denominator)
+  } else {
+    @numerator.divide_to_float(@denominator.shl(halvings))
+  }
+
+  quotient else panic("it has been halved enough to fit in a float")
 }

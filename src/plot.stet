@@ -1,8 +1,9 @@
 // Draws one diagram in braille dots, with positive values above its axis.
 import extra/tui { Frame, Style }
 import ./app { App }
-import ./diagram { Diagram, Quantity }
+import ./diagram { Diagram, Outline, Quantity }
 import ./drawing { Scale, faint }
+import ./fraction
 
 pub fn style_of(quantity: Quantity) -> Style {
   Style {
@@ -46,9 +47,8 @@ fn braille(bits: u8) -> Text {
 
 // The dots of each cell, by row and column. Each column of dots covers every value in its stretch
 // of the beam, so jumps are joined up and peaks are never stepped over.
-fn curve_dots(diagram: Diagram, quantity: Quantity, scale: Scale, axis: Axis) -> List<List<u8>> {
+fn curve_dots(outline: Outline, quantity: Quantity, scale: Scale, axis: Axis) -> List<List<u8>> {
   var cells = List.filled(axis.rows, List.filled(scale.columns, u8(0)))
-  outline = diagram.outline()
   width = scale.meters_per_dot()
   for x in scale.first_dot()..=scale.last_dot() {
     from = (F64(x - scale.first_dot()) - 0.5) * width
@@ -70,10 +70,12 @@ pub fn draw(edit frame: Frame, app: App, quantity: Quantity, scale: Scale, top: 
   if app.earlier?.diagram(quantity) is some(diagram) { curves.push((diagram, faint)) }
   if app.current.diagram(quantity) is some(diagram) { curves.push((diagram, style_of(quantity))) }
 
+  peaks = curves.map(curve => curve.0.lowest.value) + curves.map(curve => curve.0.highest.value)
+  halvings = fraction.halvings_to_fit(peaks)
   var low = 0.0, high = 0.0
-  for (diagram, _) in curves {
-    low = min(low, diagram.lowest.value.to_float())
-    high = max(high, diagram.highest.value.to_float())
+  for peak in peaks {
+    low = min(low, peak.to_float(halvings))
+    high = max(high, peak.to_float(halvings))
   }
 
   axis = Axis.fitting(low, high, rows)
@@ -86,7 +88,7 @@ pub fn draw(edit frame: Frame, app: App, quantity: Quantity, scale: Scale, top: 
   }
 
   for (diagram, style) in curves {
-    put_dots(edit frame, top, curve_dots(diagram, quantity, scale, axis), style)
+    put_dots(edit frame, top, curve_dots(diagram.outline(halvings), quantity, scale, axis), style)
   }
 }
 

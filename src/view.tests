@@ -776,6 +776,20 @@ test "the largest and smallest numbers fit on an ordinary screen" {
   for key in all_keys { _ = user.press(key) }
 }
 
+test "a chain of levers is solved and drawn, though its numbers outgrow a float" {
+  // Each piece rests on a pin that's 1 mm from its left hinge, and multiplies the force by 10⁹.
+  var parts: List<beam.Part> = [fixed(0), sloping(0, 1, 5, -5), point(40_000_001.04, 1)]
+  for index in 0..40 {
+    at = 1 + beam.Amount(1_000_000.001) * index
+    parts.extend([hinge(at), pin(at + 0.001)])
+  }
+
+  var user = User.of(40_000_001.04, parts)
+  shown = user.press("c>")
+  expect says(shown, "max +1e360 at 0 m") and says(shown, "min -1.000e360 at 0 m")
+  expect shown.contains("Deflection") and user.press("t").contains("Results")
+}
+
 test "80 by 24 is enough even if every line of numbers wraps" {
   supports = [fixed(12_345.678), fixed(52_345.678), pin(1000.5), pin(92_345.678)]
   loads = [spread(0, 123_456.789, 0.001), point(33_333.333, 12.345), point(3333.333, 1234.5)]
