@@ -320,19 +320,19 @@ pub fn App.slide(edit self, steps: Int) {
     now.is_like(was) and now.width() == was.width()
   }
 
-  // A load goes exactly as far as it's told to, unless the beam ends first. A couple may have a
-  // hinge to hop.
-  claim if (old self).selected_part() is some(was)
-      and (was is :point(_) | :spread(_)
-        or (was is :couple(_) and not (old @current.beam).parts.any(part => part is :hinge(_)))) {
-    @selected_part() is some(now)
-      and now.start().units == max(
-        0,
-        min(
-          was.start().units + @step.distance.units * steps,
-          @current.beam.length.units - was.width().units,
-        ),
-      )
+  // A part goes exactly as far as it's told to, or to the end, if it can be there.
+  claim if (old self).selected_part() is some(was) {
+    before = old @current.beam
+    goal = max(
+      0,
+      min(
+        was.start().units + @step.distance.units * steps,
+        before.length.units - was.width().units,
+      ),
+    )
+    if before.has_room_for(was.moved_to(Amount.units(goal))) {
+      @selected_part() is some(now) and now.start().units == goal
+    }
   }
 
   part = @selected_part() else return
@@ -340,8 +340,11 @@ pub fn App.slide(edit self, steps: Int) {
   var start = (part.start() + @step.distance * steps).clamp(0, limit)
   if start == part.start() { return @say("It's at the end of the beam.") }
 
+  spec goal = start
   while 0 < start < limit
       and @current.beam.parts.any(other => part.moved_to(start).clashes_with(other)) {
+    invariant start == goal or not @current.beam.has_room_for(part.moved_to(goal))
+
     start = (start + @step.distance * steps.sign()).clamp(0, limit)
   }
 

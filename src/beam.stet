@@ -122,7 +122,19 @@ fn Part.clash(self, other: Part) -> Refusal? {
   }
 }
 
-pub fn Part.clashes_with(self, other: Part) -> Bool { @clash(other) is not none }
+pub fn Part.clashes_with(self, other: Part) -> Bool {
+  claim result == (@start() == other.start() and (@excludes(other) or other.excludes(self)))
+
+  @clash(other) is not none
+}
+
+spec fn Part.excludes(self, other: Part) -> Bool {
+  match self {
+    :support(_) => other is :support(_)
+    :hinge(joint) => other is :hinge(_) | :couple(_) or other == fixed(joint.at)
+    else => false
+  }
+}
 
 // Why it can't be on a beam of this length, if it can't.
 fn Part.misfit(self, length: Length) -> Refusal? {
@@ -266,6 +278,12 @@ pub fn Beam.supports(self) -> List<Support> {
   }
 
   claim every i in 1..result.size { result[i - 1].at < result[i].at }
+
+  prove every i in 0..@parts.size {
+    every j in 0..i {
+      if @parts[i] is :support(later) and @parts[j] is :support(earlier) { later.at != earlier.at }
+    }
+  }
 
   @parts
     .filter_map(part => if part is :support(support) { support } else { none })

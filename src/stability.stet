@@ -1,24 +1,80 @@
 // Whether the supports can hold a beam. That doesn't depend on the loads.
-import ./beam { Beam, Part, Position, Support }
+part proofs/stability
+
+import ./beam { Beam, Part, Position, Support, hinge }
 import ./fraction { Fraction, exact }
 
 // A beam with hinges is always `loose`, over the leftmost run of pieces that can move.
 pub type Mechanism = no_supports | lone_pin(Position) | loose(from: Position, to: Position)
 
+// Moving as a rigid bar, a piece of the beam rises by `lift + tilt * x` at x mm.
+pub spec data Line { lift: Int, tilt: Int }
+
+pub spec fn Line.height(self, at: Position) -> Int { @lift + @tilt * at.units }
+
+pub spec fn Line.is_at_rest(self) -> Bool { @lift == 0 and @tilt == 0 }
+
+// Whether every support of the piece between these places would let it move so.
+pub spec fn lets(supports: [Support], from: Position, to: Position, line: Line) -> Bool {
+  every support in supports {
+    if from <= support.at <= to {
+      line.height(support.at) == 0 and (support.hold is :pinned or line.tilt == 0)
+    }
+  }
+}
+
+// It has a line for the piece between each joint and the next.
+pub spec data Motion { lines: List<Line> }
+
+// Whether the supports would let each piece move so, and the pieces would still meet at the hinges.
+pub spec fn allows(supports: [Support], joints: [Position], motion: Motion) -> Bool {
+  lines = motion.lines
+  lines.size == joints.size - 1
+    and (every i in 0..lines.size { lets(supports, joints[i], joints[i + 1], lines[i]) })
+    and every i in 1..lines.size { lines[i - 1].height(joints[i]) == lines[i].height(joints[i]) }
+}
+
+// Whether this piece can move while nothing bends.
+pub spec fn can_move(supports: [Support], joints: [Position], piece: Int) -> Bool {
+  any motion: Motion {
+    allows(supports, joints, motion)
+      and 0 <= piece < motion.lines.size
+      and not motion.lines[piece].is_at_rest()
+  }
+}
+
 // How a piece of the beam can still move without bending.
 type Play = free | turns(about: Position) | still
+
+spec fn Play.permits(self, line: Line) -> Bool {
+  match self {
+    :free => true
+    :turns(about) => line.height(about) == 0
+    :still => line.is_at_rest()
+  }
+}
 
 fn Play.holds(self, at: Position) -> Bool { self is :still or self == :turns(at) }
 
 // What's left of it once this place can't rise or sink.
 fn Play.pinned(self, at: Position) -> Play {
+  claim every line: Line {
+    result.permits(line) == (@permits(line) and line.height(at) == 0)
+  }
+
   if self is :free or self == :turns(at) { :turns(at) } else { :still }
 }
 
 // What a piece's own supports leave it, counting any at its ends.
 fn own_play(supports: [Support], from: Position, to: Position) -> Play {
+  claim every line: Line { result.permits(line) == lets(supports, from, to, line) }
+
   var play = Play.free
-  for support in supports {
+  for index, support in supports {
+    invariant every line: Line {
+      play.permits(line) == lets(supports[..index], from, to, line)
+    }
+
     if from <= support.at <= to {
       play = if support.hold is :fixed { :still } else { play.pinned(support.at) }
     }
@@ -27,50 +83,83 @@ fn own_play(supports: [Support], from: Position, to: Position) -> Play {
   play
 }
 
+// Whether these plays rule out all that each piece's supports do, and no motion that's possible.
+spec fn are_fair(all: [Play], supports: [Support], joints: [Position]) -> Bool {
+  all.size == joints.size - 1
+    and (every i in 0..all.size {
+      every line: Line {
+        if all[i].permits(line) { lets(supports, joints[i], joints[i + 1], line) }
+      }
+    })
+    and every motion: Motion {
+      if allows(supports, joints, motion) {
+        every i in 0..all.size { all[i].permits(motion.lines[i]) }
+      }
+    }
+}
+
 // The play of the piece between each joint and the next. A joint that one piece holds is a pin for
 // its neighbor, and one pass each way carries that as far as it goes.
 fn plays(supports: [Support], joints: [Position]) -> List<Play> {
   require joints.size >= 2
+  claim are_fair(result, supports, joints)
+  claim every i in 1..result.size { result[i - 1].holds(joints[i]) == result[i].holds(joints[i]) }
 
   var all = List.filled_by(joints.size - 1, i => own_play(supports, joints[i], joints[i + 1]))
   for i in 1..all.size {
+    invariant are_fair(all, supports, joints)
+    invariant every j in 1..i {
+      if all[j - 1].holds(joints[j]) { all[j].holds(joints[j]) }
+    }
+
     if all[i - 1].holds(joints[i]) { all[i] = all[i].pinned(joints[i]) }
   }
 
   for i in reverse 1..all.size {
+    invariant are_fair(all, supports, joints)
+    invariant every j in 1..i {
+      if all[j - 1].holds(joints[j]) { all[j].holds(joints[j]) }
+    }
+
+    invariant every j in i..all.size { all[j - 1].holds(joints[j]) == all[j].holds(joints[j]) }
+
     if all[i].holds(joints[i]) { all[i - 1] = all[i - 1].pinned(joints[i]) }
   }
 
   all
 }
 
-// Moving as a rigid bar, the beam rises by `lift + tilt * x` at x mm. This says whether every
-// support would let it.
-pub spec fn allows(supports: [Support], lift: Int, tilt: Int) -> Bool {
-  every support in supports {
-    lift + tilt * support.at.units == 0 and (support.hold is :pinned or tilt == 0)
-  }
-}
-
 // Says how the beam could move without bending, or returns none if it's held.
 pub fn mechanism(beam: Beam) -> Mechanism? {
   spec supports = beam.supports()
+  spec ends = beam.joints()
 
-  // A beam that's called held can't drop or tip, as long as its supports stand apart.
-  claim if result is none {
-    every lift: Int {
-      every tilt: Int {
-        if allows(supports, lift, tilt) { lift == 0 and tilt == 0 }
-      }
-    }
-  }
+  // It's called held exactly when no piece can move.
+  claim (result is none) == every i in 0..ends.size - 1 { not can_move(supports, ends, i) }
 
   // Any other beam really can move in the way that's named.
-  claim if result is some(:no_supports) { allows(supports, -1, 0) }
-  claim if result is some(:lone_pin(at)) { allows(supports, -at.units, 1) }
+  claim if result is some(:no_supports) {
+    ends.size == 2 and lets(supports, 0, beam.length, Line { lift: -1, tilt: 0 })
+  }
+
+  claim if result is some(:lone_pin(at)) {
+    ends.size == 2 and lets(supports, 0, beam.length, Line { lift: -at.units, tilt: 1 })
+  }
+
+  // Every piece of the stretch can move. None before it can, and nor can the next.
+  claim if result is some(:loose(from, to)) {
+    ends.size > 2
+      and from < to
+      and ends.has(from)
+      and ends.has(to)
+      and every i in 0..ends.size - 1 {
+        if ends[i] <= to { can_move(supports, ends, i) == (from <= ends[i] < to) }
+      }
+  }
 
   joints = beam.joints()
   all = plays(beam.supports(), joints)
+  proof only_still_pieces_are_held(all, supports, joints)
   match all {
     [:free] => :no_supports
     [:turns(at)] => :lone_pin(at)
@@ -91,6 +180,17 @@ spec fn unknown_reactions(part: Part) -> Int {
   }
 }
 
+fn unknowns(beam: Beam) -> Int {
+  claim result == beam.parts.sum(part => unknown_reactions(part))
+  claim (result >= 2)
+    == (beam.supports().size >= 2 or beam.supports().any(support => support.hold is :fixed))
+
+  beam.supports().sum(support => match support.hold {
+    :pinned => 1
+    :fixed => 2
+  })
+}
+
 // How many more reactions there are than statics' two equations can find, for the vertical forces
 // and the moments, and one more equation for each hinge. It's negative if there are too few, but a
 // beam with hinges can be loose even if it has some to spare.
@@ -99,14 +199,18 @@ pub fn redundants(beam: Beam) -> Int {
     == beam.parts.sum(part => unknown_reactions(part))
       - 2
       - beam.parts.count(part => part is :hinge(_))
-  claim (result < 0) == (mechanism(beam) is not none)
+  claim if not beam.parts.any(part => part is :hinge(_)) {
+    (result < 0) == (mechanism(beam) is not none)
+  }
 
-  unknowns = beam.supports().sum(support => match support.hold {
-    :pinned => 1
-    :fixed => 2
-  })
+  prove if not beam.parts.any(part => part is :hinge(_)) {
+    (mechanism(beam) is none)
+      == (beam.supports().size >= 2 or beam.supports().any(support => support.hold is :fixed))
+  } by {
+    one_piece_is_held(beam)
+  }
 
-  unknowns - 2 - beam.parts.count(part => part is :hinge(_))
+  unknowns(beam) - 2 - beam.parts.count(part => part is :hinge(_))
 }
 
 // The loads' moment about a point, in kN·m.

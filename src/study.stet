@@ -15,15 +15,12 @@ pub type Study { pub readonly beam: Beam, pub readonly outcome: Outcome }
     :falls(mechanism) => stability.mechanism(@beam) == mechanism
   }
 
-// A beam has results exactly when its supports stop it from dropping or tipping as a rigid bar.
-pub proof fn is_held_unless_it_can_move(study: Study, lift: Int, tilt: Int) {
+// A beam has results exactly when no piece of it can move without bending.
+pub proof fn is_held_unless_it_can_move(study: Study) {
   spec supports = study.beam.supports()
-  claim match study.outcome {
-    :held(_) => not stability.allows(supports, lift, tilt) or (lift == 0 and tilt == 0)
-    :falls(:no_supports) => stability.allows(supports, -1, 0)
-    :falls(:lone_pin(at)) => stability.allows(supports, -at.units, 1)
-    :falls(:loose(_, _)) => true
-  }
+  spec joints = study.beam.joints()
+  claim (study.outcome is :held(_))
+    == every i in 0..joints.size - 1 { not stability.can_move(supports, joints, i) }
 }
 
 pub fn Study.new(take beam: Beam) -> Study {
