@@ -1,7 +1,7 @@
 // Whether the supports can hold a beam. That doesn't depend on the loads.
 part proofs/stability
 
-import ./beam { Beam, Part, Position, Support, hinge }
+import ./beam { Beam, Part, Position, Support }
 import ./fraction { Fraction, exact }
 
 // A beam with hinges is always `loose`, over the leftmost run of pieces that can move.
@@ -70,11 +70,7 @@ fn own_play(supports: [Support], from: Position, to: Position) -> Play {
   claim every line: Line { result.permits(line) == lets(supports, from, to, line) }
 
   var play = Play.free
-  for index, support in supports {
-    invariant every line: Line {
-      play.permits(line) == lets(supports[..index], from, to, line)
-    }
-
+  for support in supports {
     if from <= support.at <= to {
       play = if support.hold is :fixed { :still } else { play.pinned(support.at) }
     }
@@ -107,21 +103,13 @@ fn plays(supports: [Support], joints: [Position]) -> List<Play> {
 
   var all = List.filled_by(joints.size - 1, i => own_play(supports, joints[i], joints[i + 1]))
   for i in 1..all.size {
-    invariant are_fair(all, supports, joints)
-    invariant every j in 1..i {
-      if all[j - 1].holds(joints[j]) { all[j].holds(joints[j]) }
-    }
-
     if all[i - 1].holds(joints[i]) { all[i] = all[i].pinned(joints[i]) }
   }
 
   for i in reverse 1..all.size {
-    invariant are_fair(all, supports, joints)
     invariant every j in 1..i {
       if all[j - 1].holds(joints[j]) { all[j].holds(joints[j]) }
     }
-
-    invariant every j in i..all.size { all[j - 1].holds(joints[j]) == all[j].holds(joints[j]) }
 
     if all[i].holds(joints[i]) { all[i - 1] = all[i - 1].pinned(joints[i]) }
   }

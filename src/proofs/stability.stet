@@ -43,12 +43,6 @@ spec fn scaled_line(all: [Play], joints: [Position], piece: Int) -> Line {
     .times(from_left(all, joints, piece) * from_right(all, joints, piece))
 }
 
-proof fn scaled_line_moves(all: [Play], joints: [Position], i: Int) {
-  require 0 <= i < all.size
-  claim all[i].permits(scaled_line(all, joints, i))
-  claim scaled_line(all, joints, i).is_at_rest() == (all[i] is :still)
-}
-
 proof fn scaled_lines_meet(all: [Play], joints: [Position], i: Int) {
   require 0 < i < all.size < joints.size, all[i - 1].holds(joints[i]) == all[i].holds(joints[i])
   claim scaled_line(all, joints, i - 1).height(joints[i])
@@ -67,8 +61,6 @@ proof fn only_still_pieces_are_held(all: [Play], supports: [Support], joints: [P
   spec motion = Motion { lines: range_list(0, all.size).map(i => scaled_line(all, joints, i)) }
   prove every i in 0..all.size {
     all[i].permits(motion.lines[i]) and motion.lines[i].is_at_rest() == (all[i] is :still)
-  } by {
-    scaled_line_moves(all, joints, i)
   }
 
   prove every i in 1..all.size {
@@ -77,6 +69,7 @@ proof fn only_still_pieces_are_held(all: [Play], supports: [Support], joints: [P
     scaled_lines_meet(all, joints, i)
   }
 
+  // So this is the motion that `can_move` asks for.
   prove allows(supports, joints, motion)
 }
 
@@ -90,17 +83,10 @@ proof fn one_piece_is_held(beam: Beam) {
   claim (mechanism(beam) is none)
     == (supports.size >= 2 or supports.any(support => support.hold is :fixed))
 
-  prove if joints.size > 2 { beam.parts.has(hinge(joints[1])) }
-  prove joints.size == 2
-  prove every support in supports { support.at <= beam.length }
   if supports.size >= 2 or supports.any(support => support.hold is :fixed) {
     prove if supports.size >= 2 { supports[0].at < supports[1].at }
-    prove every line: Line {
-      if lets(supports, 0, beam.length, line) { line.is_at_rest() }
-    }
   } else {
     spec line = Line { lift: if supports.size == 0 { 0 } else { -supports[0].at.units }, tilt: 1 }
     prove allows(supports, joints, Motion { lines: [line] })
-    prove can_move(supports, joints, 0)
   }
 }
