@@ -23,14 +23,14 @@ pub fn Form.for_part(part: Part) -> Form {
     ]
     :couple(load) => [
       Field { label: "At m", current: load.at },
-      Field { label: "kN·m clockwise", current: load.moment },
+      Field { label: "kN·m ↻", current: load.moment },
     ]
     :spread(load) => [
       Field { label: "From m", current: load.from },
       Field { label: "To m", current: load.to },
       Field { label: "kN/m down", current: load.intensity },
       Field {
-        label: "kN/m at right end",
+        label: "Right kN/m",
         current: if load.is_uniform() { none } else { load.end_intensity },
       },
     ]

@@ -537,7 +537,7 @@ test "a mistake is explained, and changes nothing" {
     ("\r10\r", "There's already a support there."),
     ("\t\r6\t6\r", "has to end to the right of its start"),
     ("\t\r1\t\t1e30\r", "kN/m down: give -1000000000 to 1000000000"),
-    ("\t\r1\t\t\tten\r", "kN/m at right end: give -1000000000 to 1000000000"),
+    ("\t\r1\t\t\tten\r", "Right kN/m: give -1000000000 to 1000000000"),
     ("b0\r", "Length m: give 0.001 to"),
     ("b12\t-5\r", "EI kN·m²: give 0.001 to"),
     ("b4\r", "something past the end"),
