@@ -29,7 +29,6 @@ pub fn draw(edit frame: Frame, app: App, scale: Scale, top: Int, lanes: Size) ->
 
   var above = List<Label>(), below = List<Label>()
   for index, part in beam.parts {
-    if is_hidden(app, index, scale) { continue }
     is_selected = index == app.selected
     label = Label {
       index,
@@ -39,6 +38,7 @@ pub fn draw(edit frame: Frame, app: App, scale: Scale, top: Int, lanes: Size) ->
       last: column_of(scale, part.end()),
       style: if is_selected { selection } else { style_of(part) },
       is_selected,
+      is_hidden: is_hidden(app, index, scale),
     }
 
     if part is :support(_) | :hinge(_) { below.push(label) } else { above.push(label) }
@@ -235,6 +235,8 @@ data Label {
   last: Int,
   style: Style,
   is_selected: Bool,
+  // It isn't drawn, but another label could still be taken for it.
+  is_hidden: Bool,
 }
 
 // Whether a reader could take its text for the other part's, if it reached that far.
@@ -254,7 +256,9 @@ fn Label.text_with_place(self) -> Text {
 // below the beam that finds no room under its part then joins the first row whose labels can move
 // aside for it. Any other is left out. Returns the row of each that it drew, by its part's index.
 fn put_labels(edit frame: Frame, labels: [Label], rows: [Int]) -> Map<Int, Int> {
-  ranked = labels.sorted_by(each => (not each.is_selected, each.last - each.first, each.first))
+  ranked = labels
+    .filter(each => not each.is_hidden)
+    .sorted_by(each => (not each.is_selected, each.last - each.first, each.first))
   requests = ranked.map(label => label.request(labels, frame.columns))
   var taken = List<Spot>()
 

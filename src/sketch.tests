@@ -332,3 +332,9 @@ test "a couple and a point load in one place each have their mark and label" {
   expect find_labels(frame, 2).map(label => label.text) == ["↺ 5 kN·m", "20 kN"]
   expect frame.text().lines()[2].trim() == "▼" and frame.text().contains("━↺")
 }
+
+test "a couple that hides another at a different place says where it is" {
+  app = App(Beam.of(10, 1000, [couple(5, 85), couple(5.001, 1)]))
+  labels = find_labels(sketched(app, Scale { length: 10, columns: 80 }, 2), 2)
+  expect labels.map(label => label.text) == ["↻ 85 kN·m @5 m"]
+}
