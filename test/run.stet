@@ -54,6 +54,21 @@ fn long_viaduct() -> Text {
   `{"length":1800,"stiffness":20000,"parts":[` + parts.join(",") + "]}"
 }
 
+// The same with a hinge over each inner pin, so that it's 300 simple spans, under a load that
+// slopes.
+fn hinged_viaduct() -> Text {
+  var parts: List<Text> = [
+    `{"spread":{"from":0,"to":1800,"intensity":0,"end_intensity":3600}}`,
+    `{"couple":{"at":903,"moment":60}}`,
+  ]
+  for at in 0..=1800 by 6 {
+    parts.push(`{"support":{"hold":"pinned","at":` + "{at}" + "}}")
+    if 0 < at < 1800 { parts.push(`{"hinge":{"at":` + "{at}" + "}}") }
+  }
+
+  `{"length":1800,"stiffness":20000,"parts":[` + parts.join(",") + "]}"
+}
+
 fn main() {
   program = settings.program("PROGRAM") else panic("PROGRAM isn't set")
   session(program, [("\x1b[D", "min -31.288 at 4.9 m"), ("S", "Saved in beam.json")])
@@ -62,6 +77,11 @@ fn main() {
   // Far from its ends the moment over a support is wL²/12, and the first one's is wL²(3 - √3)/12.
   io.save("beam.json", long_viaduct())
   session(program, [("@900\r", "M -36.000 kN·m"), (".", "min -45.646 at 6 m")])
+
+  // In the middle of a simple span the moment is wL²/8 for the mean load, and a couple splits
+  // evenly.
+  io.save("beam.json", hinged_viaduct())
+  session(program, [("@3\r", "M +27 kN·m"), ("@903\r", "M +8097 → +8157 kN·m"), ("S", "Saved in")])
 
   // Only the built program is held to the limits, which don't list a file's folder.
   io.make_folders("week")
