@@ -1,6 +1,6 @@
 # Continuous Beam Explorer
 
-Slide supports and loads along a beam, and watch the reactions, shear, bending moment and deflection change with every keypress. It takes any number of pinned and fixed supports, point loads and uniform spread loads.
+Slide supports and loads along a beam, and watch the reactions, shear, bending moment and deflection change with every keypress. It takes any number of pinned and fixed supports, internal hinges, point loads, couples, and uniform or sloping spread loads.
 
     stet build
     tmp/main              # opens beam.json, or an example if there isn't one
@@ -15,22 +15,27 @@ The first example is two 5 m spans under 10 kN/m, with the middle support select
 | Keys | |
 |-|-|
 | ← → | Slide the selection. Shift takes ten steps |
-| ↑ ↓ | Add to or take from a load. Below zero it pushes up |
+| ↑ ↓ | Add to or take from a load, at both ends if it's spread. Below zero it pushes up, and a couple turns counterclockwise |
 | `[` `]` | Narrow or widen a spread load |
-| Tab, Shift-Tab | Select another support or load |
+| Tab, Shift-Tab | Select another part |
 | `p` `w` `s` | Add a point load, a spread load or a support at the cursor |
+| `m` `h` | Add a couple (↻ ↺) or a hinge (○) at the cursor |
 | `f` | Switch a support between pinned and fixed |
 | `x` | Remove the selection |
 | `,` `.` | Move the cursor |
-| `<` `>` | Jump the cursor to a peak, a support or a load |
+| `<` `>` | Jump the cursor to a peak or a part |
 | Enter, `b`, `@` | Type exact numbers for the selection, the beam (length and EI) or the cursor |
 | `g` | Change the step: 0.1, 0.01, 0.001 or 1 m, with 1, 0.1, 0.01 or 10 kN |
 | `c` | Keep this arrangement as a faint comparison, or drop it |
-| `t` | List every reaction, load and peak, including the comparison's |
+| `t` | List every reaction, load, hinge and peak, including the comparison's |
 | `u` `r` | Undo and redo |
-| `e` | Go to the next of eight examples |
+| `e` | Go to the next of ten examples |
 | `S` | Save the setup, as JSON |
 | `?` `q` | Help, and quit |
+
+To make a spread load slope, press Enter and give the kN/m at its right end. Its arrows are doubled (⇓) toward the heavier end.
+
+A hinge carries shear but no moment. It can stand over a pin or under a load, but not at an end, or in one place with another hinge, a fixed support or a couple. If hinges let part of the beam move without bending, the program says from where to where.
 
 ## Saving
 `S` looks at the file first, and the first of these that fits applies:
@@ -41,38 +46,47 @@ The first example is two 5 m spans under 10 kN/m, with the middle support select
 
 A change that's made between the look and the write can't be seen, and is lost.
 
+A file has a `length`, a `stiffness` and a list of `parts` like these. Loads are positive downward and couples clockwise, and a uniform load has no `end_intensity`.
+
+    {"support":{"at":0,"hold":"fixed"}}
+    {"hinge":{"at":6}}
+    {"point":{"at":3,"force":20}}
+    {"couple":{"at":2,"moment":30}}
+    {"spread":{"from":2,"to":10,"intensity":6,"end_intensity":18}}
+
 ## Units and signs
 Positions are in m from the left end, forces in kN, moments in kN·m and deflections in mm. Arrows show which way loads and reactions act on the beam. Shear is positive when the forces left of a cut add up to an upward one, moment is positive when the beam sags, and deflection is positive upward. Positive values are plotted above the axis.
 
-The beam is an elastic (Euler-Bernoulli) one with one EI, no weight of its own and no axial force. It's solved by the slope-deflection method in exact fractions, which are rounded only to be shown. The place of a deflection's peak is usually irrational, so it's found numerically, far more finely than it's shown, unless it's within 1e-100 m of a support or a load.
+The beam is an elastic (Euler-Bernoulli) one with one EI, no weight of its own and no axial force. It's solved by the slope-deflection method in exact fractions, which are rounded only to be shown. The place of a deflection's peak, or of a moment's under a sloping load, is usually irrational, so it's found numerically, far more finely than it's shown, unless it's within 1e-100 m of a part.
 
 ## How sure is it?
 The rules below are proved, and the reactions, diagrams and peaks are tested. The proofs are about the commands themselves. Which key runs which command, what a form does with the numbers that you type, and what reaches the screen are only tested. Nothing proves that the program can't panic.
 
 **Proved**
-- *The beam.* Every support and load is on it, and no two supports share a place. Adding or replacing a part is refused only if it would break that. Adding, replacing or removing one leaves the other parts, the length and EI alone.
-- *Changing a part* touches no other part. Sliding keeps a load's size and width, and keeps a support pinned or fixed. A load slides exactly as far as it's told, or to the end. Resizing a load doesn't move it, and widening keeps its kN/m. Where a support slides to, how much a load grows and where a widened one's edges go are only tested.
-- *A new length* moves just what reaches the right end, and every part keeps its kN, kN/m or kind of support. It's refused only if something would be off the beam or on another support.
+- *The beam.* Every part is on it, and no two supports share a place. No hinge is at an end, or shares a place with another hinge, a fixed support or a couple. That holds after any key, and for any file that opens. Adding or replacing a part is refused only if it would break that. Adding, replacing or removing one leaves the other parts, the length and EI alone.
+- *Changing a part* touches no other part. Sliding keeps a load's size and width, and keeps a support pinned or fixed. A part slides exactly as far as it's told, or to the end, if it can be there. Resizing a load doesn't move it, and changes both ends of a spread load equally. Widening keeps its kN/m at both ends. Where a part hops to, how much a load grows and where a widened one's edges go are only tested.
+- *A new length* moves just what reaches the right end, and every part keeps its kN, kN/m, kN·m or kind of support. It's refused only if something would be off the beam, a support on another, or a hinge at the end.
 - *Refusals and undo.* A refused command or form leaves the beam and its history as they were. Each change to the beam is one step, which undo and redo retrace.
 - *The comparison* stays as it was kept until you drop it.
 - *The cursor* is on a whole millimeter after any change to the beam. That it's the nearest one is only tested.
-- *Stability.* A beam gets no results, and is called "unstable", exactly when its supports would let it drop or tip as a rigid bar. Otherwise its count of redundant reactions is one for each pin and two for each fixed support, less two.
+- *Stability.* A beam gets no results, and is called "unstable", exactly when some piece of it between hinges can move without bending. With hinges, the stretch that's found is the leftmost run of such pieces. A held beam's count of redundant reactions is one for each pin and two for each fixed support, less two, and less one for each hinge. That this is never negative for a hinged beam that's held is only tested.
 - *Fractions* add, subtract, multiply, divide, order and round to a whole number exactly. That relies on a check, on every call, that reducing one leaves no remainder. That two equal ones are recognized as equal is only tested.
 - *A row of reactions* that's rearranged keeps its labels in order, apart and on the screen, and leaves none out if there's room for them all with their places. Which labels it's given, and where each may stand without its place, are only tested.
 - *Files.* The text that's saved reads back as the same beam, if the disk gives back what was written. The program writes only to the file that it opened or found missing when it started. Before each write it looks again, and goes on only if the file is missing, or holds the beam on the screen, one that you agreed to replace, or the one last opened or saved with no example chosen since. So a file that can't be opened is left alone. Keeping track of what you agreed to, opened, saved and chose is only tested.
 
-**Checked on every solve:** the reactions, carried along the whole beam, leave it exactly in equilibrium, with no deflection at any support and no slope at a fixed one. That check shares the solver's code for the loads, so it doesn't replace the tests below.
+**Checked on every solve:** the reactions, carried along the whole beam, leave it exactly in equilibrium, with no deflection at any support, no slope at a fixed one and no moment at any hinge. That check shares the solver's code for the loads, so it doesn't replace the tests below.
 
 **Only tested**
-- The reactions and values, against textbook formulas, and for exact equality with Macaulay's method on random beams of up to 12 parts, with any length, EI and loads. That includes both sides of each jump and both ends.
+- The reactions and values, against textbook formulas, and for exact equality with Macaulay's method on random beams of up to 17 parts of every kind, with any length, EI and loads. That includes both sides of each jump and both ends.
 - The peaks: that they're reached where they're said to be, that none of over a thousand other places goes beyond them, and that the left one of a tie is named.
 - The numbers as they're written, by reading the peaks, the cursor's values and each label back from random beams' screens, at random sizes and with a comparison. The `t` page and the explanations have only examples.
 - That no label could be taken for another part's, that a reaction is left out only if no row has room for it, and that any without room are counted.
-- That a point load's mark agrees with the label over it.
+- That a point load's mark agrees with the label over it, that a sloping load's marks show its direction and its heavier end, and that a hidden couple or hinge is counted.
 - That units and signs stay in view, on the `t` page too, that the status line and forms show whole numbers, and that 80 by 24 is enough.
 - The keys and forms, including that a refused key or a blank form changes nothing, that undo follows a plain list, and that the cursor jumps to every part and peak.
 - The plots and the comparison's scale, on a few examples.
 - That `S` saves, asks or refuses as it should, on random keys while something else changes the file.
 - That `q` asks about unsaved work, even behind an example.
+- That files from before hinges, couples and sloping loads are read and written as they were.
 - That a missing folder is refused, and that an unsound file's bad part is named with the right reason.
 - That a crash during a save leaves the old setup or the new one.
