@@ -1,7 +1,7 @@
 # Notes
 
 ## Open questions
-None.
+- What should `=` do when a fixed support's new place has a hinge? The ticket moves the support and leaves the hinge, which rule 10 forbids. For now the whole change is refused, with the usual reason.
 
 ## Rules that must always hold
 1. Every reaction, shear, moment and deflection is the one that a careful hand calculation gives, however many supports there are and with any mix of parts. The moment at a hinge is exactly zero.
@@ -14,6 +14,7 @@ None.
 8. One press of `S` never replaces a setup that something else wrote, and no number of presses replaces a file that can't be opened.
 9. Every reaction on the screen is right, and can't be taken for another support's.
 10. No key or file ever gives a beam with a hinge at an end, or in one place with another hinge, a fixed support or a couple.
+11. Whenever `=` changes the beam, no two spans then differ by more than a millimeter, and nothing but the inner supports has moved. One `u` takes all of it back.
 
 ## Other rules
 - A spread load varies linearly between its ends, which may be zero or differ in sign. Spread loads may overlap, and then add up.
@@ -33,6 +34,8 @@ None.
 - Each plot is scaled to fill its rows. A comparison shares that scale.
 - A sliding part stops at the end of the beam. It hops over a place that it can't share. A slide that would leave a hinge at an end is refused.
 - When the length changes, whatever reaches the right end follows it. If anything else would be left off the beam, or a hinge at its end, the change is refused.
+- `=` calls supports evenly spaced only if each is on the millimeter that it would give them. Spans of 3.333, 3.333 and 3.334 m become 3.333, 3.334 and 3.333 m.
+- A span that `=` reports as "about" keeps all three decimals, as in "3 spans of about 4.000 m."
 - Only a beam that's held can be kept for comparison. Its peaks are beside the current ones if there's room, and always under `t`.
 - Once any load pushes up, every load's label has an arrow, since one load's mark can hide another's. A sloping load's label always has its arrows, and gives the left end first.
 - A sloping load's marks point the way that it pushes at each column. They're doubled (⇓) where it's heavier than the mean of its ends' sizes, and dashed (⇣) under a quarter of its heavier end.
