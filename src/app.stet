@@ -2,7 +2,9 @@
 import ./beam { Amount, Beam, Part, Position, Refusal, Weight }
 import ./examples { Example }
 import ./fraction { Fraction, exact }
+import ./spacing
 import ./study { Study }
+import ./wording
 
 // How far one key moves something, in m, and how much it changes a load, in kN, kN/m or kN·m.
 // Neither depends on the terminal's width.
@@ -56,8 +58,8 @@ pub type App {
   claim every pub method {
     @current.beam == old @current.beam or @cursor.is_in_thousandths()
   }
-  // Whatever gives a notice has changed nothing, unless the notice is an example's title.
-  claim every pub method except [next_example] {
+  // Whatever gives a notice has changed nothing, unless it tells of an example or of equal spans.
+  claim every pub method except [next_example, equalize_spans] {
     @notice == old @notice or @is_untouched_since(old self)
   }
 
@@ -414,4 +416,18 @@ pub fn App.toggle_hold(edit self) {
     :pinned => beam.fixed(support.at)
     :fixed => beam.pin(support.at)
   })
+}
+
+// Moves the inner supports, so that they divide the distance between the outer two equally.
+pub fn App.equalize_spans(edit self) {
+  supports = @current.beam.supports()
+  if supports.size < 3 {
+    return @say("It takes three supports to make the spans equal.")
+  }
+
+  spaced = spacing.with_equal_spans(@current.beam) catch refusal { return @say(refusal.message) }
+  if spaced == @current.beam { return @say("The supports are already evenly spaced.") }
+
+  @change(spaced, @selected)
+  @say(wording.equal_spans(spacing.reach(supports), supports.size - 1))
 }

@@ -16,13 +16,13 @@ const keys: List<(Text, Text)> = [
   ("p w s", "add a point load, a spread load or a support at the cursor"),
   ("m h", "add a couple (↻ ↺) or a hinge (○) at the cursor"),
   ("f x", "switch a support between pinned and fixed; remove the selection"),
+  ("=", "make the spans equal, by moving the inner supports"),
   (", . < >", "move the cursor a step; jump it to a peak or a part"),
   ("Enter b @", "type exact numbers for the selection, the beam or the cursor"),
   ("g", "change the step: 0.1, 0.01, 0.001 or 1 m"),
   ("c", "keep this arrangement as a faint comparison, or drop it"),
   ("t", "list every reaction, load, hinge and peak"),
-  ("u r e", "undo; redo; go to the next example"),
-  ("S q", "save the setup; quit"),
+  ("u r e S q", "undo; redo; go to the next example; save the setup; quit"),
 ]
 
 const conventions: List<Text> = [

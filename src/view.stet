@@ -176,6 +176,7 @@ fn Explorer.handle_key(edit self, event: tui.Event, save: fn(edit App, Beam?) ->
     :key(:char('s'), :plain) => app.add_support()
     :key(:char('h'), :plain) => app.add_hinge()
     :key(:char('f'), :plain) => app.toggle_hold()
+    :key(:char('='), :plain) => app.equalize_spans()
     :key(:char('x') | :delete | :backspace, :plain) => app.remove_selected()
     :key(:char(','), :plain) => app.move_cursor(-1)
     :key(:char('.'), :plain) => app.move_cursor(1)

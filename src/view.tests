@@ -45,6 +45,11 @@ fn User.press(edit self, keys: Str) -> Text {
     .text()
 }
 
+// From left to right.
+fn User.supports(self) -> List<beam.Part> {
+  @explorer.app.current.beam.supports().map(support => beam.Part.support(support))
+}
+
 fn screen_after(keys: Str) -> Text {
   var user = User()
   user.press(keys)
@@ -405,6 +410,99 @@ test "a hinge is jumped to, removed and undone, and stays in the comparison" {
   expect says(screen_after("hc{shift_left}"), "━○━━━━━━━◌━")
 }
 
+test "= puts the middle support back, and a second = isn't a step to undo" {
+  var user = User()
+  shown = user.press("{shift_left}c=")
+  expect says(shown, "2 equal spans of 5 m.") and user.supports() == [pin(0), pin(5), pin(10)]
+  expect says(shown, "↑18.75 kN ↑62.5 kN ↑18.75 kN") and says(shown, "1.875 m min -31.25 at 5 m")
+  (_, kept) = user.press("t").cut_text("Kept for comparison")
+  expect says(kept else "", "min -35 at 4 m")
+  expect says(user.press("t="), "already evenly spaced")
+  expect says(user.press("u"), "Selected: pinned support at 4 m")
+}
+
+test "= keeps the selection and the cursor, and is one step to undo and redo" {
+  var user = User()
+  shown = user.press("b12\r@2\rs=")
+  expect says(shown, "3 equal spans of 4 m.") and says(shown, "↑16 kN ↑44 kN ↑44 kN ↑16 kN")
+  expect says(shown, "max +12.8 at 1.6 m min -16 at 4 m") and says(shown, "Cursor 2 m")
+  expect user.explorer.app.selected_part() == pin(4)
+  expect user.supports() == [pin(0), pin(4), pin(8), pin(12)]
+  _ = user.press("u")
+  expect user.supports() == [pin(0), pin(2), pin(5), pin(12)]
+  _ = user.press("r")
+  expect user.supports() == [pin(0), pin(4), pin(8), pin(12)]
+}
+
+test "= says when the spans are only about equal" {
+  var user = User()
+  shown = user.press("@2.5\rs=")
+  expect user.supports() == [pin(0), pin(3.333), pin(6.667), pin(10)]
+  expect says(shown, "↑13.331 kN ↑36.669 kN ↑36.669 kN ↑13.331 kN")
+  expect says(shown, "3 spans of about 3.333 m.")
+  expect says(user.press("b12.001\r="), "3 spans of about 4.000 m.")
+}
+
+test "= leaves an overhang, and takes half a millimeter to the right" {
+  var user = User.with_steel(11, [pin(0), pin(2), pin(10.001), spread(0, 11, 10)])
+  shown = user.press("=")
+  expect user.supports() == [pin(0), pin(5.001), pin(10.001)]
+  expect says(shown, "↑19.004 kN ↑61.009 kN ↑29.986 kN")
+    and says(shown, "2 spans of about 5.001 m.")
+}
+
+test "= keeps a support fixed, and leaves the loads and the selected couple" {
+  loads: List<beam.Part> = [couple(10, 15), point(3, 20), sloping(5, 14, 0, 9)]
+  var user = User.with_steel(14, loads + [pin(1), fixed(3), pin(10), pin(13)])
+  expect says(user.press("="), "↑6.25 kN ↑13.681 kN ↻ 16.159 kN·m ↑16.349 kN ↑24.221 kN")
+  expect user.explorer.app.current.beam.parts == loads + [pin(1), fixed(5), pin(9), pin(13)]
+  expect user.explorer.app.selected_part() == couple(10, 15)
+}
+
+test "= works on a beam that isn't held, and leaves its hinges" {
+  supports: List<beam.Part> = [pin(0), pin(1), pin(4), pin(12)]
+  var user = User.with_steel(12, supports + [hinge(5), hinge(7), spread(0, 12, 10)])
+  expect says(user.press(""), "unstable") and says(user.press(""), "It can move from 5 to 12 m")
+  shown = user.press("=")
+  expect says(shown, "kN·m² determinate") and user.supports() == [pin(0), pin(4), pin(8), pin(12)]
+  expect says(shown.replace("hinge", ""), "↑16.25 kN ↑43.75 kN ↑43.75 kN ↑16.25 kN")
+  expect says(shown, "min -15 at 4 m")
+}
+
+test "= takes three supports" {
+  var user = User()
+  expect says(user.press("x="), "takes three supports") and user.supports() == [pin(0), pin(10)]
+  expect user.press("u") == screen_after("")
+}
+
+test "an = that moves nothing says why, and leaves the cursor and what there is to redo" {
+  (setup, reason) = each<(Text, Text)>(
+    ("", "The supports are already evenly spaced."),
+    ("x", "It takes three supports to make the spans equal."),
+    ("xxxx", "It takes three supports to make the spans equal."),
+    ("fs@6.667\rh", "A hinge and a fixed support can't share a place."),
+  )
+  var user = User()
+  _ = user.press("{setup}pu<")
+  var expected = copy user.explorer.app
+  expected.say(reason)
+  expect says(user.press("="), reason) and user.explorer.app == expected
+}
+
+test "= moves a support that's a millimeter out, and puts the cursor on a millimeter" {
+  var user = User.of(10, [pin(0), pin(3.333), pin(6.666), pin(10), spread(0, 10, 10)])
+  _ = user.press("<")
+  nearest = fraction.exact(user.explorer.app.cursor_position())
+  expect user.explorer.app.cursor != nearest
+  _ = user.press("=")
+  expect user.supports()[2] == pin(6.667) and user.explorer.app.cursor == nearest
+}
+
+test "in a form, = is just a character" {
+  var user = User()
+  expect says(user.press("{shift_left}\r="), "At m: =") and user.supports()[1] == pin(4)
+}
+
 test "a lone pin is explained until it's fixed or given a partner" {
   lone_pin = "xx"
   expect says(screen_after("xxx"), "can't hold this beam")
@@ -553,6 +651,7 @@ test "? explains the keys and the signs, and q only closes it" {
   var user = User()
   shown = user.press("?")
   expect says(shown, "m h add a couple (↻ ↺) or a hinge (○) at the cursor")
+  expect says(shown, "= make the spans equal") and says(shown, "save the setup; quit")
   expect says(shown, "narrow or widen a spread load") and says(shown, "no weight of its own")
   expect user.press("q") == screen_after("") and not user.session.has_quit()
 }
@@ -656,7 +755,7 @@ test "q asks just when the latest beam of my own that u reaches isn't saved" (se
 }
 
 const all_keys: List<Text> = [left, right, up, down, shift_left, shift_tab, "\x1b"]
-  + "[]\tpwmshfx,.<>gceurt?\rb@019-".char_list().map(key => "{key}")
+  + "[]\tpwmshf=x,.<>gceurt?\rb@019-".char_list().map(key => "{key}")
 
 type Choices = List<u8> where it.size <= 80
 type Columns = Int where 0 <= it <= 140
@@ -690,7 +789,7 @@ test "whatever is typed, results come with their signs and the comparison stays 
 fn any_action(edit rng: random.Rng, current: Beam) -> Text {
   if rng.chance(0.7) {
     keys: List<Text> = [left, right, up, down, shift_left, shift_tab]
-      + "[]\t\tpwmsshhfx,.<>gceuuurr".char_list().map(key => "{key}")
+      + "[]\t\tpwmsshhf=x,.<>gceuuurr".char_list().map(key => "{key}")
     return keys[rng.below(keys.size)]
   }
 
@@ -726,13 +825,17 @@ test "a refused key changes nothing, and undo and redo follow a plain list" (see
     _ = user.press(action)
     after = copy user.explorer.app
 
-    // A form stays open only to explain a mistake. Of the other notices, just e's and c's are news.
+    // A form stays open only to explain a mistake.
     if user.explorer.mode is :typing(_) {
       expect not after.notice.is_empty()
       _ = user.press("\x1b")
     }
 
-    if not after.notice.is_empty() and action != "e" and after.earlier == before.earlier {
+    // Any notice but these is a refusal.
+    has_spaced = action == "=" and after.notice.contains(" spans of ")
+    is_news = has_spaced or action == "e" or after.earlier != before.earlier
+    expect not has_spaced or after.current.beam != before.current.beam
+    if not after.notice.is_empty() and not is_news {
       var expected = before
       expected.say(after.notice)
       expect after == expected

@@ -4,6 +4,7 @@ import ./diagram { Point, Quantity, Reading }
 import ./figures { given }
 import ./fraction { Fraction }
 import ./solver { Reaction }
+import ./spacing
 import ./stability { Mechanism }
 import ./study { Study }
 
@@ -40,6 +41,16 @@ fn downward(amount: beam.Amount, unit: Str) -> Text {
 
 fn rotation(is_clockwise: Bool) -> Str {
   if is_clockwise { "clockwise" } else { "counterclockwise" }
+}
+
+// As in a result, zeros at the end mean that the length was rounded.
+pub fn equal_spans(distance: beam.Amount, spans: Int) -> Text {
+  span = spacing.share(distance, 1, spans)
+  if span * spans == distance {
+    "{spans} equal spans of {given(span)} m."
+  } else {
+    "{spans} spans of about {span} m."
+  }
 }
 
 // Arrows give the directions, so these numbers have no signs.
