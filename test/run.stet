@@ -78,6 +78,9 @@ fn main() {
   io.save("beam.json", long_viaduct())
   session(program, [("@900\r", "M -36.000 kN·m"), (".", "min -45.646 at 6 m")])
 
+  // One more support by the left end moves all the inner ones, to spans of 1800/301 m.
+  session(program, [("@1\rs=", "301 spans of about 5.980 m."), ("uu", "min -45.646 at 6 m")])
+
   // In the middle of a simple span the moment is wL²/8 for the mean load, and a couple splits
   // evenly.
   io.save("beam.json", hinged_viaduct())
