@@ -420,6 +420,16 @@ pub fn App.toggle_hold(edit self) {
 
 // Moves the inner supports, so that they divide the distance between the outer two equally.
 pub fn App.equalize_spans(edit self) {
+  spec was = old @current.beam
+  claim @selected == old @selected
+  claim spacing.moves_only_inner_supports(@current.beam, was, was.supports())
+  claim @is_untouched_since(old self) or spacing.is_even(@current.beam.supports())
+  claim if was.supports().size < 3 or spacing.fixes_a_hinge(spacing.spaced(was.supports()), was) {
+    @is_untouched_since(old self)
+  } else {
+    spacing.is_spacing_of(@current.beam.supports(), was.supports())
+  }
+
   supports = @current.beam.supports()
   if supports.size < 3 {
     return @say("It takes three supports to make the spans equal.")
