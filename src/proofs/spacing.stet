@@ -16,21 +16,6 @@ proof fn order_holds_for_all(supports: [Support]) {
   }
 }
 
-// Each end of a span is within half a millimeter, so the span is the exact one rounded down or up.
-proof fn span_is_rounded(left: Int, right: Int, distance: Int, index: Int, spans: Int) {
-  require 0 < spans <= distance
-  require is_nearest(left, distance * index, spans),
-    is_nearest(right, distance * (index + 1), spans)
-  claim 1 <= distance / spans <= right - left <= distance / spans + 1
-
-  prove distance - spans < (right - left) * spans < distance + spans
-}
-
-proof fn whole_is_nearest(found: Int, whole: Int, spans: Int) {
-  require spans > 0, is_nearest(found, whole * spans, spans)
-  claim found == whole
-}
-
 proof fn spacing_is_even(now: [Support], was: [Support]) {
   require was.size >= 2, is_in_order(was), is_spacing_of(now, was)
   claim is_in_order(now) and is_even(now)
@@ -40,15 +25,12 @@ proof fn spacing_is_even(now: [Support], was: [Support]) {
   first = was[0].at.units
   distance = was[spans].at.units - first
   has_room(was, spans)
-  whole_is_nearest(now[0].at.units - first, 0, spans)
-  whole_is_nearest(now[spans].at.units - first, distance, spans)
+
+  // Each end of a span is within half a millimeter, so the span is the exact one rounded down or
+  // up.
   prove every i in 0..spans {
     1 <= distance / spans <= span(now, i) <= distance / spans + 1
-  } by {
-    span_is_rounded(now[i].at.units - first, now[i + 1].at.units - first, distance, i, spans)
   }
-
-  prove every i in 1..now.size { now[i - 1].at < now[i].at } by { prove span(now, i - 1) >= 1 }
 }
 
 spec fn is_counterpart(now: Part, was: Part, supports: [Support], moved: [Support]) -> Bool {
@@ -74,8 +56,6 @@ proof fn only_hinges_clash(
   claim if later.clashes_with(earlier) { fixes_a_hinge(moved, was) }
 
   order_holds_for_all(moved)
-  prove not was.parts[i].clashes_with(was.parts[j])
-  prove if later is :support(_) and earlier is :support(_) { later.start() != earlier.start() }
 }
 
 // Two lists that are in order and have the same members are equal.
@@ -89,14 +69,8 @@ proof fn supports_are_replaced(now: Beam, was: Beam, moved: [Support]) {
 
   claim now.supports() == moved
 
-  order_holds_for_all(supports)
-  prove every k in 0..moved.size { now.parts.has(:support(moved[k])) } by {
-    prove supports.find(supports[k]) == k
-    prove was.parts.has(:support(supports[k]))
-  }
+  prove every k in 0..moved.size { now.parts.has(:support(moved[k])) }
 
-  prove every support in moved { now.supports().has(support) }
-  prove every support in now.supports() { moved.has(support) }
   same_members_sorted(now.supports(), moved, (left, right) => left.at < right.at)
 }
 
@@ -105,13 +79,4 @@ proof fn hinges_are_clear(now: Beam, was: Beam) {
   require now.parts.size == was.parts.size
   require every i, part in was.parts { part is not :hinge(_) or now.parts[i] == part }
   claim not fixes_a_hinge(now.supports(), was)
-
-  prove every support in now.supports() {
-    support.hold is :pinned or not now.parts.has(hinge(support.at))
-  } by {
-    prove if now.parts.find(:support(support)) is some(i)
-        and now.parts.find(hinge(support.at)) is some(j) {
-      not now.parts[max(i, j)].clashes_with(now.parts[min(i, j)])
-    }
-  }
 }
