@@ -69,7 +69,7 @@ The rules below are proved, and the reactions, diagrams and peaks are tested. Th
 - *The beam.* Every part is on it, and no two supports share a place. No hinge is at an end, or shares a place with another hinge, a fixed support or a couple. That holds after any key, and for any file that opens. Adding or replacing a part is refused only if it would break that. Adding, replacing or removing one leaves the other parts, the length and EI alone.
 - *Changing a part* touches no other part. Sliding keeps a load's size and width, and keeps a support pinned or fixed. A part slides exactly as far as it's told, or to the end, if it can be there. Resizing a load doesn't move it, and changes both ends of a spread load equally. Widening keeps its kN/m at both ends. Where a part hops to, how much a load grows and where a widened one's edges go are only tested.
 - *A new length* moves just what reaches the right end, and every part keeps its kN, kN/m, kN·m or kind of support. It's refused only if something would be off the beam, a support on another, or a hinge at the end.
-- *Equal spans.* `=` puts each support on its nearest millimeter, in the same order and still pinned or fixed, unless there are fewer than three or a fixed one would land on a hinge. Then it changes nothing. Whenever it changes the beam, no two spans differ by more than a millimeter, and only the inner supports have moved. What the status line says, and that a selected inner support stays the selected one, are only tested.
+- *Equal spans.* `=` puts each support on its nearest millimeter, in the same order and still pinned or fixed, unless there are fewer than three or a fixed one would land on a hinge. Then it leaves the beam and its history alone. Whenever it changes the beam, no two spans differ by more than a millimeter, and only the inner supports have moved. What the status line says, and that a selected inner support stays the selected one, are only tested.
 - *Refusals and undo.* A refused command or form leaves the beam and its history as they were. Each change to the beam is one step, which undo and redo retrace.
 - *The comparison* stays as it was kept until you drop it.
 - *The cursor* is on a whole millimeter after any change to the beam. That it's the nearest one is only tested.
