@@ -21,3 +21,19 @@ I tried each of these. The first three can lose work.
 - A deflection peak's digits are right, but its zeros don't always say whether it's exact. An exact -0.05 mm was written -0.05000, and a place within a nanometer of 3.5 m was written 3.5.
 - A file with a load past the end is refused with only `breaks a rule on "length" and "parts"`.
 - A key that changes the beam takes 0.03 s with 40 unequal spans, and 2.5 s with 300.
+
+## 2027-01-06: second review, after hinges, couples, sloping loads and `=`
+I drove the built program on a terminal. Over 3,100 random beams, with every kind of part and size and many symmetric ties, agreed with a separate exact solver on whether they're held, and on the digits of their reactions, peaks and cursor readings. So did 1,800 of them after `=`, and their saved files had just the right supports moved. I also tried 300 runs of random keys, typed singly and all at once, resizing, odd numbers and pastes in the forms, 1,000 spans, 500 loads, a chain of 199 levers, replacing saved work and getting it back, and files that were linked, doubled, cut short, replaced or removed while open.
+
+### Bugs, worst first
+I found one, and it's small.
+1. **`t` lists no supports while the beam isn't held, though the screen sends you there for them.** At 80 by 24, in the first example, press `h.h@7`, Enter and `s.s.s.s.s`. The beam is unstable, and the last row says "3 unlabeled, see t". Those are the two hinges and the pin at 7.3 m, and the five new pins have only four marks. `t` should list all three, since NOTES.md says that a label with no room "is still listed under `t`". It lists the load and the hinges, and none of the eight supports.
+
+### For the owner to decide
+I tried each of these. The first three can lose work.
+- `q` asks only about the latest beam. Press `p`, `m`, `e`, ←, `S` and `q`: it quits at once, and the beam from before `e` was never saved. Nor does it ask about work that only `r` leads back to, as after `pmuu`.
+- `q` doesn't look at the file. Press `p` and `S`, remove the file, and press `q`: it quits with the beam in no file.
+- A name that's a link into a missing folder isn't refused at the start. Every `S` then says "access is denied", and there's no way to save elsewhere.
+- Where spread loads overlap, the marks can point against the net load. With 10 kN/m down and then 2 kN/m up, both all along, every mark is ↑. The labels and results are right.
+- At a peak that's found numerically, the comparison can read a tiny number in place of 0. Fix a 10 m beam at 0 and pin it at 10 m, with a clockwise 10 kN·m on the pin. Press `c`, move the couple to 5 m, fix the pin, and jump to the deflection's peak at 3.333 m. The comparison's moment there is 0, and reads "+5e-10 kN·m".
+- `=` moves nothing if a fixed support would land on a hinge, as with pins at 0 and 12 m, a fixed support at 2 m and a hinge at 6 m. That's the open question in NOTES.md.
