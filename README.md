@@ -66,17 +66,17 @@ The beam is an elastic (Euler-Bernoulli) one with one EI, no weight of its own a
 The rules below are proved, and the reactions, diagrams and peaks are tested. The proofs are about the commands themselves. Which key runs which command, what a form does with the numbers that you type, and what reaches the screen are only tested. Nothing proves that the program can't panic.
 
 **Proved**
-- *The beam.* Every part is on it, and no two supports share a place. No hinge is at an end, or shares a place with another hinge, a fixed support or a couple. That holds after any key, and for any file that opens. Adding or replacing a part is refused only if it would break that. Adding, replacing or removing one leaves the other parts, the length and EI alone.
-- *Changing a part* touches no other part. Sliding keeps a load's size and width, and keeps a support pinned or fixed. A part slides exactly as far as it's told, or to the end, if it can be there. Resizing a load doesn't move it, and changes both ends of a spread load equally. Widening keeps its kN/m at both ends. Where a part hops to, how much a load grows and where a widened one's edges go are only tested.
+- *The beam.* Every part is on it, and no two supports share a place. No hinge is at an end, or shares a place with another hinge, a fixed support or a couple. That holds after any key, and for any file that opens. Adding a part is refused only if it would break that. Adding, changing or removing one leaves the other parts, the length and EI alone.
+- *Changing a part.* Sliding keeps a load's size and width, and keeps a support pinned or fixed. A part slides exactly as far as it's told, or to the end, if it can be there. Resizing a load doesn't move it, and changes both ends of a spread load equally. Widening keeps its kN/m at both ends. That a load really does grow or widen, and by how much, is only tested. So is where a part goes when it hops over another.
 - *A new length* moves just what reaches the right end, and every part keeps its kN, kN/m, kN·m or kind of support. It's refused only if something would be off the beam, a support on another, or a hinge at the end.
-- *Equal spans.* `=` puts each support on its nearest millimeter, in the same order and still pinned or fixed, unless there are fewer than three or a fixed one would land on a hinge. Then it leaves the beam and its history alone. Whenever it changes the beam, no two spans differ by more than a millimeter, and only the inner supports have moved. What the status line says, and that a selected inner support stays the selected one, are only tested.
+- *Equal spans.* `=` spaces the supports equally, to the nearest millimeter, in the same order and still pinned or fixed. No two spans then differ by more than a millimeter, and only the inner supports have moved. With fewer than three supports, or if a fixed one would land on a hinge, it leaves the beam and its history alone. What the status line says, and that a selected inner support stays the selected one, are only tested.
 - *Refusals and undo.* A refused command or form leaves the beam and its history as they were. Each change to the beam is one step, which undo and redo retrace.
 - *The comparison* stays as it was kept until you drop it.
 - *The cursor* is on a whole millimeter after any change to the beam. That it's the nearest one is only tested.
 - *Stability.* A beam gets no results, and is called "unstable", exactly when some piece of it between hinges can move without bending. With hinges, the stretch that's found is the leftmost run of such pieces. A held beam's count of redundant reactions is one for each pin and two for each fixed support, less two, and less one for each hinge. That this is never negative for a hinged beam that's held is only tested.
 - *Fractions* add, subtract, multiply, divide, order and round to a whole number exactly. That relies on a check, on every call, that reducing one leaves no remainder. That two equal ones are recognized as equal is only tested.
-- *A row of reactions* that's rearranged keeps its labels in order, apart and on the screen, and leaves none out if there's room for them all with their places. Which labels it's given, and where each may stand without its place, are only tested.
-- *Files.* The text that's saved reads back as the same beam, if the disk gives back what was written. The program writes only to the file that it opened or found missing when it started. Before each write it looks again, and goes on only if the file is missing, or holds the beam on the screen, one that you agreed to replace, or the one last opened or saved with no example chosen since. So a file that can't be opened is left alone. Keeping track of what you agreed to, opened, saved and chose is only tested.
+- *Crowded reactions.* When a row of labels is moved sideways to fit, they keep the order that they were given in, and stay apart and on the screen. None is left out if there's room for them all in their long form, as in `↑20 kN @4.8 m`. Choosing a row's labels, measuring them, putting them in their supports' order and deciding which need the long form are only tested.
+- *Files.* The text that's saved reads back as the same beam, if the disk gives back what was written. The program writes only to the file that it opened or found missing when it started. Before each write it looks again, and goes on only if the file is missing, or holds the beam on the screen, one that you agreed to replace, or the one last opened or saved with no example chosen since. So a file that can't be opened is left alone. That a file written by hand is read correctly, and that a damaged one is refused, are only tested. So is keeping track of what you agreed to, opened, saved and chose.
 
 **Checked on every solve:** the reactions, carried along the whole beam, leave it exactly in equilibrium, with no deflection at any support, no slope at a fixed one and no moment at any hinge. That check shares the solver's code for the loads, so it doesn't replace the tests below.
 
