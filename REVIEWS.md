@@ -37,3 +37,21 @@ I tried each of these. The first three can lose work.
 - Where spread loads overlap, the marks can point against the net load. With 10 kN/m down and then 2 kN/m up, both all along, every mark is ↑. The labels and results are right.
 - At a peak that's found numerically, the comparison can read a tiny number in place of 0. Fix a 10 m beam at 0 and pin it at 10 m, with a clockwise 10 kN·m on the pin. Press `c`, move the couple to 5 m, fix the pin, and jump to the deflection's peak at 3.333 m. The comparison's moment there is 0, and reads "+5e-10 kN·m".
 - `=` moves nothing if a fixed support would land on a hinge, as with pins at 0 and 12 m, a fixed support at 2 m and a hinge at 6 m. That's the open question in NOTES.md.
+
+## 2027-01-06: third review, of what the second left out
+I drove the built program on a terminal. On 491 random beams from 11 mm to 240 m, each with a comparison, I checked the plots dot by dot against a separate exact solver, and stepped along the beam with `>`. The plots and their shared scale agreed, and so did the readings at the stops that were round numbers.
+
+I also tried the ten examples, the help, a long `t` page, the mouse, other terminals' keys, signals, and resizing or suspending in the middle of a form. For files, I tried 27 written by hand, odd names, links, pipes, a folder that was moved or removed, a write that was cut short, and two copies of the program on one file. No key took a second with 700 spans under one load, 150 hinges, 100 overlapping sloping loads, or a terminal of 1,000 by 300.
+
+### Bugs, worst first
+I found one. It's very small, and I had to choose the loads to bring it out. The second review's bug is still open, since no code has changed.
+1. **A beam that never rises is reported to have an upward peak.** Take a 2 m beam with an EI of 20000, fixed at 2 m, under 21.6 kN/m all along. At 0 m, put 25.2 kN up and a counterclockwise 12.2 kN·m. Its deflection is exactly -0.045 (x - 1/3)² (x - 2)² mm, so the max should be 0 at 0.3333 m. The screen and `t` say "max +2.776e-17 at 0.3333 m", and after `<` the cursor reads "δ -1.389e-20 mm" at that same peak, with the other sign. SPEC.md asks for the true peak. NOTES.md allows such a peak to be wrong only about whether it was rounded.
+
+### For the owner to decide
+I tried each of these. The first two can lose work.
+- Two copies that save one file at the same instant both say "Saved in beam.json", and both then quit at `q` without asking. The file is sound, and holds only one of the two beams. That happened in 20 tries of 20, with a script pressing the keys. README.md names this gap.
+- If the folder that the program was started in is removed and made again, `S` says "no such file or folder", and there's no way to save elsewhere.
+- Nothing marks where two uniform loads meet, unless one is selected. On a 10 m beam, 10 kN/m from 0 to 3 m and 20 kN/m from 3 to 10 m are one unbroken row of ↓, and neither label gives its place. `t` has them.
+- `<` and `>` pass over a deflection peak that ties with the one that's named. In the first example they stop at both of the moment's, at 1.875 and 8.125 m, and at the deflection's at 2.108 m, but not at its twin at 7.892 m.
+- The cursor stops at the end of the current beam, so it can't read the rest of a longer comparison. After `cee`, that's 6 m of the 10.
+- If the file has a second hard link, `S` parts the two, and the other name keeps the old beam. Symbolic links are kept.
