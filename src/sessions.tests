@@ -103,6 +103,63 @@ test "a beam that S didn't save is unsaved, even if it's just as I opened it" wi
   })
 }
 
+test "q asks if the file that I saved is gone, and one S puts it back" with scenarios {
+  scenarios.run(main.main, autostart: false, () => {
+    program = launch("")
+    _ = press(program, "pS")
+    remove_file("beam.json")
+    shown = press(program, "q")
+    expect program.exit_code() is none and read_file("beam.json") is none
+    expect shown.contains("beam.json is missing") and shown.contains("another q quits")
+    expect press(program, "S").contains("Saved in beam.json")
+    _ = press(program, "q")
+    expect program.exit_code() == 0
+  })
+}
+
+test "q asks if my file is no longer a setup, and a second q leaves it alone" with scenarios {
+  scenarios.run(main.main, autostart: false, () => {
+    program = launch("")
+    _ = press(program, "pS")
+    write_file("beam.json", "my notes")
+    expect press(program, "q").contains("can't be opened as a setup")
+      and program.exit_code() is none
+    _ = press(program, "q")
+    expect program.exit_code() == 0 and read_file("beam.json") == "my notes"
+  })
+}
+
+fn example_with_load(force: beam.Weight) -> Beam {
+  Beam.of(10, 20_000, Example.two_spans.beam().parts + [point(2.5, force)])
+}
+
+test "q asks if my file has another beam, and that isn't agreeing to replace it" with scenarios {
+  scenarios.run(main.main, autostart: false, () => {
+    program = launch("roof.json")
+    keys = each("pS", "pSe")
+    _ = press(program, keys)
+    write_roof(example_with_load(15))
+    shown = press(program, "q")
+    expect shown.contains("roof.json has changed") and program.exit_code() is none
+    expect shown.contains("u leads back") == (keys == "pSe")
+    expect press(program, "S").contains("Another S") and read_roof() == example_with_load(15)
+    expect press(program, "S").contains("Saved in")
+    expect read_roof()
+      == if keys == "pS" { example_with_load(10) } else { Example.two_spans.beam() }
+  })
+}
+
+test "one q quits if I have no beam, or it's in the file however that's spaced" with scenarios {
+  scenarios.run(main.main, autostart: false, () => {
+    program = launch("roof.json")
+    (keys, is_respaced) = each(("", false), ("e", false), ("pS", false), ("pS", true))
+    _ = press(program, keys)
+    if is_respaced { write_roof(example_with_load(10)) }
+    _ = press(program, "q")
+    expect program.exit_code() == 0
+  })
+}
+
 // The ticket's rules for S, kept apart from the code. `versions` ends with the beam on the screen.
 type Model {
   versions: List<Beam>,

@@ -44,6 +44,15 @@ fn session(program: exec.Command, steps: [(Str, Str)], on_start: fn() = do_nothi
 
 fn do_nothing() {}
 
+fn put_pipe(path: Path) {
+  {
+    io.remove(path)
+    file_details.make_pipe(path, 0o600)
+  } catch e {
+    panic("no pipe: {e}")
+  }
+}
+
 // Far more spans than the screen has columns, each 6 m long under 12 kN/m.
 fn long_viaduct() -> Text {
   var parts: List<Text> = [`{"spread":{"from":0,"to":1800,"intensity":12}}`]
@@ -97,7 +106,6 @@ fn main() {
   if io.exists("nowhere") { panic("it made the folder") }
 
   // Reading a pipe would wait forever for something to write to it.
-  session("{program} pipe.json", [("S", "Not saved")], on_start: () => {
-    file_details.make_pipe("pipe.json", 0o600) catch e { panic("no pipe: {e}") }
-  })
+  session("{program} pipe.json", [("S", "Not saved")], on_start: () => put_pipe("pipe.json"))
+  session(program, [("q", "can't be opened as a setup")], on_start: () => put_pipe("beam.json"))
 }
