@@ -160,13 +160,26 @@ test "one q quits if I have no beam, or it's in the file however that's spaced" 
   })
 }
 
-// The ticket's rules for S, kept apart from the code. `versions` ends with the beam on the screen.
+// The rules for S and q, kept apart from the code. `versions` ends with the beam on the screen.
 type Model {
   versions: List<Beam>,
   last_opened_or_saved: Beam?,
   example: Example?,
   has_pressed_e: Bool = false,
   asked_about: Beam? = none,
+  // Whether S has since refused to save the beam that was last opened or saved.
+  was_refused: Bool = false,
+}
+
+// Usually puts a setup in the file first.
+fn Model.at_start(edit rng: Rng) -> Model {
+  if rng.chance(0.7) { write_roof(roof(12)) } else { remove_file("roof.json") }
+  opened = read_roof()
+  Model {
+    versions: [opened else Example.two_spans.beam()],
+    last_opened_or_saved: opened,
+    example: if opened is none { :two_spans } else { none },
+  }
 }
 
 // Changes the file to one of only a few things, so that it often returns to an earlier one.
@@ -234,9 +247,10 @@ fn Model.press_save(edit self, program: HostProcess) {
     expect read_file("roof.json") == text and shown.contains(reason)
     expect shown.contains("Another S replaces it") == (found is not none)
     @asked_about = found
+    if @last_opened_or_saved == on_screen { @was_refused = true }
   } else {
     expect read_roof() == on_screen and shown.contains("Saved in roof.json")
-    (@last_opened_or_saved, @has_pressed_e) = (on_screen, false)
+    (@last_opened_or_saved, @has_pressed_e, @was_refused) = (on_screen, false, false)
   }
 }
 
@@ -244,20 +258,66 @@ test "whatever happens to the file between keys, S follows the rules" (seed: u64
   set_time_limit(120s)
   scenarios.run(main.main, autostart: false, () => {
     var rng = random.new(seed)
-    if rng.chance(0.7) { write_roof(roof(12)) }
-    opened = read_roof()
-    var model = Model {
-      versions: [opened else Example.two_spans.beam()],
-      last_opened_or_saved: opened,
-      example: if opened is none { :two_spans } else { none },
-    }
-
+    var model = Model.at_start(edit rng)
     program = launch("roof.json")
     for _ in 0..30 {
       match rng.below(4) {
         0 => meddle(edit rng, model)
         1 => model.press_other_key(edit rng, program)
         else => model.press_save(program)
+      }
+    }
+  })
+}
+
+fn Model.press_quit(edit self, program: HostProcess) {
+  @asked_about = none
+  (text, found) = (read_file("roof.json"), read_roof())
+  built_in = Example.all.map(example => example.beam())
+  own: Beam? = @versions.last_where(version => not built_in.has(version))
+  question: Text? = if own is none {
+    none
+  } else if own != @last_opened_or_saved or @was_refused {
+    "isn't saved"
+  } else if text is none {
+    "roof.json is missing"
+  } else if found is none {
+    "roof.json can't be opened as a setup"
+  } else if found != own {
+    "roof.json has changed"
+  } else {
+    none
+  }
+
+  shown = press(program, "q")
+  expect read_file("roof.json") == text
+  expect program.exit_code() is none or own is none or found == own
+  if question is some(reason) {
+    expect shown.contains(reason) and shown.contains("nother q quits")
+    expect shown.contains("u leads back") == (own != @versions[@versions.size - 1])
+  } else {
+    expect program.exit_code() == 0
+  }
+}
+
+test "whatever happens to the file, one q quits only if my beam is there" (seed: u64)
+    with scenarios {
+  set_time_limit(120s)
+  scenarios.run(main.main, autostart: false, () => {
+    var rng = random.new(seed)
+    for _ in 0..3 {
+      var model = Model.at_start(edit rng)
+      program = launch("roof.json")
+      while program.exit_code() is none {
+        for _ in 0..rng.below(3) { model.press_save(program) }
+        if rng.chance(0.7) { meddle(edit rng, model) }
+        model.press_other_key(edit rng, program)
+        model.press_quit(program)
+        if program.exit_code() is none and rng.chance(0.3) {
+          meddle(edit rng, model)
+          _ = press(program, "q")
+          expect program.exit_code() == 0
+        }
       }
     }
   })
