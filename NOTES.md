@@ -15,6 +15,7 @@
 9. Every reaction on the screen is right, and can't be taken for another support's.
 10. No key or file ever gives a beam with a hinge at an end, or in one place with another hinge, a fixed support or a couple.
 11. Whenever `=` changes the beam, no two spans then differ by more than a millimeter, and nothing but the inner supports has moved. One `u` takes all of it back.
+12. One `q` never quits unless my latest beam that isn't an example, if there is one, is in the file when it looks.
 
 ## Other rules
 - A spread load varies linearly between its ends, which may be zero or differ in sign. Spread loads may overlap, and then add up.
@@ -51,7 +52,7 @@
 - Only `S` saves, and it saves the beam alone.
 - If a file has changed and `e` has been pressed too, `S` gives the change as its reason to ask.
 - A beam that `S` didn't save counts as unsaved until it's saved, even if it's the one that was opened.
-- `q` asks again if the latest beam that isn't an example, on the screen or back in the undo history, isn't saved. Ctrl-C never asks.
+- `q` asks again if the latest beam that isn't an example, on the screen or back in the undo history, isn't saved. It doesn't ask about older or undone ones, and Ctrl-C never asks.
 - With no name given, a missing beam.json gets no notice.
 - A file that exists but isn't a sound setup stops the program with exit code 1. The message names the first part that's off the beam, is a hinge at an end, is in a place that it can't share with an earlier part, or doesn't end after it starts.
 - A file's `end_intensity` may equal its `intensity`. The load is then uniform, and is saved without it.

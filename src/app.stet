@@ -183,15 +183,15 @@ pub fn App.mark_not_saved(edit self) {
 // Whether it's the beam that was last opened or saved.
 pub fn App.was_last_saved(self, beam: Beam) -> Bool { @saved is some(last) and last.value == beam }
 
-// The latest beam that isn't an example, on the screen or in the undo history, unless it's saved.
-pub fn App.unsaved_work(self) -> Beam? {
-  latest = if examples.has(@current.beam) {
-    (try @past.last_where(version => not examples.has(version.beam))).beam
-  } else {
-    @current.beam
-  }
+// Whether it's in the file, as far as can be told without looking.
+pub fn App.seems_saved(self, beam: Beam) -> Bool {
+  @was_last_saved(beam) and not @is_saved_in_doubt
+}
 
-  if @was_last_saved(latest) and not @is_saved_in_doubt { none } else { latest }
+// The latest beam that isn't an example, on the screen or in the undo history.
+pub fn App.latest_work(self) -> Beam? {
+  if not examples.has(@current.beam) { return @current.beam }
+  (try @past.last_where(version => not examples.has(version.beam))).beam
 }
 
 pub fn App.next_example(edit self) {

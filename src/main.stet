@@ -93,13 +93,26 @@ fn objection(app: App, found: Beam, path: Path) -> Text? {
   none
 }
 
+// Looks at the file, and says why it doesn't hold this beam. Returns none if it does.
+fn look_for(work: Beam, path: Path) -> Text? {
+  claim never uses files except [files.read]
+  claim (result is none) == (last setup_file.load(path) returned found and found == work)
+
+  in_file = setup_file.load_again(path) catch e {
+    return "{path.display()} can't be opened as a setup: {e}"
+  }
+
+  if in_file is none { return "{path.display()} is missing" }
+  if in_file == work { none } else { "{path.display()} has changed" }
+}
+
 // Takes over the terminal, runs the view until it ends, and then puts the terminal back.
 fn run_on_screen(edit explorer: Explorer, path: Path) -> ui.Ending {
   claim before setup_file.save(to, _) { to == path }
 
   (ending, received) = terminal.full_screen(time_to_stop, screen => with ScreenIo = screen.io() {
     ui.run(edit explorer, (edit draft, edit provider) => with ui.View = edit provider {
-      draft.show((edit app, agreed) => save(edit app, path, agreed))
+      draft.show((edit app, agreed) => save(edit app, path, agreed), work => look_for(work, path))
     })
   })
 

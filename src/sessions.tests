@@ -145,7 +145,7 @@ test "q asks if my file has another beam, and that isn't agreeing to replace it"
     expect press(program, "S").contains("Another S") and read_roof() == example_with_load(15)
     expect press(program, "S").contains("Saved in")
     expect read_roof()
-      == if keys == "pS" { example_with_load(10) } else { Example.two_spans.beam() }
+      == if keys == "pS" { example_with_load(10) } else { Example.simple_span.beam() }
   })
 }
 

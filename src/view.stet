@@ -22,13 +22,14 @@ pub fn Explorer.new(take app: App) -> Explorer { Explorer { app } }
 
 // This runs again after every key, so change the state only inside a handler.
 // `save` is given the file's beam if the user has agreed to replace it, and returns it to ask.
-pub fn Explorer.show(edit self, save: fn(edit App, Beam?) -> Beam?) {
+// `look` says why the file doesn't hold a beam, or returns none if it does.
+pub fn Explorer.show(edit self, save: fn(edit App, Beam?) -> Beam?, look: fn(Beam) -> Text?) {
   match edit @mode {
     :exploring => {
       unlabeled = main_screen(@app)
       status_line(@app)
       key_hints(@app, unlabeled)
-      ui.intercept_keys(event => @handle_key(event, save))
+      ui.intercept_keys(event => @handle_key(event, save, look))
     }
     :typing(open) => {
       _ = main_screen(@app)
@@ -157,8 +158,31 @@ fn steps(mods: tui.Mods) -> Int {
   if mods.has_shift { 10 } else { 1 }
 }
 
+// What to say in place of quitting, if quitting would lose work.
+fn quit_warning(app: App, look: fn(Beam) -> Text?) -> Text? {
+  work = try app.latest_work()
+  is_on_screen = work == app.current.beam
+  way_back = "An earlier setup isn't saved. u leads back to it, and another q quits."
+  if not app.seems_saved(work) {
+    return if is_on_screen {
+      "This setup isn't saved. S saves it, and another q quits."
+    } else {
+      way_back
+    }
+  }
+
+  problem = try look(work)
+  advice = if is_on_screen { "This setup isn't saved, and another q quits." } else { way_back }
+  "{problem}. {advice}"
+}
+
 // Returns false if the key means nothing here.
-fn Explorer.handle_key(edit self, event: tui.Event, save: fn(edit App, Beam?) -> Beam?) -> Bool {
+fn Explorer.handle_key(
+  edit self,
+  event: tui.Event,
+  save: fn(edit App, Beam?) -> Beam?,
+  look: fn(Beam) -> Text?,
+) -> Bool {
   edit app = @app
   app.clear_notice()
   asked = @question.take()
@@ -198,15 +222,9 @@ fn Explorer.handle_key(edit self, event: tui.Event, save: fn(edit App, Beam?) ->
       agreed = if asked is some(:replace(found)) { found } else { none }
       @question = save(edit app, agreed).map(found => Question.replace(found))
     }
-    :key(:char('q'), :plain) => if asked != :quit and app.unsaved_work() is some(work) {
+    :key(:char('q'), :plain) => if asked != :quit and quit_warning(app, look) is some(warning) {
       @question = :quit
-      app.say(
-        if work == app.current.beam {
-          "This setup isn't saved. S saves it, and another q quits."
-        } else {
-          "An earlier setup isn't saved. u leads back to it, and another q quits."
-        }
-      )
+      app.say(warning)
     } else {
       ui.quit()
     }

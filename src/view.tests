@@ -37,10 +37,13 @@ fn User.press(edit self, keys: Str) -> Text {
   edit explorer = @explorer
   @session
     .render((edit provider) => with ui.View = edit provider {
-      explorer.show((edit app, _) => {
-        app.mark_saved()
-        none
-      })
+      explorer.show(
+        (edit app, _) => {
+          app.mark_saved()
+          none
+        },
+        _ => none,
+      )
     })
     .text()
 }
