@@ -53,6 +53,15 @@ fn put_pipe(path: Path) {
   }
 }
 
+fn expect_missing_folder(program: exec.Command) {
+  refused = exec.run(program, timeout: 30s)
+  if refused.status is not :exited(1) or not refused.error.contains("folder is missing") {
+    panic("a missing folder wasn't refused")
+  }
+
+  if io.exists("nowhere") { panic("it made the folder") }
+}
+
 // Far more spans than the screen has columns, each 6 m long under 12 kN/m.
 fn long_viaduct() -> Text {
   var parts: List<Text> = [`{"spread":{"from":0,"to":1800,"intensity":12}}`]
@@ -98,14 +107,23 @@ fn main() {
   // Only the built program is held to the limits, which don't list a file's folder.
   io.make_folders("week")
   session("{program} week/roof.json", [("", "week/roof.json is new"), ("S", "Saved in week/")])
-  refused = exec.run("{program} nowhere/roof.json", timeout: 30s)
-  if refused.status is not :exited(1) or not refused.error.contains("folder is missing") {
-    panic("a missing folder wasn't refused")
-  }
+  expect_missing_folder("{program} nowhere/roof.json")
 
-  if io.exists("nowhere") { panic("it made the folder") }
+  // A link into a missing folder is refused too, until the folder is made.
+  io.remove("beam.json")
+  file_details.make_symlink("nowhere/roof.json", "roof.json")
+  file_details.make_symlink("roof.json", "beam.json")
+  expect_missing_folder("{program} roof.json")
+  expect_missing_folder(program)
+  io.make_folders("nowhere")
+  session("{program} roof.json", [("", "roof.json is new"), ("S", "Saved in roof.json")])
+  if io.list_names("nowhere") != ["roof.json"]
+      or file_details.link_target("roof.json") != "nowhere/roof.json".bytes {
+    panic("it didn't save through the link")
+  }
 
   // Reading a pipe would wait forever for something to write to it.
   session("{program} pipe.json", [("S", "Not saved")], on_start: () => put_pipe("pipe.json"))
+  io.save("beam.json", long_viaduct())
   session(program, [("q", "can't be opened as a setup")], on_start: () => put_pipe("beam.json"))
 }
