@@ -1,4 +1,6 @@
 // These tests run the real main on a fake terminal. Time is simulated, so waiting takes no time.
+import file_details
+import io
 import sim
 import sockets { FakeSignals }
 import system { FakeDisk, FakeEnv, FakeLog, FakeStdin, FakeStdout }
@@ -6,7 +8,7 @@ import unix { FakeTerminal }
 import ./beam { Beam, fixed, pin, point, spread }
 
 with Env = FakeEnv.new(),
-  Fs, Disk, FileInfo = FakeDisk.new(),
+  Fs, Disk, FileInfo, FileControl = FakeDisk.new(),
   Log = FakeLog.new(),
   Signals = FakeSignals.new(),
   Stdin = FakeStdin { input: [], stays_open: true },
@@ -88,6 +90,51 @@ test "a save that fails says why, however long the path is" {
   Stdin.after(1s, "S")
   Stdin.after(2s, "q")
   expect main() == 0 and Stdout.out.contains("Not saved") and Stdout.out.contains("full")
+}
+
+test "wherever a link leads, it's refused at the start or saved by one S" {
+  run_as_written()
+  io.make_folders("a/b")
+  name = each<Path>("beam.json", "roof.json")
+  if name.display() != "beam.json" { Env.arguments = ["roof.json"] }
+  target = each<Path>(
+    "new.json",
+    "a/b/new.json",
+    "a/../new.json",
+    "/here/a/new.json",
+    "gone/new.json",
+    "a/gone/new.json",
+    "gone/b/new.json",
+    "gone/../new.json",
+    "/gone/new.json",
+    "gone/",
+  )
+  file_details.make_symlink(target, "middle.json")
+  file_details.make_symlink(each<Path>(target, "middle.json"), name)
+  before = (all_names(), file_details.link_target(name))
+
+  saves = each(false, true)
+  Stdin.after(1s, if saves { "pSqq" } else { "q" })
+  if target.display().contains("gone") {
+    expect main() == 1 and Log.lines.any(line => line.contains("folder is missing"))
+    expect all_names() == before.0
+  } else {
+    expect main() == 0 and (setup_file.load(target) is not none) == saves
+    expect saves or all_names() == before.0
+  }
+
+  expect file_details.link_target(name) == before.1
+}
+
+fn all_names() -> List<Text> { io.walk(".", _ => true).map(entry => entry.name) }
+
+test "a link into a folder that I can't write to isn't said to be missing its folder" {
+  run_as_written()
+  file_details.make_folder("locked", 0o555)
+  file_details.make_symlink("locked/roof.json", "beam.json")
+  Stdin.after(1s, "S")
+  Stdin.after(2s, "q")
+  expect main() == 0 and Stdout.out.contains("denied")
 }
 
 test "a file that isn't a sound beam is refused and left alone" {
