@@ -53,6 +53,6 @@
 - If a file has changed and `e` has been pressed too, `S` gives the change as its reason to ask.
 - A beam that `S` didn't save counts as unsaved until it's saved, even if it's the one that was opened.
 - `q` asks again if the latest beam that isn't an example, on the screen or back in the undo history, isn't saved. It doesn't ask about older or undone ones, and Ctrl-C never asks.
-- With no name given, a missing beam.json gets no notice.
+- With no name given, a missing beam.json isn't said to be new.
 - A file that exists but isn't a sound setup stops the program with exit code 1. The message names the first part that's off the beam, is a hinge at an end, is in a place that it can't share with an earlier part, or doesn't end after it starts.
 - A file's `end_intensity` may equal its `intensity`. The load is then uniform, and is saved without it.

@@ -6,7 +6,7 @@ Slide supports and loads along a beam, and watch the reactions, shear, bending m
     tmp/main              # opens beam.json, or an example if there isn't one
     tmp/main roof.json    # the same, with a file of your choice
 
-If you give a name that doesn't exist, the status line says that it's new, and `S` creates it. If its folder is missing too, the program stops with exit code 1.
+If you give a name that doesn't exist, the status line says that it's new, and `S` creates it. If its folder is missing too, the program stops with exit code 1. So it does if that name, or beam.json, is a symbolic link into a missing folder. To tell, it begins a save through a link whose file is missing, and abandons it, which leaves nothing behind.
 
 It needs a UTF-8 terminal whose font has braille. 80 by 24 is enough, and a larger one gives finer plots.
 
@@ -78,7 +78,7 @@ The rules below are proved, and the reactions, diagrams and peaks are tested. Th
 - *Stability.* A beam gets no results, and is called "unstable", exactly when some piece of it between hinges can move without bending. With hinges, the stretch that's found is the leftmost run of such pieces. A held beam's count of redundant reactions is one for each pin and two for each fixed support, less two, and less one for each hinge. That this is never negative for a hinged beam that's held is only tested.
 - *Fractions* add, subtract, multiply, divide, order and round to a whole number exactly. That relies on a check, on every call, that reducing one leaves no remainder. That two equal ones are recognized as equal is only tested.
 - *Crowded reactions.* When a row of labels is moved sideways to fit, they keep the order that they were given in, and stay apart and on the screen. None is left out if there's room for them all in their long form, as in `↑20 kN @4.8 m`. Choosing a row's labels, measuring them, putting them in their supports' order and deciding which need the long form are only tested.
-- *Files.* The text that's saved reads back as the same beam, if the disk gives back what was written. The program writes only to the file that it opened or found missing when it started. Before each write it looks again, and goes on only if the file is missing, or holds the beam on the screen, one that you agreed to replace, or the one last opened or saved with no example chosen since. So a file that can't be opened is left alone. The look that `q` takes writes nothing, and has no complaint exactly when it has just read the same beam from the file. That a file written by hand is read correctly, and that a damaged one is refused, are only tested. So is keeping track of what you agreed to, opened, saved and chose.
+- *Files.* The text that's saved reads back as the same beam, if the disk gives back what was written. The program writes only to the file that it opened or found missing when it started. Before each write it looks again, and goes on only if the file is missing, or holds the beam on the screen, one that you agreed to replace, or the one last opened or saved with no example chosen since. So a file that can't be opened is left alone. The save that tries a link at the start never finishes. The look that `q` takes writes nothing, and has no complaint exactly when it has just read the same beam from the file. That a file written by hand is read correctly, and that a damaged one is refused, are only tested. So is keeping track of what you agreed to, opened, saved and chose.
 
 **Checked on every solve:** the reactions, carried along the whole beam, leave it exactly in equilibrium, with no deflection at any support, no slope at a fixed one and no moment at any hinge. That check shares the solver's code for the loads, so it doesn't replace the tests below.
 
@@ -94,5 +94,5 @@ The rules below are proved, and the reactions, diagrams and peaks are tested. Th
 - That `S` saves, asks or refuses as it should, on random keys while something else changes the file.
 - That `q` asks about unsaved work, even behind an example, and looks at the file when it should, on random keys while something else changes the file.
 - That files from before hinges, couples and sloping loads are read and written as they were.
-- That a missing folder is refused, and that an unsound file's bad part is named with the right reason.
+- That a missing folder is refused, behind a link too, that trying a link leaves nothing behind, and that an unsound file's bad part is named with the right reason.
 - That a crash during a save leaves the old setup or the new one.

@@ -23,7 +23,9 @@ Options is cli.Cli { file as "FILE" }
 const time_to_stop = 5s
 
 // The only way to change a file is to save the setup, at a path that has been read without fault.
-claim never uses files except [files.read, setup_file.save]
+// At the start, a link's folder is tried by a save that's never finished.
+claim never uses files except [files.read, setup_file.save, setup_file.link_has_folder]
+claim never uses setup_file.link_has_folder except [open]
 claim never uses setup_file.save except [save]
 claim never uses save except [run_on_screen]
 claim before run_on_screen(_, path) { setup_file.load(path) returned _ }
@@ -35,9 +37,9 @@ fn open(path: Path, is_named: Bool) -> App {
     return opened
   }
 
+  if not setup_file.has_folder(path) { fail error.other("its folder is missing") }
   var app = App.with_first_example()
   if is_named {
-    if not setup_file.has_folder(path) { fail error.other("its folder is missing") }
     app.say("{path.display()} is new. This is an example, and S creates the file.")
   }
 

@@ -116,12 +116,39 @@ pub fn load_again(path: Path) -> Beam? {
 // Whether the folder that would hold a missing file is there.
 pub fn has_folder(path: Path) -> Bool {
   if path.display().ends_with("/") { return false }  // What's missing is itself a folder.
+  if io.stat_no_follow(path) is not none { return link_has_folder(path) }
 
   // The limits allow the file but not its folder, so `io.exists` would be denied.
   match FileInfo.open_parent(path, :read) {
     :ok(_) => true
     :failed(:missing) => false
     :failed(reason) => fail io.error(path, reason)
+  }
+}
+
+type Abandoned {}
+
+// The limits don't allow a look at the folder that a link leads into. So this begins a save, which
+// follows the link, and abandons it before it has any contents.
+fn link_has_folder(link: Path) -> Bool {
+  claim never uses files except [io.save_with]
+  claim io.save_with never returned _
+
+  io.save_with(link, _ => { fail Abandoned {} }) catch e {
+    if e is io.Error(refusal) and is_for_missing_folder(refusal) { return false }
+  }
+
+  true
+}
+
+// Whether that's why a save through a link couldn't begin. Any other reason is left for S to give.
+fn is_for_missing_folder(refusal: io.Error) -> Bool {
+  match refusal.reason {
+    :missing => true
+    // Only this note tells it from a folder that can't be written to.
+    :denied => refusal.path.ends_with("a link that this program can't follow)")
+    :invalid => refusal.path.ends_with("/")
+    else => false
   }
 }
 
