@@ -183,6 +183,36 @@ test "the cursor reads no shear at a moment's peak, though its place is irration
   expect says(user.press("@3.464\r"), "Cursor 3.464 m V +7.04e-4 kN")
 }
 
+// With a couple of 12.2 kN·m, its deflection is -0.045 (x - 1/3)² (x - 2)² mm.
+fn User.with_touching_cantilever(moment: beam.Weight) -> User {
+  User.with_steel(2, [fixed(2), spread(0, 2, 21.6), point(0, -25.2), couple(0, -moment)])
+}
+
+test "a deflection that just touches zero has a max of 0, and the cursor reads 0 there" {
+  var user = User.with_touching_cantilever(12.2)
+  expect says(user.press(""), "max 0 at 0.3333 m min -0.02170 at 1.167 m")
+  expect says(user.press("t"), "max 0 at 0.3333 m, min -0.02170 at 1.167 m")
+  shown = user.press("t<")
+  expect says(shown, "Cursor 0.3333 m") and says(shown, "δ 0 mm")
+}
+
+test "a deflection that just passes zero keeps its digits, and one that falls short isn't the max" {
+  (moment, keys, peak) = each<(beam.Weight, Text, Text)>(
+    (12.199, "", "+6.946e-5 at 0.3330"),
+    (12.199, "b\t1000000000\r", "+1.389e-9 at 0.3330"),
+    (12.201, "", "0 at 2"),
+  )
+  var user = User.with_touching_cantilever(moment)
+  expect says(user.press(keys), "mm, up + max {peak} m")
+}
+
+test "the comparison reads 0 at a peak where it's exactly zero" {
+  var user = User.with_steel(10, [couple(10, 10), fixed(0), pin(10)])
+  shown = user.press("c\r5\r\tf>")
+  expect says(shown, "Cursor 3.333 m") and says(shown, "δ +0.2315 mm")
+  expect says(shown, "was V -1.5 kN M 0 kN·m δ +0.9259 mm")
+}
+
 test "the cursor jumps while the beam isn't held" {
   expect says(screen_after("xx>"), "Cursor 10 m")
   expect says(screen_after("xx<s"), "↑50 kN ↑50 kN")
