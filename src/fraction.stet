@@ -4,7 +4,7 @@ import big { Integer }
 import ./beam { Amount }
 
 // It's kept in lowest terms with a positive denominator, so equal numbers have equal fields.
-pub type Fraction { numerator: Integer, denominator: Integer }
+pub type Fraction { pub readonly numerator: Integer, pub readonly denominator: Integer }
   claim @denominator.value() > 0
 
 Fraction is Equal
@@ -33,7 +33,7 @@ fn exact_quotient(dividend: Integer, divisor: Integer) -> Integer {
   division.quotient
 }
 
-fn reduced(numerator: Integer, denominator: Integer) -> Fraction {
+pub fn reduced(numerator: Integer, denominator: Integer) -> Fraction {
   require not denominator.is_zero()
   claim result.is_ratio(numerator.value(), denominator.value())
 
