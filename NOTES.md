@@ -6,7 +6,7 @@
 ## Rules that must always hold
 1. Every reaction, shear, moment and deflection is the one that a careful hand calculation gives, however many supports there are and with any mix of parts. The moment at a hinge is exactly zero.
 2. A beam gets numbers exactly when no piece of it can move without bending. Any other gets an explanation.
-3. A reported peak is the true one, and the size of the terminal never changes it.
+3. A reported peak is the true one: zero reads 0, and a small value that's real doesn't. The size of the terminal never changes it.
 4. Whenever results are on the screen, so are their units and sign conventions.
 5. Every part stays on the beam, and a change that's refused changes nothing.
 6. The faint comparison stays as it was when I kept it, and is drawn to the same scale.
@@ -27,10 +27,10 @@
 - A lone pin never holds a beam, even if the loads balance on it exactly. Its explanation counts couples as loads.
 - Two supports never share a place.
 - Every number in a setup has at most three decimals, and is at most 1,000,000,000 in size.
-- A result is shown to three decimals or four significant digits, whichever says more, and a half rounds away from zero. Below 0.001 and from 1,000,000 it has four digits and an exponent. Zeros at the end mean that it was rounded: 30 is exact, and 30.000 isn't. For a deflection's peak, or a moment's under a sloping load, which are found numerically, they can be wrong about that.
+- A result is shown to three decimals or four significant digits, whichever says more, and a half rounds away from zero. Below 0.001 and from 1,000,000 it has four digits and an exponent. Zeros at the end mean that it was rounded: 30 is exact, and 30.000 isn't. For a deflection's peak, or a moment's under a sloping load, which are found numerically, and for the cursor's values there, they can be wrong about that.
 - Each diagram reports its highest and its lowest value. If one is reached in several places, the leftmost is named.
 - Where a value jumps, the cursor reads both sides. At an end of the beam it reads the value just inside.
-- The cursor rests between millimeters only to read a peak. A change to the beam puts it on the nearest one. At a moment's peak that's found numerically, it reads the true peak's shear, which is 0.
+- The cursor rests between millimeters only to read a peak. A change to the beam puts it on the nearest one. At a peak it reads both beams at the true place, and not at a rounded one.
 - The count of redundant reactions leaves out horizontal ones, so fixed ends have two. Each hinge takes one from it. A beam with a loose piece is unstable whatever the count.
 - Each plot is scaled to fill its rows. A comparison shares that scale.
 - A sliding part stops at the end of the beam. It hops over a place that it can't share. A slide that would leave a hinge at an end is refused.

@@ -62,7 +62,7 @@ A file has a `length`, a `stiffness` and a list of `parts` like these. Loads are
 ## Units and signs
 Positions are in m from the left end, forces in kN, moments in kN·m and deflections in mm. Arrows show which way loads and reactions act on the beam. Shear is positive when the forces left of a cut add up to an upward one, moment is positive when the beam sags, and deflection is positive upward. Positive values are plotted above the axis.
 
-The beam is an elastic (Euler-Bernoulli) one with one EI, no weight of its own and no axial force. It's solved by the slope-deflection method in exact fractions, which are rounded only to be shown. The place of a deflection's peak, or of a moment's under a sloping load, is usually irrational, so it's found numerically, far more finely than it's shown, unless it's within 1e-100 m of a part.
+The beam is an elastic (Euler-Bernoulli) one with one EI, no weight of its own and no axial force. It's solved by the slope-deflection method in exact fractions, which are rounded only to be shown. The place of a deflection's peak, or of a moment's under a sloping load, is usually irrational, so it's kept as the root of a polynomial. Whether a value there is zero is settled exactly, for the comparison too, and any other is worked out to 15 digits, however small it is. Two such peaks that agree to 14 digits may count as a tie.
 
 ## How sure is it?
 The rules below are proved, and the reactions, diagrams and peaks are tested. The proofs are about the commands themselves. Which key runs which command, what a form does with the numbers that you type, and what reaches the screen are only tested. Nothing proves that the program can't panic.
@@ -85,6 +85,7 @@ The rules below are proved, and the reactions, diagrams and peaks are tested. Th
 **Only tested**
 - The reactions and values, against textbook formulas, and for exact equality with Macaulay's method on random beams of up to 17 parts of every kind, with any length, EI and loads. That includes both sides of each jump and both ends.
 - The peaks: that they're reached where they're said to be, that none of over a thousand other places goes beyond them, and that the left one of a tie is named.
+- That a zero at a peak reads 0, and that a value which is barely more keeps its digits, on beams that are built to have them at round, recurring and irrational places.
 - The numbers as they're written, by reading the peaks, the cursor's values and each label back from random beams' screens, at random sizes and with a comparison. The `t` page and the explanations have only examples.
 - That no label could be taken for another part's, that a reaction is left out only if no row has room for it, and that any without room are counted.
 - That a point load's mark agrees with the label over it, that a sloping load's marks show its direction and its heavier end, and that a hidden couple or hinge is counted.

@@ -1,8 +1,10 @@
 // Shear, moment and deflection as functions of position, with their peaks. Nothing here knows the
 // size of the screen.
 import ./beam { Stiffness }
-import ./bending { Piece, integrated }
+import ./bending { integrated }
 import ./fraction { Fraction, exact, zero }
+import ./place { Place }
+import ./polynomial { Polynomial }
 import ./solver { BentPiece }
 
 pub table Quantity | title: Str   | symbol: Str | unit: Str | convention: Str {
@@ -13,13 +15,18 @@ pub table Quantity | title: Str   | symbol: Str | unit: Str | convention: Str {
 
 pub data Point { at: Fraction, value: Fraction }
 
-// One polynomial, given by its derivatives at `from`. `knots` has its two ends, and enough points
-// between them that it only rises or only falls from each to the next.
-type Arc { from: Fraction, to: Fraction, rates: List<Fraction>, knots: List<Knot> }
+// One polynomial, given by its derivatives at `from`, and again as a `curve` in the distance from
+// the beam's left end. `turns` has each place inside it where it changes between rising and
+// falling.
+type Arc {
+  from: Fraction,
+  to: Fraction,
+  rates: List<Fraction>,
+  curve: Polynomial,
+  turns: List<Place>,
+}
 
-// A turn is a knot at which the polynomial changes between rising and falling.
-data Knot { at: Fraction, value: Fraction, is_turn: Bool }
-data Cut { distance: Fraction, is_turn: Bool = false }
+data Cut { place: Place, is_turn: Bool = false }
 
 // If a peak is reached in several places, it's the leftmost.
 pub type Diagram { arcs: List<Arc>, pub readonly highest: Point, pub readonly lowest: Point }
@@ -29,31 +36,22 @@ pub type Reading = smooth(Fraction) | jump(Fraction, Fraction)
 
 pub fn Diagram.new(quantity: Quantity, pieces: [BentPiece], stiffness: Stiffness) -> Diagram {
   arcs = pieces.map(bent => Arc.new(bent, rates_of(quantity, bent, stiffness)))
-  left_end = Point { at: zero, value: arcs[0].knots[0].value }
+  left_end = Point { at: zero, value: arcs[0].value(zero) }
   var highest = left_end, lowest = left_end
   for arc in arcs {
-    for knot in arc.knots {
-      if highest.value.is_below(knot.value) {
-        highest = Point { at: knot.at, value: knot.value.plus(arc.shortfall(knot)) }
-      }
+    var knots = arc.knots()
+    for edit knot in knots {
+      value = knot.measure(arc.curve)
 
-      if knot.value.is_below(lowest.value) {
-        lowest = Point { at: knot.at, value: knot.value.minus(arc.shortfall(knot)) }
-      }
+      // The two differ by far too little to show. A peak gets the outer one, so that a later peak
+      // has to be truly beyond it, and one that ends in exactly a half rounds the right way.
+      (low, high) = (value.low(), value.high())
+      if highest.value.is_below(low) { highest = Point { at: knot.at, value: high } }
+      if high.is_below(lowest.value) { lowest = Point { at: knot.at, value: low } }
     }
   }
 
   Diagram { arcs, highest, lowest }
-}
-
-// A turn whose place was rounded falls just short of its peak. This is enough to make that up, and
-// far too little to show. Without it, the rounding would decide between two equal peaks, and a peak
-// that ends in exactly a half would round the wrong way. It's zero for a turn that's exact.
-fn Arc.shortfall(self, knot: Knot) -> Fraction {
-  if not knot.is_turn { return zero }
-  (before, after) = (knot.at.minus(@from), @to.minus(knot.at))
-  doubt = (if before.is_below(after) { before } else { after }).shifted(-6)
-  integrated(@rates[..@rates.size - 1], before).abs().times(doubt)
 }
 
 fn rates_of(quantity: Quantity, bent: BentPiece, stiffness: Stiffness) -> List<Fraction> {
@@ -70,97 +68,52 @@ fn rates_of(quantity: Quantity, bent: BentPiece, stiffness: Stiffness) -> List<F
 
 fn Arc.new(bent: BentPiece, take rates: List<Fraction>) -> Arc {
   from = exact(bent.piece.from)
-  knots = monotone_cuts(rates, bent.piece).map(cut => Knot {
-    at: from.plus(cut.distance),
-    value: integrated(rates, cut.distance),
-    is_turn: cut.is_turn,
-  })
-
-  Arc { from, to: from.plus(bent.piece.length), rates, knots }
+  to = from.plus(bent.piece.length)
+  curve = curve_of(rates, from)
+  turns = monotone_cuts(curve, from, to).filter(cut => cut.is_turn).map(cut => cut.place)
+  Arc { from, to, rates, curve, turns }
 }
+
+// Each coefficient is a derivative at the beam's left end, over its order's factorial.
+fn curve_of(rates: [Fraction], from: Fraction) -> Polynomial {
+  var coefficients = List<Fraction>(), factorial = 1
+  for order in 0..rates.size {
+    coefficients.insert(
+      0,
+      integrated(rates[..rates.size - order], from.negated()).scaled(1, factorial),
+    )
+    factorial *= order + 1
+  }
+
+  Polynomial(coefficients)
+}
+
+// It only rises or only falls from each of these to the next.
+fn Arc.knots(self) -> List<Place> { [Place(@from)] + @turns + [Place(@to)] }
 
 // Cuts the piece into stretches on which the polynomial only rises or only falls. On each such
 // stretch of its derivative, the derivative crosses zero at most once, so no turn can be missed.
-fn monotone_cuts(rates: [Fraction], piece: Piece) -> List<Cut> {
-  if rates.size <= 2 {
-    return [Cut { distance: zero }, Cut { distance: copy piece.length }]
+fn monotone_cuts(curve: Polynomial, from: Fraction, to: Fraction) -> List<Cut> {
+  if curve.degree() <= 1 {
+    return [Cut { place: Place(from) }, Cut { place: Place(to) }]
   }
 
-  derivative = rates[..rates.size - 1]
-  outer = monotone_cuts(derivative, piece)
-  signs = outer.map(cut => integrated(derivative, cut.distance).sign())
-  var cuts: List<Cut> = [Cut { distance: zero }]
+  derivative = curve.derivative()
+  var outer = monotone_cuts(derivative, from, to).map(cut => cut.place), signs = List<Int>()
+  for edit each in outer { signs.push(each.measure(derivative).numerator.sign()) }
+
+  var cuts: List<Cut> = [Cut { place: outer[0] }]
   for index in 1..outer.size {
-    (low, high) = (outer[index - 1].distance, outer[index].distance)
     if signs[index - 1] * signs[index] < 0 {
-      root = root_between(derivative, piece, low, high, is_rising: signs[index] > 0)
-      if low.is_below(root) and root.is_below(high) {
-        cuts.push(Cut { distance: root, is_turn: true })
-      }
+      root = Place.root(derivative, outer[index - 1].high(), outer[index].low())
+      cuts.push(Cut { place: root, is_turn: true })
     }
 
-    cuts.push(Cut { distance: high })
+    is_turn = signs[index] == 0 and signs.get(index + 1) == -signs[index - 1]
+    cuts.push(Cut { place: outer[index], is_turn })
   }
 
   cuts
-}
-
-// A line's root is exact, and so is every peak of the shear, and of the moment under a uniform
-// load. A curve's root is usually irrational, so it's rounded, which also makes it exact when it's
-// a round number.
-fn root_between(
-  rates: [Fraction],
-  piece: Piece,
-  start: Fraction,
-  end: Fraction,
-  is_rising: Bool,
-) -> Fraction {
-  if rates is [slope, value] { return value.over(slope).negated() }
-
-  // Under a sloping load this is the shear. If its root is a fraction, the moment there could be
-  // exactly zero or end in a half, and rounding the place would change what's shown.
-  if piece.gradient != zero and rates is [curvature, slope, value] {
-    discriminant = slope.times(slope).minus(curvature.times(value).scaled(2))
-    if discriminant.square_root() is some(steepness) {
-      return (if is_rising { steepness } else { steepness.negated() }).minus(slope).over(curvature)
-    }
-  }
-
-  length = piece.length
-  root = bisect(rates, start, end, is_rising)
-  if root < 0.99 * length.to_float() { return rounded_distance(root) }
-
-  // Floats can't tell a root from the far end that it's very near, so search back from that end.
-  backward = List.filled_by(rates.size, index => {
-    rate = integrated(rates[..index + 1], length)
-    if (rates.size - index) % 2 == 0 { rate.negated() } else { rate }
-  })
-
-  short_by = bisect(backward, length.minus(end), length.minus(start), not is_rising)
-  length.minus(rounded_distance(short_by))
-}
-
-// In m. A root that's nearer than this to an end is taken to be at that end.
-const least_distance = 1e-100
-
-fn bisect(rates: [Fraction], start: Fraction, end: Fraction, is_rising: Bool) -> F64 {
-  halvings = fraction.halvings_to_fit(rates)
-  rough = rates.map(rate => rate.to_float(halvings))
-  var low = start.to_float(), high = end.to_float()
-  loop {
-    middle = (low + high) / 2
-    if middle <= low or middle >= high or middle < least_distance { return low }
-    if (roughly_integrated(rough, middle) < 0) == is_rising { low = middle } else { high = middle }
-  }
-}
-
-// To a nanometer, but with 9 to 13 significant digits.
-fn rounded_distance(distance: F64) -> Fraction {
-  if distance < least_distance { return zero }
-  power = distance.log10().floor().to_int() else panic("it's on the beam")
-  places = Int(9).clamp(8 - power, 12 - power)
-  digits = (distance * F64(10).powi(places)).round().to_int() else panic("it has 13 digits at most")
-  Fraction.whole(digits).shifted(-places)
 }
 
 fn roughly_integrated(rates: [F64], distance: F64) -> F64 {
@@ -181,15 +134,20 @@ pub fn Diagram.read(self, at: Fraction) -> Reading? {
   if left == right { :smooth(left) } else { :jump(left, right) }
 }
 
-pub fn Diagram.turns_at(self, at: Fraction) -> Bool {
-  arc = @arcs.get(@arcs.partition_point(each => each.to.is_below(at))) else return false
-  arc.knots.any(knot => knot.is_turn and knot.at == at)
+// The same, at a place that may be a peak of this beam or of another.
+pub fn Diagram.read_place(self, take target: Place) -> Reading? {
+  if target.is_exact() { return @read(target.at) }
+
+  // Any other place is between millimeters, where nothing jumps.
+  arc = try @arcs.get(@arcs.partition_point(each => each.to.is_below(target.at)))
+  value = target.measure(arc.curve)
+
+  // It takes the outer bound, so that exactly a half rounds away from zero.
+  :smooth(if value.numerator.negative { value.low() } else { value.high() })
 }
 
-// The ends of its pieces and the places where it turns, from left to right.
-pub fn Diagram.landmarks(self) -> List<Fraction> {
-  @arcs.flat_map(arc => arc.knots.map(knot => knot.at))
-}
+// Where it changes between rising and falling, apart from the ends of its pieces.
+pub fn Diagram.turns(self) -> List<Place> { @arcs.flat_map(arc => arc.turns) }
 
 // A copy of a diagram in floats, which is quick enough to sample for every dot on the screen.
 pub type Outline { arcs: List<RoughArc> }
@@ -202,7 +160,7 @@ pub fn Diagram.outline(self, halvings: Size) -> Outline {
       from: arc.from.to_float(),
       to: arc.to.to_float(),
       rates: arc.rates.map(rate => rate.to_float(halvings)),
-      knots: arc.knots.map(knot => knot.at.to_float()),
+      knots: arc.knots().map(knot => knot.at.to_float()),
     }),
   }
 }

@@ -24,10 +24,12 @@ const value_precision = 1_000_000_000_000_000
 
 pub fn Place.new(at: Fraction) -> Place { Place { at, index: at.numerator, steps: at.denominator } }
 
+pub fn Place.is_exact(self) -> Bool { @root_of is none }
+
 pub fn Place.low(self) -> Fraction { reduced(@index, @steps) }
 
 pub fn Place.high(self) -> Fraction {
-  if @root_of is none { @low() } else { reduced(@index.add_int(1), @steps) }
+  if @is_exact() { @low() } else { reduced(@index.add_int(1), @steps) }
 }
 
 // The curve has to cross zero just once between `start` and `end`, and not be level there.
@@ -53,7 +55,7 @@ fn grid_point(at: Fraction, steps: Integer, rounding: Round) -> Integer {
 // Finds the root between two points of a grid. It takes turns at following the chord, which is
 // usually quick, and halving, which is sure.
 fn search(
-  curve: Polynomial,
+  take curve: Polynomial,
   steps: Integer,
   first: Integer,
   last: Integer,

@@ -68,7 +68,10 @@ pub fn Polynomial.value_at(self, x: Integer) -> Estimate {
 pub fn Polynomial.value_just_past(self, x: Integer) -> Estimate {
   var series = copy @numerators, error = Integer.from_int(0)
   for last in reverse 0..series.size {
-    for index in 0..last { series[index + 1] = series[index + 1].add(series[index].mul(x)) }
+    for index in 0..last {
+      series[index + 1] = series[index + 1].add(series[index].mul(x))
+    }
+
     if last < @degree() { error = error.add(series[last].abs()) }
   }
 

@@ -4,7 +4,8 @@ import ./app { App }
 import ./diagram { Quantity }
 import ./drawing { Line, Scale, alarm, faint, flow, plain, put_lines, strong }
 import ./figures { given }
-import ./fraction { Fraction, exact }
+import ./fraction { exact }
+import ./place { Place }
 import ./plot
 import ./sketch
 import ./stability { Mechanism }
@@ -122,15 +123,16 @@ fn cursor_place(app: App) -> Run {
 
 // The values at the cursor, and under them the earlier arrangement's.
 fn readout(app: App, columns: Size) -> List<Line> {
-  place = cursor_place(app)
-  now = flow([place] + values(app.current, app.cursor), columns)
+  label = cursor_place(app)
+  at = app.current.place_at(app.cursor)
+  now = flow([label] + values(app.current, at), columns)
   earlier = app.earlier else return now
 
-  was = [Run { text: "was".pad_start(place.text.size) }] + values(earlier, app.cursor)
+  was = [Run { text: "was".pad_start(label.text.size) }] + values(earlier, at)
   now + flow(was.map(run => Run { ..run, style: faint }), columns)
 }
 
-fn values(study: Study, at: Fraction) -> List<Run> {
+fn values(study: Study, at: Place) -> List<Run> {
   var phrases = List<Run>()
   for quantity in Quantity.all {
     reading = study.read(quantity, at) else return [Run { text: "past the end" }]

@@ -2,7 +2,7 @@
 import random { Rng }
 import ./app { Direction }
 import ./beam { Beam }
-import ./fraction { zero }
+import ./fraction { Fraction, zero }
 import ./macaulay { Model }
 import ./reader { Words, is_signed, is_written }
 import ./samples
@@ -65,10 +65,11 @@ test "at any size, the screen has the same true peaks and the model's readings" 
     expect words.skip_past("Cursor")
       and is_written(words.next_word(), app.cursor)
       and words.accept("m")
-    expect_readings(edit words, model, app.cursor)
+    bounds = cursor_bounds(app, model)
+    expect_readings(edit words, model, bounds)
     if before is some(kept) {
       expect words.accept("was")
-      expect_readings(edit words, kept, app.cursor)
+      expect_readings(edit words, kept, bounds)
     }
 
     expect words.next_word() == ""
@@ -85,15 +86,34 @@ fn expect_peaks(edit words: Words, beam: Beam, quantity: Quantity) {
   }
 }
 
-// Whether it's between millimeters, with the shear changing sign just there.
-fn is_rounded_peak(model: Model, at: Fraction) -> Bool {
+// If the cursor is at a peak whose place was rounded, these are very close to the model's true
+// peak, on either side. Otherwise both are the cursor's place.
+fn cursor_bounds(app: App, model: Model) -> (Fraction, Fraction) {
+  at = app.cursor
+  turning = Quantity.all.first_where(
+    quantity => app.current.diagram(quantity)?.turns().any(turn => turn.at == at) == true
+  ) else return (at, at)
+  if model.value(turning, at, :right, 1) == zero { return (at, at) }
+
   nudge = (model.breaks().map(x => x.minus(at).abs()).min_by(gap => gap.to_float())
-    else panic("a beam has ends")).shifted(-6)
-  signs = [at.minus(nudge), at.plus(nudge)].map(x => model.value(:shear, x, :right).sign())
-  not at.shifted(3).is_whole() and signs[0] * signs[1] < 0
+    else panic("a beam has ends")).shifted(-8)
+  var low = at.minus(nudge), high = at.plus(nudge)
+  sign = model.value(turning, low, :right, 1).sign()
+  expect sign * model.value(turning, high, :right, 1).sign() < 0
+  for _ in 0..200 {
+    middle = low.plus(high).scaled(1, 2)
+    if model.value(turning, middle, :right, 1).sign() == sign {
+      low = middle
+    } else {
+      high = middle
+    }
+  }
+
+  (low, high)
 }
 
-fn expect_readings(edit words: Words, model: Model, at: Fraction) {
+fn expect_readings(edit words: Words, model: Model, bounds: (Fraction, Fraction)) {
+  (at, beyond) = bounds
   if model.breaks().all(each => each.is_below(at)) {
     expect words.accept("past the end")
     return
@@ -104,11 +124,9 @@ fn expect_readings(edit words: Words, model: Model, at: Fraction) {
     (Quantity.moment, "M", "kN·m"),
     (Quantity.deflection, "δ", "mm"),
   ] {
-    (left, right) = if quantity is :shear and is_rounded_peak(model, at) {
-      (zero, zero)
-    } else {
-      model.sides(quantity, at)
-    }
+    is_zero =
+      model.value(quantity, at, :right).sign() != model.value(quantity, beyond, :right).sign()
+    (left, right) = if is_zero { (zero, zero) } else { model.sides(quantity, at) }
 
     expect words.accept(symbol) and is_signed(words.next_word(), left)
     if left != right {

@@ -2,6 +2,7 @@
 import ./beam { Beam }
 import ./diagram { Diagram, Quantity, Reading }
 import ./fraction { Fraction, exact, zero }
+import ./place { Place }
 import ./solver { Reaction }
 import ./stability { Mechanism }
 
@@ -52,19 +53,27 @@ pub fn Study.diagram(self, quantity: Quantity) -> read Diagram? {
 }
 
 // Returns none if the beam isn't held, or doesn't reach that far.
-pub fn Study.read(self, quantity: Quantity, at: Fraction) -> Reading? {
-  // A place between millimeters may be a moment's peak, rounded. The true peak has no shear.
-  is_peak = not at.shifted(3).is_whole() and (try @diagram(:moment)).turns_at(at)
-  if quantity is :shear and is_peak { :smooth(zero) } else { @diagram(quantity)?.read(at) }
+pub fn Study.read(self, quantity: Quantity, target: Place) -> Reading? {
+  @diagram(quantity)?.read_place(target)
+}
+
+fn Study.turns(self) -> List<Place> {
+  :held(results) = @outcome else return []
+  results.shear.turns() + results.moment.turns() + results.deflection.turns()
+}
+
+// A landmark stands for the true place of its peak. Any other position stands for itself.
+pub fn Study.place_at(self, at: Fraction) -> Place {
+  @turns().first_where(turn => turn.at == at) else Place(at)
 }
 
 // From left to right: the ends of the beam and of its parts, and if it's held, the turns of the
-// moment and the peaks of the deflection.
+// shear and the moment, and the peaks of the deflection.
 pub fn Study.landmarks(self) -> List<Fraction> {
   var places: List<Fraction> = [zero, exact(@beam.length)]
   for part in @beam.parts { places.extend([exact(part.start()), exact(part.end())]) }
   if @outcome is :held(results) {
-    places.append(results.moment.landmarks())
+    places.append((results.shear.turns() + results.moment.turns()).map(turn => turn.at))
     places.extend([results.deflection.highest.at, results.deflection.lowest.at])
   }
 

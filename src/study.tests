@@ -103,18 +103,18 @@ test "a peak that ends in exactly a half rounds away from zero" {
 }
 
 // These random beams have few places, so that parts often meet each other and the ends.
-type Place = Int where 0 <= it <= 12
+type Notch = Int where 0 <= it <= 12
 
 type Sample =
-  | pinned(Place)
-  | clamped(Place)
-  | pushed(Place, i8)
-  | covered(Place, Place, i8)
-  | ramped(Place, Place, i8, i8)
-  | turned(Place, i8)
-  | hinged(Place)
+  | pinned(Notch)
+  | clamped(Notch)
+  | pushed(Notch, i8)
+  | covered(Notch, Notch, i8)
+  | ramped(Notch, Notch, i8, i8)
+  | turned(Notch, i8)
+  | hinged(Notch)
 
-fn meters(place: Place) -> Position { beam.Amount.units(place * 700) }
+fn meters(place: Notch) -> Position { beam.Amount.units(place * 700) }
 
 fn sample_beam(drawn: [Sample]) -> Beam {
   var built = Beam(meters(12), 2500)
