@@ -728,6 +728,23 @@ test "t explains a beam that isn't held, and lists no results for it" {
   expect says(shown, "Its only support is the pin at 10 m") and not shown.contains("max")
 }
 
+// The lines inside the page's border.
+fn page_lines(shown: Str) -> List<Text> {
+  shown.lines().filter(line => line.starts_with("│")).map(line => "{line.replace("│", "").trim()}")
+}
+
+test "t lists the supports of a beam that isn't held, with no reactions" {
+  shown = screen_after("h.h@7\rs.s.s.s.st")
+  pins = ["0", "5", "7", "7.1", "7.2", "7.3", "7.4", "10"].map(at => "pinned support at {at} m")
+  others: List<Text> = [
+    "spread load of 10 kN/m down from 0 to 10 m",
+    "hinge at 2.5 m",
+    "hinge at 2.6 m",
+  ]
+  expect page_lines(shown)[1..12] == others + pins and says(shown, "It can move from 0 to 2.6 m")
+  expect page_lines(screen_after("xxt")).has("pinned support at 10 m")
+}
+
 test "q asks again only if work would be lost" {
   (keys, quits) = each(
     ("q", true),
