@@ -745,6 +745,24 @@ test "t lists the supports of a beam that isn't held, with no reactions" {
   expect page_lines(screen_after("xxt")).has("pinned support at 10 m")
 }
 
+test "t lists every part of any beam once, with the supports from left to right" (seed: u64) {
+  set_time_limit(120s)
+  var rng = random.new(seed)
+  drawn = if rng.chance(0.5) { samples.any_beam(edit rng) } else { samples.hinged_beam(edit rng) }
+  var user = User { ..User((160, 40)), explorer: Explorer(App(drawn)) }
+  lines = page_lines(user.press("t"))
+  for part in drawn.parts {
+    expect lines.count(line => line.cut(':').0 == wording.part(part))
+      == drawn.parts.count(other => other == part)
+  }
+
+  supports = lines.filter(line => line.starts_with("pinned") or line.starts_with("fixed"))
+  is_held = user.explorer.app.current.outcome is :held(_)
+  expect supports.map(line => "{line.cut(':').0}")
+    == user.supports().map(part => wording.part(part))
+  expect supports.all(line => line.contains("kN") == is_held)
+}
+
 test "q asks again only if work would be lost" {
   (keys, quits) = each(
     ("q", true),
