@@ -16,6 +16,7 @@
 10. No key or file ever gives a beam with a hinge at an end, or in one place with another hinge, a fixed support or a couple.
 11. Whenever `=` changes the beam, no two spans then differ by more than a millimeter, and nothing but the inner supports has moved. One `u` takes all of it back.
 12. One `q` never quits unless my latest beam that isn't an example, if there is one, is in the file when it looks.
+13. `t` lists every part of the beam, whether or not it's held.
 
 ## Other rules
 - A spread load varies linearly between its ends, which may be zero or differ in sign. Spread loads may overlap, and then add up.

@@ -28,7 +28,7 @@ The first example is two 5 m spans under 10 kN/m, with the middle support select
 | Enter, `b`, `@` | Type exact numbers for the selection, the beam (length and EI) or the cursor |
 | `g` | Change the step: 0.1, 0.01, 0.001 or 1 m, with 1, 0.1, 0.01 or 10 kN |
 | `c` | Keep this arrangement as a faint comparison, or drop it |
-| `t` | List every reaction, load, hinge and peak, including the comparison's |
+| `t` | List every part, reaction and peak, including the comparison's |
 | `u` `r` | Undo and redo |
 | `e` | Go to the next of ten examples |
 | `S` | Save the setup, as JSON |
@@ -86,7 +86,8 @@ The rules below are proved, and the reactions, diagrams and peaks are tested. Th
 - The reactions and values, against textbook formulas, and for exact equality with Macaulay's method on random beams of up to 17 parts of every kind, with any length, EI and loads. That includes both sides of each jump and both ends.
 - The peaks: that they're reached where they're said to be, that none of over a thousand other places goes beyond them, and that the left one of a tie is named.
 - That a zero at a peak reads 0, and that a value which is barely more keeps its digits, on beams that are built to have them at round, recurring and irrational places.
-- The numbers as they're written, by reading the peaks, the cursor's values and each label back from random beams' screens, at random sizes and with a comparison. The `t` page and the explanations have only examples.
+- The numbers as they're written, by reading the peaks, the cursor's values and each label back from random beams' screens, at random sizes and with a comparison. The results on the `t` page and the explanations have only examples.
+- That `t` lists every part of a random beam, whether or not it's held.
 - That no label could be taken for another part's, that a reaction is left out only if no row has room for it, and that any without room are counted.
 - That a point load's mark agrees with the label over it, that a sloping load's marks show its direction and its heavier end, and that a hidden couple or hinge is counted.
 - That units and signs stay in view, on the `t` page too, that the status line and forms show whole numbers, and that 80 by 24 is enough.

@@ -85,8 +85,9 @@ fn list_study(study: Study) {
   }
 
   match study.outcome {
-    :falls(mechanism) => for paragraph in wording.explanation(beam, mechanism) {
-      ui.text(paragraph)
+    :falls(mechanism) => {
+      for support in beam.supports() { ui.text("  {wording.part(:support(support))}") }
+      for paragraph in wording.explanation(beam, mechanism) { ui.text(paragraph) }
     }
     :held(found) => for reaction in found.reactions {
       ui.text("  {wording.part(:support(reaction.support))}: {wording.reaction(reaction)}")
