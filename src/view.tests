@@ -176,6 +176,40 @@ test "the cursor jumps to peaks and supports" {
   expect says(screen_after(">>>>>"), "Cursor 10 m")
 }
 
+// Presses the key until the cursor stops moving, and returns where it began and each place after.
+fn User.stops(edit self, key: Str) -> List<fraction.Fraction> {
+  var visited = List<fraction.Fraction>()
+  while not visited.has(@explorer.app.cursor) {
+    visited.push(@explorer.app.cursor)
+    _ = @press(key)
+  }
+
+  visited
+}
+
+test "the cursor stops at each turn of the deflection, and retraces its stops" {
+  (keys, places) = each<(Text, Text)>(
+    ("", "0 1.875 2.108 5 7.892 8.125 10"),
+    ("\tx", "0 5 10"),
+    (shift_left, "0 0.8987 1.125 3.177 4 7.310 7.583 10"),
+  )
+  var user = User()
+  _ = user.press("{keys}@0\r")
+  stops = user.stops(">")
+  expect stops.map(at => figures.rounded(at)).join(" ") == places
+  expect user.stops("<") == stops.reversed()
+}
+
+test "the cursor reads a deflection's peak that isn't the one in the heading" {
+  twin = screen_after(">>")
+  expect says(twin, "Cursor 7.892 m V +2.327 kN M +17.307 kN·m δ -1.693 mm")
+  expect says(twin, "min -1.693 at 2.108 m")
+  expect says(
+    screen_after("{shift_left}<<"),
+    "Cursor 0.8987 m V +2.263 kN M +6.072 kN·m δ -0.09533 mm",
+  )
+}
+
 test "the cursor reads no shear at a moment's peak, though its place is irrational" {
   var user = User.of(6, [pin(0), pin(6), sloping(0, 6, 0, 12)])
   expect says(user.press("c>>"), "Cursor 3.464 m V 0 kN M +27.713 kN·m")
@@ -234,12 +268,7 @@ test "on any beam, jumps either way stop at both ends, every part and every peak
 
   _ = user.press("@0\r")
   for key in [">", "<"] {
-    var visited = List<fraction.Fraction>()
-    while not visited.has(user.explorer.app.cursor) {
-      visited.push(user.explorer.app.cursor)
-      _ = user.press(key)
-    }
-
+    visited = user.stops(key)
     expect wanted.all(place => visited.has(place))
   }
 }
