@@ -235,6 +235,42 @@ fn expect_agreement(beam: Beam) {
     expect_nothing_beyond_peaks(curve, model, quantity)
     for peak in [curve.lowest, curve.highest] { expect_reached(peak, beam, model, quantity) }
   }
+
+  expect_landmarks(study, model)
+}
+
+test "a symmetric beam's diagrams turn together in its middle, which is one landmark" (seed: u64) {
+  set_time_limit(120s)
+  var rng = random.new(seed)
+  symmetric = samples.symmetric_beam(edit rng)
+  expect_landmarks(Study(symmetric), Model.of(symmetric) else return)
+}
+
+test "a turn that two diagrams share is one landmark, where no decimal is" {
+  // The shear is 0 at 1/3 m, and so is the slope.
+  shared = Beam.of(1, 1000, [fixed(1), spread(0, 1, 54), point(0, -18), couple(0, 1)])
+  var places = Study(shared).landmarks()
+  places.dedup()
+  expect places == [zero, Fraction(1, 3), exact(1)]
+}
+
+// No diagram turns between two landmarks, and one does at each landmark that isn't an end or a
+// part.
+fn expect_landmarks(study: Study, model: Model) {
+  var places = study.landmarks(), arriving = List<Int>()
+  places.dedup()
+  expect model.breaks().all(at => places.has(at))
+  for index in 1..places.size {
+    (from, width) = (places[index - 1], places[index].minus(places[index - 1]))
+    directions = [1, 500_000, 999_999].map(millionths => {
+      at = from.plus(width.scaled(millionths, 1_000_000))
+      Quantity.all.map(quantity => model.value(quantity, at, :right, 1).sign())
+    })
+
+    expect directions[0] == directions[1] and directions[1] == directions[2]
+    expect model.breaks().has(from) or directions[0] != arriving
+    arriving = directions[2]
+  }
 }
 
 // Six places settle a quintic, so this shows that the two agree all along the beam.
