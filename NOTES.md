@@ -31,6 +31,7 @@
 - A result is shown to three decimals or four significant digits, whichever says more, and a half rounds away from zero. Below 0.001 and from 1,000,000 it has four digits and an exponent. Zeros at the end mean that it was rounded: 30 is exact, and 30.000 isn't. For a deflection's peak, or a moment's under a sloping load, which are found numerically, and for the cursor's values there, they can be wrong about that.
 - Each diagram reports its highest and its lowest value. If one is reached in several places, the leftmost is named.
 - Where a value jumps, the cursor reads both sides. At an end of the beam it reads the value just inside.
+- `<` and `>` stop once at each end of the beam and of its parts, and wherever the shear, the moment or the deflection turns from falling to rising or back, however slightly. A level stretch adds no stop.
 - The cursor rests between millimeters only to read a peak. A change to the beam puts it on the nearest one. At a peak it reads both beams at the true place, and not at a rounded one.
 - The count of redundant reactions leaves out horizontal ones, so fixed ends have two. Each hinge takes one from it. A beam with a loose piece is unstable whatever the count.
 - Each plot is scaled to fill its rows. A comparison shares that scale.

@@ -24,7 +24,7 @@ The first example is two 5 m spans under 10 kN/m, with the middle support select
 | `=` | Make the spans equal, by moving the inner supports |
 | `x` | Remove the selection |
 | `,` `.` | Move the cursor |
-| `<` `>` | Jump the cursor to a peak or a part |
+| `<` `>` | Jump the cursor to the next part, or the next peak or dip of any diagram |
 | Enter, `b`, `@` | Type exact numbers for the selection, the beam (length and EI) or the cursor |
 | `g` | Change the step: 0.1, 0.01, 0.001 or 1 m, with 1, 0.1, 0.01 or 10 kN |
 | `c` | Keep this arrangement as a faint comparison, or drop it |
@@ -92,6 +92,7 @@ The rules below are proved, and the reactions, diagrams and peaks are tested. Th
 - That a point load's mark agrees with the label over it, that a sloping load's marks show its direction and its heavier end, and that a hidden couple or hinge is counted.
 - That units and signs stay in view, on the `t` page too, that the status line and forms show whole numbers, and that 80 by 24 is enough.
 - The keys and forms, including that a refused key or a blank form changes nothing, that undo follows a plain list, and that the cursor jumps to every part and peak.
+- That `<` and `>` stop once wherever a diagram turns, and nowhere else but at the ends and the parts.
 - The plots and the comparison's scale, on a few examples.
 - That `S` saves, asks or refuses as it should, on random keys while something else changes the file.
 - That `q` asks about unsaved work, even behind an example, and looks at the file when it should, on random keys while something else changes the file.

@@ -68,15 +68,11 @@ pub fn Study.place_at(self, at: Fraction) -> Place {
 }
 
 // From left to right: the ends of the beam and of its parts, and if it's held, the turns of the
-// shear and the moment, and the peaks of the deflection.
+// shear, the moment and the deflection.
 pub fn Study.landmarks(self) -> List<Fraction> {
   var places: List<Fraction> = [zero, exact(@beam.length)]
   for part in @beam.parts { places.extend([exact(part.start()), exact(part.end())]) }
-  if @outcome is :held(results) {
-    places.append((results.shear.turns() + results.moment.turns()).map(turn => turn.at))
-    places.extend([results.deflection.highest.at, results.deflection.lowest.at])
-  }
-
+  places.append(@turns().map(turn => turn.at))
   places.sort_with((left, right) => left.is_below(right))
   places
 }
