@@ -1,7 +1,7 @@
 # Notes
 
 ## Open questions
-- What should `=` do when a fixed support's new place has a hinge? The ticket moves the support and leaves the hinge, which rule 10 forbids. For now the whole change is refused, with the usual reason.
+None.
 
 ## Rules that must always hold
 1. Every reaction, shear, moment and deflection is the one that a careful hand calculation gives, however many supports there are and with any mix of parts. The moment at a hinge is exactly zero.
@@ -14,7 +14,7 @@
 8. One press of `S` never replaces a setup that something else wrote, and no number of presses replaces a file that can't be opened.
 9. Every reaction on the screen is right, and can't be taken for another support's.
 10. No key or file ever gives a beam with a hinge at an end, or in one place with another hinge, a fixed support or a couple.
-11. Whenever `=` changes the beam, no two spans then differ by more than a millimeter, and nothing but the inner supports has moved. One `u` takes all of it back.
+11. Whenever `=` changes the beam, no two spans then differ by more than a millimeter, and nothing but the inner supports has moved. One `u` takes all of it back. If it would put a fixed support on a hinge, the whole change is refused.
 12. One `q` never quits unless my latest beam that isn't an example, if there is one, is in the file when it looks.
 13. `t` lists every part of the beam, whether or not it's held.
 

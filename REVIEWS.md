@@ -26,7 +26,7 @@ I tried each of these. The first three can lose work.
 I drove the built program on a terminal. Over 3,100 random beams, with every kind of part and size and many symmetric ties, agreed with a separate exact solver on whether they're held, and on the digits of their reactions, peaks and cursor readings. So did 1,800 of them after `=`, and their saved files had just the right supports moved. I also tried 300 runs of random keys, typed singly and all at once, resizing, odd numbers and pastes in the forms, 1,000 spans, 500 loads, a chain of 199 levers, replacing saved work and getting it back, and files that were linked, doubled, cut short, replaced or removed while open.
 
 ### Bugs, worst first
-I found one, and it's small.
+I found one, and it's small. It has since been fixed.
 1. **`t` lists no supports while the beam isn't held, though the screen sends you there for them.** At 80 by 24, in the first example, press `h.h@7`, Enter and `s.s.s.s.s`. The beam is unstable, and the last row says "3 unlabeled, see t". Those are the two hinges and the pin at 7.3 m, and the five new pins have only four marks. `t` should list all three, since NOTES.md says that a label with no room "is still listed under `t`". It lists the load and the hinges, and none of the eight supports.
 
 ### For the owner to decide
@@ -44,7 +44,7 @@ I drove the built program on a terminal. On 491 random beams from 11 mm to 240 m
 I also tried the ten examples, the help, a long `t` page, the mouse, other terminals' keys, signals, and resizing or suspending in the middle of a form. For files, I tried 27 written by hand, odd names, links, pipes, a folder that was moved or removed, a write that was cut short, and two copies of the program on one file. No key took a second with 700 spans under one load, 150 hinges, 100 overlapping sloping loads, or a terminal of 1,000 by 300.
 
 ### Bugs, worst first
-I found one. It's very small, and I had to choose the loads to bring it out. The second review's bug is still open, since no code has changed.
+I found one. It's very small, and I had to choose the loads to bring it out. It has since been fixed.
 1. **A beam that never rises is reported to have an upward peak.** Take a 2 m beam with an EI of 20000, fixed at 2 m, under 21.6 kN/m all along. At 0 m, put 25.2 kN up and a counterclockwise 12.2 kN·m. Its deflection is exactly -0.045 (x - 1/3)² (x - 2)² mm, so the max should be 0 at 0.3333 m. The screen and `t` say "max +2.776e-17 at 0.3333 m", and after `<` the cursor reads "δ -1.389e-20 mm" at that same peak, with the other sign. SPEC.md asks for the true peak. NOTES.md allows such a peak to be wrong only about whether it was rounded.
 
 ### For the owner to decide
