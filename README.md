@@ -49,7 +49,7 @@ A hinge carries shear but no moment. It can stand over a pin or under a load, bu
 
 A change that's made between the look and the write can't be seen, and is lost.
 
-`q` asks if your latest beam that isn't an example isn't saved. If it's the one last opened or saved, `q` looks at the file, and says if that's missing, can't be opened as a setup or has changed. The look writes nothing, and doesn't count as agreeing to replace the file. A `q` as the very next key always quits.
+`q` asks if your latest beam that isn't an example isn't saved. If it's the one last opened or saved, `q` looks at the file, and says if that's missing, can't be opened as a setup or has changed. The look writes nothing, and doesn't count as agreeing to replace the file. It never reads a pipe or a device. It reads an ordinary file whole, as `S` does, so a huge one or a stalled disk delays the answer. A `q` as the very next key always quits.
 
 A file has a `length`, a `stiffness` and a list of `parts` like these. Loads are positive downward and couples clockwise, and a uniform load has no `end_intensity`.
 
