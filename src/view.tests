@@ -1,70 +1,12 @@
-// A Session runs the view with no terminal.
 import random
 import ./beam { Beam, couple, fixed, hinge, pin, point, sloping, spread }
 import ./examples { Example }
 import ./figures
 import ./fraction
 import ./samples
-
-const left = "\x1b[D"
-const right = "\x1b[C"
-const up = "\x1b[A"
-const down = "\x1b[B"
-const shift_up = "\x1b[1;2A"
-const shift_left = "\x1b[1;2D"
-const shift_tab = "\x1b[Z"
-
-type User { explorer: Explorer, session: ui.Session }
-
-fn User.new(size: (Int, Int) = (80, 24)) -> User {
-  User { explorer: Explorer(App.with_first_example()), session: ui.Session.new(size) }
+import ./user {
+  User, down, left, right, says, screen_after, screen_of, shift_left, shift_tab, shift_up, up,
 }
-
-fn User.of(length: beam.Length, parts: [beam.Part]) -> User {
-  User { ..User(), explorer: Explorer(App(Beam.of(length, 1000, parts))) }
-}
-
-// The ticket's cases have this EI.
-fn User.with_steel(length: beam.Length, parts: [beam.Part]) -> User {
-  User { ..User(), explorer: Explorer(App(Beam.of(length, 20_000, parts))) }
-}
-
-fn User.with_simple_span() -> User { User.with_steel(6, [pin(0), pin(6)]) }
-
-// Types the keys, and returns the text that's then on the screen.
-fn User.press(edit self, keys: Str) -> Text {
-  @session.send_keys(keys, uses_alt: false)
-  edit explorer = @explorer
-  @session
-    .render((edit provider) => with ui.View = edit provider {
-      explorer.show(
-        (edit app, _) => {
-          app.mark_saved()
-          none
-        },
-        _ => none,
-      )
-    })
-    .text()
-}
-
-// From left to right.
-fn User.supports(self) -> List<beam.Part> {
-  @explorer.app.current.beam.supports().map(support => beam.Part.support(support))
-}
-
-fn screen_after(keys: Str) -> Text {
-  var user = User()
-  user.press(keys)
-}
-
-fn screen_of(length: beam.Length, parts: [beam.Part]) -> Text {
-  var user = User.of(length, parts)
-  user.press("")
-}
-
-// Whether the screen has these words, however they're spaced or wrapped.
-fn says(shown: Str, words: Str) -> Bool { shown.words().list().join(" ").contains(words) }
 
 test "the first screen has two spans, with 3wL/8 and 5wL/4 under them" {
   shown = screen_after("")
@@ -107,7 +49,7 @@ test "a beam that isn't held is explained" {
 
 test "a beam with a loose piece is unstable, whatever its count of redundants" {
   parts = [fixed(0), pin(2), pin(4), pin(12), hinge(6), hinge(8)]
-  var user = User.with_steel(12, parts)
+  var user = User.of(12, parts)
   shown = user.press("")
   expect says(shown, "unstable") and says(shown, "It can move from 6 to 12 m without bending")
   expect says(shown, "Press s to add a support there") and not shown.contains("max")
@@ -219,7 +161,7 @@ test "the cursor reads no shear at a moment's peak, though its place is irration
 
 // With a couple of 12.2 kN·m, its deflection is -0.045 (x - 1/3)² (x - 2)² mm.
 fn User.with_touching_cantilever(moment: beam.Weight) -> User {
-  User.with_steel(2, [fixed(2), spread(0, 2, 21.6), point(0, -25.2), couple(0, -moment)])
+  User.of(2, [fixed(2), spread(0, 2, 21.6), point(0, -25.2), couple(0, -moment)])
 }
 
 test "a deflection that just touches zero has a max of 0, and the cursor reads 0 there" {
@@ -241,7 +183,7 @@ test "a deflection that just passes zero keeps its digits, and one that falls sh
 }
 
 test "the comparison reads 0 at a peak where it's exactly zero" {
-  var user = User.with_steel(10, [couple(10, 10), fixed(0), pin(10)])
+  var user = User.of(10, [couple(10, 10), fixed(0), pin(10)])
   shown = user.press("c\r5\r\tf>")
   expect says(shown, "Cursor 3.333 m") and says(shown, "δ +0.2315 mm")
   expect says(shown, "was V -1.5 kN M 0 kN·m δ +0.9259 mm")
@@ -256,7 +198,7 @@ test "on any beam, jumps either way stop at both ends, every part and every peak
   set_time_limit(120s)
   var rng = random.new(seed)
   drawn = samples.any_beam(edit rng, max_parts: 6)
-  var user = User { ..User((40, 4)), explorer: Explorer(App(drawn)) }
+  var user = User.with_beam(drawn, (40, 4))
   var wanted = [fraction.zero, fraction.exact(drawn.length)][..]
     + drawn.parts.map(part => fraction.exact(part.start()))
     + drawn.parts.map(part => fraction.exact(part.end()))
@@ -324,10 +266,7 @@ test "every part has a label, or is counted among those that don't" (seed: u64) 
   set_time_limit(120s)
   var rng = random.new(seed)
   drawn = samples.any_beam(edit rng)
-  var user = User {
-    ..User((rng.between(50, 160), rng.between(32, 50))),
-    explorer: Explorer(App(drawn)),
-  }
+  var user = User.with_beam(drawn, (rng.between(50, 160), rng.between(32, 50)))
 
   shown = user.press("")
 
@@ -384,7 +323,7 @@ test "m adds a couple, and both sides of the moment's jump count as peaks" {
 }
 
 test "a couple bends a cantilever from its tip, but not from its support" {
-  var user = User.with_steel(4, [couple(4, 10), fixed(0)])
+  var user = User.of(4, [couple(4, 10), fixed(0)])
   shown = user.press("")
   expect says(shown, "█ 0 kN ↺ 10 kN·m") and says(shown, "min -4 at 4 m")
   on_support = user.press("\r0\r")
@@ -449,9 +388,7 @@ test "a key, a form or a length that would misplace a hinge is refused, with the
   )
   var user = User()
   _ = user.press(setup)
-  var expected = copy user.explorer.app
-  expected.say(reason)
-  expect says(user.press(keys), reason) and user.explorer.app == expected
+  user.expect_refusal(keys, reason)
 }
 
 test "a sliding part hops over just the places that it can't share" {
@@ -506,7 +443,7 @@ test "= says when the spans are only about equal" {
 }
 
 test "= leaves an overhang, and takes half a millimeter to the right" {
-  var user = User.with_steel(11, [pin(0), pin(2), pin(10.001), spread(0, 11, 10)])
+  var user = User.of(11, [pin(0), pin(2), pin(10.001), spread(0, 11, 10)])
   shown = user.press("=")
   expect user.supports() == [pin(0), pin(5.001), pin(10.001)]
   expect says(shown, "↑19.004 kN ↑61.009 kN ↑29.986 kN")
@@ -515,7 +452,7 @@ test "= leaves an overhang, and takes half a millimeter to the right" {
 
 test "= keeps a support fixed, and leaves the loads and the selected couple" {
   loads: List<beam.Part> = [couple(10, 15), point(3, 20), sloping(5, 14, 0, 9)]
-  var user = User.with_steel(14, loads + [pin(1), fixed(3), pin(10), pin(13)])
+  var user = User.of(14, loads + [pin(1), fixed(3), pin(10), pin(13)])
   expect says(user.press("="), "↑6.25 kN ↑13.681 kN ↻ 16.159 kN·m ↑16.349 kN ↑24.221 kN")
   expect user.explorer.app.current.beam.parts == loads + [pin(1), fixed(5), pin(9), pin(13)]
   expect user.explorer.app.selected_part() == couple(10, 15)
@@ -523,7 +460,7 @@ test "= keeps a support fixed, and leaves the loads and the selected couple" {
 
 test "= works on a beam that isn't held, and leaves its hinges" {
   supports: List<beam.Part> = [pin(0), pin(1), pin(4), pin(12)]
-  var user = User.with_steel(12, supports + [hinge(5), hinge(7), spread(0, 12, 10)])
+  var user = User.of(12, supports + [hinge(5), hinge(7), spread(0, 12, 10)])
   expect says(user.press(""), "unstable") and says(user.press(""), "It can move from 5 to 12 m")
   shown = user.press("=")
   expect says(shown, "kN·m² determinate") and user.supports() == [pin(0), pin(4), pin(8), pin(12)]
@@ -546,9 +483,7 @@ test "an = that moves nothing says why, and leaves the cursor and what there is 
   )
   var user = User()
   _ = user.press("{setup}pu<")
-  var expected = copy user.explorer.app
-  expected.say(reason)
-  expect says(user.press("="), reason) and user.explorer.app == expected
+  user.expect_refusal("=", reason)
 }
 
 test "= moves a support that's a millimeter out, and puts the cursor on a millimeter" {
@@ -625,7 +560,7 @@ test "a triangular load is typed with the diagrams in view, and ↑ raises both 
 }
 
 test "a load that changes direction has its shear's peak there" {
-  var user = User.with_steel(6, [pin(0), pin(6), sloping(0, 6, -12, 12)])
+  var user = User.of(6, [pin(0), pin(6), sloping(0, 6, -12, 12)])
   shown = user.press("")
   expect says(shown, "↑12 to ↓12 kN/m ↑↑↑")
     and says(shown, "↓↓↓ ━")
@@ -673,7 +608,7 @@ test "any form that's sent blank changes nothing at all" (seed: u64) {
   set_time_limit(120s)
   var rng = random.new(seed)
   drawn = samples.any_beam(edit rng, max_parts: 6)
-  var user = User { ..User((40, 4)), explorer: Explorer(App(drawn)) }
+  var user = User.with_beam(drawn, (40, 4))
   for _ in 0..4 {
     _ = user.press("\t{rng.choice<Text>(["<", ">"]) else ""}")
     before = copy user.explorer
@@ -778,7 +713,7 @@ test "t lists every part of any beam once, with the supports from left to right"
   set_time_limit(120s)
   var rng = random.new(seed)
   drawn = if rng.chance(0.5) { samples.any_beam(edit rng) } else { samples.hinged_beam(edit rng) }
-  var user = User { ..User((160, 40)), explorer: Explorer(App(drawn)) }
+  var user = User.with_beam(drawn, (160, 40))
   lines = page_lines(user.press("t"))
   for part in drawn.parts {
     expect lines.count(line => line.cut(':').0 == wording.part(part))
@@ -826,7 +761,7 @@ test "q asks just when the latest beam of my own that u reaches isn't saved" (se
   set_time_limit(120s)
   var rng = random.new(seed), user = User((100, 4)), saved: Beam? = none
   if rng.chance(0.5) {
-    user.explorer = Explorer(App(samples.any_beam(edit rng, max_parts: 3)))
+    user = User.with_beam(samples.any_beam(edit rng, max_parts: 3), (100, 4))
     saved = user.explorer.app.current.beam
   }
 
@@ -913,7 +848,7 @@ test "a refused key changes nothing, and undo and redo follow a plain list" (see
   set_time_limit(120s)
   var rng = random.new(seed)
   start = samples.any_beam(edit rng, max_parts: 6)
-  var user = User { ..User((40, 4)), explorer: Explorer(App(start)) }
+  var user = User.with_beam(start, (40, 4))
   var versions: List<Beam> = [start], at = 0
   for _ in 0..40 {
     before = copy user.explorer.app
@@ -970,7 +905,7 @@ test "the largest and smallest numbers fit on an ordinary screen" {
     Beam.of(huge, huge, [spread(0.001, 0.002, -0.001), fixed(0), fixed(0.003), pin(huge)]),
     Beam.of(0.001, huge, [spread(0, 0.001, 0.001), pin(0), fixed(0.001)]),
   )
-  var user = User { ..User(), explorer: Explorer(App(extreme)) }
+  var user = User.with_beam(extreme)
   expect user.press("").contains("Deflection")
   expect user.press("c>").contains("Deflection")
   for key in all_keys { _ = user.press(key) }
@@ -994,7 +929,7 @@ test "80 by 24 is enough even if every line of numbers wraps" {
   supports = [fixed(12_345.678), fixed(52_345.678), pin(1000.5), pin(92_345.678)]
   loads = [spread(0, 123_456.789, 0.001), point(33_333.333, 12.345), point(3333.333, 1234.5)]
   long = Beam.of(123_456.789, 123_456_789.123, supports[..] + loads[..])
-  var user = User { ..User(), explorer: Explorer(App(long)) }
+  var user = User.with_beam(long)
   expect user.press("c@12345.678\r").contains("Deflection")
 }
 
@@ -1002,7 +937,7 @@ test "80 by 24 is enough for any long numbers, whatever is selected or being typ
   set_time_limit(120s)
   var rng = random.new(seed)
   wordy = samples.wordy_beam(edit rng)
-  var user = User { ..User(), explorer: Explorer(App(wordy)) }
+  var user = User.with_beam(wordy)
 
   // On a fixed support, the cursor has two jumps to read for each of the two arrangements.
   _ = user.press("ggc@{figures.given(wordy.parts[0].start())}\r")
@@ -1013,7 +948,7 @@ test "80 by 24 is enough for any long numbers, whatever is selected or being typ
 
 test "a narrow terminal shows the selection's numbers whole, in its form too" {
   narrow = Beam.of(123.456, 1000, [spread(100.125, 123.456, -1234.567), fixed(0)])
-  var user = User { ..User((50, 30)), explorer: Explorer(App(narrow)) }
+  var user = User.with_beam(narrow, (50, 30))
   expect says(user.press(""), "up from 100.125 to 123.456 m")
   expect says(user.press("\r"), "kN/m down: -1234.567")
 }
@@ -1028,10 +963,7 @@ test "at any width, the selection, its form and a notice are shown whole" (seed:
   set_time_limit(120s)
   var rng = random.new(seed)
   wordy = samples.wordy_beam(edit rng)
-  var user = User {
-    ..User((rng.between(30, 100), rng.between(10, 30))),
-    explorer: Explorer(App(wordy)),
-  }
+  var user = User.with_beam(wordy, (rng.between(30, 100), rng.between(10, 30)))
 
   for _ in wordy.parts {
     shown = user.press("\t")
