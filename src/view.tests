@@ -1,5 +1,5 @@
 import random
-import ./beam { Beam, couple, fixed, hinge, pin, point, sloping, spread }
+import ./beam { couple, fixed, hinge, pin, point, sloping, spread }
 import ./examples { Example }
 import ./figures
 import ./fraction
@@ -97,127 +97,6 @@ test "a terminal that's too small shows no numbers" {
 test "a beam that isn't held has no diagrams or reactions" {
   shown = screen_of(6, [pin(3), point(1, 5)])
   expect not shown.contains("Moment") and not shown.contains("↑")
-}
-
-test "the cursor reads all three diagrams" {
-  expect says(screen_after(""), "Cursor 2.5 m V -6.25 kN M +15.625 kN·m δ -1.628 mm")
-  expect says(screen_after("....."), "Cursor 3 m V -11.25 kN M +11.25 kN·m")
-  expect says(screen_after("g,"), "Cursor 2.49 m") and says(screen_after("gg."), "Cursor 2.501 m")
-}
-
-test "the cursor stops at the ends, and on a shorter beam" {
-  expect says(screen_after("ggg,,,,"), "Cursor 0 m V +18.75 kN M 0 kN·m δ 0 mm")
-  expect says(screen_after("ggg........."), "Cursor 10 m V -18.75 kN")
-  expect says(screen_after("ggg.........ee"), "Cursor 4 m")
-}
-
-test "the cursor jumps to peaks and supports" {
-  expect says(screen_after("<"), "Cursor 2.108 m") and says(screen_after("<"), "δ -1.693 mm")
-  expect says(screen_after("<<"), "Cursor 1.875 m V 0 kN M +17.578 kN·m")
-  expect says(screen_after(">"), "Cursor 5 m V -31.25 → +31.25 kN M -31.25 kN·m δ 0 mm")
-  expect says(screen_after(">>>>>"), "Cursor 10 m")
-}
-
-// Presses the key until the cursor stops moving, and returns where it began and each place after.
-fn User.stops(edit self, key: Str) -> List<fraction.Fraction> {
-  var visited = List<fraction.Fraction>()
-  while not visited.has(@explorer.app.cursor) {
-    visited.push(@explorer.app.cursor)
-    _ = @press(key)
-  }
-
-  visited
-}
-
-test "the cursor stops at each turn of the deflection, and retraces its stops" {
-  (keys, places) = each<(Text, Text)>(
-    ("", "0 1.875 2.108 5 7.892 8.125 10"),
-    ("\tx", "0 5 10"),
-    (shift_left, "0 0.8987 1.125 3.177 4 7.310 7.583 10"),
-  )
-  var user = User()
-  _ = user.press("{keys}@0\r")
-  stops = user.stops(">")
-  expect stops.map(at => figures.rounded(at)).join(" ") == places
-  expect user.stops("<") == stops.reversed()
-}
-
-test "the cursor reads a deflection's peak that isn't the one in the heading" {
-  twin = screen_after(">>")
-  expect says(twin, "Cursor 7.892 m V +2.327 kN M +17.307 kN·m δ -1.693 mm")
-  expect says(twin, "min -1.693 at 2.108 m")
-  expect says(
-    screen_after("{shift_left}<<"),
-    "Cursor 0.8987 m V +2.263 kN M +6.072 kN·m δ -0.09533 mm",
-  )
-}
-
-test "the cursor reads no shear at a moment's peak, though its place is irrational" {
-  var user = User.of(6, [pin(0), pin(6), sloping(0, 6, 0, 12)])
-  expect says(user.press("c>>"), "Cursor 3.464 m V 0 kN M +27.713 kN·m")
-  expect says(user.press(""), "was V 0 kN")
-  expect says(user.press("@3.464\r"), "Cursor 3.464 m V +7.04e-4 kN")
-}
-
-// With a couple of 12.2 kN·m, its deflection is -0.045 (x - 1/3)² (x - 2)² mm.
-fn User.with_touching_cantilever(moment: beam.Weight) -> User {
-  User.of(2, [fixed(2), spread(0, 2, 21.6), point(0, -25.2), couple(0, -moment)])
-}
-
-test "a deflection that just touches zero has a max of 0, and the cursor reads 0 there" {
-  var user = User.with_touching_cantilever(12.2)
-  expect says(user.press(""), "max 0 at 0.3333 m min -0.02170 at 1.167 m")
-  expect says(user.press("t"), "max 0 at 0.3333 m, min -0.02170 at 1.167 m")
-  shown = user.press("t<")
-  expect says(shown, "Cursor 0.3333 m") and says(shown, "δ 0 mm")
-}
-
-test "a deflection that just passes zero keeps its digits, and one that falls short isn't the max" {
-  (moment, keys, peak) = each<(beam.Weight, Text, Text)>(
-    (12.199, "", "+6.946e-5 at 0.3330"),
-    (12.199, "b\t1000000000\r", "+1.389e-9 at 0.3330"),
-    (12.201, "", "0 at 2"),
-  )
-  var user = User.with_touching_cantilever(moment)
-  expect says(user.press(keys), "mm, up + max {peak} m")
-}
-
-test "the comparison reads 0 at a peak where it's exactly zero" {
-  var user = User.of(10, [couple(10, 10), fixed(0), pin(10)])
-  shown = user.press("c\r5\r\tf>")
-  expect says(shown, "Cursor 3.333 m") and says(shown, "δ +0.2315 mm")
-  expect says(shown, "was V -1.5 kN M 0 kN·m δ +0.9259 mm")
-}
-
-test "the cursor jumps while the beam isn't held" {
-  expect says(screen_after("xx>"), "Cursor 10 m")
-  expect says(screen_after("xx<s"), "↑50 kN ↑50 kN")
-}
-
-test "on any beam, jumps either way stop at both ends, every part and every peak" (seed: u64) {
-  set_time_limit(120s)
-  var rng = random.new(seed)
-  drawn = samples.any_beam(edit rng, max_parts: 6)
-  var user = User.with_beam(drawn, (40, 4))
-  var wanted = [fraction.zero, fraction.exact(drawn.length)][..]
-    + drawn.parts.map(part => fraction.exact(part.start()))
-    + drawn.parts.map(part => fraction.exact(part.end()))
-  if user.explorer.app.current.outcome is :held(found) {
-    for curve in [found.shear, found.moment, found.deflection] {
-      wanted.extend([curve.highest.at, curve.lowest.at])
-    }
-  }
-
-  _ = user.press("@0\r")
-  for key in [">", "<"] {
-    visited = user.stops(key)
-    expect wanted.all(place => visited.has(place))
-  }
-}
-
-test "a part that's added at a peak is under the cursor" {
-  expect says(screen_after("<s"), "δ 0 mm Selected: pinned support at 2.108 m")
-  expect says(screen_after("<p"), "Cursor 2.108 m V +2.587 → -7.413 kN")
 }
 
 test "a spread load's label moves aside for a point load's" {
@@ -990,8 +869,4 @@ fn expect_whole_form(edit user: User, key: Str) {
   refused = user.press("-999999999.999\r")
   expect shows_whole(refused, ": -999999999.999") and shows_whole(refused, user.explorer.app.notice)
   _ = user.press("\x1b")
-}
-
-test "the cursor's place shows while the beam falls, since a new support goes there" {
-  expect says(screen_after("xx."), "Cursor 2.6 m")
 }

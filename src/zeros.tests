@@ -1,13 +1,15 @@
-// Random beams almost never have a value that's zero, or nearly, at a peak. So these tests choose
-// the deflection first, and work out the loads that give it. Their answers need no solver.
+// Random beams almost never have a value that's zero, or nearly, at a peak. So these tests build
+// beams that do. The random ones choose the deflection first, and work out the loads that give it,
+// so their answers need no solver.
 import random { Rng }
 import extra/tui { Frame }
 import ./app { App }
-import ./beam { Amount, Beam, Stiffness, couple, fixed, point, sloping }
+import ./beam { Amount, Beam, Stiffness, couple, fixed, pin, point, sloping, spread }
 import ./diagram { Quantity }
 import ./fraction { Fraction, exact }
 import ./reader { Words, is_signed }
 import ./screen
+import ./user { User, says }
 
 // A polynomial's coefficients, in thousandths, with the constant first.
 type Terms = List<Int>
@@ -121,4 +123,34 @@ test "at a peak, the comparison reads 0 just if it's zero, and otherwise its dig
   expect ["Cursor", "was", quantity.symbol].all(word => words.skip_past(word))
   shown = words.next_word()
   expect if excess == 0 { shown == "0" } else { shown.to_float() == F64(excess) / 1000 }
+}
+
+// With a couple of 12.2 kN·m, its deflection is -0.045 (x - 1/3)² (x - 2)² mm.
+fn User.with_touching_cantilever(moment: beam.Weight) -> User {
+  User.of(2, [fixed(2), spread(0, 2, 21.6), point(0, -25.2), couple(0, -moment)])
+}
+
+test "a deflection that just touches zero has a max of 0, and the cursor reads 0 there" {
+  var user = User.with_touching_cantilever(12.2)
+  expect says(user.press(""), "max 0 at 0.3333 m min -0.02170 at 1.167 m")
+  expect says(user.press("t"), "max 0 at 0.3333 m, min -0.02170 at 1.167 m")
+  shown = user.press("t<")
+  expect says(shown, "Cursor 0.3333 m") and says(shown, "δ 0 mm")
+}
+
+test "a deflection that just passes zero keeps its digits, and one that falls short isn't the max" {
+  (moment, keys, peak) = each<(beam.Weight, Text, Text)>(
+    (12.199, "", "+6.946e-5 at 0.3330"),
+    (12.199, "b\t1000000000\r", "+1.389e-9 at 0.3330"),
+    (12.201, "", "0 at 2"),
+  )
+  var user = User.with_touching_cantilever(moment)
+  expect says(user.press(keys), "mm, up + max {peak} m")
+}
+
+test "the comparison reads 0 at a peak where it's exactly zero" {
+  var user = User.of(10, [couple(10, 10), fixed(0), pin(10)])
+  shown = user.press("c\r5\r\tf>")
+  expect says(shown, "Cursor 3.333 m") and says(shown, "δ +0.2315 mm")
+  expect says(shown, "was V -1.5 kN M 0 kN·m δ +0.9259 mm")
 }
