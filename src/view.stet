@@ -10,13 +10,13 @@ import ./screen
 import ./wording
 
 // A question is open only until the next key.
-pub type Explorer { pub app: App, mode: Mode = :exploring, question: Question? = none }
+pub type Explorer { pub app: App, pub readonly mode: Mode = :exploring, question: Question? = none }
 
 // What the last key held back from, and would do if it were pressed again. `replace` has the beam
 // that was in the file.
 type Question = quit | replace(Beam)
 
-type Mode = exploring | typing(Form) | help | results
+pub type Mode = exploring | typing(Form) | help | results
 
 pub fn Explorer.new(take app: App) -> Explorer { Explorer { app } }
 

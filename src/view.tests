@@ -288,92 +288,6 @@ test "a hinge is jumped to, removed and undone, and stays in the comparison" {
   expect says(screen_after("hc{shift_left}"), "━○━━━━━━━◌━")
 }
 
-test "= puts the middle support back, and a second = isn't a step to undo" {
-  var user = User()
-  shown = user.press("{shift_left}c=")
-  expect says(shown, "2 equal spans of 5 m.") and user.supports() == [pin(0), pin(5), pin(10)]
-  expect says(shown, "↑18.75 kN ↑62.5 kN ↑18.75 kN") and says(shown, "1.875 m min -31.25 at 5 m")
-  (_, kept) = user.press("t").cut_text("Kept for comparison")
-  expect says(kept else "", "min -35 at 4 m")
-  expect says(user.press("t="), "already evenly spaced")
-  expect says(user.press("u"), "Selected: pinned support at 4 m")
-}
-
-test "= keeps the selection and the cursor, and is one step to undo and redo" {
-  var user = User()
-  shown = user.press("b12\r@2\rs=")
-  expect says(shown, "3 equal spans of 4 m.") and says(shown, "↑16 kN ↑44 kN ↑44 kN ↑16 kN")
-  expect says(shown, "max +12.8 at 1.6 m min -16 at 4 m") and says(shown, "Cursor 2 m")
-  expect user.explorer.app.selected_part() == pin(4)
-  expect user.supports() == [pin(0), pin(4), pin(8), pin(12)]
-  _ = user.press("u")
-  expect user.supports() == [pin(0), pin(2), pin(5), pin(12)]
-  _ = user.press("r")
-  expect user.supports() == [pin(0), pin(4), pin(8), pin(12)]
-}
-
-test "= says when the spans are only about equal" {
-  var user = User()
-  shown = user.press("@2.5\rs=")
-  expect user.supports() == [pin(0), pin(3.333), pin(6.667), pin(10)]
-  expect says(shown, "↑13.331 kN ↑36.669 kN ↑36.669 kN ↑13.331 kN")
-  expect says(shown, "3 spans of about 3.333 m.")
-  expect says(user.press("b12.001\r="), "3 spans of about 4.000 m.")
-}
-
-test "= leaves an overhang, and takes half a millimeter to the right" {
-  var user = User.of(11, [pin(0), pin(2), pin(10.001), spread(0, 11, 10)])
-  shown = user.press("=")
-  expect user.supports() == [pin(0), pin(5.001), pin(10.001)]
-  expect says(shown, "↑19.004 kN ↑61.009 kN ↑29.986 kN")
-    and says(shown, "2 spans of about 5.001 m.")
-}
-
-test "= keeps a support fixed, and leaves the loads and the selected couple" {
-  loads: List<beam.Part> = [couple(10, 15), point(3, 20), sloping(5, 14, 0, 9)]
-  var user = User.of(14, loads + [pin(1), fixed(3), pin(10), pin(13)])
-  expect says(user.press("="), "↑6.25 kN ↑13.681 kN ↻ 16.159 kN·m ↑16.349 kN ↑24.221 kN")
-  expect user.explorer.app.current.beam.parts == loads + [pin(1), fixed(5), pin(9), pin(13)]
-  expect user.explorer.app.selected_part() == couple(10, 15)
-}
-
-test "= works on a beam that isn't held, and leaves its hinges" {
-  supports: List<beam.Part> = [pin(0), pin(1), pin(4), pin(12)]
-  var user = User.of(12, supports + [hinge(5), hinge(7), spread(0, 12, 10)])
-  expect says(user.press(""), "unstable") and says(user.press(""), "It can move from 5 to 12 m")
-  shown = user.press("=")
-  expect says(shown, "kN·m² determinate") and user.supports() == [pin(0), pin(4), pin(8), pin(12)]
-  expect says(shown.replace("hinge", ""), "↑16.25 kN ↑43.75 kN ↑43.75 kN ↑16.25 kN")
-  expect says(shown, "min -15 at 4 m")
-}
-
-test "= takes three supports" {
-  var user = User()
-  expect says(user.press("x="), "takes three supports") and user.supports() == [pin(0), pin(10)]
-  expect user.press("u") == screen_after("")
-}
-
-test "an = that moves nothing says why, and leaves the cursor and what there is to redo" {
-  (setup, reason) = each<(Text, Text)>(
-    ("", "The supports are already evenly spaced."),
-    ("x", "It takes three supports to make the spans equal."),
-    ("xxxx", "It takes three supports to make the spans equal."),
-    ("fs@6.667\rh", "A hinge and a fixed support can't share a place."),
-  )
-  var user = User()
-  _ = user.press("{setup}pu<")
-  user.expect_refusal("=", reason)
-}
-
-test "= moves a support that's a millimeter out, and puts the cursor on a millimeter" {
-  var user = User.of(10, [pin(0), pin(3.333), pin(6.666), pin(10), spread(0, 10, 10)])
-  _ = user.press("<")
-  nearest = fraction.exact(user.explorer.app.cursor_position())
-  expect user.explorer.app.cursor != nearest
-  _ = user.press("=")
-  expect user.supports()[2] == pin(6.667) and user.explorer.app.cursor == nearest
-}
-
 test "in a form, = is just a character" {
   var user = User()
   expect says(user.press("{shift_left}\r="), "At m: =") and user.supports()[1] == pin(4)
@@ -521,89 +435,6 @@ test "a mistake is explained, and changes nothing" {
   expect says(user.press(keys), message)
   expect says(user.press("\x1b"), "Selected:")
   expect user.explorer.app.current.beam == User().explorer.app.current.beam
-}
-
-test "? explains the keys and the signs, and q only closes it" {
-  var user = User()
-  shown = user.press("?")
-  expect says(shown, "m h add a couple (↻ ↺) or a hinge (○) at the cursor")
-  expect says(shown, "= make the spans equal") and says(shown, "save the setup; quit")
-  expect says(shown, "narrow or widen a spread load") and says(shown, "no weight of its own")
-  expect user.press("q") == screen_after("") and not user.session.has_quit()
-}
-
-test "t lists the reactions that are too crowded to label, and the comparison's" {
-  var user = User.of(10, [pin(0), pin(0.001), pin(0.002), point(0.001, 7)])
-  shown = user.press("cxt")
-  expect says(shown, "pinned support at 0.001 m: ↑7 kN")
-    and says(shown, "pinned support at 0 m: 0 kN")
-  expect says(
-    screen_after("t"),
-    "Moment M kN·m, sagging +: max +17.578 at 1.875 m, min -31.25 at 5 m",
-  )
-}
-
-test "t keeps the units and signs in view however it's scrolled, or shows no results" {
-  (columns, rows) = (each(8, 49, 50, 64, 80), each(3, 7, 8, 12, 24))
-  var user = User((columns, rows))
-  _ = user.press("c{left}t")
-  var pages = ""
-  for _ in 0..40 {
-    shown = user.press("")
-    if columns < 50 or rows < 8 {
-      expect says("Make the terminal larger. 80 by 24 is enough.", shown.words().list().join(" "))
-    } else {
-      expect ["kN, left side up +", "kN·m, sagging +", "mm, up +", "Positions in m"].all(
-        signs => shown.contains(signs)
-      )
-    }
-
-    pages.add(shown)
-    _ = user.press(down)
-  }
-
-  expect columns < 50 or rows < 8 or ["-31.288", "↑62.5", "-1.693"].all(n => pages.contains(n))
-  expect user.press("\x1b") != "" and user.explorer.mode is :exploring
-}
-
-test "t explains a beam that isn't held, and lists no results for it" {
-  shown = screen_after("xxt")
-  expect says(shown, "Its only support is the pin at 10 m") and not shown.contains("max")
-}
-
-// The lines inside the page's border.
-fn page_lines(shown: Str) -> List<Text> {
-  shown.lines().filter(line => line.starts_with("│")).map(line => "{line.replace("│", "").trim()}")
-}
-
-test "t lists the supports of a beam that isn't held, with no reactions" {
-  shown = screen_after("h.h@7\rs.s.s.s.st")
-  pins = ["0", "5", "7", "7.1", "7.2", "7.3", "7.4", "10"].map(at => "pinned support at {at} m")
-  others: List<Text> = [
-    "spread load of 10 kN/m down from 0 to 10 m",
-    "hinge at 2.5 m",
-    "hinge at 2.6 m",
-  ]
-  expect page_lines(shown)[1..12] == others + pins and says(shown, "It can move from 0 to 2.6 m")
-  expect page_lines(screen_after("xxt")).has("pinned support at 10 m")
-}
-
-test "t lists every part of any beam once, with the supports from left to right" (seed: u64) {
-  set_time_limit(120s)
-  var rng = random.new(seed)
-  drawn = if rng.chance(0.5) { samples.any_beam(edit rng) } else { samples.hinged_beam(edit rng) }
-  var user = User.with_beam(drawn, (160, 40))
-  lines = page_lines(user.press("t"))
-  for part in drawn.parts {
-    expect lines.count(line => line.cut(':').0 == wording.part(part))
-      == drawn.parts.count(other => other == part)
-  }
-
-  supports = lines.filter(line => line.starts_with("pinned") or line.starts_with("fixed"))
-  is_held = user.explorer.app.current.outcome is :held(_)
-  expect supports.map(line => "{line.cut(':').0}")
-    == user.supports().map(part => wording.part(part))
-  expect supports.all(line => line.contains("kN") == is_held)
 }
 
 test "q asks again only if work would be lost" {
