@@ -12,6 +12,10 @@ pub const shift_up = "\x1b[1;2A"
 pub const shift_left = "\x1b[1;2D"
 pub const shift_tab = "\x1b[Z"
 
+// All but S and q, with some of the characters that a form takes.
+pub const all_keys: List<Text> = [left, right, up, down, shift_left, shift_tab, "\x1b"]
+  + "[]\tpwmshf=x,.<>gceurt?\rb@019-".char_list().map(key => "{key}")
+
 pub data User { explorer: Explorer, session: ui.Session }
 
 // Starts from the first example.

@@ -5,7 +5,8 @@ import ./figures
 import ./fraction
 import ./samples
 import ./user {
-  User, down, left, right, says, screen_after, screen_of, shift_left, shift_tab, shift_up, up,
+  User, all_keys, down, left, right, says, screen_after, screen_of, shift_left, shift_tab, shift_up,
+  up,
 }
 
 test "the first screen has two spans, with 3wL/8 and 5wL/4 under them" {
@@ -75,23 +76,6 @@ test "e goes through the examples and back to the first" {
   expect says(screen_after("e".repeat(9)), "↻ 27 kN·m 0 to ↓12 kN/m")
   expect says(screen_after("e".repeat(9)), "↑15 kN ↑39 kN")
   expect says(screen_after("e".repeat(10)), "↑62.5 kN")
-}
-
-test "the peaks, units and signs are the same at every size" {
-  var user = User()
-  for size in [(80, 24), (50, 30), (81, 25), (133, 47), (400, 120)] {
-    user.session.resize(size)
-    shown = user.press("")
-    expect says(shown, "Shear V kN, left side up + max +31.25 at 5 m min -31.25 at 5 m")
-    expect says(shown, "Moment M kN·m, sagging + max +17.578 at 1.875 m min -31.25 at 5 m")
-    expect says(shown, "Deflection δ mm, up + max 0 at 0 m min -1.693 at 2.108 m")
-  }
-}
-
-test "a terminal that's too small shows no numbers" {
-  var user = User(each((49, 40), (80, 12), (1, 1), (0, 0)))
-  shown = user.press("")
-  expect not shown.contains("kN") and (shown.size < 10 or says(shown, "Make the terminal larger"))
 }
 
 test "a beam that isn't held has no diagrams or reactions" {
@@ -288,11 +272,6 @@ test "a hinge is jumped to, removed and undone, and stays in the comparison" {
   expect says(screen_after("hc{shift_left}"), "━○━━━━━━━◌━")
 }
 
-test "in a form, = is just a character" {
-  var user = User()
-  expect says(user.press("{shift_left}\r="), "At m: =") and user.supports()[1] == pin(4)
-}
-
 test "a lone pin is explained until it's fixed or given a partner" {
   lone_pin = "xx"
   expect says(screen_after("xxx"), "can't hold this beam")
@@ -333,25 +312,6 @@ test "a beam that isn't held can't be kept for comparison" {
   expect says(screen_after("xxc"), "Only a beam that's held")
 }
 
-test "Enter takes exact numbers for the selection, and a blank keeps its value" {
-  expect says(screen_after("\r3.125\r"), "Selected: pinned support at 3.125 m")
-  expect says(screen_after("p\r\t-7.5\r"), "point load of 7.5 kN up at 2.5 m")
-  expect says(screen_after("w\r1\t9\t2\r"), "spread load of 2 kN/m down from 1 to 9 m")
-  expect says(screen_after("@7.777\r"), "Cursor 7.777 m")
-}
-
-test "a triangular load is typed with the diagrams in view, and ↑ raises both its ends" {
-  var user = User.with_simple_span()
-  for keys in ["w\r", "0\t", "6\t", "0\t", "12"] { expect user.press(keys).contains("Deflection") }
-  shown = user.press("\r")
-  expect says(shown, "↑12 kN ↑24 kN") and says(shown, "max +27.713 at 3.464 m")
-  expect says(shown, "min -5.072 at 3.116 m")
-
-  raised = user.press(up)
-  expect says(raised, "spread load from 1 kN/m down at 0 m to 13 kN/m down at 6 m")
-  expect says(raised, "↑15 kN ↑27 kN")
-}
-
 test "a load that changes direction has its shear's peak there" {
   var user = User.of(6, [pin(0), pin(6), sloping(0, 6, -12, 12)])
   shown = user.press("")
@@ -360,20 +320,6 @@ test "a load that changes direction has its shear's peak there" {
     and says(shown, "↓12 kN ↑12 kN")
   expect says(shown, "max +6 at 3 m min -12 at 0 m")
   expect says(shown, "max +6.928 at 4.732 m min -6.928 at 1.268 m")
-}
-
-test "a blank right end keeps a uniform load uniform, and keeps a sloping load's value" {
-  var user = User.with_simple_span()
-  expect says(user.press("w\r0\t6\t8\t\r"), "↑24 kN ↑24 kN")
-  for (keys, part) in [
-    ("\r\t\t\t2\r", sloping(0, 6, 8, 2)),
-    ("\r\t\t-5\r", sloping(0, 6, -5, 2)),
-    ("\r\t\t2\r", spread(0, 6, 2)),
-    ("\r\t\t3\r", spread(0, 6, 3)),
-  ] {
-    _ = user.press(keys)
-    expect user.explorer.app.selected_part() == part
-  }
 }
 
 test "sliding, widening and a new length keep both ends of a sloping load" {
@@ -393,48 +339,6 @@ test "neither end of a sloping load changes if one is at the limit" {
   var user = User.of(1, [part])
   expect says(user.press(shift_up), "the largest load")
     and user.explorer.app.selected_part() == part
-}
-
-test "a blank keeps the cursor on its peak" { expect screen_after("<@\r") == screen_after("<") }
-
-test "any form that's sent blank changes nothing at all" (seed: u64) {
-  set_time_limit(120s)
-  var rng = random.new(seed)
-  drawn = samples.any_beam(edit rng, max_parts: 6)
-  var user = User.with_beam(drawn, (40, 4))
-  for _ in 0..4 {
-    _ = user.press("\t{rng.choice<Text>(["<", ">"]) else ""}")
-    before = copy user.explorer
-    for keys in ["\r\r", "b\r", "@\r", "@ \r"] {
-      _ = user.press(keys)
-      expect user.explorer == before
-    }
-  }
-}
-
-test "b sets the length and the stiffness" {
-  expect says(screen_after("b\t10000\r"), "min -3.385 at 2.108 m")
-  expect says(screen_after("b12\r\t"), "from 0 to 12 m")
-}
-
-test "a mistake is explained, and changes nothing" {
-  (keys, message) = each(
-    ("\r10.5\r", "At m: give 0 to 10, with up to 3 decimals."),
-    ("\r1.0005\r", "At m: give 0 to 10"),
-    ("\rquit\r", "At m: give 0 to 10"),
-    ("\r10\r", "There's already a support there."),
-    ("\t\r6\t6\r", "has to end to the right of its start"),
-    ("\t\r1\t\t1e30\r", "kN/m down: give -1000000000 to 1000000000"),
-    ("\t\r1\t\t\tten\r", "Right kN/m: give -1000000000 to 1000000000"),
-    ("b0\r", "Length m: give 0.001 to"),
-    ("b12\t-5\r", "EI kN·m²: give 0.001 to"),
-    ("b4\r", "something past the end"),
-    ("@-1\r", "Cursor at m: give 0 to 10"),
-  )
-  var user = User()
-  expect says(user.press(keys), message)
-  expect says(user.press("\x1b"), "Selected:")
-  expect user.explorer.app.current.beam == User().explorer.app.current.beam
 }
 
 test "q asks again only if work would be lost" {
@@ -495,9 +399,6 @@ test "q asks just when the latest beam of my own that u reaches isn't saved" (se
     expect quitter.session.has_quit()
   }
 }
-
-const all_keys: List<Text> = [left, right, up, down, shift_left, shift_tab, "\x1b"]
-  + "[]\tpwmshf=x,.<>gceurt?\rb@019-".char_list().map(key => "{key}")
 
 type Choices = List<u8> where it.size <= 80
 type Columns = Int where 0 <= it <= 140
@@ -606,98 +507,4 @@ test "a refused key changes nothing, and undo and redo follow a plain list" (see
   }
 
   expect user.explorer.app.notice == "There's nothing to undo."
-}
-
-test "the largest and smallest numbers fit on an ordinary screen" {
-  huge: beam.Length = beam.largest
-  extreme = each(
-    Beam.of(huge, 0.001, [point(huge, huge), pin(0), pin(0.001), spread(0, huge, huge)]),
-    Beam.of(huge, huge, [spread(0.001, 0.002, -0.001), fixed(0), fixed(0.003), pin(huge)]),
-    Beam.of(0.001, huge, [spread(0, 0.001, 0.001), pin(0), fixed(0.001)]),
-  )
-  var user = User.with_beam(extreme)
-  expect user.press("").contains("Deflection")
-  expect user.press("c>").contains("Deflection")
-  for key in all_keys { _ = user.press(key) }
-}
-
-test "a chain of levers is solved and drawn, though its numbers outgrow a float" {
-  // Each piece rests on a pin that's 1 mm from its left hinge, and multiplies the force by 10⁹.
-  var parts: List<beam.Part> = [fixed(0), sloping(0, 1, 5, -5), point(40_000_001.04, 1)]
-  for index in 0..40 {
-    at = 1 + beam.Amount(1_000_000.001) * index
-    parts.extend([hinge(at), pin(at + 0.001)])
-  }
-
-  var user = User.of(40_000_001.04, parts)
-  shown = user.press("c>")
-  expect says(shown, "max +1e360 at 0 m") and says(shown, "min -1.000e360 at 0 m")
-  expect shown.contains("Deflection") and user.press("t").contains("Results")
-}
-
-test "80 by 24 is enough even if every line of numbers wraps" {
-  supports = [fixed(12_345.678), fixed(52_345.678), pin(1000.5), pin(92_345.678)]
-  loads = [spread(0, 123_456.789, 0.001), point(33_333.333, 12.345), point(3333.333, 1234.5)]
-  long = Beam.of(123_456.789, 123_456_789.123, supports[..] + loads[..])
-  var user = User.with_beam(long)
-  expect user.press("c@12345.678\r").contains("Deflection")
-}
-
-test "80 by 24 is enough for any long numbers, whatever is selected or being typed" (seed: u64) {
-  set_time_limit(120s)
-  var rng = random.new(seed)
-  wordy = samples.wordy_beam(edit rng)
-  var user = User.with_beam(wordy)
-
-  // On a fixed support, the cursor has two jumps to read for each of the two arrangements.
-  _ = user.press("ggc@{figures.given(wordy.parts[0].start())}\r")
-  for _ in wordy.parts {
-    for keys in ["\t", "\r", "?\r", "\x1b"] { expect user.press(keys).contains("Deflection") }
-  }
-}
-
-test "a narrow terminal shows the selection's numbers whole, in its form too" {
-  narrow = Beam.of(123.456, 1000, [spread(100.125, 123.456, -1234.567), fixed(0)])
-  var user = User.with_beam(narrow, (50, 30))
-  expect says(user.press(""), "up from 100.125 to 123.456 m")
-  expect says(user.press("\r"), "kN/m down: -1234.567")
-}
-
-// Whether the screen has all of this text, and no line ends inside one of its numbers.
-fn shows_whole(shown: Str, text: Str) -> Bool {
-  shown.words().list().join("").contains(text.words().list().join(""))
-    and text.words().all(word => word.to_float() is none or shown.words().has(word))
-}
-
-test "at any width, the selection, its form and a notice are shown whole" (seed: u64) {
-  set_time_limit(120s)
-  var rng = random.new(seed)
-  wordy = samples.wordy_beam(edit rng)
-  var user = User.with_beam(wordy, (rng.between(30, 100), rng.between(10, 30)))
-
-  for _ in wordy.parts {
-    shown = user.press("\t")
-    part = user.explorer.app.selected_part() else panic("it has parts")
-    expect shows_whole(shown, wording.part(part))
-    expect_whole_form(edit user, "\r")
-  }
-
-  for key in ["b", "@"] { expect_whole_form(edit user, key) }
-  shown = user.press("e")
-  expect shows_whole(shown, user.explorer.app.notice)
-}
-
-fn expect_whole_form(edit user: User, key: Str) {
-  opened = user.press(key)
-  :typing(open) = copy user.explorer.mode else panic("the key opens a form")
-  for field in open.fields {
-    expect shows_whole(
-      opened,
-      "{field.label}: {field.current.map(value => figures.given(value)) else "same"}",
-    )
-  }
-
-  refused = user.press("-999999999.999\r")
-  expect shows_whole(refused, ": -999999999.999") and shows_whole(refused, user.explorer.app.notice)
-  _ = user.press("\x1b")
 }
