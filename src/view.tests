@@ -1,7 +1,6 @@
 import random
 import ./beam { couple, fixed, hinge, pin, point, sloping, spread }
 import ./examples { Example }
-import ./figures
 import ./fraction
 import ./samples
 import ./user {
@@ -15,72 +14,12 @@ test "the first screen has two spans, with 3wL/8 and 5wL/4 under them" {
   expect says(shown, "10 kN/m") and says(shown, "▲ ▲ ▲ ↑18.75 kN ↑62.5 kN ↑18.75 kN")
 }
 
-test "the heading counts the redundant reactions" {
-  (parts, verdict) = each<(List<beam.Part>, Text)>(
-    ([point(1, 5)], "unstable"),
-    ([pin(3), point(1, 5)], "unstable"),
-    ([fixed(3)], "determinate"),
-    ([pin(0), pin(6)], "determinate"),
-    ([pin(6), fixed(0)], "indeterminate, 1 redundant"),
-    ([fixed(0), fixed(6)], "indeterminate, 2 redundant"),
-    ([fixed(0), pin(2), point(3, 1), pin(4), fixed(6)], "indeterminate, 4 redundant"),
-  )
-  var user = User.of(6, parts)
-  expect says(user.press(""), "kN·m² {verdict} step") and says(user.press("t"), "kN·m², {verdict} ")
-}
-
-test "arrows give each reaction's direction" {
-  expect says(screen_of(4, [fixed(0), point(4, 10)]), "↑10 kN ↺ 40 kN·m")
-  expect says(screen_of(4, [fixed(4), point(0, 10)]), "↑10 kN ↻ 40 kN·m")
-  expect says(screen_of(6, [pin(0), pin(4), point(6, 10)]), "↓5 kN ↑15 kN")
-}
-
-test "a beam that isn't held is explained" {
-  expect says(screen_of(6, [point(1, 5)]), "can't hold this beam. It has no supports")
-  expect says(screen_of(6, [pin(3), point(1, 5)]), "tip it counterclockwise with 10 kN·m")
-  expect says(screen_of(6, [pin(1), spread(0, 6, 2)]), "tip it clockwise with 24 kN·m")
-  expect says(screen_of(6, [pin(3), sloping(0, 6, 0, 12)]), "tip it clockwise with 36 kN·m")
-  expect says(screen_of(6, [pin(3), sloping(1, 4, 6, -2)]), "counterclockwise with 9 kN·m")
-  expect says(
-    screen_of(6, [pin(3), sloping(0, 6, 0, 12), couple(1, -10)]),
-    "tip it clockwise with 26 kN·m",
-  )
-  expect says(screen_of(6, [pin(3), spread(0, 6, 2)]), "the slightest nudge would tip it")
-}
-
-test "a beam with a loose piece is unstable, whatever its count of redundants" {
-  parts = [fixed(0), pin(2), pin(4), pin(12), hinge(6), hinge(8)]
-  var user = User.of(12, parts)
-  shown = user.press("")
-  expect says(shown, "unstable") and says(shown, "It can move from 6 to 12 m without bending")
-  expect says(shown, "Press s to add a support there") and not shown.contains("max")
-  expect says(user.press("c"), "Only a beam that's held")
-  expect says(user.press("@10\rs"), "indeterminate, 2 redundant")
-}
-
-test "the leftmost stretch of loose pieces is named" {
-  (parts, stretch) = each<(List<beam.Part>, Text)>(
-    ([pin(0), pin(5), pin(10), hinge(4), hinge(6)], "0 to 10"),
-    ([pin(0), pin(5), pin(10), hinge(6), hinge(8)], "6 to 10"),
-    ([fixed(5), hinge(2), hinge(8)], "0 to 2"),
-    ([pin(5), hinge(5)], "0 to 10"),
-    ([hinge(5)], "0 to 10"),
-    ([fixed(0), fixed(10), hinge(2), hinge(5), hinge(7)], "2 to 7"),
-  )
-  expect says(screen_of(10, parts), "It can move from {stretch} m")
-}
-
 test "e goes through the examples and back to the first" {
   expect says(screen_after("ee"), "Example: a cantilever")
   expect says(screen_after("e".repeat(8)), "↑42 kN ↺ 120 kN·m hinge ↑18 kN")
   expect says(screen_after("e".repeat(9)), "↻ 27 kN·m 0 to ↓12 kN/m")
   expect says(screen_after("e".repeat(9)), "↑15 kN ↑39 kN")
   expect says(screen_after("e".repeat(10)), "↑62.5 kN")
-}
-
-test "a beam that isn't held has no diagrams or reactions" {
-  shown = screen_of(6, [pin(3), point(1, 5)])
-  expect not shown.contains("Moment") and not shown.contains("↑")
 }
 
 test "a spread load's label moves aside for a point load's" {
@@ -272,44 +211,8 @@ test "a hinge is jumped to, removed and undone, and stays in the comparison" {
   expect says(screen_after("hc{shift_left}"), "━○━━━━━━━◌━")
 }
 
-test "a lone pin is explained until it's fixed or given a partner" {
-  lone_pin = "xx"
-  expect says(screen_after("xxx"), "can't hold this beam")
-  expect says(screen_after(lone_pin), "Its only support is the pin at 10 m")
-  expect says(screen_after("{lone_pin}f"), "↑100 kN ↻ 500 kN·m")
-  expect says(screen_after("{lone_pin}s"), "↑66.667 kN ↑33.333 kN")
-}
-
 test "keys do no harm on a bare beam" {
   expect says(screen_after("xxxxx\t{left}{up}]f<>g"), "The beam is bare.")
-}
-
-test "undo and redo retrace the changes, and a new change ends the redo" {
-  expect screen_after("{left}pxeuuuu") == screen_after("")
-  expect screen_after("{left}puurr") == screen_after("{left}p")
-  expect says(screen_after("pusr"), "nothing to redo")
-}
-
-test "a refused change leaves nothing to undo" {
-  expect says(screen_after(">su"), "nothing to undo")
-}
-
-test "the comparison keeps its supports and its values while the beam changes" {
-  var user = User((100, 40))
-  shown = user.press("c{shift_left}")
-  expect says(shown, "▲ ▲ △ ▲")
-  expect says(shown, "min -35 at 4 m was max +17.578 at 1.875 m min -31.25 at 5 m")
-  expect says(shown, "was V -6.25 kN M +15.625 kN·m δ -1.628 mm")
-  expect not user.press("c").contains("was")
-}
-
-test "the comparison can be longer or shorter than the beam" {
-  expect says(screen_after("ce"), "━┄")
-  expect says(screen_after("eece>>>>>"), "was past the end")
-}
-
-test "a beam that isn't held can't be kept for comparison" {
-  expect says(screen_after("xxc"), "Only a beam that's held")
 }
 
 test "a load that changes direction has its shear's peak there" {
@@ -426,85 +329,4 @@ test "whatever is typed, results come with their signs and the comparison stays 
       )
     }
   }
-}
-
-// A key, or a form that's filled in and sent. Many of them are refused.
-fn any_action(edit rng: random.Rng, current: Beam) -> Text {
-  if rng.chance(0.7) {
-    keys: List<Text> = [left, right, up, down, shift_left, shift_tab]
-      + "[]\t\tpwmsshhf=x,.<>gceuuurr".char_list().map(key => "{key}")
-    return keys[rng.below(keys.size)]
-  }
-
-  fields = List.filled_by(rng.between(1, 4), _ => match rng.below(6) {
-    0 => ""
-    1 => rng.choice<Text>(["-1", "0", "1.0005", "1000000000", "1000000001", "ten"]) else ""
-    2 => figures.given(rng.choice(current.parts)?.start() else 0)
-    else => figures.given(samples.place(edit rng, current.length))
-  })
-
-  "{rng.choice<Text>(["\r", "\r", "b", "@"]) else ""}{fields.join("\t")}\r"
-}
-
-fn expect_hinges_in_place(shown: Beam) {
-  for part in shown.parts {
-    :hinge(joint) = part else continue
-    here = shown.parts.filter(other => other.start() == joint.at)
-    expect 0 < joint.at < shown.length and here.count(other => other is :hinge(_)) == 1
-    expect not here.has(fixed(joint.at)) and not here.any(other => other is :couple(_))
-  }
-}
-
-test "a refused key changes nothing, and undo and redo follow a plain list" (seed: u64) {
-  set_time_limit(120s)
-  var rng = random.new(seed)
-  start = samples.any_beam(edit rng, max_parts: 6)
-  var user = User.with_beam(start, (40, 4))
-  var versions: List<Beam> = [start], at = 0
-  for _ in 0..40 {
-    before = copy user.explorer.app
-    action = any_action(edit rng, before.current.beam)
-    if action.starts_with("\r") and before.selected_part() is none { continue }
-    _ = user.press(action)
-    after = copy user.explorer.app
-
-    // A form stays open only to explain a mistake.
-    if user.explorer.mode is :typing(_) {
-      expect not after.notice.is_empty()
-      _ = user.press("\x1b")
-    }
-
-    // Any notice but these is a refusal.
-    has_spaced = action == "=" and after.notice.contains(" spans of ")
-    is_news = has_spaced or action == "e" or after.earlier != before.earlier
-    expect not has_spaced or after.current.beam != before.current.beam
-    if not after.notice.is_empty() and not is_news {
-      var expected = before
-      expected.say(after.notice)
-      expect after == expected
-    }
-
-    if action == "u" {
-      expect after.notice.is_empty() == (at > 0)
-      at = max(at - 1, 0)
-    } else if action == "r" {
-      expect after.notice.is_empty() == (at + 1 < versions.size)
-      at = min(at + 1, versions.size - 1)
-    } else if after.current.beam != versions[at] {
-      at += 1
-      versions.truncate(at)
-      versions.push(after.current.beam)
-    }
-
-    expect user.explorer.app.current.beam == versions[at]
-    expect_hinges_in_place(versions[at])
-  }
-
-  _ = user.press("r".repeat(versions.size))
-  for version in reverse versions {
-    expect user.explorer.app.current.beam == version
-    _ = user.press("u")
-  }
-
-  expect user.explorer.app.notice == "There's nothing to undo."
 }

@@ -1,0 +1,20 @@
+// The arrangement that c keeps. plot.tests has its curves.
+import ./user { User, says, screen_after, shift_left }
+
+test "the comparison keeps its supports and its values while the beam changes" {
+  var user = User((100, 40))
+  shown = user.press("c{shift_left}")
+  expect says(shown, "▲ ▲ △ ▲")
+  expect says(shown, "min -35 at 4 m was max +17.578 at 1.875 m min -31.25 at 5 m")
+  expect says(shown, "was V -6.25 kN M +15.625 kN·m δ -1.628 mm")
+  expect not user.press("c").contains("was")
+}
+
+test "the comparison can be longer or shorter than the beam" {
+  expect says(screen_after("ce"), "━┄")
+  expect says(screen_after("eece>>>>>"), "was past the end")
+}
+
+test "a beam that isn't held can't be kept for comparison" {
+  expect says(screen_after("xxc"), "Only a beam that's held")
+}
