@@ -1,7 +1,6 @@
 // These tests run the real main on a fake terminal. Time is simulated, so waiting takes no time.
 import file_details
 import io
-import sim
 import sockets { FakeSignals }
 import system { FakeDisk, FakeEnv, FakeLog, FakeStdin, FakeStdout }
 import unix { FakeTerminal }
@@ -49,12 +48,6 @@ test "a setup is saved, and the next run carries on from it" {
   expect main() == 0 and Stdout.out.contains("Opened")
   expect setup_file.load("beam.json")
     == Beam.of(10, 20_000, [fixed(5), pin(0), pin(10), spread(0, 10, 10), point(1.234, -0.001)])
-}
-
-test "any beam reads back from its file" (beam: Beam) {
-  run_as_written()
-  setup_file.save("beam.json", beam)
-  expect setup_file.load("beam.json") == beam
 }
 
 test "a setup that's saved by name is indented, and no other file is touched" {
@@ -135,70 +128,4 @@ test "a link into a folder that I can't write to isn't said to be missing its fo
   Stdin.after(1s, "S")
   Stdin.after(2s, "q")
   expect main() == 0 and Stdout.out.contains("denied")
-}
-
-test "a file that isn't a sound beam is refused and left alone" {
-  run_as_written()
-  start = `{"length":5,"stiffness":1,"parts":[`
-  support = `{"support":{"at":1,"hold":"pinned"}}`
-  text = each<Text>(
-    "shopping list",
-    `{"length":0,"stiffness":1}`,
-    `{"length":5,"stiffness":1,"part":[]}`,
-    start + `{"point":{"at":6,"force":1}}]}`,
-    start + `{"spread":{"from":2,"to":2,"intensity":1}}]}`,
-    start + support + "," + support + "]}",
-    "",
-    start + support,
-    start + `{"point":{"at":1.0005,"force":1}}]}`,
-    start + `{"point":{"at":1,"force":1000000000.001}}]}`,
-    start + `{"spread":{"from":1,"to":2,"intensity":1,"end_intensity":-1000000000.001}}]}`,
-    start + `{"spread":{"from":1,"to":2,"end_intensity":1}}]}`,
-    start + `{"point":{"at":1,"force":1,"angle":30}}]}`,
-    start + `{"point":{"at":1,"force":1,"force":2}}]}`,
-  )
-  Fs.files["beam.json"] = copy text.bytes
-  Stdin.after(1s, "Sq")
-  expect main() == 1 and Fs.files["beam.json"] == text.bytes
-  expect Log.lines.any(line => line.contains("can't open"))
-}
-
-test "a file's bad part is named, with what's wrong with it" {
-  run_as_written()
-  (part, reason) = each(
-    (`{"point":{"at":7,"force":1}}`, "it's off the beam"),
-    (`{"support":{"at":0,"hold":"fixed"}}`, "it shares a place with another support"),
-    (`{"spread":{"from":4,"to":2,"intensity":1}}`, "it doesn't end after it starts"),
-  )
-  text = `{"length":6,"stiffness":1,"parts":[{"support":{"at":0,"hold":"pinned"}},` + part + "]}"
-  Fs.files["beam.json"] = copy text.bytes
-  expect main() == 1 and Fs.files["beam.json"] == text.bytes
-  expect Log.lines.any(line => line.contains("parts[1]") and line.contains(reason))
-}
-
-test "a file with a hinge or a couple where it can't be is refused, and the part is named" {
-  run_as_written()
-  (part, reason) = each(
-    (`{"hinge":{"at":2}}`, "it's a hinge that shares a place with a fixed support"),
-    (`{"hinge":{"at":6}}`, "it's a hinge at an end of the beam"),
-    (`{"couple":{"at":7,"moment":1}}`, "it's off the beam"),
-  )
-  text = `{"length":6,"stiffness":1,"parts":[{"support":{"at":2,"hold":"fixed"}},` + part + "]}"
-  Fs.files["beam.json"] = copy text.bytes
-  expect main() == 1 and Fs.files["beam.json"] == text.bytes
-  expect Log.lines.any(line => line.contains("parts[1]") and line.contains(reason))
-}
-
-test "a crash or a failing disk leaves the old setup or the new one" {
-  before = Beam.of(5, 1000, [fixed(0)])
-  after = Beam.of(8, 1000, [pin(0), pin(8), point(3, 2)])
-  setup_file.save("beam.json", before)
-  simulate(() => sim.with_crashes(() => {
-    setup_file.save("beam.json", after) catch _ {}
-  }))
-
-  Disk.restart(Sim.below(9))
-
-  found = setup_file.load("beam.json")
-  expect found == before or found == after
 }

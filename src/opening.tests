@@ -72,3 +72,48 @@ test "a lone pin's explanation counts a file's couples and sloping loads" with s
     expect press(launch("roof.json"), "").contains("The loads tip it clockwise with 26 kN·m.")
   })
 }
+
+// Expects the program to stop and leave the file alone. Returns its message.
+fn refusal_of(text: Str) -> Text {
+  write_file("beam.json", text)
+  program = launch("")
+  expect program.exit_code() == 1 and read_file("beam.json") == text
+  program.stderr()
+}
+
+test "a file that isn't a sound beam is refused and left alone" with scenarios {
+  start = `{"length":5,"stiffness":1,"parts":[`
+  support = `{"support":{"at":1,"hold":"pinned"}}`
+  text = each<Text>(
+    "shopping list",
+    `{"length":0,"stiffness":1}`,
+    `{"length":5,"stiffness":1,"part":[]}`,
+    start + `{"point":{"at":6,"force":1}}]}`,
+    start + `{"spread":{"from":2,"to":2,"intensity":1}}]}`,
+    start + support + "," + support + "]}",
+    "",
+    start + support,
+    start + `{"point":{"at":1.0005,"force":1}}]}`,
+    start + `{"point":{"at":1,"force":1000000000.001}}]}`,
+    start + `{"spread":{"from":1,"to":2,"intensity":1,"end_intensity":-1000000000.001}}]}`,
+    start + `{"spread":{"from":1,"to":2,"end_intensity":1}}]}`,
+    start + `{"point":{"at":1,"force":1,"angle":30}}]}`,
+    start + `{"point":{"at":1,"force":1,"force":2}}]}`,
+  )
+  play(() => { expect refusal_of(text).contains("can't open") })
+}
+
+test "a file's bad part is named, with what's wrong with it" with scenarios {
+  pinned = `{"support":{"at":0,"hold":"pinned"}}`
+  clamped = `{"support":{"at":2,"hold":"fixed"}}`
+  (sound, bad, reason) = each(
+    (pinned, `{"point":{"at":7,"force":1}}`, "it's off the beam"),
+    (pinned, `{"support":{"at":0,"hold":"fixed"}}`, "it shares a place with another support"),
+    (pinned, `{"spread":{"from":4,"to":2,"intensity":1}}`, "it doesn't end after it starts"),
+    (clamped, `{"hinge":{"at":2}}`, "it's a hinge that shares a place with a fixed support"),
+    (clamped, `{"hinge":{"at":6}}`, "it's a hinge at an end of the beam"),
+    (clamped, `{"couple":{"at":7,"moment":1}}`, "it's off the beam"),
+  )
+  text = `{"length":6,"stiffness":1,"parts":[` + "{sound},{bad}]}"
+  play(() => { expect refusal_of(text).contains("\"parts[1]\": {reason}") })
+}

@@ -1,6 +1,10 @@
 import random { Rng }
-import ./beam { Amount, couple, fixed, hinge, point, sloping, spread }
+import sim
+import system { FakeDisk }
+import ./beam { Amount, couple, fixed, hinge, pin, point, sloping, spread }
 import ./samples
+
+with Fs, Disk, FileInfo, FileControl = FakeDisk.new()
 
 test "a beam with uniform loads is written and read as it was before loads could slope" {
   old_file = `{"length":6.000,"stiffness":1.000,"parts":[{"support":{"at":0.000,"hold":"fixed"}},`
@@ -17,7 +21,7 @@ test "end_intensity is written only if it differs" {
   expect contents(opened).contains("end_intensity") == (end != 5)
 }
 
-test "a couple and a hinge are written as the ticket has them" {
+test "a couple and a hinge are written as README.md shows" {
   parts = `[{"couple":{"at":2.000,"moment":30.000}},{"hinge":{"at":6.000}}]`
   text = `{"length":8.000,"stiffness":1.000,"parts":` + parts + "}"
   both = Beam.of(8, 1, [couple(2, 30), hinge(6)])
@@ -111,4 +115,24 @@ test "whatever part is bad, wherever it's listed, the error names it and says wh
   text = "\{\"length\":{sound.length},\"stiffness\":1,\"parts\":[{parts.join(",")}]}"
   message = "{parse(text).length}" catch e { "{e}" }
   expect message == "\"parts[{index}]\": {reason}"
+}
+
+test "any beam reads back from its file" (beam: Beam) {
+  run_as_written()
+  save("beam.json", beam)
+  expect load("beam.json") == beam
+}
+
+test "a crash or a failing disk leaves the old setup or the new one" {
+  before = Beam.of(5, 1000, [fixed(0)])
+  after = Beam.of(8, 1000, [pin(0), pin(8), point(3, 2)])
+  save("beam.json", before)
+  simulate(() => sim.with_crashes(() => {
+    save("beam.json", after) catch _ {}
+  }))
+
+  Disk.restart(Sim.below(9))
+
+  found = load("beam.json")
+  expect found == before or found == after
 }
