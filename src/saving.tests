@@ -1,9 +1,68 @@
-// When S saves, and when q asks first. saving_model.tests tries the same rules on random keys.
+// When S saves, asks or refuses. saving_model.tests tries the same rules on random keys.
 import json
-import server/scenarios { read_file, remove_file, start_command, wait, write_file }
-import ./beam { Beam, point }
+import server/scenarios { main_host, read_file, remove_file, start_command, wait, write_file }
+import ./beam { Beam, fixed, pin, point, spread }
 import ./examples { Example }
 import ./program { launch, open_roof, play, press, read_roof, roof, write_roof }
+
+test "a setup is saved, and the next run carries on from it" with scenarios {
+  play(() => {
+    first = launch("")
+    _ = press(first, "fp\r1.234\t-0.001\rSq")
+    second = launch("")
+    expect first.exit_code() == 0 and press(second, "").contains("Opened")
+    _ = press(second, "\tSq")
+    expect second.exit_code() == 0
+    expect json.try_decode<Beam>(read_file("beam.json") else "")
+      == Beam.of(10, 20_000, [fixed(5), pin(0), pin(10), spread(0, 10, 10), point(1.234, -0.001)])
+  })
+}
+
+test "a setup that's saved by name is indented, and no other file is touched" with scenarios {
+  play(() => {
+    write_file("roof.json", `{"length":2.5,"stiffness":1}`)
+    program = launch("roof.json")
+    _ = press(program, "Sq")
+    expect program.exit_code() == 0 and read_file("beam.json") is none
+    expect read_file("roof.json")?.starts_with("\{\n  \"length\": 2.500,\n") == true
+  })
+}
+
+test "nothing is saved without being asked" with scenarios {
+  play(() => {
+    program = launch("")
+    _ = press(program, "pqq")
+    expect program.exit_code() == 0 and read_file("beam.json") is none
+  })
+}
+
+fn fill_disk() {
+  main_host().edit_disk(disk => { disk.free_bytes = 0 })
+}
+
+test "a save that fails says so, and the work still counts as unsaved" with scenarios {
+  play(() => {
+    program = launch("")
+    fill_disk()
+    expect press(program, "pS").contains("Not saved")
+    expect press(program, "q").contains("isn't saved") and program.exit_code() is none
+    _ = press(program, "\x03")
+    expect program.exit_code() == 130
+  })
+}
+
+test "a save that fails says why, however long the path is" with scenarios {
+  play(() => {
+    folder = "coursework/structures-2/week-07/continuous-beams/problem-4"
+    write_file("{folder}/notes.txt", "")
+    program = launch("{folder}/roof.json")
+    fill_disk()
+    shown = press(program, "S")
+    expect shown.contains("Not saved") and shown.contains("full")
+    _ = press(program, "q")
+    expect program.exit_code() == 0
+  })
+}
 
 fn roof_with_new_load() -> Beam { Beam.of(6, 20_000, roof(12).parts + [point(1.5, 10)]) }
 
@@ -72,62 +131,5 @@ test "a beam that S didn't save is unsaved, even if it's just as I opened it" wi
     remove_file("roof.json")
     _ = press(program, "Sq")
     expect program.exit_code() == 0 and read_roof() == roof(12)
-  })
-}
-
-test "q asks if the file that I saved is gone, and one S puts it back" with scenarios {
-  play(() => {
-    program = launch("")
-    _ = press(program, "pS")
-    remove_file("beam.json")
-    shown = press(program, "q")
-    expect program.exit_code() is none and read_file("beam.json") is none
-    expect shown.contains("beam.json is missing") and shown.contains("another q quits")
-    expect press(program, "S").contains("Saved in beam.json")
-    _ = press(program, "q")
-    expect program.exit_code() == 0
-  })
-}
-
-test "q asks if my file is no longer a setup, and a second q leaves it alone" with scenarios {
-  play(() => {
-    program = launch("")
-    _ = press(program, "pS")
-    write_file("beam.json", "my notes")
-    expect press(program, "q").contains("can't be opened as a setup")
-      and program.exit_code() is none
-    _ = press(program, "q")
-    expect program.exit_code() == 0 and read_file("beam.json") == "my notes"
-  })
-}
-
-fn example_with_load(force: beam.Weight) -> Beam {
-  Beam.of(10, 20_000, Example.two_spans.beam().parts + [point(2.5, force)])
-}
-
-test "q asks if my file has another beam, and that isn't agreeing to replace it" with scenarios {
-  play(() => {
-    program = launch("roof.json")
-    keys = each("pS", "pSe")
-    _ = press(program, keys)
-    write_roof(example_with_load(15))
-    shown = press(program, "q")
-    expect shown.contains("roof.json has changed") and program.exit_code() is none
-    expect shown.contains("u leads back") == (keys == "pSe")
-    expect press(program, "S").contains("Another S") and read_roof() == example_with_load(15)
-    expect press(program, "S").contains("Saved in")
-    expect read_roof()
-      == if keys == "pS" { example_with_load(10) } else { Example.simple_span.beam() }
-  })
-}
-
-test "one q quits if I have no beam, or it's in the file however that's spaced" with scenarios {
-  play(() => {
-    program = launch("roof.json")
-    (keys, is_respaced) = each(("", false), ("e", false), ("pS", false), ("pS", true))
-    _ = press(program, keys)
-    if is_respaced { write_roof(example_with_load(10)) }
-    _ = press(program, "q")
-    expect program.exit_code() == 0
   })
 }

@@ -1,6 +1,5 @@
 import random
 import ./beam { pin, point, spread }
-import ./examples { Example }
 import ./fraction
 import ./samples
 import ./user { User, all_keys, right, says, screen_after, screen_of }
@@ -89,65 +88,6 @@ test "every part has a label, or is counted among those that don't" (seed: u64) 
 test "a couple or a hinge that's hidden counts as unlabeled, however tall the terminal" {
   var user = User((80, each(24, 50)))
   expect says(user.press(each("mm", "ggh.h", "ggh.m", "ggm.h")), "1 unlabeled, see t")
-}
-
-test "q asks again only if work would be lost" {
-  (keys, quits) = each(
-    ("q", true),
-    ("eq", true),
-    ("pq", false),
-    ("pqq", true),
-    ("pq.q", false),
-    ("pSq", true),
-    ("puq", true),
-    ("peq", false),
-    ("peqq", true),
-    ("pSeq", true),
-  )
-  var user = User()
-  _ = user.press(keys)
-  expect user.session.has_quit() == quits
-}
-
-test "q says that u leads back to work that an example has replaced" {
-  var user = User()
-  expect says(user.press("peeq"), "u leads back to it") and not user.session.has_quit()
-  expect user.press("uu") == screen_after("p")
-}
-
-test "q doesn't ask about the beam that was opened, behind an example" {
-  var user = User.of(6, [pin(0), pin(6), point(3, 12)])
-  _ = user.press("eq")
-  expect user.session.has_quit()
-}
-
-test "q asks just when the latest beam of my own that u reaches isn't saved" (seed: u64) {
-  set_time_limit(120s)
-  var rng = random.new(seed), user = User((100, 4)), saved: Beam? = none
-  if rng.chance(0.5) {
-    user = User.with_beam(samples.any_beam(edit rng, max_parts: 3), (100, 4))
-    saved = user.explorer.app.current.beam
-  }
-
-  built_in = Example.all.map(example => example.beam())
-  for _ in 0..12 {
-    key = rng.choice<Text>(["p", "x", "e", "e", "u", "r", "S"]) else ""
-    _ = user.press(key)
-    if key == "S" { saved = user.explorer.app.current.beam }
-
-    var undoing = copy user.explorer.app
-    undoing.clear_notice()
-    while built_in.has(undoing.current.beam) and undoing.notice.is_empty() { undoing.undo() }
-    own = undoing.current.beam
-    is_at_risk = not built_in.has(own) and saved != own
-
-    var quitter = User { ..User((100, 4)), explorer: user.explorer }
-    shown = quitter.press("q")
-    expect quitter.session.has_quit() == not is_at_risk
-    expect says(shown, "u leads back") == (is_at_risk and own != user.explorer.app.current.beam)
-    _ = quitter.press("q")
-    expect quitter.session.has_quit()
-  }
 }
 
 type Choices = List<u8> where it.size <= 80
