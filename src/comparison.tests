@@ -1,4 +1,5 @@
 // The arrangement that c keeps. plot.tests has its curves.
+import ./beam { couple, fixed, pin, point, spread }
 import ./user { User, says, screen_after, shift_left }
 
 test "the comparison keeps its supports and its values while the beam changes" {
@@ -8,6 +9,15 @@ test "the comparison keeps its supports and its values while the beam changes" {
   expect says(shown, "min -35 at 4 m was max +17.578 at 1.875 m min -31.25 at 5 m")
   expect says(shown, "was V -6.25 kN M +15.625 kN·m δ -1.628 mm")
   expect not user.press("c").contains("was")
+}
+
+test "the comparison keeps a mark for each part, and its values, once they're all removed" {
+  loads = [point(3, 20), point(7, -5), spread(4, 6, 2), couple(8, -10)]
+  var user = User.of(10, [fixed(0), pin(10)][..] + loads[..])
+  shown = user.press("cxxxxxx")
+  expect says(shown, "The beam is bare.") and says(shown, "▽ {"·".repeat(16)} △ ━")
+  expect says(shown, "━↶━") and says(shown, "━ ░ △ ")
+  expect says(user.press("e"), "was V +19.568 kN M +8.244 kN·m δ -3.808 mm")
 }
 
 test "the comparison can be longer or shorter than the beam" {

@@ -1,11 +1,33 @@
 // The keys that select, add, slide, resize and remove parts.
 import ./beam { couple, fixed, hinge, pin, point, sloping }
-import ./user { User, down, left, right, says, screen_after, shift_left, shift_tab, shift_up, up }
+import ./user {
+  User, down, left, right, says, screen_after, shift_down, shift_left, shift_right, shift_tab,
+  shift_up, up,
+}
 
 test "Tab goes along the beam and round again" {
   expect says(screen_after("\t"), "Selected: spread load of 10 kN/m down from 0 to 10 m")
   expect says(screen_after("\t\t\t"), "Selected: pinned support at 0 m")
   expect says(screen_after(shift_tab), "Selected: pinned support at 0 m")
+}
+
+test "x, Delete and Backspace each remove the selection, and u brings it back" {
+  var user = User()
+  shown = user.press(each("x", "\x1b[3~", "\x7f"))
+  expect says(shown, "↑50 kN ↑50 kN") and says(shown, "max +125 at 5 m")
+  expect says(shown, "min -65.104 at 5 m") and says(shown, "Selected: pinned support at 0 m")
+  expect says(user.press("u"), "Selected: pinned support at 5 m")
+  expect user.supports() == [pin(0), pin(5), pin(10)]
+}
+
+test "a key that doesn't suit the selection says what it's for" {
+  var user = User()
+  user.expect_refusal(up, "Only a load has a size. Tab selects one.")
+  user.expect_refusal("]", "Only a spread load has a width.")
+  _ = user.press("\t")
+  user.expect_refusal("f", "Only a support can be pinned or fixed. Tab selects one.")
+  expect says(user.press("cc"), "The comparison is gone.")
+  user.expect_refusal("u", "There's nothing to undo.")
 }
 
 test "keys do no harm on a bare beam" {
@@ -45,6 +67,29 @@ test "a point load is added at the cursor, and can be resized until it pushes up
   expect says(screen_after("p{down.repeat(13)}"), "point load of 3 kN up at 2.5 m")
   var user = User.of(1, [point(0, beam.largest)])
   expect says(user.press(up), "the largest load")
+}
+
+test "g changes how much a key resizes a load, and Shift takes ten steps" {
+  var user = User()
+  _ = user.press("p")
+  for (key, step, load) in [
+    (up, "0.01", "10.1 kN down"),
+    (up, "0.001", "10.11 kN down"),
+    (down, "1", "0.11 kN down"),
+    (shift_down, "0.1", "9.89 kN up"),
+  ] {
+    shown = user.press("g{key}")
+    expect says(shown, "step {step} m") and says(shown, "point load of {load} at 2.5 m")
+  }
+
+  moved = user.press(shift_right)
+  expect says(moved, "up at 3.5 m") and says(moved, "↑16.666 kN ↑53.812 kN ↑19.633 kN")
+}
+
+test "a spread load that's added near the right end starts early enough to fit" {
+  shown = screen_after("@9\rw")
+  expect says(shown, "10 kN/m 10 kN/m @8–10 m") and says(shown, "down from 8 to 10 m")
+  expect says(shown, "↑17.83 kN ↑68.34 kN ↑33.83 kN")
 }
 
 test "a spread load slides, widens and narrows within the beam" {

@@ -117,3 +117,19 @@ test "a file's bad part is named, with what's wrong with it" with scenarios {
   text = `{"length":6,"stiffness":1,"parts":[` + "{sound},{bad}]}"
   play(() => { expect refusal_of(text).contains("\"parts[1]\": {reason}") })
 }
+
+test "a file's first misplaced part is named before any other fault" with scenarios {
+  roller = `{"support":{"at":0,"hold":"roller"}}`
+  off_the_end = `{"point":{"at":7,"force":1}}`
+  (parts, message) = each<(Text, Text)>(
+    (
+      `{"couple":{"at":3,"moment":1}},{"hinge":{"at":3}},` + off_the_end,
+      `"parts[1]": it's a hinge that shares a place with a couple`,
+    ),
+    (`{"spread":{"from":9,"to":8,"intensity":1}}`, `"parts[0]": it doesn't end after it starts`),
+    (roller, `"parts[0].support.hold": must be pinned or fixed`),
+    ("{roller},{off_the_end}", `"parts[1]": it's off the beam`),
+  )
+  text = `{"length":6,"stiffness":1,"parts":[` + parts + "]}"
+  play(() => { expect refusal_of(text).contains(message) })
+}

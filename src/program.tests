@@ -4,6 +4,7 @@ import json
 import extra/tui
 import server/scenarios { HostProcess, read_file, start_command, wait, write_file }
 import ./beam { Beam, pin, point }
+import ./examples { Example }
 import ./main
 
 // Runs the scene on a new machine, where it can launch the program. The test has to be declared
@@ -25,11 +26,19 @@ pub fn press(program: HostProcess, keys: Str) -> Text {
   pane.frame(0).text().words().list().join(" ")
 }
 
+// The first example, with a point load where p adds one.
+pub fn example_with_load(force: beam.Weight) -> Beam {
+  Beam.of(10, 20_000, Example.two_spans.beam().parts + [point(2.5, force)])
+}
+
 pub fn roof(force: beam.Weight) -> Beam { Beam.of(6, 20_000, [pin(0), pin(6), point(3, force)]) }
 
 pub fn write_roof(beam: Beam) { write_file("roof.json", json.encode(beam)) }
 
-pub fn read_roof() -> Beam? { json.try_decode<Beam>(try read_file("roof.json")) }
+// Returns none if the file is missing or isn't a setup.
+pub fn read_setup(name: Str) -> Beam? { json.try_decode<Beam>(try read_file(name)) }
+
+pub fn read_roof() -> Beam? { read_setup("roof.json") }
 
 pub fn open_roof() -> HostProcess {
   write_roof(roof(12))

@@ -3,7 +3,7 @@ import random
 import server/scenarios { read_file, remove_file, write_file }
 import ./beam { Beam, pin, point }
 import ./examples { Example }
-import ./program { launch, play, press, read_roof, write_roof }
+import ./program { example_with_load, launch, play, press, read_roof, write_roof }
 import ./samples
 import ./user { User, says, screen_after }
 
@@ -94,10 +94,6 @@ test "q asks if my file is no longer a setup, and a second q leaves it alone" wi
   })
 }
 
-fn example_with_load(force: beam.Weight) -> Beam {
-  Beam.of(10, 20_000, Example.two_spans.beam().parts + [point(2.5, force)])
-}
-
 test "q asks if my file has another beam, and that isn't agreeing to replace it" with scenarios {
   play(() => {
     program = launch("roof.json")
@@ -120,6 +116,23 @@ test "one q quits if I have no beam, or it's in the file however that's spaced" 
     (keys, is_respaced) = each(("", false), ("e", false), ("pS", false), ("pS", true))
     _ = press(program, keys)
     if is_respaced { write_roof(example_with_load(10)) }
+    _ = press(program, "q")
+    expect program.exit_code() == 0
+  })
+}
+
+test "once S is refused, q asks until S succeeds, even if the file is put back" with scenarios {
+  play(() => {
+    program = launch("")
+    _ = press(program, "pS")
+    saved = read_file("beam.json") else panic("it was saved")
+    write_file("beam.json", "my notes")
+    expect press(program, "S").contains("Not saved")
+    write_file("beam.json", saved)
+    expect press(program, "q").contains("This setup isn't saved. S saves it, and another q quits.")
+    expect press(program, "eq")
+      .contains("An earlier setup isn't saved. u leads back to it, and another q quits.")
+    expect press(program, "uS").contains("Saved in beam.json")
     _ = press(program, "q")
     expect program.exit_code() == 0
   })

@@ -1,9 +1,12 @@
 // When S saves, asks or refuses. saving_model.tests tries the same rules on random keys.
 import json
-import server/scenarios { main_host, read_file, remove_file, start_command, wait, write_file }
+import server/scenarios { main_host, read_file, remove_file, write_file }
 import ./beam { Beam, fixed, pin, point, spread }
 import ./examples { Example }
-import ./program { launch, open_roof, play, press, read_roof, roof, write_roof }
+import ./program {
+  example_with_load, launch, open_roof, play, press, read_roof, read_setup, roof, write_roof,
+}
+import ./user { up }
 
 test "a setup is saved, and the next run carries on from it" with scenarios {
   play(() => {
@@ -13,7 +16,7 @@ test "a setup is saved, and the next run carries on from it" with scenarios {
     expect first.exit_code() == 0 and press(second, "").contains("Opened")
     _ = press(second, "\tSq")
     expect second.exit_code() == 0
-    expect json.try_decode<Beam>(read_file("beam.json") else "")
+    expect read_setup("beam.json")
       == Beam.of(10, 20_000, [fixed(5), pin(0), pin(10), spread(0, 10, 10), point(1.234, -0.001)])
   })
 }
@@ -77,6 +80,19 @@ test "S asks before it puts an example in my file, and afresh after another key"
 
     expect press(program, "S").contains("Saved in") and read_roof() == Example.two_spans.beam()
     expect press(program, "pS").contains("Saved in") and read_roof()?.parts.size == 5
+  })
+}
+
+test "S asks after e even if the example is undone, and a q isn't an answer" with scenarios {
+  play(() => {
+    program = launch("")
+    question = "Not saved over beam.json: you pressed e for an example. Another S replaces it."
+    expect press(program, "pSeu{up}S").contains(question)
+    expect press(program, "q").contains("This setup isn't saved.")
+    expect press(program, "S").contains(question)
+    expect read_setup("beam.json") == example_with_load(10)
+    expect press(program, "S").contains("Saved in")
+    expect read_setup("beam.json") == example_with_load(11)
   })
 }
 

@@ -9,6 +9,8 @@ pub const right = "\x1b[C"
 pub const up = "\x1b[A"
 pub const down = "\x1b[B"
 pub const shift_up = "\x1b[1;2A"
+pub const shift_down = "\x1b[1;2B"
+pub const shift_right = "\x1b[1;2C"
 pub const shift_left = "\x1b[1;2D"
 pub const shift_tab = "\x1b[Z"
 
