@@ -36,12 +36,6 @@ pub type App {
   // What the last key did, if that needs saying.
   pub readonly notice: Text = "",
   example: Example? = none,
-  // The beam as it was last opened or saved. It's none if there was no file to open.
-  pub readonly saved: Frozen<Beam>?,
-  // Whether the user has gone to an example since then.
-  pub readonly has_browsed: Bool = false,
-  // Whether a save of that same beam has since been refused or has failed, so it may be in no file.
-  is_saved_in_doubt: Bool = false,
   // The whole App is copied for each key, so these share their contents.
   past: List<Frozen<Version>> = [],
   undone: List<Frozen<Version>> = [],
@@ -98,15 +92,11 @@ pub spec fn App.keeps_the_rest_of(self, before: App) -> Bool {
 }
 
 pub fn App.new(take beam: Beam) -> App {
-  App {
-    cursor: exact(beam.length.div(4, :down)),
-    saved: Frozen.of(beam),
-    current: Frozen.of(Study(beam)),
-  }
+  App { cursor: exact(beam.length.div(4, :down)), current: Frozen.of(Study(beam)) }
 }
 
 pub fn App.with_first_example() -> App {
-  App { ..App(Example.two_spans.beam()), example: :two_spans, saved: none }
+  App { ..App(Example.two_spans.beam()), example: :two_spans }
 }
 
 pub fn App.say(edit self, notice: Str) { @notice = notice }
@@ -171,34 +161,16 @@ fn App.try_change(edit self, selected: Size, change: fn(edit Beam) fails Refusal
   @change(changed, selected)
 }
 
-pub fn App.mark_saved(edit self) {
-  @saved = Frozen.of(@current.beam)
-  (@has_browsed, @is_saved_in_doubt) = (false, false)
-}
-
-pub fn App.mark_not_saved(edit self) {
-  if @was_last_saved(@current.beam) { @is_saved_in_doubt = true }
-}
-
-// Whether it's the beam that was last opened or saved.
-pub fn App.was_last_saved(self, beam: Beam) -> Bool { @saved is some(last) and last.value == beam }
-
-// Whether it's in the file, as far as can be told without looking.
-pub fn App.seems_saved(self, beam: Beam) -> Bool {
-  @was_last_saved(beam) and not @is_saved_in_doubt
-}
-
-// The latest beam that isn't an example, on the screen or in the undo history.
-pub fn App.latest_work(self) -> Beam? {
-  if not examples.has(@current.beam) { return @current.beam }
-  (try @past.last_where(version => not examples.has(version.beam))).beam
+// It's the one on the screen, or else one that undo leads back to.
+pub fn App.latest_beam_where(self, is_wanted: fn(Beam) -> Bool) -> Beam? {
+  if is_wanted(@current.beam) { return @current.beam }
+  (try @past.last_where(version => is_wanted(version.beam))).beam
 }
 
 pub fn App.next_example(edit self) {
   example = if @example is some(last) { last.next() } else { Example.two_spans }
   @change(example.beam(), 0)
   @example = example
-  @has_browsed = true
   @say("Example: {example.title}")
 }
 

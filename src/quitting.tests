@@ -1,13 +1,17 @@
 // When q asks before it quits. saving_model.tests tries the same rules on random keys.
 import random
+import system { FakeDisk }
 import server/scenarios { read_file, remove_file, write_file }
-import ./beam { Beam, pin, point }
+import ./beam { Beam }
 import ./examples { Example }
-import ./program { example_with_load, launch, play, press, read_roof, write_roof }
+import ./program { example_with_load, launch, play, press, read_roof, roof, write_roof }
 import ./samples
+import ./setup_file
 import ./user { User, says, screen_after }
 
-test "q asks again only if work would be lost" {
+test "q asks again only if work would be lost"
+    with Fs, Disk, FileInfo, FileControl = FakeDisk.new() {
+  run_as_written()
   (keys, quits) = each(
     ("q", true),
     ("eq", true),
@@ -31,25 +35,35 @@ test "q says that u leads back to work that an example has replaced" {
   expect user.press("uu") == screen_after("p")
 }
 
-test "q doesn't ask about the beam that was opened, behind an example" {
-  var user = User.of(6, [pin(0), pin(6), point(3, 12)])
+fn user_who_opened(beam: Beam) -> User {
+  setup_file.save("beam.json", beam)
+  User.with_beam(beam, (100, 4))
+}
+
+test "q doesn't ask about the beam that was opened, behind an example"
+    with Fs, Disk, FileInfo, FileControl = FakeDisk.new() {
+  run_as_written()
+  var user = user_who_opened(roof(12))
   _ = user.press("eq")
   expect user.session.has_quit()
 }
 
-test "q asks just when the latest beam of my own that u reaches isn't saved" (seed: u64) {
+test "q asks just when the latest beam of my own that u reaches isn't saved" (seed: u64)
+    with Fs, Disk, FileInfo, FileControl = FakeDisk.new() {
+  run_as_written()
   set_time_limit(120s)
   var rng = random.new(seed), user = User((100, 4)), saved: Beam? = none
   if rng.chance(0.5) {
-    user = User.with_beam(samples.any_beam(edit rng, max_parts: 3), (100, 4))
+    user = user_who_opened(samples.any_beam(edit rng, max_parts: 3))
     saved = user.explorer.app.current.beam
   }
 
   built_in = Example.all.map(example => example.beam())
   for _ in 0..12 {
-    key = rng.choice<Text>(["p", "x", "e", "e", "u", "r", "S"]) else ""
-    _ = user.press(key)
-    if key == "S" { saved = user.explorer.app.current.beam }
+    // After e, it takes a second S to save.
+    keys = rng.choice<Text>(["p", "x", "e", "e", "u", "r", "SS"]) else ""
+    _ = user.press(keys)
+    if keys == "SS" { saved = user.explorer.app.current.beam }
 
     var undoing = copy user.explorer.app
     undoing.clear_notice()

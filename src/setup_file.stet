@@ -104,8 +104,8 @@ pub fn load(path: Path) -> Beam? {
   parse(bytes)
 }
 
-// The same, but it refuses a pipe or a device, since reading one could freeze the screen.
-pub fn load_again(path: Path) -> Beam? {
+// Reading a pipe or a device could wait forever, which would freeze the screen.
+pub fn load_refusing_pipes(path: Path) -> Beam? {
   if io.stat(path) is some(found) and found.kind is not :file | :folder {
     fail io.error(path, :not_file)
   }

@@ -50,6 +50,7 @@ test "a refused key changes nothing, and undo and redo follow a plain list" (see
   var versions: List<Beam> = [start], at = 0
   for _ in 0..40 {
     before = copy user.explorer.app
+    remembered = copy user.explorer.file_memory
     action = any_action(edit rng, before.current.beam)
     if action.starts_with("\r") and before.selected_part() is none { continue }
     _ = user.press(action)
@@ -68,7 +69,7 @@ test "a refused key changes nothing, and undo and redo follow a plain list" (see
     if not after.notice.is_empty() and not is_news {
       var expected = before
       expected.say(after.notice)
-      expect after == expected
+      expect after == expected and user.explorer.file_memory == remembered
     }
 
     if action == "u" {

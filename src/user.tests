@@ -1,6 +1,5 @@
 // A user who types into the view and reads its screen, with no terminal.
 import extra/term_ui as ui
-import ./app { App }
 import ./beam { Beam, Length, Part, pin }
 import ./view { Explorer }
 
@@ -22,12 +21,12 @@ pub data User { explorer: Explorer, session: ui.Session }
 
 // Starts from the first example.
 pub fn User.new(size: (Int, Int) = (80, 24)) -> User {
-  User { explorer: Explorer(App.with_first_example()), session: ui.Session.new(size) }
+  User { explorer: Explorer.with_first_example(), session: ui.Session.new(size) }
 }
 
 // Starts as if this beam had been opened.
 pub fn User.with_beam(opened: Beam, size: (Int, Int) = (80, 24)) -> User {
-  User { explorer: Explorer(App(opened)), session: ui.Session.new(size) }
+  User { explorer: Explorer.with_opened(opened), session: ui.Session.new(size) }
 }
 
 // The beam has the first example's EI.
@@ -37,28 +36,22 @@ pub fn User.of(length: Length, parts: [Part]) -> User {
 
 pub fn User.with_simple_span() -> User { User.of(6, [pin(0), pin(6)]) }
 
-// Types the keys, and returns the text that's then on the screen.
+// Types the keys, and returns the text that's then on the screen. S and q use beam.json, so a test
+// that presses them needs a fake disk.
 pub fn User.press(edit self, keys: Str) -> Text {
   @session.send_keys(keys, uses_alt: false)
   edit explorer = @explorer
   @session
-    .render((edit provider) => with ui.View = edit provider {
-      explorer.show(
-        (edit app, _) => {
-          app.mark_saved()
-          none
-        },
-        _ => none,
-      )
-    })
+    .render((edit provider) => with ui.View = edit provider { explorer.show("beam.json") })
     .text()
 }
 
 // Expects the screen to give the reason, and nothing else to change.
 pub fn User.expect_refusal(edit self, keys: Str, reason: Str) {
-  var expected = copy @explorer.app
-  expected.say(reason)
-  expect says(@press(keys), reason) and @explorer.app == expected
+  var expected = copy @explorer
+  expected.app.say(reason)
+  expect says(@press(keys), reason) and @explorer.app == expected.app
+  expect @explorer.file_memory == expected.file_memory
 }
 
 // From left to right.

@@ -1,4 +1,5 @@
-// What the screen shows, and what each key does.
+// What each key does, and the rows at the foot of the screen: the status line, the hints and the
+// forms. screen.stet draws what's above them.
 import extra/term_ui as ui
 import extra/tui
 import ./app { App }
@@ -6,30 +7,37 @@ import ./beam { Beam }
 import ./drawing
 import ./form { Form }
 import ./pages
+import ./saving { FileMemory, Question, Reply }
 import ./screen
 import ./wording
 
-// A question is open only until the next key.
-pub type Explorer { pub app: App, pub readonly mode: Mode = :exploring, question: Question? = none }
-
-// What the last key held back from, and would do if it were pressed again. `replace` has the beam
-// that was in the file.
-type Question = quit | replace(Beam)
+pub type Explorer {
+  pub app: App,
+  pub readonly file_memory: FileMemory,
+  pub readonly mode: Mode = :exploring,
+  // It's open only until the next key.
+  question: Question? = none,
+}
 
 pub type Mode = exploring | typing(Form) | help | results
 
-pub fn Explorer.new(take app: App) -> Explorer { Explorer { app } }
+pub fn Explorer.with_opened(beam: Beam) -> Explorer {
+  Explorer { app: App(beam), file_memory: FileMemory.of(beam) }
+}
 
-// This runs again after every key, so change the state only inside a handler.
-// `save` is given the file's beam if the user has agreed to replace it, and returns it to ask.
-// `look` says why the file doesn't hold a beam, or returns none if it does.
-pub fn Explorer.show(edit self, save: fn(edit App, Beam?) -> Beam?, look: fn(Beam) -> Text?) {
+pub fn Explorer.with_first_example() -> Explorer {
+  Explorer { app: App.with_first_example(), file_memory: FileMemory.of_missing_file() }
+}
+
+// This runs again after every key, so change the state only inside a handler. `path` is the file
+// that S saves and q looks at.
+pub fn Explorer.show(edit self, path: Path) {
   match edit @mode {
     :exploring => {
       unlabeled = main_screen(@app)
       status_line(@app)
       key_hints(@app, unlabeled)
-      ui.intercept_keys(event => @handle_key(event, save, look))
+      ui.intercept_keys(event => @handle_key(event, path))
     }
     :typing(open) => {
       _ = main_screen(@app)
@@ -158,31 +166,8 @@ fn steps(mods: tui.Mods) -> Int {
   if mods.has_shift { 10 } else { 1 }
 }
 
-// What to say in place of quitting, if quitting would lose work.
-fn quit_warning(app: App, look: fn(Beam) -> Text?) -> Text? {
-  work = try app.latest_work()
-  is_on_screen = work == app.current.beam
-  way_back = "An earlier setup isn't saved. u leads back to it, and another q quits."
-  if not app.seems_saved(work) {
-    return if is_on_screen {
-      "This setup isn't saved. S saves it, and another q quits."
-    } else {
-      way_back
-    }
-  }
-
-  problem = try look(work)
-  advice = if is_on_screen { "This setup isn't saved, and another q quits." } else { way_back }
-  "{problem}. {advice}"
-}
-
 // Returns false if the key means nothing here.
-fn Explorer.handle_key(
-  edit self,
-  event: tui.Event,
-  save: fn(edit App, Beam?) -> Beam?,
-  look: fn(Beam) -> Text?,
-) -> Bool {
+fn Explorer.handle_key(edit self, event: tui.Event, path: Path) -> Bool {
   edit app = @app
   app.clear_notice()
   asked = @question.take()
@@ -215,21 +200,27 @@ fn Explorer.handle_key(
     }
     :key(:char('b'), :plain) => @mode = :typing(Form.for_beam(app))
     :key(:char('@'), :plain) => @mode = :typing(Form.for_cursor(app))
-    :key(:char('e'), :plain) => app.next_example()
+    :key(:char('e'), :plain) => {
+      app.next_example()
+      @file_memory.note_example_chosen()
+    }
     :key(:char('t'), :plain) => @mode = :results
     :key(:char('?'), :plain) => @mode = :help
     :key(:char('S'), :plain) => {
-      agreed = if asked is some(:replace(found)) { found } else { none }
-      @question = save(edit app, agreed).map(found => Question.replace(found))
+      reply = @file_memory.save(app, path, asked)
+      @tell(reply)
     }
-    :key(:char('q'), :plain) => if asked != :quit and quit_warning(app, look) is some(warning) {
-      @question = :quit
-      app.say(warning)
-    } else {
-      ui.quit()
+    :key(:char('q'), :plain) => match @file_memory.quit_warning(app, path, asked) {
+      some(warning) => @tell(warning)
+      none => ui.quit()
     }
     else => return false
   }
 
   true
+}
+
+fn Explorer.tell(edit self, reply: Reply) {
+  @app.say(reply.notice)
+  @question = reply.question
 }
