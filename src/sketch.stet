@@ -2,11 +2,11 @@
 // and reactions below.
 import extra/tui { Frame, Style }
 import ./app { App }
-import ./beam { Amount, Beam, Part, Position, SpreadLoad }
+import ./beam { Amount, Beam, Part }
 import ./drawing { Scale, faint, plain, selection, strong }
 import ./figures { given }
-import ./fraction { exact }
 import ./label_row
+import ./marks { Mark, column_of, couple_glyph }
 import ./wording
 
 const load_style = Style { color: :red }
@@ -16,113 +16,71 @@ pub fn height(lanes: Size) -> Int { 2 * lanes + 3 }
 
 // Returns how many parts had no room for a label.
 pub fn draw(edit frame: Frame, app: App, scale: Scale, top: Int, lanes: Size) -> Int {
-  beam = app.current.beam
   beam_row = top + lanes + 1
   if app.earlier is some(earlier) {
-    fill(edit frame, scale, 0, earlier.beam.length, beam_row, "┄", faint)
+    draw_line(edit frame, earlier.beam, scale, beam_row, "┄", faint)
   }
 
-  fill(edit frame, scale, 0, beam.length, beam_row, "━", strong)
+  draw_line(edit frame, app.current.beam, scale, beam_row, "━", strong)
   cursor_column = scale.column(app.cursor.to_float())
   frame.put(cursor_column, beam_row, "╋", drawing.cursor)
   if app.earlier is some(earlier) { draw_earlier(edit frame, earlier.beam, scale, beam_row) }
 
+  var all = marks.of(app.current.beam, scale, app.selected)
   var above = List<Label>(), below = List<Label>()
-  for index, part in beam.parts {
-    is_selected = index == app.selected
+  for mark in all {
     label = Label {
-      index,
-      part,
-      text: caption(app, part),
-      first: column_of(scale, part.start()),
-      last: column_of(scale, part.end()),
-      style: if is_selected { selection } else { style_of(part) },
-      is_selected,
-      is_hidden: is_hidden(app, index, scale),
+      index: mark.index,
+      part: mark.part,
+      text: caption(app, mark.part),
+      first: mark.first,
+      last: mark.last,
+      style: if mark.is_selected { selection } else { style_of(mark.part) },
+      is_selected: mark.is_selected,
+      is_hidden: mark.is_hidden_among(all),
     }
 
-    if part is :support(_) | :hinge(_) { below.push(label) } else { above.push(label) }
+    if mark.part is :support(_) | :hinge(_) { below.push(label) } else { above.push(label) }
   }
 
   upper_rows = put_labels(edit frame, above, List.filled_by(lanes, lane => beam_row - 2 - lane))
   lower_rows = put_labels(edit frame, below, List.filled_by(lanes, lane => beam_row + 2 + lane))
+  for index, row in upper_rows { all[index].label_row = row }
+  for index, row in lower_rows { all[index].label_row = row }
 
-  // Point loads go over spread loads, and a selected load goes over others of its kind. Otherwise a
-  // column shows the point load whose label is nearest, so that the two agree.
-  layers = List.filled_by(beam.parts.size, index => {
-    nearness = if beam.parts[index] is :point(_) { upper_rows.get(index) else -1 } else { -1 }
-    (beam.parts[index] is not :spread(_), index == app.selected, nearness, index)
-  })
-
-  for (_, _, _, index) in layers.sorted() {
-    part = beam.parts[index]
-    (first, last) = (column_of(scale, part.start()), column_of(scale, part.end()))
-    style = if index == app.selected {
-      highlighted(part)
-    } else if is_on_beam(part) and first == cursor_column {
-      drawing.cursor  // It covers the cursor's own mark.
-    } else {
-      style_of(part)
-    }
-
-    for column in first..=last {
-      frame.put(column, row_of(part, beam_row), glyph(part, column - first, last - column), style)
-    }
+  for mark in all.sorted_by(each => each.layer()) {
+    draw_mark(edit frame, mark, beam_row, cursor_column)
   }
 
-  beam.parts.size - upper_rows.size - lower_rows.size
+  all.count(mark => mark.label_row is none)
 }
 
-// Of the marks on the beam itself, a column shows the selected one, or else the latest.
-fn is_hidden(app: App, index: Size, scale: Scale) -> Bool {
-  parts = app.current.beam.parts
-  if index == app.selected or not is_on_beam(parts[index]) { return false }
-  column = column_of(scale, parts[index].start())
-  for rank, other in parts {
-    is_drawn_later = rank > index or rank == app.selected
-    if is_drawn_later and is_on_beam(other) and column_of(scale, other.start()) == column {
-      return true
-    }
+fn draw_line(edit frame: Frame, beam: Beam, scale: Scale, row: Int, glyph: Str, style: Style) {
+  for column in column_of(scale, 0)..=column_of(scale, beam.length) {
+    frame.put(column, row, glyph, style)
   }
-
-  false
 }
 
 fn draw_earlier(edit frame: Frame, beam: Beam, scale: Scale, beam_row: Int) {
-  for part in beam.parts.sorted_by(each => each is not :spread(_)) {
-    fill(
-      edit frame,
-      scale,
-      part.start(),
-      part.end(),
-      row_of(part, beam_row),
-      hollow_glyph(part),
-      faint,
-    )
+  for mark in marks.of(beam, scale, selected: none).sorted_by(each => each.layer()) {
+    for column in mark.first..=mark.last {
+      frame.put(column, mark.row(beam_row), mark.hollow_glyph(), faint)
+    }
   }
 }
 
-fn column_of(scale: Scale, at: Position) -> Int { scale.column(exact(at).to_float()) }
-
-fn fill(
-  edit frame: Frame,
-  scale: Scale,
-  from: Position,
-  to: Position,
-  row: Int,
-  mark: Str,
-  style: Style,
-) {
-  for column in column_of(scale, from)..=column_of(scale, to) {
-    frame.put(column, row, mark, style)
+fn draw_mark(edit frame: Frame, mark: Mark, beam_row: Int, cursor_column: Int) {
+  style = if mark.is_selected {
+    highlighted(mark.part)
+  } else if mark.is_on_beam() and mark.first == cursor_column {
+    drawing.cursor  // It covers the cursor's own mark.
+  } else {
+    style_of(mark.part)
   }
-}
 
-fn is_on_beam(part: Part) -> Bool { part is :couple(_) | :hinge(_) }
-
-fn row_of(part: Part, beam_row: Int) -> Int {
-  if is_on_beam(part) { return beam_row }
-  if part is :support(_) { beam_row + 1 } else { beam_row - 1 }
+  for column in mark.first..=mark.last {
+    frame.put(column, mark.row(beam_row), mark.glyph(column), style)
+  }
 }
 
 fn style_of(part: Part) -> Style {
@@ -132,56 +90,6 @@ fn style_of(part: Part) -> Style {
 // In reverse video, a fixed support's block would vanish and a spread load would be a slab.
 fn highlighted(part: Part) -> Style {
   Style { ..selection, reverse: part is not :support(_) | :spread(_) }
-}
-
-// The mark for a column that has this many of the part's others before and after it.
-fn glyph(part: Part, before: Int, after: Int) -> Str {
-  match part {
-    :support(support) => match support.hold {
-      :pinned => "▲"
-      :fixed => "█"
-    }
-    :point(load) => if load.force < 0 { "▲" } else { "▼" }
-    :spread(load) => spread_glyph(load, before, after)
-    :couple(load) => couple_glyph(load.moment)
-    :hinge(_) => "○"
-  }
-}
-
-fn couple_glyph(clockwise: Amount) -> Str {
-  if clockwise < 0 { "↺" } else { "↻" }
-}
-
-// The arrows are doubled toward the heavier end, however slight the slope, and dashed near zero.
-fn spread_glyph(load: SpreadLoad, before: Int, after: Int) -> Str {
-  (left, right) = (load.intensity.units, load.end_intensity.units)
-  heavier = if left.abs() > right.abs() { left } else { right }
-
-  // The load in this column is total / steps. A lone column shows the heavier end.
-  steps = max(before + after, 1)
-  total = if before + after == 0 { heavier } else { left * after + right * before }
-  (up, down) = if 2 * total.abs() > (left.abs() + right.abs()) * steps {
-    ("⇑", "⇓")
-  } else if 4 * total.abs() < heavier.abs() * steps {
-    ("⇡", "⇣")
-  } else {
-    ("↑", "↓")
-  }
-
-  if total < 0 or (total == 0 and heavier < 0) { up } else { down }
-}
-
-fn hollow_glyph(part: Part) -> Str {
-  match part {
-    :support(support) => match support.hold {
-      :pinned => "△"
-      :fixed => "░"
-    }
-    :point(load) => if load.force < 0 { "△" } else { "▽" }
-    :spread(_) => "·"
-    :hinge(_) => "◌"
-    :couple(load) => if load.moment < 0 { "↶" } else { "↷" }
-  }
 }
 
 fn pushes_up(part: Part) -> Bool {
@@ -242,7 +150,7 @@ data Label {
 // Whether a reader could take its text for the other part's, if it reached that far.
 fn Label.is_rival_of(self, other: Label) -> Bool {
   (@part is :spread(_)) == (other.part is :spread(_))
-    and is_on_beam(@part) == is_on_beam(other.part)
+    and (@part is :couple(_) | :hinge(_)) == (other.part is :couple(_) | :hinge(_))
     and (@part.start() != other.part.start() or @part.end() != other.part.end())
 }
 
