@@ -1,6 +1,7 @@
 // Draws random beams, and checks each label against the parts that it stands by.
 import random
-import ./beam { Position, SpreadLoad, couple, hinge, pin, point, sloping, spread }
+import ./beam { Amount, Position, SpreadLoad, couple, hinge, pin, point, sloping, spread }
+import ./figures { given }
 import ./fraction { Fraction, exact, zero }
 import ./macaulay { Model }
 import ./reader { Words, is_written }
