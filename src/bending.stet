@@ -76,28 +76,37 @@ pub fn Section.past_loads(take self, piece: Piece) -> Section {
   self
 }
 
-// The derivatives of the deflection at a piece's start, with the highest first. Each is the
-// derivative of the next, so the last four are the shear, moment, slope and deflection.
-pub fn Piece.rates(self, start: Section) -> List<Fraction> {
-  var rates: List<Fraction> = [
+// How a piece bends, as the derivatives of its deflection at its start, with the highest first.
+// Each is the derivative of the next, so the shear, the moment and the slope have the same list of
+// derivatives, cut short.
+pub type Rates { pub readonly deflection: List<Fraction> }
+
+pub fn Rates.slope(self) -> [Fraction] { @deflection[..@deflection.size - 1] }
+
+pub fn Rates.moment(self) -> [Fraction] { @deflection[..@deflection.size - 2] }
+
+pub fn Rates.shear(self) -> [Fraction] { @deflection[..@deflection.size - 3] }
+
+pub fn Piece.rates(self, start: Section) -> Rates {
+  var deflection: List<Fraction> = [
     @intensity.negated(),
     start.shear,
     start.moment,
     start.slope,
     start.deflection,
   ]
-  if @gradient != zero { rates.insert(0, @gradient.negated()) }
-  rates
+  if @gradient != zero { deflection.insert(0, @gradient.negated()) }
+  Rates { deflection }
 }
 
 // The section at the end of a piece.
 pub fn Section.past(take self, piece: Piece) -> Section {
   rates = piece.rates(@past_loads(piece))
   Section {
-    shear: integrated(rates[..rates.size - 3], piece.length),
-    moment: integrated(rates[..rates.size - 2], piece.length),
-    slope: integrated(rates[..rates.size - 1], piece.length),
-    deflection: integrated(rates, piece.length),
+    shear: integrated(rates.shear(), piece.length),
+    moment: integrated(rates.moment(), piece.length),
+    slope: integrated(rates.slope(), piece.length),
+    deflection: integrated(rates.deflection, piece.length),
   }
 }
 

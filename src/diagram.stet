@@ -57,11 +57,11 @@ pub fn Diagram.new(quantity: Quantity, pieces: [BentPiece], stiffness: Stiffness
 fn rates_of(quantity: Quantity, bent: BentPiece, stiffness: Stiffness) -> List<Fraction> {
   rates = bent.piece.rates(bent.start)
   match quantity {
-    :shear => copy rates[..rates.size - 3]
-    :moment => copy rates[..rates.size - 2]
+    :shear => copy rates.shear()
+    :moment => copy rates.moment()
     :deflection => {
       to_mm = Fraction.whole(1000).over(exact(stiffness))
-      rates.map(rate => rate.times(to_mm))
+      rates.deflection.map(rate => rate.times(to_mm))
     }
   }
 }
