@@ -15,14 +15,16 @@ pub table Quantity | title: Str   | symbol: Str | unit: Str | convention: Str {
 
 pub data Point { at: Fraction, value: Fraction }
 
-// One polynomial, given by its derivatives at `from`, and again as a `curve` in the distance from
-// the beam's left end. `turns` has each place inside it where it changes between rising and
-// falling.
+// A stretch of a diagram that's one polynomial.
 type Arc {
   from: Fraction,
   to: Fraction,
-  rates: List<Fraction>,
+  // In the distance from the beam's left end. Every number that's shown comes from this.
   curve: Polynomial,
+  // The same curve as its derivatives at `from`, for the plots alone. Floats need this form to keep
+  // their digits far along a beam, and working it out from `curve` would slow every frame.
+  rates: List<Fraction>,
+  // Each place inside it where it changes between rising and falling.
   turns: List<Place>,
 }
 
@@ -36,7 +38,7 @@ pub type Reading = smooth(Fraction) | jump(Fraction, Fraction)
 
 pub fn Diagram.new(quantity: Quantity, pieces: [BentPiece], stiffness: Stiffness) -> Diagram {
   arcs = pieces.map(bent => Arc.new(bent, rates_of(quantity, bent, stiffness)))
-  left_end = Point { at: zero, value: arcs[0].value(zero) }
+  left_end = Point { at: zero, value: arcs[0].value(Place(zero)) }
   var highest = left_end, lowest = left_end
   for arc in arcs {
     var knots = arc.knots()
@@ -71,7 +73,7 @@ fn Arc.new(bent: BentPiece, take rates: List<Fraction>) -> Arc {
   to = from.plus(bent.piece.length)
   curve = curve_of(rates, from)
   turns = monotone_cuts(curve, from, to).filter(cut => cut.is_turn).map(cut => cut.place)
-  Arc { from, to, rates, curve, turns }
+  Arc { from, to, curve, rates, turns }
 }
 
 // Each coefficient is a derivative at the beam's left end, over its order's factorial.
@@ -116,34 +118,25 @@ fn monotone_cuts(curve: Polynomial, from: Fraction, to: Fraction) -> List<Cut> {
   cuts
 }
 
-fn roughly_integrated(rates: [F64], distance: F64) -> F64 {
-  var value = 0.0
-  for index, rate in rates { value = value * distance / F64(rates.size - index) + rate }
-  value
+// If it isn't exact it's the outer bound, so that exactly a half rounds away from zero.
+fn Arc.value(self, take target: Place) -> Fraction {
+  value = target.measure(@curve)
+  if value.numerator.negative { value.low() } else { value.high() }
 }
 
-fn Arc.value(self, at: Fraction) -> Fraction { integrated(@rates, at.minus(@from)) }
+// Returns none off the beam. At an end, it gives the value just inside. The place may be a peak of
+// this beam or of another.
+pub fn Diagram.read(self, target: Place) -> Reading? {
+  if target.at.sign() < 0 { return none }
+  index = @arcs.partition_point(arc => arc.to.is_below(target.at))
+  left = (try @arcs.get(index)).value(target)
+  right = if @arcs.get(index + 1) is some(next) and next.from == target.at {
+    next.value(target)
+  } else {
+    left
+  }
 
-// Returns none off the beam. At an end, it gives the value just inside.
-pub fn Diagram.read(self, at: Fraction) -> Reading? {
-  if at.sign() < 0 { return none }
-  index = @arcs.partition_point(arc => arc.to.is_below(at))
-  arc = try @arcs.get(index)
-  left = arc.value(at)
-  right = if @arcs.get(index + 1) is some(next) and next.from == at { next.value(at) } else { left }
   if left == right { :smooth(left) } else { :jump(left, right) }
-}
-
-// The same, at a place that may be a peak of this beam or of another.
-pub fn Diagram.read_place(self, take target: Place) -> Reading? {
-  if target.is_exact() { return @read(target.at) }
-
-  // Any other place is between millimeters, where nothing jumps.
-  arc = try @arcs.get(@arcs.partition_point(each => each.to.is_below(target.at)))
-  value = target.measure(arc.curve)
-
-  // It takes the outer bound, so that exactly a half rounds away from zero.
-  :smooth(if value.numerator.negative { value.low() } else { value.high() })
 }
 
 // Where it changes between rising and falling, apart from the ends of its pieces.
@@ -177,4 +170,10 @@ pub fn Outline.extent(self, from: F64, to: F64) -> (F64, F64)? {
   }
 
   (try values.min_by(value => value), try values.max_by(value => value))
+}
+
+fn roughly_integrated(rates: [F64], distance: F64) -> F64 {
+  var value = 0.0
+  for index, rate in rates { value = value * distance / F64(rates.size - index) + rate }
+  value
 }

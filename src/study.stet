@@ -54,7 +54,7 @@ pub fn Study.diagram(self, quantity: Quantity) -> read Diagram? {
 
 // Returns none if the beam isn't held, or doesn't reach that far.
 pub fn Study.read(self, quantity: Quantity, target: Place) -> Reading? {
-  @diagram(quantity)?.read_place(target)
+  @diagram(quantity)?.read(target)
 }
 
 fn Study.turns(self) -> List<Place> {

@@ -64,17 +64,17 @@ test "a moment's peak under a sloping load is exact if its place is a fraction" 
 
 test "a reading has both sides of a jump, and one side at an end" {
   found = results(10, [pin(0), pin(10), point(3, 20)])
-  expect found.shear.read(exact(3)) == :jump(exact(14), exact(-6))
-  expect found.moment.read(exact(3)) == :smooth(exact(42))
-  expect found.shear.read(zero) == :smooth(exact(14))
-  expect found.shear.read(exact(10)) == :smooth(exact(-6))
-  expect found.shear.read(exact(each(-0.001, 10.001))) is none
+  expect found.shear.read(Place(exact(3))) == :jump(exact(14), exact(-6))
+  expect found.moment.read(Place(exact(3))) == :smooth(exact(42))
+  expect found.shear.read(Place(zero)) == :smooth(exact(14))
+  expect found.shear.read(Place(exact(10))) == :smooth(exact(-6))
+  expect found.shear.read(Place(exact(each(-0.001, 10.001)))) is none
 }
 
 test "a fixed support makes the moment jump, and shields the far side" {
   found = results(6, [fixed(2), point(6, 1)])
-  expect found.moment.read(exact(2)) == :jump(zero, exact(-4))
-  expect found.deflection.read(zero) == :smooth(zero)
+  expect found.moment.read(Place(exact(2))) == :jump(zero, exact(-4))
+  expect found.deflection.read(Place(zero)) == :smooth(zero)
 }
 
 test "of two peaks that are equal, the left one is named" {
@@ -226,7 +226,9 @@ fn expect_agreement(beam: Beam) {
   expect found.reactions.map(each => each.support) == beam.supports()
   expect found.reactions.map(each => (each.force, each.moment)) == model.reactions
   for part in beam.parts {
-    if part is :hinge(joint) { expect found.moment.read(exact(joint.at)) == :smooth(zero) }
+    if part is :hinge(joint) {
+      expect found.moment.read(Place(exact(joint.at))) == :smooth(zero)
+    }
   }
 
   for quantity in Quantity.all {
@@ -284,7 +286,7 @@ fn expect_readings(curve: Diagram, model: Model, quantity: Quantity) {
 
   for at in places {
     (left, right) = model.sides(quantity, at)
-    expect curve.read(at) == if left == right { :smooth(left) } else { :jump(left, right) }
+    expect curve.read(Place(at)) == if left == right { :smooth(left) } else { :jump(left, right) }
   }
 }
 
