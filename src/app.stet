@@ -1,7 +1,8 @@
 // The explorer's state, and what the user can do to it. This knows nothing about the screen.
 import ./beam { Amount, Beam, Part, Position, Refusal, Weight }
 import ./examples { Example }
-import ./fraction { Fraction, exact }
+import ./fraction { exact }
+import ./place { Place }
 import ./spacing
 import ./study { Study }
 import ./wording
@@ -31,7 +32,7 @@ pub type App {
   // A position in the beam's parts. It's 0 if there are none.
   pub readonly selected: Size = 0,
   // It can rest between millimeters, so that it can read a peak exactly, until the beam changes.
-  pub readonly cursor: Fraction,
+  pub readonly cursor: Place,
   pub readonly step: Step = :usual,
   // What the last key did, if that needs saying.
   pub readonly notice: Text = "",
@@ -50,7 +51,7 @@ pub type App {
   claim every pub method except [undo, redo] { @has_history_after(old self) }
   // A new beam is read at just the place that the screen gives, which is a whole millimeter.
   claim every pub method {
-    @current.beam == old @current.beam or @cursor.is_in_thousandths()
+    @current.beam == old @current.beam or (@cursor.is_exact() and @cursor.at.is_in_thousandths())
   }
   // Whatever gives a notice has changed nothing, unless it tells of an example or of equal spans.
   claim every pub method except [next_example, equalize_spans] {
@@ -92,7 +93,7 @@ pub spec fn App.keeps_the_rest_of(self, before: App) -> Bool {
 }
 
 pub fn App.new(take beam: Beam) -> App {
-  App { cursor: exact(beam.length.div(4, :down)), current: Frozen.of(Study(beam)) }
+  App { cursor: Place(exact(beam.length.div(4, :down))), current: Frozen.of(Study(beam)) }
 }
 
 pub fn App.with_first_example() -> App {
@@ -106,7 +107,7 @@ pub fn App.clear_notice(edit self) { @notice.clear() }
 fn App.set_beam(edit self, take beam: Beam, selected: Size) {
   proved require can_select(beam, selected)
 
-  if beam != @current.beam { @cursor = exact(min(@cursor_position(), beam.length)) }
+  if beam != @current.beam { @cursor = Place(exact(min(@cursor_position(), beam.length))) }
   @current = Frozen.of(Study(beam))
   @selected = selected
 }
@@ -196,13 +197,13 @@ pub fn App.next_step(edit self) { @step = Step.all[(Int(@step) + 1) % Step.all.s
 
 // The cursor's place, to the nearest millimeter.
 pub fn App.cursor_position(self) -> Position {
-  Amount.units(@cursor.shifted(3).rounded().to_int() else panic("the cursor is on the beam"))
+  Amount.units(@cursor.at.shifted(3).rounded().to_int() else panic("the cursor is on the beam"))
 }
 
 pub fn App.put_cursor(edit self, at: Position) {
   require at <= @current.beam.length
 
-  @cursor = exact(at)
+  @cursor = Place(exact(at))
 }
 
 // `steps` is negative to go left. The cursor stops at the ends.
@@ -214,8 +215,8 @@ pub fn App.move_cursor(edit self, steps: Int) {
 pub fn App.jump_cursor(edit self, direction: Direction) {
   stops = @current.landmarks()
   next = match direction {
-    :left => stops.last_where(stop => stop.is_below(@cursor))
-    :right => stops.first_where(stop => @cursor.is_below(stop))
+    :left => stops.last_where(stop => stop.is_left_of(@cursor))
+    :right => stops.first_where(stop => @cursor.is_left_of(stop))
   }
 
   @cursor = next else return
@@ -229,8 +230,8 @@ pub fn App.select_next(edit self, direction: Direction) {
   order = List
     .filled_by(parts.size, index => index)
     .sorted_by(index => parts[index].start() + parts[index].end())
-  place = order.find(@selected) else return
-  @selected = order[(place + direction.sign).floor_mod(order.size)]
+  rank = order.find(@selected) else return
+  @selected = order[(rank + direction.sign).floor_mod(order.size)]
 }
 
 pub fn App.add(edit self, part: Part) {

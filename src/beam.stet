@@ -307,6 +307,15 @@ pub fn Beam.joints(self) -> List<Position> {
   places
 }
 
+// The ends of the beam and of its parts, from left to right, and once each.
+pub fn Beam.cuts(self) -> List<Position> {
+  var places: List<Position> = [0, @length]
+  for part in @parts { places.extend([part.start(), part.end()]) }
+  places.sort()
+  places.dedup()
+  places
+}
+
 // Short ways to write parts and beams, for the examples and the tests.
 
 pub fn pin(at: Position) -> Part { :support(Support { at, hold: :pinned }) }

@@ -29,11 +29,7 @@ pub data Piece {
 // Cuts the beam wherever a part starts or ends. The last piece is at the right end and has no
 // length, so that a load or a support there has a piece to stand on.
 pub fn pieces(beam: Beam) -> List<Piece> {
-  var cuts: List<Position> = [0, beam.length]
-  for part in beam.parts { cuts.extend([part.start(), part.end()]) }
-  cuts.sort()
-  cuts.dedup()
-
+  cuts = beam.cuts()
   var all = List<Piece>()
   for index, from in cuts {
     to = cuts.get(index + 1) else from

@@ -59,8 +59,8 @@ test "a part that's added at a peak is under the cursor" {
 // Presses the key until the cursor stops moving, and returns where it began and each place after.
 fn User.stops(edit self, key: Str) -> List<fraction.Fraction> {
   var visited = List<fraction.Fraction>()
-  while not visited.has(@explorer.app.cursor) {
-    visited.push(@explorer.app.cursor)
+  while not visited.has(@explorer.app.cursor.at) {
+    visited.push(@explorer.app.cursor.at)
     _ = @press(key)
   }
 

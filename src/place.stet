@@ -26,6 +26,8 @@ pub fn Place.new(at: Fraction) -> Place { Place { at, index: at.numerator, steps
 
 pub fn Place.is_exact(self) -> Bool { @root_of is none }
 
+pub fn Place.is_left_of(self, other: Place) -> Bool { @at.is_below(other.at) }
+
 pub fn Place.low(self) -> Fraction { reduced(@index, @steps) }
 
 pub fn Place.high(self) -> Fraction {

@@ -84,7 +84,7 @@ pub fn draw(edit frame: Frame, app: App, quantity: Quantity, scale: Scale, top: 
   }
 
   for row in top..top + rows {
-    frame.put(scale.column(app.cursor.to_float()), row, "│", drawing.cursor)
+    frame.put(scale.column(app.cursor.at.to_float()), row, "│", drawing.cursor)
   }
 
   for (diagram, style) in curves {

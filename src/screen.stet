@@ -118,17 +118,16 @@ fn peaks(study: Study, quantity: Quantity, style: Style) -> List<Run> {
 }
 
 fn cursor_place(app: App) -> Run {
-  Run { text: "Cursor {figures.rounded(app.cursor)} m", style: drawing.cursor }
+  Run { text: "Cursor {figures.rounded(app.cursor.at)} m", style: drawing.cursor }
 }
 
 // The values at the cursor, and under them the earlier arrangement's.
 fn readout(app: App, columns: Size) -> List<Line> {
   label = cursor_place(app)
-  at = app.current.place_at(app.cursor)
-  now = flow([label] + values(app.current, at), columns)
+  now = flow([label] + values(app.current, app.cursor), columns)
   earlier = app.earlier else return now
 
-  was = [Run { text: "was".pad_start(label.text.size) }] + values(earlier, at)
+  was = [Run { text: "was".pad_start(label.text.size) }] + values(earlier, app.cursor)
   now + flow(was.map(run => Run { ..run, style: faint }), columns)
 }
 

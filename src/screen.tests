@@ -63,7 +63,7 @@ test "at any size, the screen has the same true peaks and the model's readings" 
     }
 
     expect words.skip_past("Cursor")
-      and is_written(words.next_word(), app.cursor)
+      and is_written(words.next_word(), app.cursor.at)
       and words.accept("m")
     bounds = cursor_bounds(app, model)
     expect_readings(edit words, model, bounds)
@@ -89,7 +89,7 @@ fn expect_peaks(edit words: Words, beam: Beam, quantity: Quantity) {
 // If the cursor is at a peak whose place was rounded, these are very close to the model's true
 // peak, on either side. Otherwise both are the cursor's place.
 fn cursor_bounds(app: App, model: Model) -> (Fraction, Fraction) {
-  at = app.cursor
+  at = app.cursor.at
   turning = Quantity.all.first_where(
     quantity => app.current.diagram(quantity)?.turns().any(turn => turn.at == at) == true
   ) else return (at, at)

@@ -20,7 +20,7 @@ pub fn draw(edit frame: Frame, app: App, scale: Scale, top: Int, lanes: Size) ->
   }
 
   draw_line(edit frame, app.current.beam, scale, beam_row, "━", strong)
-  cursor_column = scale.column(app.cursor.to_float())
+  cursor_column = scale.column(app.cursor.at.to_float())
   frame.put(cursor_column, beam_row, "╋", drawing.cursor)
   if app.earlier is some(earlier) { draw_earlier(edit frame, earlier.beam, scale, beam_row) }
 

@@ -137,7 +137,7 @@ test "= moves a support that's a millimeter out, and puts the cursor on a millim
   var user = User.of(10, [pin(0), pin(3.333), pin(6.666), pin(10), spread(0, 10, 10)])
   _ = user.press("<")
   nearest = fraction.exact(user.explorer.app.cursor_position())
-  expect user.explorer.app.cursor != nearest
+  expect user.explorer.app.cursor.at != nearest
   _ = user.press("=")
-  expect user.supports()[2] == pin(6.667) and user.explorer.app.cursor == nearest
+  expect user.supports()[2] == pin(6.667) and user.explorer.app.cursor.at == nearest
 }

@@ -1,7 +1,7 @@
 // A beam together with its results, which are worked out once and can't fall out of step with it.
 import ./beam { Beam }
 import ./diagram { Diagram, Quantity, Reading }
-import ./fraction { Fraction, exact, zero }
+import ./fraction { exact }
 import ./place { Place }
 import ./solver { Reaction }
 import ./stability { Mechanism }
@@ -57,22 +57,17 @@ pub fn Study.read(self, quantity: Quantity, target: Place) -> Reading? {
   @diagram(quantity)?.read(target)
 }
 
-fn Study.turns(self) -> List<Place> {
-  :held(results) = @outcome else return []
-  results.shear.turns() + results.moment.turns() + results.deflection.turns()
-}
+// From left to right, and once each: the ends of the beam and of its parts, and if it's held, the
+// turns of the shear, the moment and the deflection.
+pub fn Study.landmarks(self) -> List<Place> {
+  var places = @beam.cuts().map(at => Place(exact(at)))
+  if @outcome is :held(results) {
+    places.append(results.shear.turns())
+    places.append(results.moment.turns())
+    places.append(results.deflection.turns())
+  }
 
-// A landmark stands for the true place of its peak. Any other position stands for itself.
-pub fn Study.place_at(self, at: Fraction) -> Place {
-  @turns().first_where(turn => turn.at == at) else Place(at)
-}
-
-// From left to right: the ends of the beam and of its parts, and if it's held, the turns of the
-// shear, the moment and the deflection.
-pub fn Study.landmarks(self) -> List<Fraction> {
-  var places: List<Fraction> = [zero, exact(@beam.length)]
-  for part in @beam.parts { places.extend([exact(part.start()), exact(part.end())]) }
-  places.append(@turns().map(turn => turn.at))
-  places.sort_with((left, right) => left.is_below(right))
+  places.sort_with((left, right) => left.is_left_of(right))
+  places.dedup_by(each => each.at)
   places
 }

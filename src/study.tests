@@ -251,16 +251,14 @@ test "a symmetric beam's diagrams turn together in its middle, which is one land
 test "a turn that two diagrams share is one landmark, where no decimal is" {
   // The shear is 0 at 1/3 m, and so is the slope.
   shared = Beam.of(1, 1000, [fixed(1), spread(0, 1, 54), point(0, -18), couple(0, 1)])
-  var places = Study(shared).landmarks()
-  places.dedup()
-  expect places == [zero, Fraction(1, 3), exact(1)]
+  expect Study(shared).landmarks().map(each => each.at) == [zero, Fraction(1, 3), exact(1)]
 }
 
 // No diagram turns between two landmarks, and one does at each landmark that isn't an end or a
 // part.
 fn expect_landmarks(study: Study, model: Model) {
-  var places = study.landmarks(), arriving = List<Int>()
-  places.dedup()
+  places = study.landmarks().map(each => each.at)
+  var arriving = List<Int>()
   expect model.breaks().all(at => places.has(at))
   for index in 1..places.size {
     (from, width) = (places[index - 1], places[index].minus(places[index - 1]))

@@ -34,8 +34,8 @@ test "whatever is typed, results come with their signs and the comparison stays 
     app = user.explorer.app
     expect key == "c" or app.earlier == before.earlier
     expect app.selected_part() is not none or app.current.beam.parts.is_empty()
-    expect app.cursor.sign() >= 0
-      and not fraction.exact(app.current.beam.length).is_below(app.cursor)
+    expect app.cursor.at.sign() >= 0
+      and not fraction.exact(app.current.beam.length).is_below(app.cursor.at)
     if shown.contains("max ") {
       expect ["kN, left side up +", "kN·m, sagging +", "mm, up +"].all(
         signs => shown.contains(signs)

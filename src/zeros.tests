@@ -74,8 +74,8 @@ fn any_stiffness(edit rng: Rng) -> Stiffness { Amount.units(3 * Int(10).pow(rng.
 // Jumps from the left end to the stop that's at this place, and returns the screen.
 fn screen_at(edit app: App, place: F64) -> Words {
   app.put_cursor(0)
-  while app.cursor.to_float() < place - 1e-7 { app.jump_cursor(:right) }
-  expect app.cursor.to_float() < place + 1e-7
+  while app.cursor.at.to_float() < place - 1e-7 { app.jump_cursor(:right) }
+  expect app.cursor.at.to_float() < place + 1e-7
   var frame = Frame.new((80, 22))
   _ = screen.draw(edit frame, app)
   Words(frame.text())
