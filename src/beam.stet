@@ -100,6 +100,8 @@ pub fn Part.moved_to(self, start: Position) -> Part {
   }
 }
 
+// Why a part can't be where it is. `Part.misfit` and `Part.clash` decide that, for a key and for a
+// file. The spec functions beside them and the claims on Beam state each rule again, as a check.
 pub table Refusal        | message: Str {
   off_the_beam           | "That would leave something past the end of the beam."
   support_in_the_way     | "There's already a support there."

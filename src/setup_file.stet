@@ -2,7 +2,7 @@
 import io
 import json { Json }
 import unix { FileInfo }
-import ./beam { Amount, Beam, Length }
+import ./beam { Amount, Beam, Hold, Length, Part, Position, Refusal, Support }
 
 fn contents(beam: Beam) -> Text {
   claim json.means_strictly(result, beam)
@@ -21,60 +21,65 @@ fn parse(bytes: [u8]) -> Beam {
 }
 
 // Just where a file puts its parts. Unlike a Beam, it can be read when those make no sense.
-data Outline is Json { length: Length, parts: List<Whereabouts> }
-type Whereabouts = support(Footing) | point(Place) | spread(Extent) | couple(Place) | hinge(Place)
-data Footing { at: Amount, hold: Text = "" }
-data Place { at: Amount }
-data Extent { from: Amount, to: Amount }
+data Listing is Json { length: Length, parts: List<Entry> }
+type Entry = support(SupportAt) | point(At) | spread(Between) | couple(At) | hinge(At)
+data SupportAt { at: Amount, hold: Text = "" }
+data At { at: Amount }
+data Between { from: Amount, to: Amount }
 
-fn Whereabouts.ends(self) -> (Amount, Amount) {
+type NoWidth {}
+
+// A part of its kind at its place. No rule about places depends on a load's size, so that's zero.
+// A hold that isn't known counts as a pin, and is left for the reader to report.
+fn Entry.to_part(self) -> Part {
   match self {
-    :support(footing) => (footing.at, footing.at)
-    :point(place) | :couple(place) | :hinge(place) => (place.at, place.at)
-    :spread(extent) => (extent.from, extent.to)
-  }
-}
-
-// Why it can't be in the same place as an earlier part, if it can't.
-fn Whereabouts.clash(self, earlier: Whereabouts) -> LogLine? {
-  match (self, earlier) {
-    (:support(_), :support(_)) => "it shares a place with another support"
-    (:hinge(_), :hinge(_)) => "it shares a place with another hinge"
-    (:hinge(_), :couple(_)) => "it's a hinge that shares a place with a couple"
-    (:couple(_), :hinge(_)) => "it's a couple that shares a place with a hinge"
-    (:hinge(_), :support(footing)) if footing.hold == "fixed" =>
-      "it's a hinge that shares a place with a fixed support"
-    (:support(footing), :hinge(_)) if footing.hold == "fixed" =>
-      "it's a fixed support that shares a place with a hinge"
-    else => none
-  }
-}
-
-// A Beam's own rules decide whether a file opens, but they don't say which part broke them.
-fn find_bad_part(bytes: [u8]) -> json.Error? {
-  outline = json.decode_strict<Outline>(bytes, ignores_unknown_names: true) catch _ { return none }
-  var by_start = Map<Amount, List<Whereabouts>>()
-  for index, part in outline.parts {
-    (start, end) = part.ends()
-    edit earlier = by_start.get_or_insert(start, [])
-    reason: LogLine = if part is :spread(_) and end <= start {
-      "it doesn't end after it starts"
-    } else if start < 0 or end > outline.length {
-      "it's off the beam"
-    } else if part is :hinge(_) and (start == 0 or start == outline.length) {
-      "it's a hinge at an end of the beam"
-    } else if earlier.filter_map(other => part.clash(other)).first() is some(clash) {
-      clash
-    } else {
-      earlier.push(part)
-      continue
+    :support(entry) =>
+      :support(Support { at: position(entry.at), hold: Hold.from_name(entry.hold) else :pinned })
+    :point(entry) => beam.point(position(entry.at), 0)
+    :couple(entry) => beam.couple(position(entry.at), 0)
+    :hinge(entry) => beam.hinge(position(entry.at))
+    :spread(entry) => {
+      if entry.to <= entry.from { fail NoWidth {} }
+      beam.spread(position(entry.from), position(entry.to), 0)
     }
+  }
+}
 
-    // A path that the reader didn't write itself is otherwise shown as *.
-    return json.Error { path: "parts[{index}]", reason }.with_logged_path("parts[{index}]")
+fn position(at: Amount) -> Position { Position.of(at) else fail Refusal.off_the_beam }
+
+// Reading a Beam doesn't say which part broke its rules, so this adds the parts one by one. Only
+// parts that start in one place can clash, so each place has its own beam, to keep a long file
+// quick.
+fn find_bad_part(bytes: [u8]) -> json.Error? {
+  listing = json.decode_strict<Listing>(bytes, ignores_unknown_names: true) catch _ { return none }
+  var by_start = Map<Position, Beam>()
+  for index, entry in listing.parts {
+    {
+      part = entry.to_part()
+      by_start.get_or_insert(part.start(), Beam(listing.length, stiffness: 1)).add(part)
+    } catch e {
+      reason: LogLine = match e {
+        NoWidth(_) => "it doesn't end after it starts"
+        Refusal(refusal) => reason_for(refusal, entry)
+      }
+
+      // A path that the reader didn't write itself is otherwise shown as *.
+      return json.Error { path: "parts[{index}]", reason }.with_logged_path("parts[{index}]")
+    }
   }
 
   none
+}
+
+table reason_for(refusal: Refusal, refused: Entry) -> LogLine {
+  :off_the_beam           | _         => "it's off the beam"
+  :hinge_at_an_end        | _         => "it's a hinge at an end of the beam"
+  :support_in_the_way     | _         => "it shares a place with another support"
+  :hinge_in_the_way       | _         => "it shares a place with another hinge"
+  :hinge_on_couple        | :hinge(_) => "it's a hinge that shares a place with a couple"
+  :hinge_on_couple        | _         => "it's a couple that shares a place with a hinge"
+  :hinge_on_fixed_support | :hinge(_) => "it's a hinge that shares a place with a fixed support"
+  :hinge_on_fixed_support | _         => "it's a fixed support that shares a place with a hinge"
 }
 
 // The very text that's saved gives the same beam to the very reader that opens it.
