@@ -53,7 +53,8 @@ pub type App {
   claim every pub method {
     @current.beam == old @current.beam or (@cursor.is_exact() and @cursor.at.is_in_thousandths())
   }
-  // Whatever gives a notice has changed nothing, unless it tells of an example or of equal spans.
+  // Whatever gives a notice has left the beam, the selection and the history alone, unless it tells
+  // of an example or of equal spans.
   claim every pub method except [next_example, equalize_spans] {
     @notice == old @notice or @is_untouched_since(old self)
   }

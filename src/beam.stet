@@ -318,7 +318,7 @@ pub fn Beam.cuts(self) -> List<Position> {
   places
 }
 
-// Short ways to write parts and beams, for the examples and the tests.
+// Short ways to write parts and beams.
 
 pub fn pin(at: Position) -> Part { :support(Support { at, hold: :pinned }) }
 

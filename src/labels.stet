@@ -114,8 +114,7 @@ fn Space.rearranged(self, row: Int, newcomer: Label) -> List<Spot>? {
   })
 }
 
-// It can be bare only where it overlaps its own part's columns, and no rival's, even a hidden
-// one's.
+// It can be bare only where it overlaps its own mark and no rival's, not even one that's hidden.
 fn Label.new(study: Study, mark: Mark, all: [Mark], columns: Size) -> Label {
   bare = caption(study, mark.part)
   with_place = "{bare} {place_caption(mark.part)}"

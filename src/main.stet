@@ -21,7 +21,7 @@ Options is cli.Cli { file as "FILE" }
 // How long the program has to finish after a signal such as SIGTERM.
 const time_to_stop = 5s
 
-// The only way to change a file is to save the setup, at a path that has been read without fault.
+// The only way to change a file is by the rules for S, at a path that has been read without fault.
 // At the start, a link's folder is tried by a save that's never finished.
 claim never uses files except [files.read, setup_file.save, setup_file.link_has_folder]
 claim never uses setup_file.link_has_folder except [open]

@@ -48,8 +48,7 @@ fn Entry.to_part(self) -> Part {
 fn position(at: Amount) -> Position { Position.of(at) else fail Refusal.off_the_beam }
 
 // Reading a Beam doesn't say which part broke its rules, so this adds the parts one by one. Only
-// parts that start in one place can clash, so each place has its own beam, to keep a long file
-// quick.
+// parts that start in one place can clash, so giving each place a beam keeps a long file quick.
 fn find_bad_part(bytes: [u8]) -> json.Error? {
   listing = json.decode_strict<Listing>(bytes, ignores_unknown_names: true) catch _ { return none }
   var by_start = Map<Position, Beam>()
@@ -147,6 +146,8 @@ fn link_has_folder(link: Path) -> Bool {
 }
 
 // Whether that's why a save through a link couldn't begin. Any other reason is left for S to give.
+// This leans on how the library words its errors. If that changes, the test "wherever a link leads"
+// in main.tests fails, and so does test/run.stet, which tries the built program.
 fn is_for_missing_folder(refusal: io.Error) -> Bool {
   match refusal.reason {
     :missing => true

@@ -4,7 +4,8 @@ part proofs/stability
 import ./beam { Beam, Part, Position, Support }
 import ./fraction { Fraction, exact }
 
-// A beam with hinges is always `loose`, over the leftmost run of pieces that can move.
+// How a beam that isn't held can move. If it has hinges, that's `loose`, over the leftmost run of
+// pieces that can move.
 pub type Mechanism = no_supports | lone_pin(Position) | loose(from: Position, to: Position)
 
 // Moving as a rigid bar, a piece of the beam rises by `lift + tilt * x` at x mm.

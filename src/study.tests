@@ -1,4 +1,4 @@
-// The expected values are from the standard beam formulas, with EI = 1000 kN·m².
+// A beam's results, against the standard beam formulas and then against Macaulay's method.
 import random
 import ./beam { Length, Part, Position, Weight, couple, fixed, hinge, pin, point, sloping, spread }
 import ./diagram { Point }
@@ -7,6 +7,7 @@ import ./fraction { Fraction, exact, zero }
 import ./macaulay { Model, Side }
 import ./samples
 
+// EI is 1000 kN·m².
 fn results(length: Length, parts: [Part]) -> Results {
   :held(found) = Study(Beam.of(length, 1000, parts)).outcome else panic("it should be held")
   found

@@ -166,7 +166,7 @@ fn steps(mods: tui.Mods) -> Int {
   if mods.has_shift { 10 } else { 1 }
 }
 
-// Returns false if the key means nothing here.
+// Returns false if the key means nothing here. Any key closes an open question.
 fn Explorer.handle_key(edit self, event: tui.Event, path: Path) -> Bool {
   edit app = @app
   app.clear_notice()
