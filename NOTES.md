@@ -37,4 +37,5 @@ None.
 - A label with no room is left out, and the row of keys says how many parts are unlabeled, except while a form takes its place. Reactions use a taller terminal's extra rows, and then move sideways in their order, so none is left out of a row that has room for them all with their places. A hinge's label is among them, but unless it's selected, it gets only the room that they leave.
 - No number is cut short. The status line wraps, a form that's too wide for one row has two fields to a row or else one, and a terminal that's too small gets a request to enlarge it in place of results.
 - With no name given, a missing beam.json isn't said to be new.
+- To tell whether a link leads into a missing folder, the program begins a save and abandons it, which leaves nothing behind.
 - When a file isn't a sound setup, the message names the first part that's off the beam, is a hinge at an end, is in a place that it can't share with an earlier part, or doesn't end after it starts.

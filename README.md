@@ -75,7 +75,7 @@ Only `S` saves, and it saves the beam alone. It looks at the file first, and the
 3. If it holds a beam other than the one last opened or saved here, or else if you've pressed `e` since then, `S` says so and writes nothing. Another `S` as the very next key saves, if the file's beam is still the same.
 4. Otherwise `S` saves at once.
 
-`q` asks first if your latest beam that isn't an example is unsaved, whether that's on the screen or back in the undo history. A beam that `S` refused or failed to save is unsaved, even if you opened it from the file. If the beam seems to be saved, `q` looks at the file, and asks if that's missing, can't be opened or has changed. Another `q` as the very next key always quits, and an `S` there doesn't count as agreeing to replace the file.
+`q` asks first if your latest beam that isn't an example is unsaved, whether that's on the screen or back in the undo history. A beam that `S` refused or failed to save stays unsaved until it's saved, even if you opened it from the file. If the beam seems to be saved, `q` looks at the file, and asks if that's missing, can't be opened or has changed. That look doesn't count as agreeing to replace the file. Another `q` as the very next key always quits.
 
 The file is JSON, with a `length`, a `stiffness` and a list of `parts` like these. Loads are positive downward and couples clockwise. A uniform load needs no `end_intensity`, and is saved without one.
 
@@ -103,12 +103,12 @@ The file is JSON, with a `length`, a `stiffness` and a list of `parts` like thes
 - Every part is always on the beam, and no support or hinge is ever where the rules above forbid it. Adding a part is refused only if it would break those rules.
 - Adding, changing or removing a part leaves the rest of the beam alone. Sliding keeps a load's size and width, and resizing doesn't move it.
 - A new length moves only what reaches the right end, and changes no load's kN, kN/m or kN·m.
-- `=` puts each inner support on the millimeter described above and moves nothing else, so no two spans then differ by more than a millimeter.
+- Unless it's refused, `=` puts each inner support on the millimeter described above and moves nothing else, so no two spans then differ by more than a millimeter.
 - Each change to the beam is one step, which undo and redo retrace. A refused change leaves the beam and its history as they were.
 - The comparison stays as it was kept until you drop it.
 - A beam gets no results exactly when some piece of it can move without bending.
-- When a row of labels is moved sideways to fit, they keep their order and don't touch.
-- The text that's saved reads back as the same beam.
+- When a row of labels is moved sideways to fit, they keep the order that they were given in, and don't touch.
+- The text that's saved reads back as the same beam, if the disk gives back what was written.
 - The program saves only to the file that it started with, and only when the rules for `S` allow it, given what it remembers of your keys. The look that `q` takes writes nothing.
 
 The fractions' arithmetic is proved exact too, though that rests on a check, on every call, that reducing one leaves no remainder.
