@@ -2,6 +2,20 @@
 import ./beam { couple, fixed, pin, point, spread }
 import ./user { User, says, screen_after, shift_left }
 
+test "README.md's example runs as shown" {
+  shown = screen_after("c{shift_left}")
+  for line in [
+    "▲ ▲ △ ▲ ↑11.25 kN ↑64.583 kN ↑24.167 kN",
+    "max +35.833 at 4 m min -28.75 at 4 m",
+    "max +29.201 at 7.583 m min -35 at 4 m",
+    "max +0.3543 at 3.177 m min -4.568 at 7.310 m",
+    "Cursor 2.5 m V -13.75 kN M -3.125 kN·m δ +0.2344 mm",
+    "was V -6.25 kN M +15.625 kN·m δ -1.628 mm Selected: pinned support at 4 m",
+  ] {
+    expect says(shown, line)
+  }
+}
+
 test "the comparison keeps its supports and its values while the beam changes" {
   var user = User((100, 40))
   shown = user.press("c{shift_left}")
